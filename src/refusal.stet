@@ -1,0 +1,20 @@
+// Why a reply can't be read. A refusal covers the whole reply, so no lines come with one.
+
+pub type Reason =
+  // It isn't made of delimited segments inside matching envelopes.
+  | malformed
+  // An envelope's count, or the count of lines, differs from what's there.
+  | wrong_count
+
+pub data Refusal {
+  reason: Reason,
+  // The position of the segment at fault, where ISA is 1, if any one segment is.
+  segment: Int?,
+  message: Text,
+}
+
+Refusal is Shown {
+  fn text(self) -> Text {
+    if @segment is some(position) { "segment {position}: {@message}" } else { @message }
+  }
+}
