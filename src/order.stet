@@ -1,0 +1,105 @@
+// A purchase order, and the pack sizes that turn its units into pieces.
+
+import time
+
+// The lengths are those of the X12 elements that hold each one.
+pub type PartyId = Text where it.size <= 15 and is_identifier(it)
+pub type OrderNumber = Text where it.size <= 22 and is_identifier(it)
+pub type Part = Text where it.size <= 48 and is_identifier(it)
+pub type Unit = Text where it.size == 2 and is_code(it)
+pub type Currency = Text where it.size == 3 and is_code(it)
+pub type PiecesPerUnit = Int where 1 <= it <= 999_999
+
+// The largest quantity of the largest pack is a number of pieces that fits in 64 bits.
+pub type Quantity = Int where 1 <= it <= 999_999_999_999
+pub type Pieces = Int where 0 <= it <= 1_000_000_000_000_000_000
+
+pub type Money = Decimal(9)
+pub type Price = Money where 0 <= it < 1_000_000_000
+
+pub type LineNumber = Int where it >= 1
+
+pub data Order {
+  number: OrderNumber,
+  date: time.Date,
+  buyer: PartyId,
+  supplier: PartyId,
+  currency: Currency,
+  lines: List<OrderLine>,
+}
+
+pub data OrderLine {
+  number: LineNumber,
+  // The supplier's number for the part.
+  part: Part,
+  quantity: Quantity,
+  unit: Unit,
+  // The price of one unit.
+  price: Price,
+  due: time.Date,
+}
+
+// How many pieces of a part are in one unit, such as BX. EA, PC and DZ needn't be listed.
+pub data PackSize { part: Part, unit: Unit, pieces: PiecesPerUnit }
+
+// A mistake in the caller's own order or pack sizes.
+pub data InvalidOrder { message: Text }
+
+InvalidOrder is Shown {
+  fn text(self) -> Text { @message }
+}
+
+// Printable ASCII. A space at either end wouldn't survive the trip, since X12 pads with spaces.
+fn is_identifier(text: Str) -> Bool {
+  not text.is_empty() and text == text.trim() and text.bytes.all(byte => byte is ' '..='~')
+}
+
+fn is_code(text: Str) -> Bool { text.bytes.all(byte => byte is 'A'..='Z' | '0'..='9') }
+
+pub fn Order.check(self) {
+  if @lines.is_empty() {
+    fail InvalidOrder { message: "order {@number} has no lines" }
+  }
+
+  var numbers = Set<Int>()
+  for line in @lines {
+    if numbers.has(line.number) {
+      fail InvalidOrder { message: "order {@number} has line {line.number} twice" }
+    }
+
+    numbers.add(line.number)
+  }
+}
+
+pub type Packs { sizes: Map<(Text, Text), PiecesPerUnit> }
+
+pub table fixed_size(unit: Str) -> PiecesPerUnit? {
+  "EA" or "PC" => 1
+  "DZ"         => 12
+  else         => none
+}
+
+pub fn Packs.new(sizes: [PackSize]) -> Packs {
+  var packs = Packs { sizes: Map() }
+  for size in sizes {
+    if packs.size_of(size.part, size.unit) is some(known) and known != size.pieces {
+      fail InvalidOrder {
+        message: "one {size.unit} of {size.part} can't be both {known} and {size.pieces} pieces",
+      }
+    }
+
+    packs.sizes[(size.part, size.unit)] = size.pieces
+  }
+
+  packs
+}
+
+pub fn Packs.size_of(self, part: Str, unit: Str) -> PiecesPerUnit? {
+  fixed_size(unit) else @sizes.get((Text(part), Text(unit)))
+}
+
+pub fn Packs.ordered_size(self, line: OrderLine) -> PiecesPerUnit {
+  @size_of(line.part, line.unit) else fail InvalidOrder {
+    message: "line {line.number} needs a pack size for {line.unit} of {line.part}",
+  }
+}
