@@ -1,0 +1,72 @@
+// Buyer is a small caller of the library. It stands in for the service that stores orders and
+// carries messages.
+package main
+
+import (
+	"encoding/json"
+	"errors"
+	"fmt"
+	"io"
+	"os"
+	"strconv"
+	"time"
+
+	"stet/poack"
+)
+
+const usage = `usage: buyer write ORDER.json CONTROL-NUMBER`
+
+// storedOrder is what the service keeps of an order.
+type storedOrder struct {
+	Order     poack.Order
+	PackSizes []poack.PackSize
+}
+
+func main() {
+	if err := run(os.Args[1:], time.Now(), os.Stdout); err != nil {
+		fmt.Fprintln(os.Stderr, err)
+		os.Exit(1)
+	}
+}
+
+func run(args []string, now time.Time, out io.Writer) error {
+	if len(args) != 3 || args[0] != "write" {
+		return errors.New(usage)
+	}
+	stored, err := load(args[1])
+	if err != nil {
+		return err
+	}
+	return write(stored, args[2], now, out)
+}
+
+func load(path string) (storedOrder, error) {
+	var stored storedOrder
+	file, err := os.Open(path)
+	if err != nil {
+		return stored, err
+	}
+	defer file.Close()
+	decoder := json.NewDecoder(file)
+	decoder.DisallowUnknownFields()
+	err = decoder.Decode(&stored)
+	return stored, err
+}
+
+func write(stored storedOrder, controlNumber string, now time.Time, out io.Writer) error {
+	number, err := strconv.Atoi(controlNumber)
+	if err != nil {
+		return fmt.Errorf("control number: %w", err)
+	}
+	text, err := poack.WriteOrder(stored.Order, stored.PackSizes, poack.Transmission{
+		ControlNumber: number,
+		Date:          poack.TimeDate{Year: now.Year(), Month: int(now.Month()), Day: now.Day()},
+		Hour:          now.Hour(),
+		Minute:        now.Minute(),
+	})
+	if err != nil {
+		return err
+	}
+	_, err = io.WriteString(out, text)
+	return err
+}
