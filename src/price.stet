@@ -1,0 +1,61 @@
+// Compares prices that may be for different units.
+
+import ./order { PiecesPerUnit, Price }
+
+// `amount` buys `pieces` pieces. Dividing would lose a third of a cent, so it's never done.
+pub data UnitPrice { amount: Price, pieces: PiecesPerUnit }
+
+pub type PriceChange =
+  // A piece costs exactly what it did.
+  | same
+  // The supplier converted the ordered price to another unit, and rounded it.
+  | rounded
+  | higher
+  | lower
+
+// Rounding may move a price by at most one part in this many.
+const rounding_parts = 100
+
+// A Price's units in the last place of a number with 2, 3 and so on up to 9 places.
+const rounding_steps = [10_000_000, 1_000_000, 100_000, 10_000, 1000, 100, 10, 1]
+
+pub fn PriceChange.is_repricing(self) -> Bool { self is :higher | :lower }
+
+pub fn compare(ordered: UnitPrice, quoted: UnitPrice) -> PriceChange {
+  // What the same number of pieces costs at each price.
+  spec before = ordered.amount.units * quoted.pieces
+  spec after = quoted.amount.units * ordered.pieces
+
+  claim (result == :same) == (after == before)
+  claim if result == :higher { after > before }
+  claim if result == :lower { after < before }
+
+  // A conversion that's right to four places is no change, for a unit worth at least half a cent.
+  spec is_right_to_four_places = quoted.amount.units % 100_000 == 0
+    and 2 * max(after - before, before - after) <= 100_000 * ordered.pieces
+  claim if quoted.pieces != ordered.pieces
+      and is_right_to_four_places
+      and before >= 5_000_000 * ordered.pieces {
+    not result.is_repricing()
+  }
+
+  // A bill never moves by more than 1% unreported, nor at all if the unit is the same.
+  claim if not result.is_repricing() { 99 * before <= 100 * after <= 101 * before }
+  claim if quoted.pieces == ordered.pieces {
+    result.is_repricing() == (quoted.amount != ordered.amount)
+  }
+
+  ordered_cost = i128(ordered.amount.units) * quoted.pieces
+  quoted_cost = i128(quoted.amount.units) * ordered.pieces
+  if quoted_cost == ordered_cost { return :same }
+
+  gap = max(quoted_cost - ordered_cost, ordered_cost - quoted_cost)
+  is_rounded = rounding_steps.any(
+    step => quoted.amount.units % step == 0 and 2 * gap <= i128(step) * ordered.pieces
+  )
+  if quoted.pieces != ordered.pieces and is_rounded and gap * rounding_parts <= ordered_cost {
+    return :rounded
+  }
+
+  if quoted_cost > ordered_cost { :higher } else { :lower }
+}
