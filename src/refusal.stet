@@ -5,6 +5,10 @@ pub type Reason =
   | malformed
   // An envelope's count, or the count of lines, differs from what's there.
   | wrong_count
+  // An element is missing or unreadable, or contradicts another.
+  | invalid_value
+  // It has a segment or a code that's outside the dialect, and might change what a line means.
+  | unsupported
 
 pub data Refusal {
   reason: Reason,

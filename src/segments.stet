@@ -1,5 +1,7 @@
 // Splits a reply into segments and elements, by the delimiters that its header declares.
 
+part elements
+
 import ./refusal { Reason, Refusal }
 
 // One segment of a reply, as the supplier wrote it, without its terminator.

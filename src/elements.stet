@@ -1,0 +1,78 @@
+// Reads the values in a reply's elements. Each function returns none for an empty element, and
+// refuses one that it can't read.
+
+part of segments
+
+import time
+import ./order { Money, Part, PiecesPerUnit, Price }
+
+// A supplier may confirm part of a unit, such as 2.5 boxes.
+pub type Fraction = Decimal(6)
+pub type Count = Fraction where 0 <= it < 1_000_000_000_000
+
+pub fn Record.missing(self, number: Int) -> Refusal {
+  @refusal(:invalid_value, "{@name_of(number)} is missing")
+}
+
+pub fn Record.unsupported(self, number: Int) -> Refusal {
+  @refusal(:unsupported, "{@name_of(number)} is \"{@element(number)}\", which isn't in the dialect")
+}
+
+fn Record.invalid(self, number: Int, expected: Str) -> Refusal {
+  @refusal(:invalid_value, "{@name_of(number)} is \"{@element(number)}\", which isn't {expected}")
+}
+
+fn Record.name_of(self, number: Int) -> Text { "{@tag()}{number.zero_pad(2)}" }
+
+pub fn Record.required(self, number: Int) -> Str {
+  if @element(number).is_empty() { fail @missing(number) }
+  @element(number)
+}
+
+fn Record.value<T: Owned>(self, number: Int, expected: Str, read: fn(Str) -> T?) -> T? {
+  if @element(number).is_empty() { return none }
+  value = read(@element(number)) else fail @invalid(number, expected)
+  value
+}
+
+pub fn Record.line_number(self, number: Int) -> Int? {
+  @value(number, "a line number", text => text.to_int())
+}
+
+pub fn Record.count(self, number: Int) -> Count? {
+  @value(number, "a quantity", text => Count.of(try Fraction.read(text)))
+}
+
+pub fn Record.price(self, number: Int) -> Price? {
+  @value(number, "a price", text => Price.of(try Money.read(text)))
+}
+
+pub fn Record.pack_size(self, number: Int) -> PiecesPerUnit? {
+  @value(number, "a pack size", text => PiecesPerUnit.of(try text.to_int()))
+}
+
+pub fn Record.date(self, number: Int) -> time.Date? {
+  @value(number, "a date as CCYYMMDD", text => {
+    if text.size != 8 or not text.bytes.all(byte => byte.is_digit()) { return none }
+    time.Date.parse("{text[..4]}-{text[4..6]}-{text[6..]}")
+  })
+}
+
+// From `first` on, the elements are pairs of a qualifier and a part's number. A substitute's number
+// (SR) outranks the supplier's number (VP). Other numbers can't be compared with the order's, so if
+// there are only those, they might be hiding a substitution.
+pub fn Record.part(self, first: Int) -> Part? {
+  for qualifier in ["SR", "VP"] {
+    for at in first..@elements.size by 2 {
+      if @element(at) == qualifier {
+        return Part.of(@element(at + 1)) else fail @invalid(at + 1, "a part's number")
+      }
+    }
+  }
+
+  for at in first..@elements.size {
+    if not @element(at).is_empty() { fail @unsupported(at) }
+  }
+
+  none
+}
