@@ -9,6 +9,8 @@ pub type Reason =
   | invalid_value
   // It has a segment or a code that's outside the dialect, and might change what a line means.
   | unsupported
+  // It's about another order, other parties, another currency or a line that wasn't ordered.
+  | wrong_order
 
 pub data Refusal {
   reason: Reason,

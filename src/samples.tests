@@ -1,4 +1,4 @@
-// An order that the tests share.
+// The orders and replies that the tests share.
 
 import time
 import ./order { Order, OrderLine, PackSize }
@@ -43,3 +43,14 @@ pub const pack_sizes: List<PackSize> = [
   PackSize { part: "BOLT-M8", unit: "CA", pieces: 1000 },
   PackSize { part: "BOLT-M8-ZN", unit: "BX", pieces: 50 },
 ]
+
+// Wraps sets, each of which is its type and its segments, in envelopes whose counts are right.
+pub fn interchange(sets: [(Str, Str)]) -> Text {
+  var text = "ISA*00**00**ZZ*ACME*ZZ*PARTSCO*270108*1015*U*00401*000000007*0*P*>~"
+  text.add("GS*PR*ACME*PARTSCO*20270108*1015*7*X*004010~")
+  for at, (kind, body) in sets {
+    text.add("ST*{kind}*{at}~{body}SE*{body.count("~") + 2}*{at}~")
+  }
+
+  text + "GE*{sets.size}*7~IEA*1*000000007~"
+}

@@ -1,0 +1,70 @@
+// A reply whose envelopes have been checked. It may acknowledge several orders.
+
+import ./envelope { TransactionSet, check_count, counts_are_right }
+import ./order { Order }
+import ./refusal { Refusal }
+import ./segments { Record }
+
+// Each of the acknowledgments is an 855 whose second segment is a BAK.
+pub type Reply { records: List<Record>, acknowledgments: List<TransactionSet> }
+  claim counts_are_right(@records)
+
+// Sets of other kinds, such as a 997 receipt, only have their envelopes checked.
+pub fn Reply.new(bytes: [u8]) -> Reply {
+  records = segments.split(bytes)
+  acknowledgments = envelope.open(records).filter(set => records[set.start].element(1) == "855")
+
+  // A supplier's trial run mustn't pass for a promise.
+  if records[0].element(15) != "P" { fail records[0].unsupported(15) }
+
+  for set in acknowledgments { check_outline(records[set.start..set.end]) }
+  Reply { records, acknowledgments }
+}
+
+fn check_outline(set: [Record]) {
+  if set[1].tag() != "BAK" {
+    fail set[1].refusal(:malformed, "an 855 has to begin with BAK")
+  }
+
+  _ = set[1].required(3)
+
+  lines = set.count(record => record.tag() == "PO1")
+  for record in set {
+    if record.tag() == "CTT" { check_count(record, lines, "lines") }
+  }
+}
+
+fn Reply.order_number(self, set: TransactionSet) -> Str { @records[set.start + 1].element(3) }
+
+pub fn Reply.order_numbers(self) -> List<Text> {
+  @acknowledgments.map(set => Text(@order_number(set)))
+}
+
+// Returns the segments of the order's acknowledgment, from BAK to the one before SE.
+pub fn Reply.acknowledgment_of(self, order: Order) -> [Record] {
+  header = @records[0]
+  (sender, receiver) = (header.element(6), header.element(8))
+  if sender != order.supplier or receiver != order.buyer {
+    fail header.refusal(
+      :wrong_order,
+      "the reply is from {sender} to {receiver}, and not from {order.supplier} to {order.buyer}",
+    )
+  }
+
+  matching = @acknowledgments.filter(set => @order_number(set) == order.number)
+  set = matching.first() else fail Refusal {
+    reason: :wrong_order,
+    segment: none,
+    message: "the reply doesn't acknowledge order {order.number}",
+  }
+
+  // Nothing says whether a second one adds to the first or replaces it.
+  if matching.get(1) is some(second) {
+    fail @records[second.start + 1].refusal(
+      :invalid_value,
+      "order {order.number} is acknowledged twice",
+    )
+  }
+
+  @records[set.start + 1..set.end - 1]
+}
