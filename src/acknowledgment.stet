@@ -1,0 +1,177 @@
+// What a supplier said about one order, in the supplier's own units.
+
+import time
+import ./order { Part, PiecesPerUnit, Price }
+import ./refusal { Refusal }
+import ./segments { Count, Record, Segment }
+
+pub data Acknowledgment {
+  // The BAK.
+  source: Segment,
+  // What holds for a line that has no ACK.
+  blanket: Code?,
+  dates: Dates = Dates {},
+  currencies: List<Record> = [],
+  items: List<Item> = [],
+}
+
+// A PO1 and the segments that follow it. A line may have several, each with its own price.
+pub data Item {
+  source: Segment,
+  line_number: Int,
+  count: Count?,
+  unit: Text?,
+  quote: Quote?,
+  part: Part?,
+  // What the supplier says is in one `unit` of `part`.
+  pack_size: PiecesPerUnit? = none,
+  dates: Dates = Dates {},
+  answers: List<Answer> = [],
+  segments: List<Segment> = [],
+}
+
+// An ACK, with the dates that follow it.
+pub data Answer { source: Segment, code: Code, amount: Amount?, part: Part?, dates: Dates }
+
+pub data Amount { count: Count, unit: Text }
+pub data Quote { price: Price, per: Basis }
+pub type Basis = unit(Text) | pieces(PiecesPerUnit)
+
+pub type Code = accept | reprice | substitute | backorder | reschedule | reject
+
+// The latest date of each kind. A requested date is usually just an echo of the order's.
+pub data Dates { promised: Dated? = none, requested: Dated? = none }
+pub data Dated { date: time.Date, source: Segment }
+
+table code_named(name: Str) -> Code? {
+  "IA" or "AC" or "AR" or "IC" or "IQ" => :accept
+  "IP"                                 => :reprice
+  "IS"                                 => :substitute
+  "IB"                                 => :backorder
+  "DR"                                 => :reschedule
+  "IR" or "ID"                         => :reject
+  else                                 => none
+}
+
+// `records` runs from BAK to the segment before SE.
+pub fn read(records: [Record]) -> Acknowledgment {
+  var acknowledgment = read_heading(records[0])
+  for record in records[1..] {
+    if record.tag() == "PO1" { acknowledgment.items.push(read_item(record)) }
+    match record.tag() {
+      "CTT" | "AMT" => continue
+      "CUR" => acknowledgment.currencies.push(record)
+      "DTM" => acknowledgment.current_dates().add(record, 1)
+      "PO4" => acknowledgment.current_item(record).set_pack_size(record)
+      "ACK" => acknowledgment.add_answer(record)
+      "PO1" | "REF" | "PER" | "N1" | "N2" | "N3" | "N4" | "N9" | "MSG" | "PID" | "TD5" => {}
+
+      // Skipping a surcharge (SAC) or a schedule (SCH) would report a changed line as accepted.
+      else => fail record.refusal(:unsupported, "{record.tag()} isn't in the dialect")
+    }
+
+    if edit acknowledgment.items.last() is some(item) { item.segments.push(record.source) }
+  }
+
+  acknowledgment
+}
+
+fn read_heading(record: Record) -> Acknowledgment {
+  // Original, replacement, confirmation or duplicate. A cancellation would mean the opposite.
+  if record.required(1) is not ("00" | "05" | "06" | "07") { fail record.unsupported(1) }
+
+  blanket: Code? = match record.required(2) {
+    "AC" | "AD" | "AK" => none
+    "AE" | "AT" => :accept
+    "RD" | "RJ" => :reject
+    else => fail record.unsupported(2)
+  }
+
+  Acknowledgment { source: record.source, blanket }
+}
+
+fn read_item(record: Record) -> Item {
+  line_number = record.line_number(1) else fail record.missing(1)
+  count = record.count(2)
+  unit: Text? = if count is none and record.element(3).is_empty() {
+    none
+  } else {
+    Text(record.required(3))
+  }
+
+  Item {
+    source: record.source,
+    line_number,
+    count,
+    unit,
+    quote: read_quote(record),
+    part: record.part(6),
+  }
+}
+
+fn read_quote(record: Record) -> Quote? {
+  price = try record.price(4)
+  per: Basis = match record.element(5) {
+    "" | "UM" => :unit(record.required(3))
+    "PE" => :pieces(1)
+    "HP" => :pieces(100)
+    "TP" => :pieces(1000)
+    else => fail record.unsupported(5)
+  }
+
+  Quote { price, per }
+}
+
+fn Acknowledgment.current_item(self, record: Record) -> edit Item fails Refusal {
+  @items.last() else fail record.refusal(:malformed, "{record.tag()} comes before any PO1")
+}
+
+// A DTM belongs to the nearest ACK, PO1 or BAK above it.
+fn Acknowledgment.current_dates(self) -> edit Dates {
+  edit item = @items.last() else return @dates
+  edit answer = item.answers.last() else return item.dates
+  answer.dates
+}
+
+fn Acknowledgment.add_answer(edit self, record: Record) {
+  code = code_named(record.required(1)) else fail record.unsupported(1)
+  if @blanket == :reject and code != :reject {
+    fail record.refusal(:invalid_value, "BAK rejects the order, but this ACK doesn't")
+  }
+
+  var amount: Amount? = none, dates = Dates {}
+  if record.count(2) is some(count) { amount = Amount { count, unit: record.required(3) } }
+  if not record.element(5).is_empty() { dates.add(record, 4) }
+  @current_item(record).answers
+    .push(Answer { source: record.source, code, amount, part: record.part(7), dates })
+}
+
+fn Item.set_pack_size(edit self, record: Record) {
+  if @unit is none or @pack_size is not none or not @answers.is_empty() {
+    fail record.refusal(
+      :invalid_value,
+      "a PO1 may have one PO4, before its ACKs, if it gives a unit",
+    )
+  }
+
+  // The other elements describe inner packs, and would change what the first one counts.
+  for number in 2..record.elements.size {
+    if not record.element(number).is_empty() { fail record.unsupported(number) }
+  }
+
+  @pack_size = record.pack_size(1) else fail record.missing(1)
+}
+
+// Reads a qualifier, and the date in the element after it.
+fn Dates.add(edit self, record: Record, qualifier: Int) {
+  is_promise = match record.required(qualifier) {
+    "011" | "017" | "067" | "068" | "069" => true
+    "002" => false
+    else => fail record.unsupported(qualifier)
+  }
+
+  date = record.date(qualifier + 1) else fail record.missing(qualifier + 1)
+  edit kept = if is_promise { @promised } else { @requested }
+  if kept is some(earlier) and earlier.date >= date { return }
+  kept = Dated { date, source: record.source }
+}
