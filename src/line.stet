@@ -1,0 +1,150 @@
+// Decides what became of an order's line, once the supplier's answers are in pieces.
+
+import time
+import ./order { OrderLine, Pieces, PiecesPerUnit }
+import ./price { PriceChange, UnitPrice }
+import ./refusal { Refusal }
+import ./segments { Segment }
+
+pub type Status =
+  // Just what was ordered is confirmed, on time and at its price.
+  | accepted
+  | rejected
+  | substituted
+  | repriced
+  | delayed
+  // The reply says nothing about some of the pieces.
+  | unanswered
+  // The reply answers for more pieces than were ordered.
+  | excess
+
+pub data LineReport {
+  number: Int,
+  // The first of the findings, or accepted if there are none.
+  status: Status,
+  // Each status but accepted that holds for any of the pieces, in the order that they're declared.
+  findings: List<Status>,
+  // Whether the pieces come on more than one date.
+  is_split: Bool,
+  quantities: Quantities,
+  ordered_price: UnitPrice,
+  portions: List<Portion>,
+  // The segments that this report rests on, in the reply's order.
+  segments: List<Segment>,
+}
+
+// All in pieces. confirmed + delayed + rejected + unanswered = ordered + excess.
+pub data Quantities {
+  ordered: Pieces,
+  confirmed: Pieces,
+  delayed: Pieces,
+  rejected: Pieces,
+  unanswered: Pieces,
+  excess: Pieces,
+}
+
+// Pieces that the supplier answered for together.
+pub data Portion {
+  pieces: Pieces,
+  outcome: Outcome,
+  // What the supplier will send, or none if it rejects them.
+  delivery: Delivery?,
+  // The position of the segment that gives the answer.
+  segment: Int,
+}
+
+pub type Outcome = confirmed | delayed | rejected
+
+pub data Delivery {
+  part: Text,
+  // None if it's put off with no new date.
+  date: time.Date?,
+  price: UnitPrice,
+  price_change: PriceChange,
+}
+
+// An answer in pieces, before it's compared with the order. A rejection has no terms.
+pub data Offer { pieces: Pieces, terms: Terms?, segment: Int }
+pub data Terms { part: Text, date: time.Date?, price: UnitPrice }
+
+pub fn report(
+  line: OrderLine,
+  pack_size: PiecesPerUnit,
+  offers: [Offer],
+  take segments: List<Segment>,
+) -> LineReport {
+  ordered_price = UnitPrice { amount: line.price, pieces: pack_size }
+  portions =
+    offers.filter(offer => offer.pieces > 0).map(offer => judge(offer, line.due, ordered_price))
+  quantities = tally(line.quantity * pack_size, portions)
+  findings = Status.all.filter(status => is_found(status, line, quantities, portions))
+  LineReport {
+    number: line.number,
+    status: findings.first() else :accepted,
+    findings,
+    is_split: is_split(portions),
+    quantities,
+    ordered_price,
+    portions,
+    segments,
+  }
+}
+
+// The supplier's figures decide, whatever code it gave them.
+fn judge(offer: Offer, due: time.Date, ordered_price: UnitPrice) -> Portion {
+  Offer { pieces, segment, .. } = offer
+  terms = offer.terms else return Portion { pieces, outcome: :rejected, delivery: none, segment }
+  outcome: Outcome = if terms.date is some(date) and date <= due { :confirmed } else { :delayed }
+  price_change = price.compare(ordered_price, terms.price)
+  delivery = Delivery { part: terms.part, date: terms.date, price: terms.price, price_change }
+  Portion { pieces, outcome, delivery, segment }
+}
+
+fn tally(ordered: Pieces, portions: [Portion]) -> Quantities {
+  var confirmed = 0, delayed = 0, rejected = 0
+  for portion in portions {
+    if Pieces.of(confirmed + delayed + rejected + portion.pieces) is none {
+      fail Refusal {
+        reason: :invalid_value,
+        segment: portion.segment,
+        message: "the line adds up to more than 10^18 pieces",
+      }
+    }
+
+    match portion.outcome {
+      :confirmed => confirmed += portion.pieces
+      :delayed => delayed += portion.pieces
+      :rejected => rejected += portion.pieces
+    }
+  }
+
+  answered = confirmed + delayed + rejected
+  Quantities {
+    ordered,
+    confirmed,
+    delayed,
+    rejected,
+    unanswered: max(ordered - answered, 0),
+    excess: max(answered - ordered, 0),
+  }
+}
+
+fn is_found(status: Status, line: OrderLine, quantities: Quantities, portions: [Portion]) -> Bool {
+  match status {
+    :accepted => false
+    :rejected => quantities.rejected > 0
+    :substituted =>
+      portions.any(portion => portion.delivery is some(delivery) and delivery.part != line.part)
+    :repriced => portions.any(
+      portion => portion.delivery is some(delivery) and delivery.price_change.is_repricing()
+    )
+    :delayed => quantities.delayed > 0
+    :unanswered => quantities.unanswered > 0
+    :excess => quantities.excess > 0
+  }
+}
+
+fn is_split(portions: [Portion]) -> Bool {
+  deliveries = portions.filter_map(portion => portion.delivery)
+  deliveries.any(delivery => delivery.date != deliveries[0].date)
+}
