@@ -11,6 +11,8 @@ pub type Reason =
   | unsupported
   // It's about another order, other parties, another currency or a line that wasn't ordered.
   | wrong_order
+  // It uses a unit whose size is unknown. It may be read again with more pack sizes.
+  | unknown_pack
 
 pub data Refusal {
   reason: Reason,

@@ -1,0 +1,121 @@
+// Turns a supplier's answers into pieces, and fills in what each one leaves to its PO1 or the
+// order.
+
+import time
+import ./acknowledgment { Amount, Answer, Code, Dates, Item }
+import ./line { Offer, Terms }
+import ./order { OrderLine, Packs, Pieces, PiecesPerUnit, fixed_size }
+import ./price { UnitPrice }
+import ./refusal { Reason, Refusal }
+import ./segments { Fraction, Segment }
+
+// One PO1, and all that its answers are read against.
+pub data Context {
+  item: read Item,
+  line: read OrderLine,
+  packs: read Packs,
+  heading_dates: read Dates,
+}
+
+pub fn Context.offers(self, blanket: Code?) -> List<Offer> {
+  if @item.answers.is_empty() and blanket is some(code) {
+    return [
+      @offer(Answer { source: @item.source, code, amount: none, part: none, dates: Dates {} }),
+    ]
+  }
+
+  @item.answers.map(answer => @offer(answer))
+}
+
+fn Context.offer(self, answer: Answer) -> Offer {
+  amount = @amount_of(answer)
+  segment = answer.source.position
+
+  // A rejection may suggest another part, but it counts the one that it rejects.
+  if answer.code == :reject {
+    return Offer { pieces: @pieces_in(amount, @part(), answer.source), terms: none, segment }
+  }
+
+  part = answer.part else @part()
+  if answer.code == :substitute and part == @line.part {
+    fail refusal(:invalid_value, answer.source, "the substitute isn't named")
+  }
+
+  pieces = @pieces_in(amount, part, answer.source)
+  terms = Terms { part, date: @date_of(answer), price: @price_of(answer, amount, part) }
+  Offer { pieces, terms, segment }
+}
+
+fn Context.part(self) -> Str { @item.part else @line.part }
+
+fn Context.amount_of(self, answer: Answer) -> Amount {
+  if answer.amount is some(amount) { return amount }
+  if @item.answers.size > 1 {
+    fail refusal(:invalid_value, answer.source, "each of several ACKs needs its quantity")
+  }
+
+  if @item.count is some(count) and @item.unit is some(unit) { return Amount { count, unit } }
+  Amount { count: Fraction(@line.quantity), unit: @line.unit }
+}
+
+fn Context.pieces_in(self, amount: Amount, part: Str, source: Segment) -> Pieces {
+  millionths = i128(amount.count.units) * @size_of(part, amount.unit, source)
+  if millionths % 1_000_000 != 0 {
+    count = amount.count.text().without_trailing_zeros()
+    fail refusal(
+      :invalid_value,
+      source,
+      "{count} {amount.unit} of {part} isn't a whole number of pieces",
+    )
+  }
+
+  Int(millionths / 1_000_000)
+}
+
+// The supplier knows best what's in its own box.
+fn Context.size_of(self, part: Str, unit: Str, source: Segment) -> PiecesPerUnit {
+  if fixed_size(unit) is some(size) { return size }
+  if @item.pack_size is some(size) and @item.unit == unit and part == @part() { return size }
+  @packs.size_of(part, unit)
+    else fail refusal(:unknown_pack, source, "there's no pack size for {unit} of {part}")
+}
+
+fn Context.price_of(self, answer: Answer, amount: Amount, part: Str) -> UnitPrice {
+  quote = @item.quote else {
+    if answer.code == :reprice {
+      fail refusal(:invalid_value, answer.source, "the new price isn't given")
+    }
+
+    return UnitPrice { amount: @line.price, pieces: @packs.ordered_size(@line) }
+  }
+
+  pieces = match quote.per {
+    :pieces(count) => count
+
+    // If boxes of a substitute are sent at a price for each box, those are the boxes that it buys.
+    :unit(unit) => @size_of(if unit == amount.unit { part } else { @part() }, unit, @item.source)
+  }
+
+  UnitPrice { amount: quote.price, pieces }
+}
+
+// Returns none if the pieces are put off with no new date.
+fn Context.date_of(self, answer: Answer) -> time.Date? {
+  promised = (answer.dates.promised else @item.dates.promised else @heading_dates.promised)?.date
+  requested =
+    (answer.dates.requested else @item.dates.requested else @heading_dates.requested)?.date
+
+  // A supplier may move the requested date, in place of saying that it's late.
+  var date = promised else @line.due
+  if requested is some(moved) and moved > @line.due and moved > date { date = moved }
+
+  // A date that's meant for other pieces, or just echoes the order, doesn't put a backorder on
+  // time.
+  is_put_off = answer.code is :backorder | :reschedule
+  if is_put_off and answer.dates.promised is none and date <= @line.due { return none }
+  date
+}
+
+fn refusal(reason: Reason, source: Segment, message: Str) -> Refusal {
+  Refusal { reason, segment: source.position, message }
+}
