@@ -1,6 +1,9 @@
 // Writes X12-style purchase orders, and reads suppliers' acknowledgments against them.
 
+import ./src/acknowledgment
+import ./src/line { LineReport }
 import ./src/order { InvalidOrder, Order, PackSize, Packs }
+import ./src/reconcile { reconcile }
 import ./src/refusal { Refusal }
 import ./src/reply { Reply }
 import ./src/writer { Transmission }
@@ -8,11 +11,20 @@ import ./src/writer { Transmission }
 // Returns the interchange to send to the supplier.
 export fn write_order(order: Order, pack_sizes: [PackSize], transmission: Transmission) -> Text
     fails InvalidOrder {
-  order.check()
-  writer.write(order, Packs(pack_sizes), transmission)
+  packs = Packs(pack_sizes)
+  order.check(packs)
+  writer.write(order, packs, transmission)
 }
 
 // Returns the numbers of the orders that a reply acknowledges, so that the caller can fetch them.
 export fn acknowledged_orders(reply: [u8]) -> List<Text> fails Refusal {
   Reply(reply).order_numbers()
+}
+
+// Returns a report for each of the order's lines, in the order's sequence.
+export fn read_acknowledgment(order: Order, pack_sizes: [PackSize], reply: [u8]) -> List<LineReport>
+    fails InvalidOrder | Refusal {
+  packs = Packs(pack_sizes)
+  order.check(packs)
+  reconcile(order, packs, acknowledgment.read(Reply(reply).acknowledgment_of(order)))
 }

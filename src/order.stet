@@ -56,7 +56,7 @@ fn is_identifier(text: Str) -> Bool {
 
 fn is_code(text: Str) -> Bool { text.bytes.all(byte => byte is 'A'..='Z' | '0'..='9') }
 
-pub fn Order.check(self) {
+pub fn Order.check(self, packs: Packs) {
   if @lines.is_empty() {
     fail InvalidOrder { message: "order {@number} has no lines" }
   }
@@ -68,6 +68,7 @@ pub fn Order.check(self) {
     }
 
     numbers.add(line.number)
+    _ = packs.ordered_size(line)
   }
 }
 

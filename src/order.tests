@@ -1,9 +1,12 @@
 import ./samples { bolts, nuts, order_of, pack_sizes }
 
 test "an order needs lines, each with a number of its own" {
-  expect order_of([bolts(), nuts()]).check() succeeds
-  expect order_of([]).check() fails InvalidOrder { message: "order PO-1001 has no lines" }
-  expect order_of([bolts(), nuts(), bolts()]).check() fails InvalidOrder {
+  expect order_of([bolts(), nuts()]).check(Packs(pack_sizes)) succeeds
+  expect order_of([]).check(Packs(pack_sizes)) fails InvalidOrder {
+    message: "order PO-1001 has no lines",
+  }
+
+  expect order_of([bolts(), nuts(), bolts()]).check(Packs(pack_sizes)) fails InvalidOrder {
     message: "order PO-1001 has line 1 twice",
   }
 }

@@ -1,0 +1,111 @@
+import ./src/line { Quantities, Status }
+import ./src/samples { bolts, date, interchange, nuts, order_of, pack_sizes }
+
+// Line 1 is ten boxes of 100 bolts at 12.50, and line 2 is 500 nuts at 0.04.
+fn read(reply: Str) -> List<LineReport> {
+  read_acknowledgment(order_of([bolts(), nuts()]), pack_sizes, reply)
+}
+
+fn read_set(kind: Str, body: Str) -> List<LineReport> {
+  read(interchange([("855", "BAK*00*{kind}*PO-1001~{body}")]))
+}
+
+fn statuses(kind: Str, body: Str) -> List<Status> { read_set(kind, body).map(line => line.status) }
+
+fn evidence(line: LineReport) -> List<Text> { line.segments.map(segment => segment.text) }
+
+const full_reply = """
+  ISA|00|          |00|          |ZZ|ACME           |ZZ|PARTSCO        |270108|1015|U|00401|000000007|0|P|^!
+  GS|PR|ACME|PARTSCO|20270108|1015|7|X|004010!
+  ST|855|0001!
+  BAK|00|AC|PO-1001|20270107!
+  CUR|SE|USD!
+  PO1|2|5|BG|4|HP|VP|NUT-M8!
+  PO4|100!
+  ACK|IA|5|BG!
+  PO1|1|1000|EA|0.125||VP|BOLT-M8!
+  ACK|IA|600|EA|067|20270201!
+  ACK|IB|4|BX!
+  DTM|067|20270301!
+  CTT|2!
+  SE|12|0001!
+  GE|1|7!
+  IEA|1|000000007!
+  """
+
+test "boxes confirmed by the piece, in two deliveries" {
+  expect acknowledged_orders(full_reply) == ["PO-1001"]
+  [bolt_line, nut_line] = read(full_reply) else panic("the order has two lines")
+  expect bolt_line.findings == [:delayed] and bolt_line.is_split
+  expect bolt_line.quantities == Quantities {
+    ordered: 1000,
+    confirmed: 600,
+    delayed: 400,
+    rejected: 0,
+    unanswered: 0,
+    excess: 0,
+  }
+
+  expect bolt_line.portions.map(portion => portion.segment) == [10, 11]
+  expect bolt_line.portions[1].delivery?.date == date("2027-03-01")
+  expect evidence(bolt_line) == [
+    "PO1|1|1000|EA|0.125||VP|BOLT-M8", "ACK|IA|600|EA|067|20270201", "ACK|IB|4|BX",
+    "DTM|067|20270301",
+  ]
+  expect nut_line.status == :accepted
+}
+
+test statuses {
+  // The figures decide, and not the supplier's code.
+  "AC", "PO1*1*1000*EA*0.125~ACK*IP~"     => [:accepted, :unanswered]
+  "AC", "PO1*1*1000*EA*0.135~ACK*IA~"     => [:repriced, :unanswered]
+  "AC", "PO1*1*10*BX*12.5~PO4*80~ACK*IA~" => [:repriced, :unanswered]
+  "AC", "PO1*1*1000*BX*12.5~ACK*IA~"      => [:excess, :unanswered]
+  "AC", "PO1*1*10*EA~ACK*IA~"             => [:unanswered, :unanswered]
+  "AC", "PO1*2*****VP*NUT-M8-ZN~ACK*IA~"  => [:unanswered, :substituted]
+
+  // BAK answers for the lines that have no ACK.
+  "AK", ""                                => [:unanswered, :unanswered]
+  "AC", "PO1*1*10*BX~"                    => [:unanswered, :unanswered]
+  "AT", ""                                => [:accepted, :accepted]
+  "AT", "DTM*067*20270210~"               => [:delayed, :accepted]
+  "AT", "PO1*1*10*BX*13~"                 => [:repriced, :accepted]
+  "AE", "PO1*2~ACK*IR~"                   => [:accepted, :rejected]
+  "RJ", ""                                => [:rejected, :rejected]
+}
+
+test "a line may be answered by several PO1s, each with its own price" {
+  line = read_set("AC", "PO1*1*6*BX*12.5~ACK*IA~PO1*2~ACK*IA~PO1*1*400*EA*0.15~ACK*IA~")[0]
+  expect line.findings == [:repriced]
+  expect line.portions.map(portion => portion.delivery?.price_change) == [:same, :higher]
+  expect line.segments.map(segment => segment.position) == [5, 6, 9, 10]
+}
+
+test "a line that the heading answers for is supported by the heading" {
+  expect evidence(read_set("AT", "DTM*067*20270210~")[0])
+    == ["BAK*00*AT*PO-1001", "DTM*067*20270210"]
+}
+
+test "another currency, or a line that wasn't ordered, is refused" {
+  expect read_set("AT", each("CUR*SE*EUR~", "PO1*3*1*EA~")) fails Refusal {
+    reason: :wrong_order,
+    segment: 5,
+    ..,
+  }
+}
+
+test "a reply with a wrong count gives no lines and no order numbers" {
+  (right, wrong) =
+    each(("CTT|2", "CTT|1"), ("SE|12", "SE|11"), ("GE|1", "GE|2"), ("IEA|1", "IEA|0"))
+  expect read(full_reply.replace(right, wrong)) fails Refusal { reason: :wrong_count, .. }
+  expect acknowledged_orders(full_reply.replace(right, wrong)) fails Refusal {
+    reason: :wrong_count,
+    ..,
+  }
+}
+
+test "the caller's own mistake isn't blamed on the reply" {
+  reply = interchange([("855", "BAK*00*AT*PO-1001~")])
+  expect read_acknowledgment(order_of([bolts()]), [], reply) fails InvalidOrder { .. }
+  expect read_acknowledgment(order_of([nuts(), nuts()]), [], reply) fails InvalidOrder { .. }
+}
