@@ -14,7 +14,8 @@ import (
 	"stet/poack"
 )
 
-const usage = `usage: buyer write ORDER.json CONTROL-NUMBER`
+const usage = `usage: buyer write ORDER.json CONTROL-NUMBER
+       buyer read ORDER.json REPLY.edi`
 
 // storedOrder is what the service keeps of an order.
 type storedOrder struct {
@@ -30,14 +31,17 @@ func main() {
 }
 
 func run(args []string, now time.Time, out io.Writer) error {
-	if len(args) != 3 || args[0] != "write" {
+	if len(args) != 3 || (args[0] != "write" && args[0] != "read") {
 		return errors.New(usage)
 	}
 	stored, err := load(args[1])
 	if err != nil {
 		return err
 	}
-	return write(stored, args[2], now, out)
+	if args[0] == "write" {
+		return write(stored, args[2], now, out)
+	}
+	return read(stored, args[2], out)
 }
 
 func load(path string) (storedOrder, error) {
@@ -69,4 +73,24 @@ func write(stored storedOrder, controlNumber string, now time.Time, out io.Write
 	}
 	_, err = io.WriteString(out, text)
 	return err
+}
+
+func read(stored storedOrder, path string, out io.Writer) error {
+	reply, err := os.ReadFile(path)
+	if err != nil {
+		return err
+	}
+	lines, err := poack.ReadAcknowledgment(stored.Order, stored.PackSizes, reply)
+	var refusal poack.Refusal
+	if errors.As(err, &refusal) {
+		return fmt.Errorf("reply refused (%s): %w", refusal.Reason, err)
+	} else if err != nil {
+		return err
+	}
+	for _, line := range lines {
+		if _, err := io.WriteString(out, describeLine(line)); err != nil {
+			return err
+		}
+	}
+	return nil
 }
