@@ -6,6 +6,7 @@ import ./src/order { InvalidOrder, Order, PackSize, Packs }
 import ./src/reconcile { reconcile }
 import ./src/refusal { Refusal }
 import ./src/reply { Reply }
+import ./src/rules { follows_rules }
 import ./src/writer { Transmission }
 
 // Returns the interchange to send to the supplier.
@@ -18,12 +19,22 @@ export fn write_order(order: Order, pack_sizes: [PackSize], transmission: Transm
 
 // Returns the numbers of the orders that a reply acknowledges, so that the caller can fetch them.
 export fn acknowledged_orders(reply: [u8]) -> List<Text> fails Refusal {
+  claim if succeeds { Reply.new(reply) returned _ }
+
   Reply(reply).order_numbers()
 }
 
 // Returns a report for each of the order's lines, in the order's sequence.
 export fn read_acknowledgment(order: Order, pack_sizes: [PackSize], reply: [u8]) -> List<LineReport>
     fails InvalidOrder | Refusal {
+  claim if succeeds {
+    result.size == order.lines.size
+      and every at in 0..result.size { follows_rules(result[at], order.lines[at]) }
+  }
+
+  // A Reply's counts are right.
+  claim if succeeds { Reply.new(reply) returned _ }
+
   packs = Packs(pack_sizes)
   order.check(packs)
   reconcile(order, packs, acknowledgment.read(Reply(reply).acknowledgment_of(order)))

@@ -4,6 +4,7 @@ import time
 import ./order { OrderLine, Pieces, PiecesPerUnit }
 import ./price { PriceChange, UnitPrice }
 import ./refusal { Refusal }
+import ./rules { adds_up, costs_within, follows_rules, pieces_that_are }
 import ./segments { Segment }
 
 pub type Status =
@@ -73,11 +74,32 @@ pub fn report(
   offers: [Offer],
   take segments: List<Segment>,
 ) -> LineReport {
+  claim if succeeds {
+    follows_rules(result, line) and result.ordered_price.pieces == pack_size
+  }
+
   ordered_price = UnitPrice { amount: line.price, pieces: pack_size }
   portions =
     offers.filter(offer => offer.pieces > 0).map(offer => judge(offer, line.due, ordered_price))
   quantities = tally(line.quantity * pack_size, portions)
   findings = Status.all.filter(status => is_found(status, line, quantities, portions))
+
+  // If every portion is confirmed, no pieces are delayed or rejected.
+  prove every portion in portions { is_judged_rightly(portion, line.due, ordered_price) }
+  prove if (every portion in portions { portion.outcome == :confirmed }) {
+    quantities.delayed == 0 and quantities.rejected == 0
+  }
+
+  // If none are, every portion is confirmed, since none is empty.
+  prove every portion in portions { portion.pieces > 0 }
+  prove if quantities.delayed == 0 and quantities.rejected == 0 {
+    every portion in portions { portion.outcome == :confirmed }
+  }
+
+  prove every status: Status {
+    findings.has(status) == is_found(status, line, quantities, portions)
+  }
+
   LineReport {
     number: line.number,
     status: findings.first() else :accepted,
@@ -92,6 +114,8 @@ pub fn report(
 
 // The supplier's figures decide, whatever code it gave them.
 fn judge(offer: Offer, due: time.Date, ordered_price: UnitPrice) -> Portion {
+  claim is_judged_rightly(result, due, ordered_price) and result.pieces == offer.pieces
+
   Offer { pieces, segment, .. } = offer
   terms = offer.terms else return Portion { pieces, outcome: :rejected, delivery: none, segment }
   outcome: Outcome = if terms.date is some(date) and date <= due { :confirmed } else { :delayed }
@@ -100,9 +124,29 @@ fn judge(offer: Offer, due: time.Date, ordered_price: UnitPrice) -> Portion {
   Portion { pieces, outcome, delivery, segment }
 }
 
+spec fn is_judged_rightly(portion: Portion, due: time.Date, ordered_price: UnitPrice) -> Bool {
+  delivery = portion.delivery else return portion.outcome == :rejected
+  is_on_time = delivery.date is some(date) and date <= due
+  portion.outcome == (if is_on_time { :confirmed } else { :delayed })
+    and if delivery.price_change.is_repricing() {
+      not costs_within(0, portion, ordered_price)
+    } else {
+      costs_within(1, portion, ordered_price)
+    }
+}
+
 fn tally(ordered: Pieces, portions: [Portion]) -> Quantities {
+  claim succeeds == (portions.sum(portion => portion.pieces) <= 1_000_000_000_000_000_000)
+  claim if succeeds { result.ordered == ordered and adds_up(result, portions) }
+
   var confirmed = 0, delayed = 0, rejected = 0
-  for portion in portions {
+  for at, portion in portions {
+    invariant confirmed + delayed + rejected == portions[..at].sum(done => done.pieces)
+    invariant confirmed + delayed + rejected <= 1_000_000_000_000_000_000
+    invariant confirmed == pieces_that_are(:confirmed, portions[..at])
+    invariant delayed == pieces_that_are(:delayed, portions[..at])
+    invariant rejected == pieces_that_are(:rejected, portions[..at])
+
     if Pieces.of(confirmed + delayed + rejected + portion.pieces) is none {
       fail Refusal {
         reason: :invalid_value,

@@ -5,9 +5,15 @@ import ./line { LineReport, Offer }
 import ./offers { Context }
 import ./order { Order, OrderLine, Packs }
 import ./refusal { Refusal }
+import ./rules { follows_rules }
 import ./segments { Segment }
 
 pub fn reconcile(order: Order, packs: Packs, acknowledgment: Acknowledgment) -> List<LineReport> {
+  claim if succeeds {
+    result.size == order.lines.size
+      and every at in 0..result.size { follows_rules(result[at], order.lines[at]) }
+  }
+
   check_is_for(order, acknowledgment)
   items_by_line = acknowledgment.items.group_by(item => item.line_number)
 
@@ -62,11 +68,10 @@ fn gather_offers(
   acknowledgment: Acknowledgment,
   items: [Item],
 ) -> List<Offer> {
-  items.flat_map(
-    item => Context { item, line: ordered, packs, heading_dates: acknowledgment.dates }.offers(
-      acknowledgment.blanket
-    )
-  )
+  items.flat_map(item => {
+    context = Context { item, line: ordered, packs, heading_dates: acknowledgment.dates }
+    context.offers(acknowledgment.blanket)
+  })
 }
 
 fn supporting_segments(acknowledgment: Acknowledgment, items: [Item]) -> List<Segment> {

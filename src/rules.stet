@@ -1,0 +1,73 @@
+// What must be true of every line's report. These are written from the buyer's side, and call none
+// of the code that makes a report.
+
+import ./line { LineReport, Outcome, Portion, Quantities }
+import ./order { OrderLine }
+import ./price { UnitPrice }
+
+pub spec fn follows_rules(report: LineReport, line: OrderLine) -> Bool {
+  is_for(report, line)
+    and adds_up(report.quantities, report.portions)
+    and is_priced_fairly(report)
+    and is_accepted_rightly(report, line)
+}
+
+pub spec fn is_for(report: LineReport, line: OrderLine) -> Bool {
+  report.number == line.number
+    and report.ordered_price.amount == line.price
+    and report.quantities.ordered == line.quantity * report.ordered_price.pieces
+}
+
+pub spec fn adds_up(total: Quantities, portions: [Portion]) -> Bool {
+  total.confirmed + total.delayed + total.rejected + total.unanswered
+      == total.ordered + total.excess
+    // The sum would also hold if both of these were inflated, or if portions were left out of it.
+    and (total.unanswered == 0 or total.excess == 0)
+    and total.confirmed == pieces_that_are(:confirmed, portions)
+    and total.delayed == pieces_that_are(:delayed, portions)
+    and total.rejected == pieces_that_are(:rejected, portions)
+}
+
+pub spec fn pieces_that_are(outcome: Outcome, portions: [Portion]) -> Int {
+  portions.sum(portion => if portion.outcome == outcome { portion.pieces } else { 0 })
+}
+
+// It's only repriced if some piece's cost has changed, and always is if one has by over 1%.
+pub spec fn is_priced_fairly(report: LineReport) -> Bool {
+  if report.status == :repriced or report.findings.has(:repriced) {
+    report.findings.has(:repriced)
+      and any portion in report.portions { not costs_within(0, portion, report.ordered_price) }
+  } else {
+    every portion in report.portions { costs_within(1, portion, report.ordered_price) }
+  }
+}
+
+// It's only accepted if it's as ordered, give or take rounding, and always is if it's exactly so.
+pub spec fn is_accepted_rightly(report: LineReport, line: OrderLine) -> Bool {
+  if report.status == :accepted {
+    is_as_ordered(1, report, line)
+  } else {
+    not is_as_ordered(0, report, line)
+  }
+}
+
+spec fn is_as_ordered(percent: Int, report: LineReport, line: OrderLine) -> Bool {
+  report.quantities.confirmed == report.quantities.ordered and every portion in report.portions {
+    is_right_part_on_time(portion, line) and costs_within(percent, portion, report.ordered_price)
+  }
+}
+
+pub spec fn is_right_part_on_time(portion: Portion, line: OrderLine) -> Bool {
+  portion.delivery is some(delivery)
+    and delivery.part == line.part
+    and delivery.date is some(date)
+    and date <= line.due
+}
+
+// Rejected pieces aren't billed.
+pub spec fn costs_within(percent: Int, portion: Portion, ordered: UnitPrice) -> Bool {
+  delivery = portion.delivery else return true
+  before = ordered.amount.units * delivery.price.pieces
+  after = delivery.price.amount.units * ordered.pieces
+  (100 - percent) * before <= 100 * after <= (100 + percent) * before
+}
