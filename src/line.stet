@@ -4,7 +4,7 @@ import time
 import ./order { OrderLine, Pieces, PiecesPerUnit }
 import ./price { PriceChange, UnitPrice }
 import ./refusal { Refusal }
-import ./rules { adds_up, costs_within, follows_rules, pieces_that_are }
+import ./rules { adds_up, costs_within, follows_rules }
 import ./segments { Segment }
 
 pub type Status =
@@ -143,9 +143,6 @@ fn tally(ordered: Pieces, portions: [Portion]) -> Quantities {
   for at, portion in portions {
     invariant confirmed + delayed + rejected == portions[..at].sum(done => done.pieces)
     invariant confirmed + delayed + rejected <= 1_000_000_000_000_000_000
-    invariant confirmed == pieces_that_are(:confirmed, portions[..at])
-    invariant delayed == pieces_that_are(:delayed, portions[..at])
-    invariant rejected == pieces_that_are(:rejected, portions[..at])
 
     if Pieces.of(confirmed + delayed + rejected + portion.pieces) is none {
       fail Refusal {

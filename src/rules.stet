@@ -12,7 +12,7 @@ pub spec fn follows_rules(report: LineReport, line: OrderLine) -> Bool {
     and is_accepted_rightly(report, line)
 }
 
-pub spec fn is_for(report: LineReport, line: OrderLine) -> Bool {
+spec fn is_for(report: LineReport, line: OrderLine) -> Bool {
   report.number == line.number
     and report.ordered_price.amount == line.price
     and report.quantities.ordered == line.quantity * report.ordered_price.pieces
@@ -28,12 +28,12 @@ pub spec fn adds_up(total: Quantities, portions: [Portion]) -> Bool {
     and total.rejected == pieces_that_are(:rejected, portions)
 }
 
-pub spec fn pieces_that_are(outcome: Outcome, portions: [Portion]) -> Int {
+spec fn pieces_that_are(outcome: Outcome, portions: [Portion]) -> Int {
   portions.sum(portion => if portion.outcome == outcome { portion.pieces } else { 0 })
 }
 
 // It's only repriced if some piece's cost has changed, and always is if one has by over 1%.
-pub spec fn is_priced_fairly(report: LineReport) -> Bool {
+spec fn is_priced_fairly(report: LineReport) -> Bool {
   if report.status == :repriced or report.findings.has(:repriced) {
     report.findings.has(:repriced)
       and any portion in report.portions { not costs_within(0, portion, report.ordered_price) }
@@ -43,7 +43,7 @@ pub spec fn is_priced_fairly(report: LineReport) -> Bool {
 }
 
 // It's only accepted if it's as ordered, give or take rounding, and always is if it's exactly so.
-pub spec fn is_accepted_rightly(report: LineReport, line: OrderLine) -> Bool {
+spec fn is_accepted_rightly(report: LineReport, line: OrderLine) -> Bool {
   if report.status == :accepted {
     is_as_ordered(1, report, line)
   } else {
@@ -57,7 +57,7 @@ spec fn is_as_ordered(percent: Int, report: LineReport, line: OrderLine) -> Bool
   }
 }
 
-pub spec fn is_right_part_on_time(portion: Portion, line: OrderLine) -> Bool {
+spec fn is_right_part_on_time(portion: Portion, line: OrderLine) -> Bool {
   portion.delivery is some(delivery)
     and delivery.part == line.part
     and delivery.date is some(date)
