@@ -10,7 +10,8 @@
   too much of, would mislead as "accepted". We add the statuses `unanswered` and `excess`.
 - **What is a line that fits several?** It lists them all. Its one `status` is the first of rejected,
   substituted, repriced, delayed, unanswered and excess that holds for any of its pieces.
-- **Which dialect?** The spec gives none. Ours is a subset of X12 4010's 850 and 855.
+- **Which dialect?** The spec gives none. Ours is a subset of X12 4010's 850 and 855. No real
+  supplier has been tried against it.
 
 ## Rules that must always hold
 1. No piece goes missing. For every line, the confirmed, delayed, rejected and unanswered quantities
@@ -20,3 +21,41 @@
 4. A reply whose envelope counts are wrong is refused whole.
 5. "Accepted" means that I get just what I ordered: that part, that many, on time, at that price.
 6. Nothing in an order's text can break out of its element and change what the supplier reads.
+
+## Other rules
+### Orders
+- An order needs at least one line, line numbers that differ, and a pack size for each unit but EA
+  and PC (1) and DZ (12). Pack sizes that disagree are refused.
+- Its text is printable ASCII, within X12's lengths. A quantity has at most 12 digits, a pack size 6,
+  and a price 9 before the point and 9 after it.
+- It's written with `*`, `>` and `~`, and a segment on each line. A delimiter that's in its text
+  gives way to `|`, `:` or `!`, and then to a control character.
+
+### Replies
+- A reply has to be from the order's supplier to its buyer, and marked as production and not test.
+- Sets other than 855 have their envelopes checked, and are otherwise skipped.
+- It's refused if it acknowledges the order twice, or has a line that wasn't ordered.
+- It's refused if BAK rejects the order and an ACK doesn't, if IP comes with no price, or if IS names
+  no other part.
+- Each reply is read on its own. A later one isn't merged with an earlier one.
+- Control numbers are compared as numbers. CTT's hash total isn't checked.
+- Spaces around elements and segments are ignored. Bytes that aren't UTF-8 are reported as U+FFFD.
+
+### Lines
+- The supplier's figures decide, and not its code. IA with a later date is delayed, and IP with the
+  same price isn't repriced. A lower price is repriced too.
+- A line may have several PO1s, and their answers add up.
+- A lone ACK with no quantity answers for its PO1's quantity, or else for the whole line. So does BAK,
+  where there's no ACK. An ACK for 0 pieces answers for nothing.
+- A quantity may have up to 6 places, but has to come to whole pieces. A line's total may be at most
+  10^18 pieces.
+- The supplier's PO4 outranks our pack size, except for EA, PC and DZ. A unit of unknown size refuses
+  the reply.
+- A substitute is counted in its own packs. If its ACK has the PO1's unit, the PO1's price is for one
+  of those packs.
+- With no price in the reply, a piece costs what was ordered. Rejected pieces have no price or part.
+- An ACK's date outranks its PO1's, which outranks the heading's, and of several the latest counts.
+  With none, it's the order's due date. A shipping date is taken as the delivery date.
+- A requested date (002) counts only if it's later than both the due date and any promised date.
+- Pieces that are put off are delayed with no date, unless their ACK has a promised date or they
+  inherit a late one. If the ACK's date is on time, they're confirmed.
