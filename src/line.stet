@@ -78,6 +78,11 @@ pub fn report(
     follows_rules(result, line) and result.ordered_price.pieces == pack_size
   }
 
+  // No answer is dropped, or counted twice.
+  claim if succeeds {
+    result.portions.sum(portion => portion.pieces) == offers.sum(offer => offer.pieces)
+  }
+
   ordered_price = UnitPrice { amount: line.price, pieces: pack_size }
   portions =
     offers.filter(offer => offer.pieces > 0).map(offer => judge(offer, line.due, ordered_price))

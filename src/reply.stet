@@ -11,6 +11,8 @@ pub type Reply { records: List<Record>, acknowledgments: List<TransactionSet> }
 
 // Sets of other kinds, such as a 997 receipt, only have their envelopes checked.
 pub fn Reply.new(bytes: [u8]) -> Reply {
+  claim if succeeds { result.records == segments.split(bytes) }
+
   records = segments.split(bytes)
   acknowledgments = envelope.open(records).filter(set => records[set.start].element(1) == "855")
 
