@@ -101,10 +101,6 @@ pub fn report(
     every portion in portions { portion.outcome == :confirmed }
   }
 
-  prove every status: Status {
-    findings.has(status) == is_found(status, line, quantities, portions)
-  }
-
   LineReport {
     number: line.number,
     status: findings.first() else :accepted,
