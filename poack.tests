@@ -86,6 +86,73 @@ test "a line that the heading answers for is supported by the heading" {
     == ["BAK*00*AT*PO-1001", "DTM*067*20270210"]
 }
 
+// Gives line 1's findings, and then each portion with the segment that it points at. BAK is 4.
+fn account(kind: Str, body: Str) -> Text {
+  line = read_set(kind, body)[0]
+  portions =
+    line.portions.map(portion => "{portion.pieces} {portion.outcome.name} at {portion.segment}")
+  "{line.findings.map(finding => finding.name).join(" ")}: {portions.join(", ")}"
+}
+
+test "a rejection for 0 rejects the line" {
+  body = each(
+    "PO1*1*10*BX*12.5~ACK*IR*0*BX~",
+    "PO1*1*0*BX~ACK*IR~",
+    "PO1*1*10*BX*12.5~ACK*IR*0*BX~ACK*IR*0*BX~",
+  )
+  expect account("AC", body) == "rejected: 1000 rejected at 6"
+  expect statuses("AC", body) == [:rejected, :unanswered]
+}
+
+test "a rejection for 0 leaves the other answers their pieces" {
+  body = "PO1*1*9*BX*12.5~ACK*ID*0*EA~ACK*IA*500*EA~PO1*1*1*BX~ACK*IB*1*BX*067*20270301~"
+  expect account("AC", body)
+    == "rejected delayed: 500 confirmed at 7, 100 delayed at 9, 400 rejected at 6"
+  expect read_set("AC", body)[0].is_split
+  expect account("AE", "PO1*1*0*BX~ACK*IR~PO1*1*3*BX~")
+    == "rejected: 300 confirmed at 7, 700 rejected at 6"
+}
+
+test "a rejection for 0 adds nothing to a line that's answered in full" {
+  expect account("AC", "PO1*1*10*BX*12.5~ACK*IA*10*BX~ACK*IR*0*BX~") == ": 1000 confirmed at 6"
+
+  over = "PO1*1*10*BX*12.5~ACK*IA*12*BX~ACK*IR*0*BX~"
+  expect account("AC", over) == "excess: 1200 confirmed at 6"
+  expect read_set("AC", over)[0].quantities.excess == 200
+}
+
+test "other ACKs answer for just their own quantity" {
+  expect account("AC", "PO1*1*10*BX*12.5~ACK*IR*4*BX~") == "rejected unanswered: 400 rejected at 6"
+  expect account("AC", "PO1*1*10*BX*12.5~ACK*IA*0*BX~") == "unanswered: "
+}
+
+test "a rejected order has just its ordered pieces rejected, whatever its PO1s count" {
+  body = each("PO1*1*0*BX~", "PO1*1*4*BX~", "PO1*1*10*BX~", "PO1*1*12*BX~", "PO1*1~PO1*1~", "")
+  expect account(each("RD", "RJ"), body) == "rejected: 1000 rejected at 4"
+}
+
+test "a rejected order's BAK rejects what its ACKs leave, and then supports the line" {
+  (body, expected, supporting) = each(
+    ("PO1*1*10*BX~ACK*IR*4*BX~", "rejected: 400 rejected at 6, 600 rejected at 4", "[4, 5, 6]"),
+    ("PO1*1~ACK*IR*4*BX~PO1*1~", "rejected: 400 rejected at 6, 600 rejected at 4", "[4, 5, 6, 7]"),
+    ("PO1*1*10*BX~ACK*IR*0*BX~", "rejected: 1000 rejected at 6", "[5, 6]"),
+    ("PO1*1*10*BX~ACK*IR*10*BX~", "rejected: 1000 rejected at 6", "[5, 6]"),
+  )
+  expect account("RD", body) == expected
+  expect "{read_set("RD", body)[0].segments.map(segment => segment.position)}" == supporting
+}
+
+test "a rejection doesn't excuse a quantity that can't be counted" {
+  expect read_set("RJ", each("PO1*1*1*PL~", "PO1*1~ACK*IR*0*PL~")) fails Refusal {
+    reason: :unknown_pack,
+    ..,
+  }
+
+  // Together these are more pieces than fit in 64 bits.
+  huge = "PO1*1*999999999999*PL~PO4*999999~ACK*IR~".repeat(10)
+  expect read_set("RJ", huge) fails Refusal { reason: :invalid_value, segment: 10, .. }
+}
+
 test "another currency, or a line that wasn't ordered, is refused" {
   expect read_set("AT", each("CUR*SE*EUR~", "PO1*3*1*EA~")) fails Refusal {
     reason: :wrong_order,
