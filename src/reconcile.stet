@@ -5,13 +5,17 @@ import ./line { LineReport, Offer }
 import ./offers { Context }
 import ./order { Order, OrderLine, Packs }
 import ./refusal { Refusal }
-import ./rules { follows_rules }
+import ./rules { follows_rules, heeds_rejections }
 import ./segments { Segment }
 
 pub fn reconcile(order: Order, packs: Packs, acknowledgment: Acknowledgment) -> List<LineReport> {
   claim if succeeds {
     result.size == order.lines.size
       and every at in 0..result.size { follows_rules(result[at], order.lines[at]) }
+  }
+
+  claim if succeeds {
+    every report in result { heeds_rejections(report, acknowledgment) }
   }
 
   check_is_for(order, acknowledgment)

@@ -1,6 +1,7 @@
 // What must be true of every line's report. These are written from the buyer's side, and call none
 // of the code that makes a report.
 
+import ./acknowledgment { Acknowledgment, Answer, Item }
 import ./line { LineReport, Outcome, Portion, Quantities }
 import ./order { OrderLine }
 import ./price { UnitPrice }
@@ -70,4 +71,23 @@ pub spec fn costs_within(percent: Int, portion: Portion, ordered: UnitPrice) -> 
   before = ordered.amount.units * delivery.price.pieces
   after = delivery.price.amount.units * ordered.pieces
   (100 - percent) * before <= 100 * after <= (100 + percent) * before
+}
+
+// The buyer is never left waiting for pieces that the supplier has turned down.
+pub spec fn heeds_rejections(report: LineReport, acknowledgment: Acknowledgment) -> Bool {
+  is_turned_down = acknowledgment.blanket == :reject or any item in acknowledgment.items {
+    item.line_number == report.number
+      and any answer in item.answers { is_rejection_for_zero(answer, item) }
+  }
+
+  not is_turned_down or (report.quantities.unanswered == 0 and not report.findings.has(:unanswered))
+}
+
+pub spec fn is_rejection_for_zero(answer: Answer, item: Item) -> Bool {
+  answer.code == :reject
+    and if answer.amount is some(amount) {
+      amount.count.units == 0
+    } else {
+      item.unit is not none and item.count is some(count) and count.units == 0
+    }
 }

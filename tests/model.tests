@@ -72,12 +72,14 @@ fn spoken(decision: Decision) -> Text {
 
 fn expected_quantities(decisions: [Decision]) -> Quantities {
   answered = decisions.sum(decision => decision.hundreds * 100)
+  left = if answered < 1000 { 1000 - answered } else { 0 }
+  refuses_the_rest = decisions.any(decision => decision.fate == :refused and decision.hundreds == 0)
   Quantities {
     ordered: 1000,
     confirmed: pieces_fated(decisions, [:early, :on_the_day]),
     delayed: pieces_fated(decisions, [:late, :undated]),
-    rejected: pieces_fated(decisions, [:refused]),
-    unanswered: if answered < 1000 { 1000 - answered } else { 0 },
+    rejected: pieces_fated(decisions, [:refused]) + if refuses_the_rest { left } else { 0 },
+    unanswered: if refuses_the_rest { 0 } else { left },
     excess: if answered > 1000 { answered - 1000 } else { 0 },
   }
 }
