@@ -21,6 +21,9 @@
 4. A reply whose envelope counts are wrong is refused whole.
 5. "Accepted" means that I get just what I ordered: that part, that many, on time, at that price.
 6. Nothing in an order's text can break out of its element and change what the supplier reads.
+7. Pieces that the supplier has turned down, by a rejection for 0 or by rejecting the order, never
+   show as unanswered.
+8. Such a rejection never takes pieces from another answer, and never makes an excess or adds to one.
 
 ## Other rules
 ### Orders
@@ -45,8 +48,14 @@
 - The supplier's figures decide, and not its code. IA with a later date is delayed, and IP with the
   same price isn't repriced. A lower price is repriced too.
 - A line may have several PO1s, and their answers add up.
-- A lone ACK with no quantity answers for its PO1's quantity, or else for the whole line. So does BAK,
-  where there's no ACK. An ACK for 0 pieces answers for nothing.
+- A lone ACK with no quantity answers for its PO1's quantity, or else for the whole line. So does a
+  BAK that accepts, where there's no ACK.
+- A rejecting ACK for 0, whether the 0 is its own or its PO1's, rejects all of the line's ordered
+  pieces that no other answer covers, wherever those answers are. A BAK that rejects the order does
+  the same for every line, whatever its PO1s count, though their quantities still have to be valid.
+- Those pieces, if there are any, are one portion after the line's others. It points at the line's
+  first rejecting ACK for 0, or else at the BAK, and that segment is among the supporting ones.
+- Any other ACK answers for just its quantity, so one for 0 answers for nothing.
 - A quantity may have up to 6 places, but has to come to whole pieces. A line's total may be at most
   10^18 pieces.
 - The supplier's PO4 outranks our pack size, except for EA, PC and DZ. A unit of unknown size refuses

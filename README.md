@@ -35,6 +35,9 @@ A report has the line's `Quantities` in pieces, the `Portions` that the supplier
 the supporting `Segments`. Its `Findings` list each of rejected, substituted, repriced, delayed,
 unanswered and excess that holds for any piece. Its `Status` is the first of those, or accepted.
 
+A rejection for 0, or of the whole order, rejects all of a line's ordered pieces that no other answer
+covers. They're the line's last portion.
+
 An error is a `Refusal` if the reply is at fault, with a reason and the segment's position. It's an
 `InvalidOrder` or `ErrInvalidArgument` if your own order is. `go doc -all stet/poack`, in hosts/go,
 gives every field and its range. Replies have no size limit, so a service should cap them, or call
@@ -65,6 +68,7 @@ Proved, of every report that `ReadAcknowledgment` returns (src/rules.stet):
 - There's one for each ordered line. Its confirmed, delayed, rejected and unanswered pieces equal
   those ordered plus the excess. The first three are the sums of its portions, and it never has both
   unanswered pieces and an excess.
+- It has no unanswered pieces if the line has a rejection for 0, or the order is rejected.
 - It's never repriced if each piece costs exactly what was ordered, whatever the units. It always is
   if some piece's cost moved by more than 1%.
 - It's accepted only if just the ordered number of the ordered part is confirmed, on time and within
@@ -72,6 +76,8 @@ Proved, of every report that `ReadAcknowledgment` returns (src/rules.stet):
 
 Also proved:
 - If any SE, GE or IEA has a wrong count, neither reading function returns a result.
+- The step that rejects the rest of a line leaves the other answers as they are, and never makes an
+  excess or adds to one. That no other step does, and which segment it points at, are only tested.
 - When two prices are compared for packs of the same size, any difference is a price change. A
   conversion to another size that's right to four places never is, if that unit is worth at least
   half a cent.

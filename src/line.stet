@@ -68,6 +68,8 @@ pub data Delivery {
 pub data Offer { pieces: Pieces, terms: Terms?, segment: Int }
 pub data Terms { part: Text, date: time.Date?, price: UnitPrice }
 
+pub fn Offer.is_rejection_for_zero(self) -> Bool { @terms is none and @pieces == 0 }
+
 pub fn report(
   line: OrderLine,
   pack_size: PiecesPerUnit,
@@ -81,6 +83,10 @@ pub fn report(
   // No answer is dropped, or counted twice.
   claim if succeeds {
     result.portions.sum(portion => portion.pieces) == offers.sum(offer => offer.pieces)
+  }
+
+  claim if succeeds {
+    result.findings.has(:unanswered) == (result.quantities.unanswered > 0)
   }
 
   ordered_price = UnitPrice { amount: line.price, pieces: pack_size }

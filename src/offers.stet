@@ -7,6 +7,7 @@ import ./line { Offer, Terms }
 import ./order { OrderLine, Packs, Pieces, PiecesPerUnit, fixed_size }
 import ./price { UnitPrice }
 import ./refusal { Reason, Refusal }
+import ./rules { is_rejection_for_zero }
 import ./segments { Fraction, Segment }
 
 // One PO1, and all that its answers are read against.
@@ -18,10 +19,15 @@ pub data Context {
 }
 
 pub fn Context.offers(self, blanket: Code?) -> List<Offer> {
+  claim if succeeds and (any answer in @item.answers { is_rejection_for_zero(answer, @item) }) {
+    any offer in result { offer.is_rejection_for_zero() }
+  }
+
   if @item.answers.is_empty() and blanket is some(code) {
-    return [
-      @offer(Answer { source: @item.source, code, amount: none, part: none, dates: Dates {} }),
-    ]
+    offer = @offer(Answer { source: @item.source, code, amount: none, part: none, dates: Dates {} })
+
+    // The PO1's quantity has to be valid, but a BAK that rejects is for the line as a whole.
+    return if code == :reject { [] } else { [offer] }
   }
 
   @item.answers.map(answer => @offer(answer))

@@ -3,9 +3,9 @@
 import ./acknowledgment { Acknowledgment, Item }
 import ./line { LineReport, Offer }
 import ./offers { Context }
-import ./order { Order, OrderLine, Packs }
+import ./order { Order, OrderLine, Packs, Pieces }
 import ./refusal { Refusal }
-import ./rules { follows_rules, heeds_rejections }
+import ./rules { follows_rules, heeds_rejections, is_rejection_for_zero }
 import ./segments { Segment }
 
 pub fn reconcile(order: Order, packs: Packs, acknowledgment: Acknowledgment) -> List<LineReport> {
@@ -23,10 +23,14 @@ pub fn reconcile(order: Order, packs: Packs, acknowledgment: Acknowledgment) -> 
 
   var reports = List<LineReport>()
   for ordered in order.lines {
+    invariant every report in reports { heeds_rejections(report, acknowledgment) }
+
     items = items_by_line.get(ordered.number) else [bare_item(ordered, acknowledgment)]
-    offers = gather_offers(ordered, packs, acknowledgment, items)
-    segments = supporting_segments(acknowledgment, items)
-    reports.push(line.report(ordered, packs.ordered_size(ordered), offers, segments))
+    pack_size = packs.ordered_size(ordered)
+    var offers = gather_offers(ordered, packs, acknowledgment, items)
+    reject_the_rest(edit offers, ordered.quantity * pack_size, acknowledgment)
+    segments = supporting_segments(acknowledgment, items, offers)
+    reports.push(line.report(ordered, pack_size, offers, segments))
   }
 
   reports
@@ -72,15 +76,57 @@ fn gather_offers(
   acknowledgment: Acknowledgment,
   items: [Item],
 ) -> List<Offer> {
+  claim if succeeds
+      and (any item in items {
+        any answer in item.answers { is_rejection_for_zero(answer, item) }
+      }) {
+    any offer in result { offer.is_rejection_for_zero() }
+  }
+
   items.flat_map(item => {
     context = Context { item, line: ordered, packs, heading_dates: acknowledgment.dates }
     context.offers(acknowledgment.blanket)
   })
 }
 
-fn supporting_segments(acknowledgment: Acknowledgment, items: [Item]) -> List<Segment> {
+// A rejection for 0, or of the whole order, is for the ordered pieces that no other answer covers.
+fn reject_the_rest(edit offers: List<Offer>, ordered: Pieces, acknowledgment: Acknowledgment) {
+  // It takes nothing from another answer, and never makes an excess or adds to one.
+  spec answered = (old offers).sum(offer => offer.pieces)
+  claim offers.size >= (old offers).size and offers[..(old offers).size] == old offers
+  claim offers.sum(offer => offer.pieces) <= max(answered, ordered)
+
+  // It leaves no piece unanswered.
+  claim if acknowledgment.blanket == :reject
+      or (any offer in old offers { offer.is_rejection_for_zero() }) {
+    offers.sum(offer => offer.pieces) >= ordered
+  }
+
+  segment = if offers.first_where(offer => offer.is_rejection_for_zero()) is some(first) {
+    first.segment
+  } else if acknowledgment.blanket == :reject {
+    acknowledgment.source.position
+  } else {
+    return
+  }
+
+  left = ordered - offers.sum(offer => i128(offer.pieces))
+  if left > 0 {
+    offers.push(Offer { pieces: Int(left), terms: none, segment })
+  }
+}
+
+fn supporting_segments(
+  acknowledgment: Acknowledgment,
+  items: [Item],
+  offers: [Offer],
+) -> List<Segment> {
   var segments = items.flat_map(item => item.segments)
-  if items.any(item => item.answers.is_empty()) { segments.push(acknowledgment.source) }
+  if items.any(item => item.answers.is_empty())
+      or offers.any(offer => offer.segment == acknowledgment.source.position) {
+    segments.push(acknowledgment.source)
+  }
+
   if acknowledgment.dates.promised is some(dated) { segments.push(dated.source) }
   if acknowledgment.dates.requested is some(dated) { segments.push(dated.source) }
   segments.sort_by(segment => segment.position)
