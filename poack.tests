@@ -1,4 +1,5 @@
 import ./src/line { Quantities, Status }
+import ./src/order { OrderLine }
 import ./src/samples { bolts, date, interchange, nuts, order_of, pack_sizes }
 
 // Line 1 is ten boxes of 100 bolts at 12.50, and line 2 is 500 nuts at 0.04.
@@ -151,6 +152,37 @@ test "a rejection doesn't excuse a quantity that can't be counted" {
   // Together these are more pieces than fit in 64 bits.
   huge = "PO1*1*999999999999*PL~PO4*999999~ACK*IR~".repeat(10)
   expect read_set("RJ", huge) fails Refusal { reason: :invalid_value, segment: 10, .. }
+}
+
+// Gives a line's status and the change in its price, when the supplier accepts it with this PO1.
+fn pricing(line: OrderLine, po1: Str) -> Text {
+  reply = interchange([("855", "BAK*00*AC*PO-1001~{po1}~ACK*IA~")])
+  report = read_acknowledgment(order_of([line]), pack_sizes, reply)[0]
+  delivery = report.portions[0].delivery else panic("it's accepted")
+  "{report.status.name}, {delivery.price_change.name}"
+}
+
+fn studs() -> OrderLine {
+  OrderLine { ..bolts(), part: "STUD", unit: "DZ", price: 8.00 }
+}
+
+test pricing {
+  studs(), "PO1*1*120*EA*0.6666"                                   => "accepted, rounded"
+  studs(), "PO1*1*120*EA*0.666"                                    => "accepted, rounded"
+  studs(), "PO1*1*120*EA*0.6667"                                   => "accepted, rounded"
+  studs(), "PO1*1*120*EA*0.666666666"                              => "accepted, rounded"
+  studs(), "PO1*1*10*DZ*66.66*HP"                                  => "accepted, rounded"
+  studs(), "PO1*1*120*EA*0.6665"                                   => "repriced, lower"
+  studs(), "PO1*1*120*EA*0.6668"                                   => "repriced, higher"
+
+  // The first is just 1% less, and the others are beyond that.
+  studs(), "PO1*1*120*EA*0.66"                                     => "accepted, rounded"
+  OrderLine { ..studs(), price: 8.000000001 }, "PO1*1*120*EA*0.66" => "repriced, lower"
+  bolts(), "PO1*1*1000*EA*0.12"                                    => "repriced, lower"
+
+  // A whole cent is more than cutting off could lose, and so is anything if the box is the same.
+  OrderLine { ..studs(), price: 24.00 }, "PO1*1*120*EA*1.99"       => "repriced, lower"
+  OrderLine { ..bolts(), price: 12.509 }, "PO1*1*10*BX*12.50"      => "repriced, lower"
 }
 
 test "another currency, or a line that wasn't ordered, is refused" {
