@@ -4,7 +4,7 @@ import time
 import ./order { OrderLine, Pieces, PiecesPerUnit }
 import ./price { PriceChange, UnitPrice }
 import ./refusal { Refusal }
-import ./rules { adds_up, costs_within, follows_rules }
+import ./rules { adds_up, costs_within, follows_rules, is_only_converted }
 import ./segments { Segment }
 
 pub type Status =
@@ -135,6 +135,7 @@ spec fn is_judged_rightly(portion: Portion, due: time.Date, ordered_price: UnitP
   delivery = portion.delivery else return portion.outcome == :rejected
   is_on_time = delivery.date is some(date) and date <= due
   portion.outcome == (if is_on_time { :confirmed } else { :delayed })
+    and delivery.price_change.is_repricing() != is_only_converted(ordered_price, delivery.price)
     and if delivery.price_change.is_repricing() {
       not costs_within(0, portion, ordered_price)
     } else {

@@ -1,6 +1,7 @@
 // Compares prices that may be for different units.
 
 import ./order { PiecesPerUnit, Price }
+import ./rules { is_only_converted }
 
 // `amount` buys `pieces` pieces. Dividing would lose a third of a cent, so it's never done.
 pub data UnitPrice { amount: Price, pieces: PiecesPerUnit }
@@ -29,6 +30,7 @@ pub fn compare(ordered: UnitPrice, quoted: UnitPrice) -> PriceChange {
   claim (result == :same) == (after == before)
   claim if result == :higher { after > before }
   claim if result == :lower { after < before }
+  claim result.is_repricing() == not is_only_converted(ordered, quoted)
 
   // A conversion that's right to four places is no change, for a unit worth at least half a cent.
   spec is_right_to_four_places = quoted.amount.units % 100_000 == 0

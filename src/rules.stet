@@ -10,6 +10,7 @@ pub spec fn follows_rules(report: LineReport, line: OrderLine) -> Bool {
   is_for(report, line)
     and adds_up(report.quantities, report.portions)
     and is_priced_fairly(report)
+    and is_repriced_rightly(report)
     and is_accepted_rightly(report, line)
 }
 
@@ -41,6 +42,34 @@ spec fn is_priced_fairly(report: LineReport) -> Bool {
   } else {
     every portion in report.portions { costs_within(1, portion, report.ordered_price) }
   }
+}
+
+// It's repriced just if some price is more than a conversion of the ordered one.
+spec fn is_repriced_rightly(report: LineReport) -> Bool {
+  report.findings.has(:repriced) == any portion in report.portions {
+    portion.delivery is some(delivery)
+      and not is_only_converted(report.ordered_price, delivery.price)
+  }
+}
+
+// The price is exactly what was ordered, or it was converted to a pack of another size, and then
+// shortened in a way that moved it by at most 1%.
+pub spec fn is_only_converted(ordered: UnitPrice, quoted: UnitPrice) -> Bool {
+  before = ordered.amount.units * quoted.pieces
+  after = quoted.amount.units * ordered.pieces
+  after == before
+    or (quoted.pieces != ordered.pieces
+      and 99 * before <= 100 * after <= 101 * before
+      and any places in 2..=9 { is_shortened(10.pow(9 - places), ordered, quoted) })
+}
+
+// Does the long division, and either drops the other digits or rounds. A tie may go either way.
+// `last_place` is what the last digit that's kept is worth, in a Price's units.
+pub spec fn is_shortened(last_place: Int, ordered: UnitPrice, quoted: UnitPrice) -> Bool {
+  (dividend, divisor) = (ordered.amount.units * quoted.pieces, ordered.pieces * last_place)
+  (digits, remainder) = (dividend / divisor, dividend % divisor)
+  quoted.amount.units == digits * last_place
+    or (2 * remainder >= divisor and quoted.amount.units == (digits + 1) * last_place)
 }
 
 // It's only accepted if it's as ordered, give or take rounding, and always is if it's exactly so.
