@@ -38,6 +38,12 @@ unanswered and excess that holds for any piece. Its `Status` is the first of tho
 A rejection for 0, or of the whole order, rejects all of a line's ordered pieces that no other answer
 covers. They're the line's last portion.
 
+A price for a pack of another size is marked `rounded`, and isn't repriced, if it's the ordered price
+converted and then rounded or cut off after two or more places, and that moves it by **at most 1%**.
+So for 8.00 a dozen, 0.6667, 0.6666 and 0.66 a piece are all rounded. Beyond 1% the bill has really
+moved: for 12.50 a hundred, 0.12 a piece is repriced. Between packs of the same size, any difference
+is a price change.
+
 An error is a `Refusal` if the reply is at fault, with a reason and the segment's position. It's an
 `InvalidOrder` or `ErrInvalidArgument` if your own order is. `go doc -all stet/poack`, in hosts/go,
 gives every field and its range. Replies have no size limit, so a service should cap them, or call
@@ -70,7 +76,8 @@ Proved, of every report that `ReadAcknowledgment` returns (src/rules.stet):
   unanswered pieces and an excess.
 - It has no unanswered pieces if the line has a rejection for 0, or the order is rejected.
 - It's never repriced if each piece costs exactly what was ordered, whatever the units. It always is
-  if some piece's cost moved by more than 1%.
+  if some piece's cost moved by more than 1%. Between those, it's repriced just if some price isn't
+  the ordered one converted to a pack of another size, and rounded or cut off as above.
 - It's accepted only if just the ordered number of the ordered part is confirmed, on time and within
   1% of its price. It always is if that's so at the exact price.
 

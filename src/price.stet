@@ -1,7 +1,7 @@
 // Compares prices that may be for different units.
 
 import ./order { PiecesPerUnit, Price }
-import ./rules { is_only_converted }
+import ./rules { is_only_converted, is_shortened }
 
 // `amount` buys `pieces` pieces. Dividing would lose a third of a cent, so it's never done.
 pub data UnitPrice { amount: Price, pieces: PiecesPerUnit }
@@ -9,12 +9,13 @@ pub data UnitPrice { amount: Price, pieces: PiecesPerUnit }
 pub type PriceChange =
   // A piece costs exactly what it did.
   | same
-  // The supplier converted the ordered price to another unit, and rounded it.
+  // The supplier converted the ordered price to a pack of another size, and rounded it or cut it
+  // off after two or more places, which moved it by at most 1%.
   | rounded
   | higher
   | lower
 
-// Rounding may move a price by at most one part in this many.
+// Rounding or cutting off may move a price by at most one part in this many.
 const rounding_parts = 100
 
 // A Price's units in the last place of a number with 2, 3 and so on up to 9 places.
@@ -52,12 +53,28 @@ pub fn compare(ordered: UnitPrice, quoted: UnitPrice) -> PriceChange {
   if quoted_cost == ordered_cost { return :same }
 
   gap = max(quoted_cost - ordered_cost, ordered_cost - quoted_cost)
-  is_rounded = rounding_steps.any(
-    step => quoted.amount.units % step == 0 and 2 * gap <= i128(step) * ordered.pieces
-  )
+
+  // Cutting digits off loses less than one step, and rounding up adds at most half of one.
+  is_rounded = rounding_steps.any(step => {
+    step_cost = i128(step) * ordered.pieces
+    is_near = if quoted_cost < ordered_cost { gap < step_cost } else { 2 * gap <= step_cost }
+    quoted.amount.units % step == 0 and is_near
+  })
+
+  proof near_is_shortened(ordered, quoted)
   if quoted.pieces != ordered.pieces and is_rounded and gap * rounding_parts <= ordered_cost {
     return :rounded
   }
 
   if quoted_cost > ordered_cost { :higher } else { :lower }
+}
+
+// Measuring the gap gives the same answer as the rule's long division.
+proof fn near_is_shortened(ordered: UnitPrice, quoted: UnitPrice) {
+  spec rise = quoted.amount.units * ordered.pieces - ordered.amount.units * quoted.pieces
+  claim every step in rounding_steps {
+    is_shortened(step, ordered, quoted)
+      == (quoted.amount.units % step == 0
+        and -2 * step * ordered.pieces < 2 * rise <= step * ordered.pieces)
+  }
 }
