@@ -1,12 +1,7 @@
 # Notes
 
 ## Open questions about the spec
-- **What is a line that fits none of the five words?** One that the supplier left open, or confirmed
-  too much of, would mislead as "accepted". We add the statuses `unanswered` and `excess`.
-- **What is a line that fits several?** It lists them all. Its one `status` is the first of rejected,
-  substituted, repriced, delayed, unanswered and excess that holds for any of its pieces.
-- **Which dialect?** The spec gives none. Ours is a subset of X12 4010's 850 and 855. No real
-  supplier has been tried against it.
+None.
 
 ## Rules that must always hold
 1. No piece goes missing. For every line, the confirmed, delayed, rejected and unanswered quantities

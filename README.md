@@ -34,6 +34,8 @@ and its go.mod shows how to depend on the module. Its report begins:
 A report has the line's `Quantities` in pieces, the `Portions` that the supplier answered for, and
 the supporting `Segments`. Its `Findings` list each of rejected, substituted, repriced, delayed,
 unanswered and excess that holds for any piece. Its `Status` is the first of those, or accepted.
+Unanswered means that the reply says nothing about some pieces, and excess that it answers for more
+than were ordered.
 
 A rejection for 0, or of the whole order, rejects all of a line's ordered pieces that no other answer
 covers. They're the line's last portion.
@@ -52,7 +54,8 @@ gives every field and its range. Replies have no size limit, so a service should
 ## The dialect
 
 [order.edi](hosts/go/testdata/order.edi) and [reply.edi](hosts/go/testdata/reply.edi) are samples.
-A reply is one interchange, whose ISA declares its delimiters. Each 855 in it may have these:
+The dialect is a subset of X12 4010's 850 and 855. A reply is one interchange, whose ISA declares its
+delimiters. Each 855 in it may have these:
 
 | Segment | Elements that are read |
 |-|-|
@@ -66,7 +69,7 @@ A reply is one interchange, whose ISA declares its delimiters. Each 855 in it ma
 | AMT, MSG, N1 to N4, N9, PER, PID, REF, TD5 | None. |
 
 Any other segment or code refuses the reply, since it might change what a line means.
-[NOTES.md](NOTES.md) has the finer rules, and the open questions.
+[NOTES.md](NOTES.md) has the finer rules.
 
 ## What's proved, and what's tested
 
