@@ -87,7 +87,8 @@ Proved, of every report that `ReadAcknowledgment` returns (src/rules.stet):
 Also proved:
 - If any SE, GE or IEA has a wrong count, neither reading function returns a result.
 - The step that rejects the rest of a line leaves the other answers as they are, and never makes an
-  excess or adds to one. That no other step does, and which segment it points at, are only tested.
+  excess or adds to one. That no other step does, that the rest is counted as rejected, and which
+  segment it points at, are only tested.
 - When two prices are compared for packs of the same size, any difference is a price change. A
   conversion to another size that's right to four places never is, if that unit is worth at least
   half a cent.
@@ -96,6 +97,6 @@ Those proofs start from the segments, pieces, dates and prices that were read. R
 text, and looking up pack sizes, is only tested. So are the other findings and their order, split
 deliveries, supporting segments, CTT's count, control numbers, and that a good reply isn't refused.
 Writing is tested by reading it back, and each call checks that its delimiters aren't in the order's
-text. The tests include a made-up supplier that mixes its units, and damaged replies, but no real
-supplier's files. The ranges of arguments are checked on every call, and a panic would come back to
-Go as an error.
+text. The tests include made-up suppliers that mix their units and turn pieces down, and damaged
+replies, but no real supplier's files. The ranges of arguments are checked on every call, and a panic
+would come back to Go as an error.
