@@ -1,10 +1,15 @@
 // Decides what became of an order's line, once the supplier's answers are in pieces.
 
+part proofs/line
+
 import time
 import ./order { OrderLine, Pieces, PiecesPerUnit }
 import ./price { PriceChange, UnitPrice }
 import ./refusal { Refusal }
-import ./rules { adds_up, costs_within, follows_rules, is_only_converted }
+import ./rules {
+  adds_up, comes_on_several_dates, follows_rules, has_right_findings, is_accepted_rightly,
+  is_in_rank_order, is_judged_rightly, is_priced_fairly, is_repriced_rightly, pieces_that_are, rank,
+}
 import ./segments { Segment }
 
 pub type Status =
@@ -93,21 +98,9 @@ pub fn report(
   portions =
     offers.filter(offer => offer.pieces > 0).map(offer => judge(offer, line.due, ordered_price))
   quantities = tally(line.quantity * pack_size, portions)
-  findings = Status.all.filter(status => is_found(status, line, quantities, portions))
+  findings = list_findings(line, quantities, portions)
 
-  // If every portion is confirmed, no pieces are delayed or rejected.
-  prove every portion in portions { is_judged_rightly(portion, line.due, ordered_price) }
-  prove if (every portion in portions { portion.outcome == :confirmed }) {
-    quantities.delayed == 0 and quantities.rejected == 0
-  }
-
-  // If none are, every portion is confirmed, since none is empty.
-  prove every portion in portions { portion.pieces > 0 }
-  prove if quantities.delayed == 0 and quantities.rejected == 0 {
-    every portion in portions { portion.outcome == :confirmed }
-  }
-
-  LineReport {
+  made = LineReport {
     number: line.number,
     status: findings.first() else :accepted,
     findings,
@@ -117,6 +110,11 @@ pub fn report(
     portions,
     segments,
   }
+
+  proof findings_are_right(made, line)
+  proof prices_are_right(made, line)
+  proof acceptance_is_right(made, line)
+  made
 }
 
 // The supplier's figures decide, whatever code it gave them.
@@ -131,21 +129,12 @@ fn judge(offer: Offer, due: time.Date, ordered_price: UnitPrice) -> Portion {
   Portion { pieces, outcome, delivery, segment }
 }
 
-spec fn is_judged_rightly(portion: Portion, due: time.Date, ordered_price: UnitPrice) -> Bool {
-  delivery = portion.delivery else return portion.outcome == :rejected
-  is_on_time = delivery.date is some(date) and date <= due
-  portion.outcome == (if is_on_time { :confirmed } else { :delayed })
-    and delivery.price_change.is_repricing() != is_only_converted(ordered_price, delivery.price)
-    and if delivery.price_change.is_repricing() {
-      not costs_within(0, portion, ordered_price)
-    } else {
-      costs_within(1, portion, ordered_price)
-    }
-}
-
 fn tally(ordered: Pieces, portions: [Portion]) -> Quantities {
   claim succeeds == (portions.sum(portion => portion.pieces) <= 1_000_000_000_000_000_000)
   claim if succeeds { result.ordered == ordered and adds_up(result, portions) }
+  claim if succeeds {
+    result.confirmed + result.delayed + result.rejected == portions.sum(portion => portion.pieces)
+  }
 
   var confirmed = 0, delayed = 0, rejected = 0
   for at, portion in portions {
@@ -178,6 +167,17 @@ fn tally(ordered: Pieces, portions: [Portion]) -> Quantities {
   }
 }
 
+fn list_findings(line: OrderLine, quantities: Quantities, portions: [Portion]) -> List<Status> {
+  claim every status: Status {
+    result.has(status) == is_found(status, line, quantities, portions)
+  }
+
+  claim is_in_rank_order(result)
+
+  proof filter_keeps_rank_order(Status.all, status => is_found(status, line, quantities, portions))
+  Status.all.filter(status => is_found(status, line, quantities, portions))
+}
+
 fn is_found(status: Status, line: OrderLine, quantities: Quantities, portions: [Portion]) -> Bool {
   match status {
     :accepted => false
@@ -194,6 +194,8 @@ fn is_found(status: Status, line: OrderLine, quantities: Quantities, portions: [
 }
 
 fn is_split(portions: [Portion]) -> Bool {
+  claim result == comes_on_several_dates(portions)
+
   deliveries = portions.filter_map(portion => portion.delivery)
   deliveries.any(delivery => delivery.date != deliveries[0].date)
 }

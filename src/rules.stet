@@ -1,17 +1,26 @@
 // What must be true of every line's report. These are written from the buyer's side, and call none
 // of the code that makes a report.
 
+import time
 import ./acknowledgment { Acknowledgment, Answer, Item }
-import ./line { LineReport, Outcome, Portion, Quantities }
+import ./line { LineReport, Outcome, Portion, Quantities, Status }
 import ./order { OrderLine }
 import ./price { UnitPrice }
 
 pub spec fn follows_rules(report: LineReport, line: OrderLine) -> Bool {
+  opaque
   is_for(report, line)
     and adds_up(report.quantities, report.portions)
     and is_priced_fairly(report)
     and is_repriced_rightly(report)
     and is_accepted_rightly(report, line)
+    and (every portion in report.portions {
+      is_judged_rightly(portion, line.due, report.ordered_price)
+    })
+    and has_right_findings(report, line)
+    and is_in_rank_order(report.findings)
+    and report.status == (report.findings.first() else :accepted)
+    and report.is_split == comes_on_several_dates(report.portions)
 }
 
 spec fn is_for(report: LineReport, line: OrderLine) -> Bool {
@@ -30,12 +39,12 @@ pub spec fn adds_up(total: Quantities, portions: [Portion]) -> Bool {
     and total.rejected == pieces_that_are(:rejected, portions)
 }
 
-spec fn pieces_that_are(outcome: Outcome, portions: [Portion]) -> Int {
+pub spec fn pieces_that_are(outcome: Outcome, portions: [Portion]) -> Int {
   portions.sum(portion => if portion.outcome == outcome { portion.pieces } else { 0 })
 }
 
 // It's only repriced if some piece's cost has changed, and always is if one has by over 1%.
-spec fn is_priced_fairly(report: LineReport) -> Bool {
+pub spec fn is_priced_fairly(report: LineReport) -> Bool {
   if report.status == :repriced or report.findings.has(:repriced) {
     report.findings.has(:repriced)
       and any portion in report.portions { not costs_within(0, portion, report.ordered_price) }
@@ -45,7 +54,7 @@ spec fn is_priced_fairly(report: LineReport) -> Bool {
 }
 
 // It's repriced just if some price is more than a conversion of the ordered one.
-spec fn is_repriced_rightly(report: LineReport) -> Bool {
+pub spec fn is_repriced_rightly(report: LineReport) -> Bool {
   report.findings.has(:repriced) == any portion in report.portions {
     portion.delivery is some(delivery)
       and not is_only_converted(report.ordered_price, delivery.price)
@@ -55,12 +64,13 @@ spec fn is_repriced_rightly(report: LineReport) -> Bool {
 // The price is exactly what was ordered, or it was converted to a pack of another size, and then
 // shortened in a way that moved it by at most 1%.
 pub spec fn is_only_converted(ordered: UnitPrice, quoted: UnitPrice) -> Bool {
+  opaque
   before = ordered.amount.units * quoted.pieces
   after = quoted.amount.units * ordered.pieces
   after == before
     or (quoted.pieces != ordered.pieces
       and 99 * before <= 100 * after <= 101 * before
-      and any places in 2..=9 { is_shortened(10.pow(9 - places), ordered, quoted) })
+      and any places in 2..=9 { is_shortened(10.power(9 - places), ordered, quoted) })
 }
 
 // Does the long division, and either drops the other digits or rounds. A tie may go either way.
@@ -73,7 +83,7 @@ pub spec fn is_shortened(last_place: Int, ordered: UnitPrice, quoted: UnitPrice)
 }
 
 // It's only accepted if it's as ordered, give or take rounding, and always is if it's exactly so.
-spec fn is_accepted_rightly(report: LineReport, line: OrderLine) -> Bool {
+pub spec fn is_accepted_rightly(report: LineReport, line: OrderLine) -> Bool {
   if report.status == :accepted {
     is_as_ordered(1, report, line)
   } else {
@@ -100,6 +110,71 @@ pub spec fn costs_within(percent: Int, portion: Portion, ordered: UnitPrice) -> 
   before = ordered.amount.units * delivery.price.pieces
   after = delivery.price.amount.units * ordered.pieces
   (100 - percent) * before <= 100 * after <= (100 + percent) * before
+}
+
+// A portion's outcome and price change follow from its own date and price.
+pub spec fn is_judged_rightly(portion: Portion, due: time.Date, ordered: UnitPrice) -> Bool {
+  delivery = portion.delivery else return portion.outcome == :rejected
+  is_on_time = delivery.date is some(date) and date <= due
+  before = ordered.amount.units * delivery.price.pieces
+  after = delivery.price.amount.units * ordered.pieces
+  portion.outcome == (if is_on_time { :confirmed } else { :delayed })
+    and match delivery.price_change {
+      :same => after == before
+      :rounded => after != before and is_only_converted(ordered, delivery.price)
+      :higher => after > before and not is_only_converted(ordered, delivery.price)
+      :lower => after < before and not is_only_converted(ordered, delivery.price)
+    }
+}
+
+// Each finding is listed just if it holds for some piece, whatever else is found. Repriced has its
+// own rules above.
+pub spec fn has_right_findings(report: LineReport, line: OrderLine) -> Bool {
+  LineReport { findings, portions, .. } = report
+  answered = portions.sum(portion => portion.pieces)
+  (every portion in portions { portion.pieces > 0 })
+    and findings.has(:rejected) == (any portion in portions { portion.delivery is none })
+    and findings.has(:substituted) == (any portion in portions { is_other_part(portion, line) })
+    and findings.has(:delayed) == (any portion in portions { is_late(portion, line) })
+    and findings.has(:unanswered) == (answered < report.quantities.ordered)
+    and findings.has(:excess) == (answered > report.quantities.ordered)
+}
+
+spec fn is_other_part(portion: Portion, line: OrderLine) -> Bool {
+  portion.delivery is some(delivery) and delivery.part != line.part
+}
+
+// Pieces with no date are late too.
+spec fn is_late(portion: Portion, line: OrderLine) -> Bool {
+  portion.delivery is some(delivery) and not (delivery.date is some(date) and date <= line.due)
+}
+
+// The findings come once each, the gravest first.
+pub spec fn is_in_rank_order(findings: [Status]) -> Bool {
+  not findings.has(:accepted)
+    and every at in 1..findings.size { rank(findings[at - 1]) < rank(findings[at]) }
+}
+
+// This is README.md's order, so it doesn't move with the order that Status is declared in.
+pub spec fn rank(status: Status) -> Int {
+  match status {
+    :accepted => 0
+    :rejected => 1
+    :substituted => 2
+    :repriced => 3
+    :delayed => 4
+    :unanswered => 5
+    :excess => 6
+  }
+}
+
+// Pieces with no date don't come with those that have one.
+pub spec fn comes_on_several_dates(portions: [Portion]) -> Bool {
+  any one in portions {
+    any other in portions {
+      one.delivery is some(first) and other.delivery is some(second) and first.date != second.date
+    }
+  }
 }
 
 // The buyer is never left waiting for pieces that the supplier has turned down.
