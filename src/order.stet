@@ -81,8 +81,26 @@ pub table fixed_size(unit: Str) -> PiecesPerUnit? {
 }
 
 pub fn Packs.new(sizes: [PackSize]) -> Packs {
+  // Each size that the caller lists is the one that's used, and none is made up or borrowed from
+  // another part or unit.
+  claim if succeeds {
+    every size in sizes { result.size_of(size.part, size.unit) == size.pieces }
+  }
+
+  claim if succeeds {
+    every part: Text, unit: Text {
+      if not is_listed(sizes, part, unit) { result.size_of(part, unit) == standard_size(unit) }
+    }
+  }
+
+  claim succeeds == sizes_agree(sizes)
+
   var packs = Packs { sizes: Map() }
-  for size in sizes {
+  for at, size in sizes {
+    invariant every done in sizes[..at] { packs.size_of(done.part, done.unit) == done.pieces }
+    invariant every key, _ in packs.sizes { is_listed(sizes[..at], key.0, key.1) }
+    invariant sizes_agree(sizes[..at])
+
     if packs.size_of(size.part, size.unit) is some(known) and known != size.pieces {
       fail InvalidOrder {
         message: "one {size.unit} of {size.part} can't be both {known} and {size.pieces} pieces",
@@ -96,11 +114,31 @@ pub fn Packs.new(sizes: [PackSize]) -> Packs {
 }
 
 pub fn Packs.size_of(self, part: Str, unit: Str) -> PiecesPerUnit? {
+  claim if standard_size(unit) is some(size) { result == size }
+
   fixed_size(unit) else @sizes.get((Text(part), Text(unit)))
 }
 
 pub fn Packs.ordered_size(self, line: OrderLine) -> PiecesPerUnit {
   @size_of(line.part, line.unit) else fail InvalidOrder {
     message: "line {line.number} needs a pack size for {line.unit} of {line.part}",
+  }
+}
+
+// These units hold the same number of pieces for every part and supplier.
+pub spec fn standard_size(unit: Str) -> PiecesPerUnit? {
+  if unit == "DZ" { 12 } else if unit == "EA" or unit == "PC" { 1 } else { none }
+}
+
+spec fn is_listed(sizes: [PackSize], part: Str, unit: Str) -> Bool {
+  any size in sizes { size.part == part and size.unit == unit }
+}
+
+spec fn sizes_agree(sizes: [PackSize]) -> Bool {
+  every size in sizes {
+    (standard_size(size.unit) is none or standard_size(size.unit) == size.pieces)
+      and every other in sizes {
+        if other.part == size.part and other.unit == size.unit { other.pieces == size.pieces }
+      }
   }
 }
