@@ -4,6 +4,7 @@
 import time
 import ./acknowledgment { Amount, Answer, Code, Dates, Item }
 import ./line { Offer, Terms }
+import ./meaning { date_meant, offer_meant, pieces_meant, size_meant }
 import ./order { OrderLine, Packs, Pieces, PiecesPerUnit, fixed_size }
 import ./price { UnitPrice }
 import ./refusal { Reason, Refusal }
@@ -34,6 +35,20 @@ pub fn Context.offers(self, blanket: Code?) -> List<Offer> {
 }
 
 fn Context.offer(self, answer: Answer) -> Offer {
+  claim succeeds == (offer_meant(answer, self) is not none)
+  claim if succeeds { offer_meant(answer, self) == result }
+
+  // If the PO1 gives a price for the ACK's own unit, the pieces cost just what the supplier will
+  // bill: that price, times the ACK's quantity.
+  claim if succeeds
+      and result.terms is some(terms)
+      and answer.amount is some(amount)
+      and @item.quote is some(quote)
+      and quote.per == :unit(amount.unit) {
+    terms.price.amount == quote.price
+      and result.pieces * 1_000_000 == amount.count.units * terms.price.pieces
+  }
+
   amount = @amount_of(answer)
   segment = answer.source.position
 
@@ -65,6 +80,12 @@ fn Context.amount_of(self, answer: Answer) -> Amount {
 }
 
 fn Context.pieces_in(self, amount: Amount, part: Str, source: Segment) -> Pieces {
+  claim if succeeds {
+    pieces_meant(amount, part, self) == result
+  } else {
+    pieces_meant(amount, part, self) is none
+  }
+
   millionths = i128(amount.count.units) * @size_of(part, amount.unit, source)
   if millionths % 1_000_000 != 0 {
     count = amount.count.text().without_trailing_zeros()
@@ -80,6 +101,12 @@ fn Context.pieces_in(self, amount: Amount, part: Str, source: Segment) -> Pieces
 
 // The supplier knows best what's in its own box.
 fn Context.size_of(self, part: Str, unit: Str, source: Segment) -> PiecesPerUnit {
+  claim if succeeds {
+    size_meant(part, unit, self) == result
+  } else {
+    size_meant(part, unit, self) is none
+  }
+
   if fixed_size(unit) is some(size) { return size }
   if @item.pack_size is some(size) and @item.unit == unit and part == @part() { return size }
   @packs.size_of(part, unit)
@@ -107,6 +134,15 @@ fn Context.price_of(self, answer: Answer, amount: Amount, part: Str) -> UnitPric
 
 // Returns none if the pieces are put off with no new date.
 fn Context.date_of(self, answer: Answer) -> time.Date? {
+  claim result == date_meant(answer, self)
+
+  // The buyer never expects pieces sooner than their ACK promises. Nor, if they're put off, on time
+  // without such a promise.
+  claim if answer.dates.promised is some(own) { result is some(date) and date >= own.date }
+  claim if answer.code is :backorder | :reschedule and result is some(date) and date <= @line.due {
+    answer.dates.promised?.date == date
+  }
+
   promised = (answer.dates.promised else @item.dates.promised else @heading_dates.promised)?.date
   requested =
     (answer.dates.requested else @item.dates.requested else @heading_dates.requested)?.date

@@ -1,0 +1,106 @@
+// What a supplier's answers mean, by the rules in NOTES.md. Only claims use this. It calls nothing
+// in offers.stet, which it checks, so don't merge the two.
+
+import time
+import ./acknowledgment { Amount, Answer, Dated }
+import ./line { Offer, Terms }
+import ./offers { Context }
+import ./order { Pieces, PiecesPerUnit, standard_size }
+import ./price { UnitPrice }
+import ./segments { Fraction }
+
+// Returns none for an answer that has no sure meaning, and so has to refuse the reply.
+pub spec fn offer_meant(answer: Answer, context: Context) -> Offer? {
+  opaque
+  amount = try amount_meant(answer, context)
+  part = part_meant(answer, context)
+  pieces = try pieces_meant(amount, part, context)
+  segment = answer.source.position
+  match answer.code {
+    :reject => return Offer { pieces, terms: none, segment }
+    :substitute => if part == context.line.part { return none }
+    :reprice => if context.item.quote is none { return none }
+    :accept | :backorder | :reschedule => {}
+  }
+
+  price = try price_meant(amount, part, context)
+  Offer { pieces, terms: Terms { part, date: date_meant(answer, context), price }, segment }
+}
+
+// A lone ACK with no quantity answers for its PO1's, or else for the order's.
+spec fn amount_meant(answer: Answer, context: Context) -> Amount? {
+  Context { item, line, .. } = context
+  match (answer.amount, item.count, item.unit) {
+    (some(own), _, _) => own
+    (none, _, _) if item.answers.size > 1 => none
+    (none, some(count), some(unit)) => Amount { count, unit }
+    else => Amount { count: Fraction.units(line.quantity * 1_000_000), unit: line.unit }
+  }
+}
+
+// A rejection counts the part that it rejects, even if it suggests another.
+spec fn part_meant(answer: Answer, context: Context) -> Text {
+  if answer.code != :reject and answer.part is some(part) { part } else { part_of_item(context) }
+}
+
+spec fn part_of_item(context: Context) -> Text {
+  if context.item.part is some(part) { part } else { context.line.part }
+}
+
+// A quantity has to come to whole pieces.
+pub spec fn pieces_meant(amount: Amount, part: Str, context: Context) -> Pieces? {
+  millionths = amount.count.units * (try size_meant(part, amount.unit, context))
+  if millionths % 1_000_000 == 0 { millionths / 1_000_000 } else { none }
+}
+
+// A PO4 outranks our pack sizes, but only for its PO1's part and unit, and not for EA, PC or DZ.
+pub spec fn size_meant(part: Str, unit: Str, context: Context) -> PiecesPerUnit? {
+  is_items_pack = part == part_of_item(context) and context.item.unit == unit
+  declared = if is_items_pack { context.item.pack_size } else { none }
+  standard_size(unit) else declared else context.packs.size_of(part, unit)
+}
+
+spec fn price_meant(amount: Amount, part: Str, context: Context) -> UnitPrice? {
+  line = context.line
+  quote = context.item.quote else return UnitPrice {
+    amount: line.price,
+    pieces: try context.packs.size_of(line.part, line.unit),
+  }
+
+  pieces = match quote.per {
+    :pieces(count) => count
+    :unit(unit) if unit == amount.unit => try size_meant(part, unit, context)
+    :unit(unit) => try size_meant(part_of_item(context), unit, context)
+  }
+
+  UnitPrice { amount: quote.price, pieces }
+}
+
+// Returns none for pieces that are put off with no new date.
+pub spec fn date_meant(answer: Answer, context: Context) -> time.Date? {
+  Context { item, line, heading_dates, .. } = context
+  promised = nearest(answer.dates.promised, item.dates.promised, heading_dates.promised)
+  requested = nearest(answer.dates.requested, item.dates.requested, heading_dates.requested)
+  if requested is some(moved)
+      and moved > line.due
+      and not (promised is some(date) and date >= moved) {
+    return moved
+  }
+
+  match answer.code {
+    :backorder | :reschedule => if promised is some(date)
+        and (date > line.due or answer.dates.promised is not none) {
+      date
+    } else {
+      none
+    }
+    :accept | :reprice | :substitute | :reject => promised else line.due
+  }
+}
+
+spec fn nearest(of_ack: Dated?, of_po1: Dated?, of_heading: Dated?) -> time.Date? {
+  match (of_ack, of_po1, of_heading) {
+    (some(dated), _, _) | (none, some(dated), _) | (none, none, some(dated)) => dated.date
+    (none, none, none) => none
+  }
+}
