@@ -2,12 +2,68 @@
 // in offers.stet, which it checks, so don't merge the two.
 
 import time
-import ./acknowledgment { Amount, Answer, Dated }
+import ./acknowledgment { Acknowledgment, Amount, Answer, Code, Dated, Dates, Item }
 import ./line { Offer, Terms }
 import ./offers { Context }
-import ./order { Pieces, PiecesPerUnit, standard_size }
+import ./order { OrderLine, Packs, Pieces, PiecesPerUnit, standard_size }
 import ./price { UnitPrice }
 import ./segments { Fraction }
+
+// All of a line's answers, in the reply's order. Those with no meaning are left out.
+pub spec fn offers_for(line: OrderLine, packs: Packs, acknowledgment: Acknowledgment) -> [Offer] {
+  items_for(line, acknowledgment).flat_map(
+    item => offers_in(context_of(item, line, packs, acknowledgment), acknowledgment.blanket)
+  )
+}
+
+// Whether each of a line's answers has a meaning.
+pub spec fn is_readable(line: OrderLine, packs: Packs, acknowledgment: Acknowledgment) -> Bool {
+  every item in items_for(line, acknowledgment) {
+    has_meanings(context_of(item, line, packs, acknowledgment), acknowledgment.blanket)
+  }
+}
+
+// A line's PO1s. If it has none, the BAK stands for one that gives nothing but the line's number.
+pub spec fn items_for(line: OrderLine, acknowledgment: Acknowledgment) -> [Item] {
+  own = acknowledgment.items.filter(item => item.line_number == line.number)
+  if own.size > 0 { return own }
+  [
+    Item {
+      source: acknowledgment.source,
+      line_number: line.number,
+      count: none,
+      unit: none,
+      quote: none,
+      part: none,
+    },
+  ]
+}
+
+pub spec fn context_of(
+  item: Item,
+  line: OrderLine,
+  packs: Packs,
+  acknowledgment: Acknowledgment,
+) -> Context {
+  Context { item, line, packs, heading_dates: acknowledgment.dates }
+}
+
+// A BAK that rejects is for the line as a whole, so it gives no PO1 an answer of its own.
+pub spec fn offers_in(context: Context, blanket: Code?) -> [Offer] {
+  if context.item.answers.is_empty() and blanket == :reject { return [] }
+  answers_in(context.item, blanket).filter_map(answer => offer_meant(answer, context))
+}
+
+pub spec fn has_meanings(context: Context, blanket: Code?) -> Bool {
+  every answer in answers_in(context.item, blanket) { offer_meant(answer, context) is not none }
+}
+
+// A PO1 with no ACK has the BAK's answer, if that gives one.
+spec fn answers_in(item: Item, blanket: Code?) -> [Answer] {
+  if item.answers.size > 0 { return item.answers }
+  code = blanket else return []
+  [Answer { source: item.source, code, amount: none, part: none, dates: Dates {} }]
+}
 
 // Returns none for an answer that has no sure meaning, and so has to refuse the reply.
 pub spec fn offer_meant(answer: Answer, context: Context) -> Offer? {

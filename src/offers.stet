@@ -4,7 +4,7 @@
 import time
 import ./acknowledgment { Amount, Answer, Code, Dates, Item }
 import ./line { Offer, Terms }
-import ./meaning { date_meant, offer_meant, pieces_meant, size_meant }
+import ./meaning { date_meant, has_meanings, offer_meant, offers_in, pieces_meant, size_meant }
 import ./order { OrderLine, Packs, Pieces, PiecesPerUnit, fixed_size }
 import ./price { UnitPrice }
 import ./refusal { Reason, Refusal }
@@ -20,6 +20,8 @@ pub data Context {
 }
 
 pub fn Context.offers(self, blanket: Code?) -> List<Offer> {
+  claim succeeds == has_meanings(self, blanket)
+  claim if succeeds { result == offers_in(self, blanket) }
   claim if succeeds and (any answer in @item.answers { is_rejection_for_zero(answer, @item) }) {
     any offer in result { offer.is_rejection_for_zero() }
   }

@@ -2,6 +2,7 @@
 
 import ./acknowledgment { Acknowledgment, Item }
 import ./line { LineReport, Offer }
+import ./meaning { context_of, has_meanings, is_readable, items_for, offers_for, offers_in }
 import ./offers { Context }
 import ./order { Order, OrderLine, Packs, Pieces }
 import ./refusal { Refusal }
@@ -76,6 +77,9 @@ fn gather_offers(
   acknowledgment: Acknowledgment,
   items: [Item],
 ) -> List<Offer> {
+  proved require items == items_for(ordered, acknowledgment)
+  claim succeeds == is_readable(ordered, packs, acknowledgment)
+  claim if succeeds { result == offers_for(ordered, packs, acknowledgment) }
   claim if succeeds
       and (any item in items {
         any answer in item.answers { is_rejection_for_zero(answer, item) }
