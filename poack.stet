@@ -6,7 +6,7 @@ import ./src/order { InvalidOrder, Order, PackSize, Packs }
 import ./src/reconcile { reconcile }
 import ./src/refusal { Refusal }
 import ./src/reply { Reply }
-import ./src/rules { follows_rules }
+import ./src/rules { is_reconciled }
 import ./src/writer { Transmission }
 
 // Returns the interchange to send to the supplier.
@@ -28,8 +28,12 @@ export fn acknowledged_orders(reply: [u8]) -> List<Text> fails Refusal {
 export fn read_acknowledgment(order: Order, pack_sizes: [PackSize], reply: [u8]) -> List<LineReport>
     fails InvalidOrder | Refusal {
   claim if succeeds {
-    result.size == order.lines.size
-      and every at in 0..result.size { follows_rules(result[at], order.lines[at]) }
+    is_reconciled(
+      result,
+      order,
+      Packs(pack_sizes),
+      acknowledgment.read(Reply(reply).acknowledgment_of(order)),
+    )
   }
 
   // A Reply's counts are right.

@@ -8,7 +8,8 @@ import ./price { PriceChange, UnitPrice }
 import ./refusal { Refusal }
 import ./rules {
   adds_up, comes_on_several_dates, follows_rules, has_right_findings, is_accepted_rightly,
-  is_in_rank_order, is_judged_rightly, is_priced_fairly, is_repriced_rightly, pieces_that_are, rank,
+  is_in_rank_order, is_judged_rightly, is_priced_fairly, is_repriced_rightly, offer_shown_by,
+  pieces_that_are, rank,
 }
 import ./segments { Segment }
 
@@ -85,7 +86,11 @@ pub fn report(
     follows_rules(result, line) and result.ordered_price.pieces == pack_size
   }
 
-  // No answer is dropped, or counted twice.
+  // No answer is dropped, changed or counted twice.
+  claim if succeeds {
+    result.portions.map(offer_shown_by) == offers.filter(offer => offer.pieces > 0)
+  }
+
   claim if succeeds {
     result.portions.sum(portion => portion.pieces) == offers.sum(offer => offer.pieces)
   }
@@ -120,6 +125,7 @@ pub fn report(
 // The supplier's figures decide, whatever code it gave them.
 fn judge(offer: Offer, due: time.Date, ordered_price: UnitPrice) -> Portion {
   claim is_judged_rightly(result, due, ordered_price) and result.pieces == offer.pieces
+  claim offer_shown_by(result) == offer
 
   Offer { pieces, segment, .. } = offer
   terms = offer.terms else return Portion { pieces, outcome: :rejected, delivery: none, segment }

@@ -16,6 +16,23 @@ pub spec fn offers_for(line: OrderLine, packs: Packs, acknowledgment: Acknowledg
   )
 }
 
+// The ordered pieces that `offers` leave, if there are any and the supplier has turned them down.
+pub spec fn rest_rejected(
+  offers: [Offer],
+  ordered: Pieces,
+  acknowledgment: Acknowledgment,
+) -> [Offer] {
+  pieces = ordered - offers.sum(offer => offer.pieces)
+  if pieces <= 0 { return [] }
+  if offers.find_where(offer => offer.terms is none and offer.pieces == 0) is some(first) {
+    [Offer { pieces, terms: none, segment: offers[first].segment }]
+  } else if acknowledgment.blanket == :reject {
+    [Offer { pieces, terms: none, segment: acknowledgment.source.position }]
+  } else {
+    []
+  }
+}
+
 // Whether each of a line's answers has a meaning.
 pub spec fn is_readable(line: OrderLine, packs: Packs, acknowledgment: Acknowledgment) -> Bool {
   every item in items_for(line, acknowledgment) {

@@ -2,39 +2,42 @@
 
 import ./acknowledgment { Acknowledgment, Item }
 import ./line { LineReport, Offer }
-import ./meaning { context_of, has_meanings, is_readable, items_for, offers_for, offers_in }
+import ./meaning { is_readable, items_for, offers_for, rest_rejected }
 import ./offers { Context }
 import ./order { Order, OrderLine, Packs, Pieces }
 import ./refusal { Refusal }
-import ./rules { follows_rules, heeds_rejections, is_rejection_for_zero }
+import ./rules {
+  follows_rules, gives_every_answer, heeds_rejections, is_reconciled, is_rejection_for_zero,
+}
 import ./segments { Segment }
 
 pub fn reconcile(order: Order, packs: Packs, acknowledgment: Acknowledgment) -> List<LineReport> {
-  claim if succeeds {
-    result.size == order.lines.size
-      and every at in 0..result.size { follows_rules(result[at], order.lines[at]) }
-  }
-
-  claim if succeeds {
-    every report in result { heeds_rejections(report, acknowledgment) }
-  }
+  claim if succeeds { is_reconciled(result, order, packs, acknowledgment) }
 
   check_is_for(order, acknowledgment)
   items_by_line = acknowledgment.items.group_by(item => item.line_number)
-
-  var reports = List<LineReport>()
-  for ordered in order.lines {
-    invariant every report in reports { heeds_rejections(report, acknowledgment) }
-
+  order.lines.map(ordered => {
     items = items_by_line.get(ordered.number) else [bare_item(ordered, acknowledgment)]
-    pack_size = packs.ordered_size(ordered)
-    var offers = gather_offers(ordered, packs, acknowledgment, items)
-    reject_the_rest(edit offers, ordered.quantity * pack_size, acknowledgment)
-    segments = supporting_segments(acknowledgment, items, offers)
-    reports.push(line.report(ordered, pack_size, offers, segments))
-  }
+    reconcile_line(ordered, packs, acknowledgment, items)
+  })
+}
 
-  reports
+fn reconcile_line(
+  ordered: OrderLine,
+  packs: Packs,
+  acknowledgment: Acknowledgment,
+  items: [Item],
+) -> LineReport {
+  proved require items == items_for(ordered, acknowledgment)
+  claim if succeeds { follows_rules(result, ordered) }
+  claim if succeeds { gives_every_answer(result, ordered, packs, acknowledgment) }
+  claim if succeeds { heeds_rejections(result, acknowledgment) }
+
+  pack_size = packs.ordered_size(ordered)
+  var offers = gather_offers(ordered, packs, acknowledgment, items)
+  reject_the_rest(edit offers, ordered.quantity * pack_size, acknowledgment)
+  segments = supporting_segments(acknowledgment, items, offers)
+  line.report(ordered, pack_size, offers, segments)
 }
 
 fn check_is_for(order: Order, acknowledgment: Acknowledgment) {
@@ -95,6 +98,8 @@ fn gather_offers(
 
 // A rejection for 0, or of the whole order, is for the ordered pieces that no other answer covers.
 fn reject_the_rest(edit offers: List<Offer>, ordered: Pieces, acknowledgment: Acknowledgment) {
+  claim offers == old offers + rest_rejected(old offers, ordered, acknowledgment)
+
   // It takes nothing from another answer, and never makes an excess or adds to one.
   spec answered = (old offers).sum(offer => offer.pieces)
   claim offers.size >= (old offers).size and offers[..(old offers).size] == old offers

@@ -3,9 +3,24 @@
 
 import time
 import ./acknowledgment { Acknowledgment, Answer, Item }
-import ./line { LineReport, Outcome, Portion, Quantities, Status }
-import ./order { OrderLine }
+import ./line { Delivery, LineReport, Offer, Outcome, Portion, Quantities, Status, Terms }
+import ./meaning { offers_for, rest_rejected }
+import ./order { Order, OrderLine, Packs }
 import ./price { UnitPrice }
+
+// All that's claimed of an order's reports.
+pub spec fn is_reconciled(
+  reports: [LineReport],
+  order: Order,
+  packs: Packs,
+  acknowledgment: Acknowledgment,
+) -> Bool {
+  reports.size == order.lines.size and every at, report in reports {
+    follows_rules(report, order.lines[at])
+      and gives_every_answer(report, order.lines[at], packs, acknowledgment)
+      and heeds_rejections(report, acknowledgment)
+  }
+}
 
 pub spec fn follows_rules(report: LineReport, line: OrderLine) -> Bool {
   opaque
@@ -175,6 +190,29 @@ pub spec fn comes_on_several_dates(portions: [Portion]) -> Bool {
       one.delivery is some(first) and other.delivery is some(second) and first.date != second.date
     }
   }
+}
+
+// The portions are the supplier's answers for the line, each with its own pieces, part, date, price
+// and segment, and then the rest of the line if that's rejected.
+pub spec fn gives_every_answer(
+  report: LineReport,
+  line: OrderLine,
+  packs: Packs,
+  acknowledgment: Acknowledgment,
+) -> Bool {
+  opaque
+  offers = offers_for(line, packs, acknowledgment)
+  packs.size_of(line.part, line.unit) == report.ordered_price.pieces
+    and report.portions.map(offer_shown_by)
+      == offers.filter(offer => offer.pieces > 0)
+        + rest_rejected(offers, report.quantities.ordered, acknowledgment)
+}
+
+pub spec fn offer_shown_by(portion: Portion) -> Offer {
+  Portion { pieces, segment, .. } = portion
+  Delivery { part, date, price, .. } = portion.delivery
+    else return Offer { pieces, terms: none, segment }
+  Offer { pieces, terms: Terms { part, date, price }, segment }
 }
 
 // The buyer is never left waiting for pieces that the supplier has turned down.
