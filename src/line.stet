@@ -9,7 +9,7 @@ import ./refusal { Refusal }
 import ./rules {
   adds_up, comes_on_several_dates, follows_rules, has_right_findings, is_accepted_rightly,
   is_in_rank_order, is_judged_rightly, is_priced_fairly, is_repriced_rightly, offer_shown_by,
-  pieces_that_are, rank,
+  pieces_sent, pieces_that_are, rank,
 }
 import ./segments { Segment }
 
@@ -95,6 +95,11 @@ pub fn report(
     result.portions.sum(portion => portion.pieces) == offers.sum(offer => offer.pieces)
   }
 
+  // Only pieces that the supplier will send are confirmed or delayed.
+  claim if succeeds {
+    result.quantities.confirmed + result.quantities.delayed == offers.sum(pieces_sent)
+  }
+
   claim if succeeds {
     result.findings.has(:unanswered) == (result.quantities.unanswered > 0)
   }
@@ -116,6 +121,7 @@ pub fn report(
     segments,
   }
 
+  proof sent_pieces_are_counted(made.portions, offers)
   proof findings_are_right(made, line)
   proof prices_are_right(made, line)
   proof acceptance_is_right(made, line)

@@ -8,6 +8,7 @@ import ./order { Order, OrderLine, Packs, Pieces }
 import ./refusal { Refusal }
 import ./rules {
   follows_rules, gives_every_answer, heeds_rejections, is_reconciled, is_rejection_for_zero,
+  rejects_only_the_rest,
 }
 import ./segments { Segment }
 
@@ -32,6 +33,9 @@ fn reconcile_line(
   claim if succeeds { follows_rules(result, ordered) }
   claim if succeeds { gives_every_answer(result, ordered, packs, acknowledgment) }
   claim if succeeds { heeds_rejections(result, acknowledgment) }
+  claim if succeeds {
+    rejects_only_the_rest(result, offers_for(ordered, packs, acknowledgment))
+  }
 
   pack_size = packs.ordered_size(ordered)
   var offers = gather_offers(ordered, packs, acknowledgment, items)

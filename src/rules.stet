@@ -19,6 +19,7 @@ pub spec fn is_reconciled(
     follows_rules(report, order.lines[at])
       and gives_every_answer(report, order.lines[at], packs, acknowledgment)
       and heeds_rejections(report, acknowledgment)
+      and rejects_only_the_rest(report, offers_for(order.lines[at], packs, acknowledgment))
   }
 }
 
@@ -223,6 +224,20 @@ pub spec fn heeds_rejections(report: LineReport, acknowledgment: Acknowledgment)
   }
 
   not is_turned_down or (report.quantities.unanswered == 0 and not report.findings.has(:unanswered))
+}
+
+// The buyer is told to expect just as many pieces as the supplier will send, so rejecting the rest
+// neither takes from those nor adds to them. And any excess is in the supplier's own quantities.
+pub spec fn rejects_only_the_rest(report: LineReport, offers: [Offer]) -> Bool {
+  opaque
+  total = report.quantities
+  total.confirmed + total.delayed == offers.sum(pieces_sent)
+    and total.rejected >= offers.sum(offer => offer.pieces) - offers.sum(pieces_sent)
+    and total.excess == max(offers.sum(offer => offer.pieces) - total.ordered, 0)
+}
+
+pub spec fn pieces_sent(offer: Offer) -> Int {
+  if offer.terms is none { 0 } else { offer.pieces }
 }
 
 pub spec fn is_rejection_for_zero(answer: Answer, item: Item) -> Bool {

@@ -51,6 +51,19 @@ proof fn acceptance_is_right(report: LineReport, line: OrderLine) {
   prove report.status == :accepted or report.findings.has(report.status)
 }
 
+proof fn sent_pieces_are_counted(portions: [Portion], offers: [Offer]) {
+  require portions.map(offer_shown_by) == offers.filter(offer => offer.pieces > 0)
+  require every portion in portions { (portion.outcome == :rejected) == (portion.delivery is none) }
+  claim pieces_that_are(:confirmed, portions) + pieces_that_are(:delayed, portions)
+    == offers.sum(pieces_sent)
+
+  prove offers.filter(offer => offer.pieces > 0).sum(pieces_sent) == offers.sum(pieces_sent)
+  prove portions.map(offer_shown_by).sum(pieces_sent)
+    == portions.sum(portion => pieces_sent(offer_shown_by(portion)))
+  prove pieces_that_are(:confirmed, portions) + pieces_that_are(:delayed, portions)
+    == portions.sum(portion => pieces_sent(offer_shown_by(portion)))
+}
+
 // No portion is empty, so each one shows in its outcome's total.
 proof fn outcome_is_counted(outcome: Outcome, portions: [Portion]) {
   require every portion in portions { portion.pieces > 0 }
