@@ -6,7 +6,7 @@ import ./src/order { InvalidOrder, Order, PackSize, Packs }
 import ./src/reconcile { reconcile }
 import ./src/refusal { Refusal }
 import ./src/reply { Reply }
-import ./src/rules { is_reconciled }
+import ./src/rules { can_be_reconciled, is_reconciled }
 import ./src/writer { Transmission }
 
 // Returns the interchange to send to the supplier.
@@ -34,6 +34,15 @@ export fn read_acknowledgment(order: Order, pack_sizes: [PackSize], reply: [u8])
       Packs(pack_sizes),
       acknowledgment.read(Reply(reply).acknowledgment_of(order)),
     )
+  }
+
+  // Once its segments are read, a reply is refused just if it can't be set beside the order.
+  claim if Packs(pack_sizes) returns known
+      and order.check(known) succeeds
+      and Reply(reply) returns opened
+      and opened.acknowledgment_of(order) returns records
+      and acknowledgment.read(records) returns read {
+    succeeds == can_be_reconciled(order, known, read)
   }
 
   // A Reply's counts are right.

@@ -82,6 +82,7 @@ pub fn report(
   offers: [Offer],
   take segments: List<Segment>,
 ) -> LineReport {
+  claim succeeds == (offers.sum(offer => offer.pieces) <= 1_000_000_000_000_000_000)
   claim if succeeds {
     follows_rules(result, line) and result.ordered_price.pieces == pack_size
   }
@@ -107,6 +108,7 @@ pub fn report(
   ordered_price = UnitPrice { amount: line.price, pieces: pack_size }
   portions =
     offers.filter(offer => offer.pieces > 0).map(offer => judge(offer, line.due, ordered_price))
+  prove portions.sum(portion => portion.pieces) == offers.sum(offer => offer.pieces)
   quantities = tally(line.quantity * pack_size, portions)
   findings = list_findings(line, quantities, portions)
 

@@ -7,12 +7,13 @@ import ./offers { Context }
 import ./order { Order, OrderLine, Packs, Pieces }
 import ./refusal { Refusal }
 import ./rules {
-  follows_rules, gives_every_answer, heeds_rejections, is_reconciled, is_rejection_for_zero,
-  rejects_only_the_rest,
+  can_be_counted, can_be_reconciled, is_about, follows_rules, gives_every_answer, heeds_rejections,
+  is_reconciled, is_rejection_for_zero, rejects_only_the_rest,
 }
 import ./segments { Segment }
 
 pub fn reconcile(order: Order, packs: Packs, acknowledgment: Acknowledgment) -> List<LineReport> {
+  claim succeeds == can_be_reconciled(order, packs, acknowledgment)
   claim if succeeds { is_reconciled(result, order, packs, acknowledgment) }
 
   check_is_for(order, acknowledgment)
@@ -30,6 +31,7 @@ fn reconcile_line(
   items: [Item],
 ) -> LineReport {
   proved require items == items_for(ordered, acknowledgment)
+  claim succeeds == can_be_counted(ordered, packs, acknowledgment)
   claim if succeeds { follows_rules(result, ordered) }
   claim if succeeds { gives_every_answer(result, ordered, packs, acknowledgment) }
   claim if succeeds { heeds_rejections(result, acknowledgment) }
@@ -45,6 +47,8 @@ fn reconcile_line(
 }
 
 fn check_is_for(order: Order, acknowledgment: Acknowledgment) {
+  claim succeeds == is_about(order, acknowledgment)
+
   for record in acknowledgment.currencies {
     currency = record.required(2)
     if currency != order.currency {

@@ -4,7 +4,7 @@
 import time
 import ./acknowledgment { Acknowledgment, Answer, Item }
 import ./line { Delivery, LineReport, Offer, Outcome, Portion, Quantities, Status, Terms }
-import ./meaning { offers_for, rest_rejected }
+import ./meaning { is_readable, offers_for, rest_rejected }
 import ./order { Order, OrderLine, Packs }
 import ./price { UnitPrice }
 
@@ -21,6 +21,27 @@ pub spec fn is_reconciled(
       and heeds_rejections(report, acknowledgment)
       and rejects_only_the_rest(report, offers_for(order.lines[at], packs, acknowledgment))
   }
+}
+
+// An acknowledgment has to be reported on if this holds, and refused if it doesn't.
+pub spec fn can_be_reconciled(order: Order, packs: Packs, acknowledgment: Acknowledgment) -> Bool {
+  is_about(order, acknowledgment)
+    and every line in order.lines { can_be_counted(line, packs, acknowledgment) }
+}
+
+pub spec fn is_about(order: Order, acknowledgment: Acknowledgment) -> Bool {
+  (every record in acknowledgment.currencies { record.element(2) == order.currency })
+    and every item in acknowledgment.items {
+      any line in order.lines { line.number == item.line_number }
+    }
+}
+
+pub spec fn can_be_counted(line: OrderLine, packs: Packs, acknowledgment: Acknowledgment) -> Bool {
+  opaque
+  packs.size_of(line.part, line.unit) is not none
+    and is_readable(line, packs, acknowledgment)
+    and offers_for(line, packs, acknowledgment).sum(offer => offer.pieces)
+      <= 1_000_000_000_000_000_000
 }
 
 pub spec fn follows_rules(report: LineReport, line: OrderLine) -> Bool {
