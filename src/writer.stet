@@ -1,8 +1,11 @@
 // Writes an order as an interchange with one 850 in it.
 
+part proofs/writer
+
 import time
 import ./order { Order, OrderLine, Packs, fixed_size }
 import ./segments { Delimiters }
+import ./wire { split_by }
 
 pub type ControlNumber = Int where 1 <= it <= 999_999_999
 
@@ -51,6 +54,17 @@ pub fn write(order: Order, packs: Packs, transmission: Transmission) -> Text {
   rows.append(transaction_set(order, packs))
   rows.push(["GE", "1", control])
   rows.push(["IEA", "1", padded_control])
+  join_rows(rows, delimiters)
+}
+
+fn join_rows(rows: [Row], delimiters: Delimiters) -> Text {
+  proved require delimiters.element < 0x80 and delimiters.terminator < 0x80
+  claim result == joined(rows, delimiters)
+  claim if are_distinct(delimiters) and (every row in rows { can_be_joined(row, delimiters) }) {
+    split_by(result, delimiters) == rows
+  } by {
+    rows_split_back(rows, delimiters)
+  }
 
   separator = "{Char(delimiters.element)}"
   rows.map(row => "{row.join(separator)}{Char(delimiters.terminator)}\n").join("")
