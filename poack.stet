@@ -7,11 +7,14 @@ import ./src/reconcile { reconcile }
 import ./src/refusal { Refusal }
 import ./src/reply { Reply }
 import ./src/rules { can_be_reconciled, is_reconciled }
+import ./src/wire { is_read_as }
 import ./src/writer { Transmission }
 
 // Returns the interchange to send to the supplier.
 export fn write_order(order: Order, pack_sizes: [PackSize], transmission: Transmission) -> Text
     fails InvalidOrder {
+  claim if succeeds { is_read_as(result, order) }
+
   packs = Packs(pack_sizes)
   order.check(packs)
   writer.write(order, packs, transmission)

@@ -5,7 +5,7 @@ part proofs/writer
 import time
 import ./order { Order, OrderLine, Packs, PartyId, Price, fixed_size }
 import ./segments { Delimiters }
-import ./wire { declared_in, split_by }
+import ./wire { declared_in, is_read_as, item_for, items_in, names_order, split_by }
 
 pub type ControlNumber = Int where 1 <= it <= 999_999_999
 
@@ -21,6 +21,8 @@ pub data Transmission {
 type Row = List<Text>
 
 pub fn write(order: Order, packs: Packs, transmission: Transmission) -> Text {
+  claim if succeeds { is_read_as(result, order) }
+
   // Split by the delimiters that it declares, the text has just the elements that were put in it.
   claim if succeeds {
     declared_in(result) is some(declared)
@@ -44,6 +46,10 @@ fn interchange(
     result.size > 0
       and is_header(result[0], order, delimiters)
       and are_clean(result[1..], delimiters)
+  }
+
+  claim if succeeds {
+    names_order(result, order) and items_in(result) == order.lines.map(item_for)
   }
 
   control = "{transmission.control_number}"
@@ -95,6 +101,8 @@ fn join_rows(rows: [Row], delimiters: Delimiters) -> Text {
 
 fn transaction_set(order: Order, packs: Packs) -> List<Row> {
   claim if succeeds { are_made_from(result, order) }
+  claim if succeeds { items_in(result) == order.lines.map(item_for) }
+  claim if succeeds { begins_set(result, order) }
 
   var rows: List<Row> = [
     ["ST", "850", "0001"],
@@ -102,7 +110,14 @@ fn transaction_set(order: Order, packs: Packs) -> List<Row> {
     ["CUR", "BY", order.currency],
   ]
 
-  for line in order.lines { rows.append(line_rows(line, packs)) }
+  for at, line in order.lines {
+    invariant items_in(rows) == order.lines[..at].map(item_for)
+    invariant begins_set(rows, order)
+    invariant are_made_from(rows, order)
+
+    rows.append(line_rows(line, packs))
+  }
+
   rows.push(["CTT", "{order.lines.size}"])
   rows.push(["SE", "{rows.size + 1}", "0001"])
   rows
@@ -114,6 +129,8 @@ fn line_rows(line: OrderLine, packs: Packs) -> List<Row> {
       row.size > 0 and every element in row { is_plain(element) or element == line.part }
     }
   }
+
+  claim if succeeds { items_in(result) == [item_for(line)] }
 
   price = price_text(line.price)
   prove is_plain(line.unit)

@@ -108,6 +108,16 @@ spec fn are_made_from(rows: [[[u8]]], order: Order) -> Bool {
   }
 }
 
+spec fn begins_set(rows: [[[u8]]], order: Order) -> Bool {
+  [_, beg, cur, ..] = rows else return false
+  beg.size == 6
+    and beg[0] == "BEG"
+    and beg[3] == order.number
+    and cur.size == 3
+    and cur[0] == "CUR"
+    and cur[2] == order.currency
+}
+
 const header_widths = [3, 2, 10, 2, 10, 2, 15, 2, 15, 6, 4, 1, 5, 9, 1, 1, 1]
 
 spec fn is_header(row: [[u8]], order: Order, delimiters: Delimiters) -> Bool {
