@@ -1,0 +1,112 @@
+// A made-up supplier converts the ordered price to its own pack by long division, and then rounds
+// it, cuts it off or slips in a change. The report has to tell those apart.
+
+import ../poack { read_acknowledgment }
+import ../src/order { Money, OrderLine, PackSize }
+import ../src/price { PriceChange }
+import ../src/samples { bolts, interchange, order_of }
+
+// Few of these divide a price evenly.
+table OurPack | unit: Text | pieces: Int {
+  piece       | "EA"       | 1
+  dozen       | "DZ"       | 12
+  box         | "BX"       | 70
+  gross       | "GS"       | 144
+}
+
+// `pack` is the PO4 that gives the unit's size. Its box is as large as ours, but its gross isn't.
+table TheirPack | unit: Str | basis: Str | pack: Str  | pieces: Int {
+  piece         | "EA"      | ""         | ""         | 1
+  dozen         | "DZ"      | "UM"       | ""         | 12
+  box           | "BX"      | ""         | ""         | 70
+  own_bag       | "BG"      | ""         | "PO4*70~"  | 70
+  short_gross   | "GS"      | ""         | "PO4*140~" | 140
+  per_piece     | "BX"      | "PE"       | ""         | 1
+  per_hundred   | "DZ"      | "HP"       | ""         | 100
+  per_thousand  | "EA"      | "TP"       | ""         | 1000
+}
+
+type Habit = rounds | cuts_off | adds_one | drops_one
+type Cents = Int where 1 <= it <= 20_000
+type Places = Int where 1 <= it <= 9
+
+const pack_sizes: List<PackSize> = [
+  PackSize { part: "BOLT-M8", unit: "BX", pieces: 70 },
+  PackSize { part: "BOLT-M8", unit: "GS", pieces: 144 },
+]
+
+data Conversion { cents: Cents, ordered: OurPack, quoted: TheirPack }
+
+// Returns the price of the supplier's pack in billionths, with only `places` places kept.
+fn Conversion.converted(self, places: Places, habit: Habit) -> Int {
+  // This has one more digit than is kept.
+  digits = @cents * @quoted.pieces * 10.pow(places - 1) / @ordered.pieces
+  (cut, rounded) = (digits / 10, (digits + 5) / 10)
+  kept = match habit {
+    :rounds => rounded
+    :cuts_off => cut
+    :adds_one => rounded + 1
+    :drops_one => max(cut - 1, 0)
+  }
+
+  kept * 10.pow(9 - places)
+}
+
+// A change can't be told from rounding if it gives what an honest supplier might have written.
+fn Conversion.expected_change(self, billionths: Int) -> PriceChange {
+  (before, after) = (@cents * 10_000_000 * @quoted.pieces, billionths * @ordered.pieces)
+  if after == before { return :same }
+
+  is_honest = [2, 3, 4, 5, 6, 7, 8, 9].any(
+    places => [Habit.rounds, :cuts_off].any(habit => @converted(places, habit) == billionths)
+  )
+  if is_honest and @quoted.pieces != @ordered.pieces and 100 * (after - before).abs() <= before {
+    return :rounded
+  }
+
+  if after > before { :higher } else { :lower }
+}
+
+// Returns the change that's reported, once it has checked the rest of the report.
+fn reported_change(conversion: Conversion, billionths: Int) -> PriceChange {
+  Conversion { cents, ordered, quoted } = conversion
+  price = "{billionths / 1_000_000_000}.{(billionths % 1_000_000_000).zero_pad(9)}"
+  po1 = "PO1*1**{quoted.unit}*{price.without_trailing_zeros()}*{quoted.basis}~{quoted.pack}"
+  reply = interchange([("855", "BAK*00*AC*PO-1001~{po1}ACK*IA*{10 * ordered.pieces}*EA~")])
+  line = OrderLine { ..bolts(), unit: ordered.unit, price: Money.units(cents * 10_000_000) }
+
+  report = read_acknowledgment(order_of([line]), pack_sizes, reply)[0]
+  delivery = report.portions[0].delivery else panic("it's accepted")
+  expect delivery.price.amount.units == billionths and delivery.price.pieces == quoted.pieces
+  expect report.status
+    == if delivery.price_change is :same | :rounded { :accepted } else { :repriced }
+  delivery.price_change
+}
+
+test "a converted price is rounded or cut off, or else it's a price change" (
+  conversion: Conversion,
+  places: Places,
+  habit: Habit,
+) {
+  billionths = conversion.converted(places, habit)
+  expect reported_change(conversion, billionths) == conversion.expected_change(billionths)
+}
+
+test "that holds for every pair of packs, and every habit" {
+  var seen = Set<PriceChange>()
+  for ordered in OurPack.all {
+    for quoted in TheirPack.all {
+      for habit in Habit.all {
+        for (cents, places) in [(800, 2), (1999, 4)] {
+          conversion = Conversion { cents, ordered, quoted }
+          billionths = conversion.converted(places, habit)
+          change = reported_change(conversion, billionths)
+          expect change == conversion.expected_change(billionths)
+          seen.add(change)
+        }
+      }
+    }
+  }
+
+  expect seen == Set.of(PriceChange.all)
+}
