@@ -1,0 +1,151 @@
+// A made-up supplier puts dates, pack sizes and remarks wherever the dialect allows, and mixes its
+// lines up. Each portion has to get the date that's meant for it.
+
+import ../poack { read_acknowledgment }
+import ../src/line { LineReport }
+import ../src/order { OrderLine }
+import ../src/samples { bolts, date, interchange, order_of, pack_sizes }
+
+table Day | text: Str {
+  early   | "2027-01-31"
+  due     | "2027-02-01"
+  late    | "2027-02-02"
+  later   | "2027-03-01"
+  far_off | "9999-12-31"
+}
+
+// A requested date is drawn about as often as a promised one.
+data Dtm { day: Day, is_promise: Bool, qualifier: PromiseQualifier }
+type PromiseQualifier = Int where 0 <= it < 5
+type Dtms = List<Dtm> where it.size <= 3
+
+table Heading | code: Str {
+  detailed    | "AC"
+  accepting   | "AE"
+  rejecting   | "RD"
+}
+
+table Verdict | code: Str {
+  accept      | "IA"
+  backorder   | "IB"
+  reschedule  | "DR"
+  reject      | "IR"
+}
+
+type Boxes = Int where 0 <= it <= 6
+type Line = first | second
+
+// An ACK may give its first date itself, in place of a DTM.
+data Ack { verdict: Verdict, boxes: Boxes, dtms: Dtms, holds_a_date: Bool, has_remark: Bool }
+type Acks = List<Ack> where it.size <= 3
+
+data Po1 { line: Line, has_own_box: Bool, has_remark: Bool, dtms: Dtms, acks: Acks }
+type Po1s = List<Po1> where it.size <= 4
+
+data Plan { heading: Heading, dtms: Dtms, has_remark: Bool, po1s: Po1s }
+
+// Pieces that the supplier will send.
+data Shipment { line: Line, pieces: Int, day: Day? }
+
+fn Dtm.text(self) -> Text {
+  qualifier = if @is_promise { ["011", "017", "067", "068", "069"][@qualifier] } else { "002" }
+  "{qualifier}*{@day.text.replace("-", "")}"
+}
+
+// A reply that rejects the order is refused if it has any other kind of ACK.
+fn Plan.verdict_of(self, ack: Ack) -> Verdict {
+  if @heading == :rejecting { :reject } else { ack.verdict }
+}
+
+// Returns the segments from BAK on.
+fn Plan.segments(self) -> List<Text> {
+  var segments: List<Text> = ["BAK*00*{@heading.code}*PO-1001"]
+  if @has_remark { segments.append(["CUR*SE*USD", "N1*SU*Acme"]) }
+  segments.append(@dtms.map(dtm => "DTM*{dtm.text()}"))
+  segments.append(@po1s.flat_map(po1 => @segments_of(po1)))
+  if @has_remark { segments.append(["CTT*{@po1s.size}", "AMT*TT*250"]) }
+  segments
+}
+
+fn Plan.segments_of(self, po1: Po1) -> List<Text> {
+  var segments: List<Text> = ["PO1*{Int(po1.line) + 1}*4*BX*12.5"]
+  if po1.has_remark { segments.push("PID*F****Bolts") }
+  if po1.has_own_box { segments.push("PO4*80") }
+  segments.append(po1.dtms.map(dtm => "DTM*{dtm.text()}"))
+  for ack in po1.acks {
+    held = if ack.holds_a_date { ack.dtms.first_items(1) } else { [] }
+    segments.push(
+      "ACK*{@verdict_of(ack).code}*{ack.boxes}*BX*{held.map(dtm => dtm.text()).join("")}"
+    )
+    if ack.has_remark { segments.push("MSG*Sorry") }
+    segments.append(ack.dtms[held.size..].map(dtm => "DTM*{dtm.text()}"))
+  }
+
+  segments
+}
+
+fn read(segments: [Text]) -> List<LineReport> {
+  order = order_of([bolts(), OrderLine { ..bolts(), number: 2 }])
+  read_acknowledgment(order, pack_sizes, interchange([("855", segments.join("~") + "~")]))
+}
+
+fn latest(dtms: [Dtm], is_promise: Bool) -> Day? {
+  dtms.filter(dtm => dtm.is_promise == is_promise).map(dtm => dtm.day).max_by(day => Int(day))
+}
+
+fn is_late(day: Day) -> Bool { Int(day) > Int(Day.due) }
+
+fn day_meant(is_put_off: Bool, of_ack: [Dtm], of_po1: [Dtm], of_heading: [Dtm]) -> Day? {
+  promised = latest(of_ack, true) else latest(of_po1, true) else latest(of_heading, true)
+  requested = latest(of_ack, false) else latest(of_po1, false) else latest(of_heading, false)
+
+  // If either is late, the later one counts.
+  late_days = [promised, requested].filter_map(day => day).filter(is_late)
+  if late_days.max_by(day => Int(day)) is some(day) { return day }
+  if is_put_off { latest(of_ack, true) } else { promised else Day.due }
+}
+
+fn Plan.shipments(self) -> List<Shipment> {
+  var shipments = List<Shipment>()
+  for po1 in @po1s {
+    box = if po1.has_own_box { 80 } else { 100 }
+    if @heading == :accepting and po1.acks.is_empty() {
+      shipments.push(Shipment {
+        line: po1.line,
+        pieces: 4 * box,
+        day: day_meant(false, [], po1.dtms, @dtms),
+      })
+    }
+
+    for ack in po1.acks.filter(
+      each_ack => each_ack.boxes > 0 and @verdict_of(each_ack) != :reject
+    ) {
+      day = day_meant(ack.verdict != :accept, ack.dtms, po1.dtms, @dtms)
+      shipments.push(Shipment { line: po1.line, pieces: ack.boxes * box, day })
+    }
+  }
+
+  for line in Line.all {
+    if @heading == :accepting and @po1s.all(po1 => po1.line != line) {
+      shipments.push(Shipment { line, pieces: 1000, day: day_meant(false, [], [], @dtms) })
+    }
+  }
+
+  shipments
+}
+
+test "each portion has the date that's meant for it" (plan: Plan) {
+  reports = read(plan.segments())
+  for line in Line.all {
+    report = reports[Int(line)]
+    expected = plan.shipments().filter(shipment => shipment.line == line)
+    sent = report.portions.filter(portion => portion.outcome != :rejected)
+    expect sent.map(portion => (Int(portion.pieces), portion.delivery?.date))
+      == expected.map(shipment => (shipment.pieces, shipment.day.map(day => date(day.text))))
+
+    delayed = expected.filter(shipment => is_late(shipment.day else Day.late))
+    expect report.quantities.delayed == delayed.sum(shipment => shipment.pieces)
+    expect report.findings.has(:delayed) == not delayed.is_empty()
+    expect report.is_split == expected.any(shipment => shipment.day != expected[0].day)
+  }
+}
