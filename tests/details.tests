@@ -1,8 +1,9 @@
 // A made-up supplier puts dates, pack sizes and remarks wherever the dialect allows, and mixes its
-// lines up. Each portion has to get the date that's meant for it.
+// lines up. Each portion has to get the date that's meant for it, and each line just the segments
+// that it rests on.
 
 import ../poack { read_acknowledgment }
-import ../src/line { LineReport }
+import ../src/line { Delivery, LineReport }
 import ../src/order { OrderLine }
 import ../src/samples { bolts, date, interchange, order_of, pack_sizes }
 
@@ -52,6 +53,10 @@ fn Dtm.text(self) -> Text {
   "{qualifier}*{@day.text.replace("-", "")}"
 }
 
+fn Po1.box(self) -> Int {
+  if @has_own_box { 80 } else { 100 }
+}
+
 // A reply that rejects the order is refused if it has any other kind of ACK.
 fn Plan.verdict_of(self, ack: Ack) -> Verdict {
   if @heading == :rejecting { :reject } else { ack.verdict }
@@ -60,8 +65,8 @@ fn Plan.verdict_of(self, ack: Ack) -> Verdict {
 // Returns the segments from BAK on.
 fn Plan.segments(self) -> List<Text> {
   var segments: List<Text> = ["BAK*00*{@heading.code}*PO-1001"]
-  if @has_remark { segments.append(["CUR*SE*USD", "N1*SU*Acme"]) }
   segments.append(@dtms.map(dtm => "DTM*{dtm.text()}"))
+  if @has_remark { segments.append(["CUR*SE*USD", "N1*SU*Acme"]) }
   segments.append(@po1s.flat_map(po1 => @segments_of(po1)))
   if @has_remark { segments.append(["CTT*{@po1s.size}", "AMT*TT*250"]) }
   segments
@@ -108,11 +113,10 @@ fn day_meant(is_put_off: Bool, of_ack: [Dtm], of_po1: [Dtm], of_heading: [Dtm]) 
 fn Plan.shipments(self) -> List<Shipment> {
   var shipments = List<Shipment>()
   for po1 in @po1s {
-    box = if po1.has_own_box { 80 } else { 100 }
     if @heading == :accepting and po1.acks.is_empty() {
       shipments.push(Shipment {
         line: po1.line,
-        pieces: 4 * box,
+        pieces: 4 * po1.box(),
         day: day_meant(false, [], po1.dtms, @dtms),
       })
     }
@@ -121,7 +125,7 @@ fn Plan.shipments(self) -> List<Shipment> {
       each_ack => each_ack.boxes > 0 and @verdict_of(each_ack) != :reject
     ) {
       day = day_meant(ack.verdict != :accept, ack.dtms, po1.dtms, @dtms)
-      shipments.push(Shipment { line: po1.line, pieces: ack.boxes * box, day })
+      shipments.push(Shipment { line: po1.line, pieces: ack.boxes * po1.box(), day })
     }
   }
 
@@ -147,5 +151,67 @@ test "each portion has the date that's meant for it" (plan: Plan) {
     expect report.quantities.delayed == delayed.sum(shipment => shipment.pieces)
     expect report.findings.has(:delayed) == not delayed.is_empty()
     expect report.is_split == expected.any(shipment => shipment.day != expected[0].day)
+  }
+}
+
+const bak = 4
+
+// Whether the BAK answers for a PO1, for the whole line, or for what the line's ACKs leave.
+fn Plan.rests_on_bak(self, line: Line) -> Bool {
+  own = @po1s.filter(po1 => po1.line == line)
+  if own.is_empty() or own.any(po1 => po1.acks.is_empty()) { return true }
+
+  answered = own.sum(po1 => po1.acks.sum(ack => ack.boxes * po1.box()))
+  @heading == :rejecting and answered < 1000 and own.all(po1 => po1.acks.all(ack => ack.boxes > 0))
+}
+
+fn Plan.supporting_positions(self, line: Line) -> List<Int> {
+  var positions = List<Int>()
+  if @rests_on_bak(line) { positions.push(bak) }
+  for is_promise in [true, false] {
+    day = latest(@dtms, is_promise)
+    if @dtms.find_where(dtm => dtm.is_promise == is_promise and dtm.day == day) is some(at) {
+      positions.push(bak + 1 + at)
+    }
+  }
+
+  var position = bak + 1 + @dtms.size + if @has_remark { 2 } else { 0 }
+  for po1 in @po1s {
+    for _ in @segments_of(po1) {
+      if po1.line == line { positions.push(position) }
+      position += 1
+    }
+  }
+
+  positions.sorted()
+}
+
+test "a line is supported by all of its own segments, and by no other line's" (plan: Plan) {
+  segments = plan.segments()
+  reports = read(segments)
+  for line in Line.all {
+    expect reports[Int(line)].segments.map(segment => (segment.position, segment.text))
+      == plan.supporting_positions(line).map(position => (position, segments[position - bak]))
+  }
+}
+
+// What a report says, with each portion pointing at a segment's text and not its position.
+fn account(report: LineReport) -> List<(Int, Delivery?, Text)> {
+  report.portions.map(portion => {
+    source = report.segments.first_where(segment => segment.position == portion.segment)
+      else panic("a portion's segment supports its line")
+    (Int(portion.pieces), portion.delivery, source.text)
+  })
+}
+
+// This needs no model of which segments matter.
+test "a line's supporting segments are enough to give the same report" (plan: Plan) {
+  for at, report in read(plan.segments()) {
+    var segments = report.segments.map(segment => segment.text)
+    if report.segments[0].position != bak { segments.insert(0, "BAK*00*AC*PO-1001") }
+
+    again = read(segments)[at]
+    expect account(again) == account(report)
+    expect again.quantities == report.quantities and again.findings == report.findings
   }
 }
