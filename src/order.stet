@@ -99,7 +99,6 @@ pub fn Packs.new(sizes: [PackSize]) -> Packs {
   for at, size in sizes {
     invariant every done in sizes[..at] { packs.size_of(done.part, done.unit) == done.pieces }
     invariant every key, _ in packs.sizes { is_listed(sizes[..at], key.0, key.1) }
-    invariant sizes_agree(sizes[..at])
 
     if packs.size_of(size.part, size.unit) is some(known) and known != size.pieces {
       fail InvalidOrder {

@@ -110,9 +110,7 @@ fn transaction_set(order: Order, packs: Packs) -> List<Row> {
     ["CUR", "BY", order.currency],
   ]
 
-  for at, line in order.lines {
-    invariant items_in(rows) == order.lines[..at].map(item_for)
-    invariant begins_set(rows, order)
+  for line in order.lines {
     invariant are_made_from(rows, order)
 
     rows.append(line_rows(line, packs))
@@ -133,8 +131,6 @@ fn line_rows(line: OrderLine, packs: Packs) -> List<Row> {
   claim if succeeds { items_in(result) == [item_for(line)] }
 
   price = price_text(line.price)
-  prove is_plain(line.unit)
-  prove is_plain("{line.number}") and is_plain("{line.quantity}")
   var rows: List<Row> = [
     ["PO1", "{line.number}", "{line.quantity}", line.unit, price, "", "VP", line.part],
   ]

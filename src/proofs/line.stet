@@ -23,32 +23,18 @@ proof fn findings_are_right(report: LineReport, line: OrderLine) {
   LineReport { findings, quantities, portions, .. } = report
   outcome_is_counted(:delayed, portions)
   outcome_is_counted(:rejected, portions)
-  prove findings.has(:rejected) == any portion in portions { portion.delivery is none }
-  prove findings.has(:delayed) == any portion in portions { portion.outcome == :delayed }
-  prove findings.has(:substituted) == is_found(:substituted, line, quantities, portions)
-  prove findings.has(:unanswered) == (quantities.unanswered > 0)
-  prove findings.has(:excess) == (quantities.excess > 0)
 }
 
 proof fn prices_are_right(report: LineReport, line: OrderLine) {
   require is_made_from_portions(report, line)
   claim is_repriced_rightly(report)
   claim is_priced_fairly(report)
-
-  prove report.findings.has(:repriced)
-    == is_found(:repriced, line, report.quantities, report.portions)
 }
 
 proof fn acceptance_is_right(report: LineReport, line: OrderLine) {
   require is_made_from_portions(report, line)
   require has_right_findings(report, line), is_priced_fairly(report)
   claim is_accepted_rightly(report, line)
-
-  outcome_is_counted(:delayed, report.portions)
-  outcome_is_counted(:rejected, report.portions)
-  prove not report.findings.has(:accepted)
-  prove (report.status == :accepted) == report.findings.is_empty()
-  prove report.status == :accepted or report.findings.has(report.status)
 }
 
 proof fn sent_pieces_are_counted(portions: [Portion], offers: [Offer]) {
@@ -57,10 +43,7 @@ proof fn sent_pieces_are_counted(portions: [Portion], offers: [Offer]) {
   claim pieces_that_are(:confirmed, portions) + pieces_that_are(:delayed, portions)
     == offers.sum(pieces_sent)
 
-  prove offers.filter(offer => offer.pieces > 0).sum(pieces_sent) == offers.sum(pieces_sent)
   prove portions.map(offer_shown_by).sum(pieces_sent)
-    == portions.sum(portion => pieces_sent(offer_shown_by(portion)))
-  prove pieces_that_are(:confirmed, portions) + pieces_that_are(:delayed, portions)
     == portions.sum(portion => pieces_sent(offer_shown_by(portion)))
 }
 

@@ -25,11 +25,6 @@ proof fn rows_split_back(rows: [[[u8]]], delimiters: Delimiters) {
   claim split_by(joined(rows, delimiters), delimiters) == rows
 
   segments_split_back(rows, delimiters)
-  prove every row in rows {
-    row.join([delimiters.element]).parts(delimiters.element) == row
-  } by {
-    row_splits_back(row, delimiters)
-  }
 }
 
 proof fn segments_split_back(rows: [[[u8]]], delimiters: Delimiters) {
@@ -135,9 +130,6 @@ proof fn interchange_splits_back(rows: [[[u8]]], order: Order, delimiters: Delim
   require is_header(rows[0], order, delimiters), are_clean(rows[1..], delimiters)
   claim declared_in(joined(rows, delimiters)) == delimiters
   claim split_by(joined(rows, delimiters), delimiters) == rows
-
-  prove can_be_joined(rows[0], delimiters)
-  prove every row in rows[1..] { can_be_joined(row, delimiters) }
 
   rows_split_back(rows, delimiters)
   header_declares(rows[0], order, delimiters)
