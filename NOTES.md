@@ -1,7 +1,12 @@
 # Notes
 
 ## Open questions about the spec
-None.
+Both are left as they were, since neither calls a doubtful line accepted.
+- Should a rejecting ACK with no quantity anywhere reject all of the ordered pieces? Today it counts
+  the ordered units at the reply's size. For 10 boxes of 100, `PO1*1**BX~PO4*80~ACK*IR~` leaves 200
+  pieces unanswered, and a box of 120 would make an excess of 200.
+- Should an ACK's own promise to be on time outrank a late requested date on its PO1 or the heading?
+  Today it doesn't, so those pieces are delayed.
 
 ## Rules that must always hold
 1. No piece goes missing. For every line, the confirmed, delayed, rejected and unanswered quantities
@@ -39,8 +44,9 @@ None.
 - The supplier's figures decide, and not its code. IA with a later date is delayed, and IP with the
   same price isn't repriced. A lower price is repriced too.
 - A line may have several PO1s, and their answers add up.
-- A lone ACK with no quantity answers for its PO1's quantity, or else for the whole line. So does a
-  BAK that accepts, where there's no ACK.
+- A lone ACK with no quantity answers for its PO1's quantity, or else for the ordered number of the
+  ordered unit, whose size is found as for any other ACK. So does a BAK that accepts, where there's
+  no ACK.
 - A rejecting ACK for 0, whether the 0 is its own or its PO1's, rejects all of the line's ordered
   pieces that no other answer covers, wherever those answers are. A BAK that rejects the order does
   the same for every line, whatever its PO1s count, though their quantities still have to be valid.
@@ -55,7 +61,12 @@ None.
   of those packs.
 - With no price in the reply, a piece costs what was ordered. Rejected pieces have no price or part.
 - An ACK's date outranks its PO1's, which outranks the heading's, and of several the latest counts.
-  With none, it's the order's due date. A shipping date is taken as the delivery date.
-- A requested date (002) counts only if it's later than both the due date and any promised date.
+  Promised and requested dates are each chosen that way, separately. With none, it's the order's due
+  date. A shipping date is taken as the delivery date.
+- A requested date (002) counts only if it's later than both the due date and any promised date
+  that was chosen.
 - Pieces that are put off are delayed with no date, unless their ACK has a promised date or they
-  inherit a late one. If the ACK's date is on time, they're confirmed.
+  inherit a late one. If the ACK's date is on time, and no requested date counts, they're confirmed.
+- A line's supporting segments are its PO1s with all that follows each but CTT and AMT, and the
+  heading's latest promised and requested DTMs, even if they're outranked. The BAK is one too if the
+  line has no PO1, has a PO1 with no ACK, or has a portion that points at the BAK.

@@ -127,6 +127,16 @@ test "other ACKs answer for just their own quantity" {
   expect account("AC", "PO1*1*10*BX*12.5~ACK*IA*0*BX~") == "unanswered: "
 }
 
+test "an ACK for the whole line counts the ordered boxes at the size that the reply gives" {
+  expect account("AC", "PO1*1**BX~PO4*80~ACK*IA~") == "unanswered: 800 confirmed at 7"
+  expect account("AC", "PO1*1**BX~PO4*80~ACK*IR~") == "rejected unanswered: 800 rejected at 7"
+}
+
+test "a late requested date counts, even above an ACK that promises to be on time" {
+  expect account("AC", "DTM*002*20270210~PO1*1~ACK*IA***067*20270125~")
+    == "delayed: 1000 delayed at 7"
+}
+
 test "a rejected order has just its ordered pieces rejected, whatever its PO1s count" {
   body = each("PO1*1*0*BX~", "PO1*1*4*BX~", "PO1*1*10*BX~", "PO1*1*12*BX~", "PO1*1~PO1*1~", "")
   expect account(each("RD", "RJ"), body) == "rejected: 1000 rejected at 4"
