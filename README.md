@@ -77,26 +77,52 @@ Proved, of every report that `ReadAcknowledgment` returns (src/rules.stet):
 - There's one for each ordered line. Its confirmed, delayed, rejected and unanswered pieces equal
   those ordered plus the excess. The first three are the sums of its portions, and it never has both
   unanswered pieces and an excess.
-- It has no unanswered pieces if the line has a rejection for 0, or the order is rejected.
+- Its portions are the line's own answers, in the reply's order, leaving out just those for 0. Each
+  points at its answer's segment, and has the pieces, part, date and price that the answer means by
+  the rules in NOTES.md, which src/meaning.stet states apart from the code. That covers turning units
+  into pieces, and finding the pack that a price is for.
+- If the line has a rejection for 0, or the order is rejected, it has no unanswered pieces. Any that
+  the answers leave are one last, rejected portion, which points at the first such ACK or else the
+  BAK. That never changes how many pieces are confirmed or delayed, or the excess.
 - It's never repriced if each piece costs exactly what was ordered, whatever the units. It always is
   if some piece's cost moved by more than 1%. Between those, it's repriced just if some price isn't
   the ordered one converted to a pack of another size, and rounded or cut off as above.
+- Each portion's outcome and price change follow from its own date and price. Each other finding is
+  listed just if it holds for some piece. The findings come once each in the order above, and the
+  status is the first. It's split just if two portions that will be sent differ in their dates, or
+  only one of them has a date.
 - It's accepted only if just the ordered number of the ordered part is confirmed, on time and within
   1% of its price. It always is if that's so at the exact price.
 
+Proved, of every text that `WriteOrder` returns (src/wire.stet):
+- Split by the delimiters that its ISA declares, it has just the segments and elements that were put
+  in it. So nothing in an order's text can end an element or add a segment.
+- The buyer, supplier, order number and currency are each whole in their own elements. Its PO1s are
+  just the order's lines, each with its own number, quantity, unit and part.
+
 Also proved:
 - If any SE, GE or IEA has a wrong count, neither reading function returns a result.
-- The step that rejects the rest of a line leaves the other answers as they are, and never makes an
-  excess or adds to one. That no other step does, that the rest is counted as rejected, and which
-  segment it points at, are only tested.
+- Once a valid order's acknowledgment has been read from its segments, it's refused just if it has
+  another currency, a line that wasn't ordered, an answer that has no meaning by those rules, or a
+  line of more than 10^18 pieces.
+- A pack size of ours is the one that you listed for that part and unit, or 1 for EA and PC and 12
+  for DZ. None is made up, and your list is refused just if sizes disagree.
+- If a PO1's price is for its ACK's unit, the pieces cost that price times the ACK's quantity. Pieces
+  are never expected sooner than their ACK promises, nor on time if they're put off with no promise.
 - When two prices are compared for packs of the same size, any difference is a price change. A
   conversion to another size that's right to four places never is, if that unit is worth at least
   half a cent.
 
-Those proofs start from the segments, pieces, dates and prices that were read. Reading them from the
-text, and looking up pack sizes, is only tested. So are the other findings and their order, split
-deliveries, supporting segments, CTT's count, control numbers, and that a good reply isn't refused.
-Writing is tested by reading it back, and each call checks that its delimiters aren't in the order's
-text. The tests include made-up suppliers that mix their units and turn pieces down, and damaged
-replies, but no real supplier's files. The ranges of arguments are checked on every call, and a panic
-would come back to Go as an error.
+The proofs about replies start from the segments, and from the codes, quantities, units, dates and
+prices that were read from them. These are only tested:
+- Splitting a reply, finding the order's 855, reading each element, and which PO1 or ACK a segment
+  belongs to. So is that a good reply gets that far, and the reason that a refusal gives.
+- Supporting segments, CTT's count, control numbers, and that an order's line numbers differ.
+- The prices, pack sizes, dates and envelopes that an order is written with, and that a valid order
+  isn't refused.
+
+The made-up suppliers in tests/ mix their units, turn pieces down, round and cut off prices, put
+dates and remarks at every level, and send an order back as its own reply. A line's supporting
+segments are tested to be just its own, and to be enough to give the same report. Every code in the
+dialect is tried, and so are damaged replies, but no real supplier's files. The ranges of arguments
+are checked on every call, and a panic would come back to Go as an error.

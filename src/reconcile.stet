@@ -7,7 +7,7 @@ import ./offers { Context }
 import ./order { Order, OrderLine, Packs, Pieces }
 import ./refusal { Refusal }
 import ./rules {
-  can_be_counted, can_be_reconciled, is_about, follows_rules, gives_every_answer, heeds_rejections,
+  can_be_counted, can_be_reconciled, follows_rules, gives_every_answer, heeds_rejections, is_about,
   is_reconciled, is_rejection_for_zero, rejects_only_the_rest,
 }
 import ./segments { Segment }
