@@ -218,3 +218,16 @@ test "the caller's own mistake isn't blamed on the reply" {
   expect read_acknowledgment(order_of([bolts()]), [], reply) fails InvalidOrder { .. }
   expect read_acknowledgment(order_of([nuts(), nuts()]), [], reply) fails InvalidOrder { .. }
 }
+
+test "a value that has slipped into the next element, or the one before, refuses the reply" {
+  body = each(
+    "PO1*1*10*BX~ACK*IA*10*BX*20270301~",
+    "PO1*1*10*BX~ACK*IA*10*BX*067**20270301~",
+    "PO1*1*10*BX~ACK*IQ**400*EA~",
+    "PO1*1*10*BX~ACK*IQ**400~",
+    "PO1*1*10*BX**15.00~ACK*IA~",
+    "PO1*1*10*15.00~ACK*IA*10*BX~",
+    "PO1*1*10*BX*12.5**VP*BOLT-M8**SR*BOLT-M8-ZN~ACK*IA~",
+  )
+  expect read_set("AC", body) fails Refusal { .. }
+}
