@@ -1,7 +1,7 @@
 // What a supplier said about one order, in the supplier's own units.
 
 import time
-import ./order { Part, PiecesPerUnit, Price }
+import ./order { Part, PiecesPerUnit, Price, Unit }
 import ./refusal { Refusal }
 import ./segments { Count, Record, Segment }
 
@@ -20,7 +20,7 @@ pub data Item {
   source: Segment,
   line_number: Int,
   count: Count?,
-  unit: Text?,
+  unit: Unit?,
   quote: Quote?,
   part: Part?,
   // What the supplier says is in one `unit` of `part`.
@@ -33,9 +33,9 @@ pub data Item {
 // An ACK, with the dates that follow it.
 pub data Answer { source: Segment, code: Code, amount: Amount?, part: Part?, dates: Dates }
 
-pub data Amount { count: Count, unit: Text }
+pub data Amount { count: Count, unit: Unit }
 pub data Quote { price: Price, per: Basis }
-pub type Basis = unit(Text) | pieces(PiecesPerUnit)
+pub type Basis = unit(Unit) | pieces(PiecesPerUnit)
 
 pub type Code = accept | reprice | substitute | backorder | reschedule | reject
 
@@ -92,34 +92,36 @@ fn read_heading(record: Record) -> Acknowledgment {
 
 fn read_item(record: Record) -> Item {
   line_number = record.line_number(1) else fail record.missing(1)
-  count = record.count(2)
-  unit: Text? = if count is none and record.element(3).is_empty() {
-    none
-  } else {
-    Text(record.required(3))
-  }
-
   Item {
     source: record.source,
     line_number,
-    count,
-    unit,
+    count: read_amount(record)?.count,
+    unit: record.unit(3),
     quote: read_quote(record),
     part: record.part(6),
   }
 }
 
+// Reads a PO1's or an ACK's. The unit is checked even with no quantity, which may have slipped
+// there.
+fn read_amount(record: Record) -> Amount? {
+  (count, unit) = (record.count(2), record.unit(3))
+  Amount { count: try count, unit: unit else fail record.missing(3) }
+}
+
+// The basis is checked even with no price, which may have slipped there.
 fn read_quote(record: Record) -> Quote? {
-  price = try record.price(4)
-  per: Basis = match record.element(5) {
-    "" | "UM" => :unit(record.required(3))
-    "PE" => :pieces(1)
-    "HP" => :pieces(100)
-    "TP" => :pieces(1000)
+  pieces: PiecesPerUnit? = match record.element(5) {
+    "" | "UM" => none
+    "PE" => 1
+    "HP" => 100
+    "TP" => 1000
     else => fail record.unsupported(5)
   }
 
-  Quote { price, per }
+  price = try record.price(4)
+  if pieces is some(count) { return Quote { price, per: :pieces(count) } }
+  Quote { price, per: :unit(record.unit(3) else fail record.missing(3)) }
 }
 
 fn Acknowledgment.current_item(self, record: Record) -> edit Item fails Refusal {
@@ -139,9 +141,9 @@ fn Acknowledgment.add_answer(edit self, record: Record) {
     fail record.refusal(:invalid_value, "BAK rejects the order, but this ACK doesn't")
   }
 
-  var amount: Amount? = none, dates = Dates {}
-  if record.count(2) is some(count) { amount = Amount { count, unit: record.required(3) } }
-  if not record.element(5).is_empty() { dates.add(record, 4) }
+  amount = read_amount(record)
+  var dates = Dates {}
+  if not record.element(4).is_empty() or not record.element(5).is_empty() { dates.add(record, 4) }
   @current_item(record).answers
     .push(Answer { source: record.source, code, amount, part: record.part(7), dates })
 }

@@ -60,6 +60,11 @@ test "a number or a date is refused without what gives it meaning" {
   expect read_items(body) fails Refusal { reason: :invalid_value, .. }
 }
 
+test "a unit needs no quantity, and a basis needs no price" {
+  item = read_items("PO1*1**BX**HP~ACK*IA**EA~")[0]
+  expect item.count is none and item.quote is none and item.answers[0].amount is none
+}
+
 test "a pack size comes once, before the ACKs that use it" {
   expect read_items("PO1*1*10*BX~{each("PO4*50~", "ACK*IA~")}PO4*20~") fails Refusal {
     reason: :invalid_value,

@@ -4,7 +4,7 @@
 part of segments
 
 import time
-import ./order { Money, Part, PiecesPerUnit, Price }
+import ./order { Money, Part, PiecesPerUnit, Price, Unit }
 
 // A supplier may confirm part of a unit, such as 2.5 boxes.
 pub type Fraction = Decimal(6)
@@ -43,6 +43,8 @@ pub fn Record.count(self, number: Int) -> Count? {
   @value(number, "a quantity", text => Count.of(try Fraction.read(text)))
 }
 
+pub fn Record.unit(self, number: Int) -> Unit? { @value(number, "a unit", text => Unit.of(text)) }
+
 pub fn Record.price(self, number: Int) -> Price? {
   @value(number, "a price", text => Price.of(try Money.read(text)))
 }
@@ -62,6 +64,14 @@ pub fn Record.date(self, number: Int) -> time.Date? {
 // (SR) outranks the supplier's number (VP). Other numbers can't be compared with the order's, so if
 // there are only those, they might be hiding a substitution.
 pub fn Record.part(self, first: Int) -> Part? {
+  // Half of a pair may be a substitute that has slipped out of its place.
+  for at in first..@elements.size by 2 {
+    if not @element(at).is_empty() or not @element(at + 1).is_empty() {
+      _ = @required(at)
+      _ = @required(at + 1)
+    }
+  }
+
   for qualifier in ["SR", "VP"] {
     for at in first..@elements.size by 2 {
       if @element(at) == qualifier {
