@@ -231,3 +231,11 @@ test "a value that has slipped into the next element, or the one before, refuses
   )
   expect read_set("AC", body) fails Refusal { .. }
 }
+
+test "two different numbers for the part that will be sent refuse the reply" {
+  body = each(
+    "PO1*1*10*BX*12.5**VP*BOLT-M8*VP*BOLT-M8-ZN~ACK*IA~",
+    "PO1*1~ACK*IA*10*BX****SR*BOLT-M8*SR*BOLT-M8-ZN~",
+  )
+  expect read_set("AC", body) fails Refusal { reason: :invalid_value, .. }
+}
