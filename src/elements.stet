@@ -64,6 +64,12 @@ pub fn Record.date(self, number: Int) -> time.Date? {
 // (SR) outranks the supplier's number (VP). Other numbers can't be compared with the order's, so if
 // there are only those, they might be hiding a substitution.
 pub fn Record.part(self, first: Int) -> Part? {
+  // No substitute goes unreported, nor any other part unless a substitute replaces it.
+  claim if succeeds { names_only(self, first, "SR", result) }
+  claim if succeeds and names_only(self, first, "SR", none) {
+    names_only(self, first, "VP", result)
+  }
+
   // Half of a pair may be a substitute that has slipped out of its place.
   for at in first..@elements.size by 2 {
     if not @element(at).is_empty() or not @element(at + 1).is_empty() {
@@ -85,4 +91,13 @@ pub fn Record.part(self, first: Int) -> Part? {
   }
 
   none
+}
+
+// Whether each number that has this qualifier is `part`. So if that's none, there's no such number.
+spec fn names_only(record: Record, first: Int, qualifier: Str, part: Part?) -> Bool {
+  every at in first..record.elements.size {
+    if (at - first) % 2 == 0 and record.element(at) == qualifier {
+      part is some(named) and named == record.element(at + 1)
+    }
+  }
 }
