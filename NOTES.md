@@ -59,6 +59,8 @@ Both are left as they were, since neither calls a doubtful line accepted.
   10^18 pieces.
 - The supplier's PO4 outranks our pack size, except for EA, PC and DZ. A unit of unknown size refuses
   the reply.
+- An ACK's part outranks its PO1's. In one segment SR outranks VP, and two different numbers of the
+  kind that counts refuse the reply. Other kinds, such as BP, are skipped if either is there.
 - A substitute is counted in its own packs. If its ACK has the PO1's unit, the PO1's price is for one
   of those packs.
 - With no price in the reply, a piece costs what was ordered. Rejected pieces have no price or part.

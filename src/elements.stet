@@ -78,19 +78,39 @@ pub fn Record.part(self, first: Int) -> Part? {
     }
   }
 
-  for qualifier in ["SR", "VP"] {
-    for at in first..@elements.size by 2 {
-      if @element(at) == qualifier {
-        return Part.of(@element(at + 1)) else fail @invalid(at + 1, "a part's number")
-      }
-    }
-  }
+  if @part_after(first, "SR") is some(substitute) { return substitute }
+  if @part_after(first, "VP") is some(part) { return part }
 
   for at in first..@elements.size {
     if not @element(at).is_empty() { fail @unsupported(at) }
   }
 
   none
+}
+
+// Nothing would say which of two different numbers is the part that's sent.
+fn Record.part_after(self, first: Int, qualifier: Str) -> Part? {
+  claim if succeeds { names_only(self, first, qualifier, result) }
+  claim if succeeds and names_only(self, first, qualifier, none) { result is none }
+
+  var found: Part? = none
+  for at in first..@elements.size {
+    invariant every done in first..at {
+      if (done - first) % 2 == 0 and @element(done) == qualifier {
+        found is some(named) and named == @element(done + 1)
+      }
+    }
+
+    if (at - first) % 2 != 0 or @element(at) != qualifier { continue }
+    part = Part.of(@element(at + 1)) else fail @invalid(at + 1, "a part's number")
+    if found is some(earlier) and earlier != part {
+      fail @refusal(:invalid_value, "{@tag()} names both {earlier} and {part} as {qualifier}")
+    }
+
+    found = part
+  }
+
+  found
 }
 
 // Whether each number that has this qualifier is `part`. So if that's none, there's no such number.

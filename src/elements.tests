@@ -37,6 +37,7 @@ test "a date has to be real, and have its century" {
 test "a part is the substitute's number, or else the supplier's" {
   expect record("X*BP*OURS*VP*THEIRS").part(1) == "THEIRS"
   expect record("X*VP*OLD*SR*NEW").part(1) == "NEW"
+  expect record("X*VP*THEIRS*VP*THEIRS").part(1) == "THEIRS"
   expect record("X*BP*VP").part(1) fails Refusal { reason: :unsupported, .. }
   expect record("X*VP").part(1) fails Refusal { reason: :invalid_value, .. }
 }
