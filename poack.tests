@@ -239,3 +239,9 @@ test "two different numbers for the part that will be sent refuse the reply" {
   )
   expect read_set("AC", body) fails Refusal { reason: :invalid_value, .. }
 }
+
+test "a long BAK isn't copied into every line's report" {
+  order = order_of(List.filled_by(100, at => OrderLine { ..bolts(), number: at + 1 }))
+  reply = interchange([("855", "BAK*00*AT*PO-1001**{"X".repeat(100_000)}~")])
+  expect read_acknowledgment(order, pack_sizes, reply) fails Refusal { segment: 4, .. }
+}
