@@ -68,7 +68,8 @@ delimiters. Each 855 in it may have these:
 | CTT | 01 has to be the number of PO1s. |
 | AMT, MSG, N1 to N4, N9, PER, PID, REF, TD5 | None. |
 
-Any other segment or code refuses the reply, since it might change what a line means.
+Any other segment or code refuses the reply, since it might change what a line means. So does a BAK
+or a DTM of more than 1,000 bytes, since each line that rests on one has its own copy.
 [NOTES.md](NOTES.md) has the finer rules.
 
 ## What's proved, and what's tested

@@ -61,7 +61,10 @@ pub fn read(records: [Record]) -> Acknowledgment {
     match record.tag() {
       "CTT" | "AMT" => continue
       "CUR" => acknowledgment.currencies.push(record)
-      "DTM" => acknowledgment.current_dates().add(record, 1)
+      "DTM" => {
+        check_is_short(record)
+        acknowledgment.current_dates().add(record, 1)
+      }
       "PO4" => acknowledgment.current_item(record).set_pack_size(record)
       "ACK" => acknowledgment.add_answer(record)
       "PO1" | "REF" | "PER" | "N1" | "N2" | "N3" | "N4" | "N9" | "MSG" | "PID" | "TD5" => {}
@@ -76,7 +79,19 @@ pub fn read(records: [Record]) -> Acknowledgment {
   acknowledgment
 }
 
+// X12's longest BAK or DTM is under 200 bytes, so this leaves room for padding.
+const max_shared_size = 1000
+
+// A BAK or a DTM is copied for each line or ACK that rests on it, so a long one could fill memory.
+fn check_is_short(record: Record) {
+  if record.source.text.size > max_shared_size {
+    fail record.refusal(:unsupported, "{record.tag()} is longer than {max_shared_size} bytes")
+  }
+}
+
 fn read_heading(record: Record) -> Acknowledgment {
+  check_is_short(record)
+
   // Original, replacement, confirmation or duplicate. A cancellation would mean the opposite.
   if record.required(1) is not ("00" | "05" | "06" | "07") { fail record.unsupported(1) }
 

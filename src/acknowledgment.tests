@@ -73,6 +73,14 @@ test "a pack size comes once, before the ACKs that use it" {
   }
 }
 
+test "a DTM may have 1,000 bytes, and no more" {
+  expect read_items("{"DTM*067*20270301".pad_end(1000)}~") succeeds
+  expect read_items("{"DTM*067*20270301".pad_end(1001)}~") fails Refusal {
+    message: "DTM is longer than 1000 bytes",
+    ..,
+  }
+}
+
 test "an ACK needs a PO1" {
   expect read_items("ACK*IA*10*BX~") fails Refusal { reason: :malformed, .. }
 }
