@@ -127,9 +127,13 @@ test "other ACKs answer for just their own quantity" {
   expect account("AC", "PO1*1*10*BX*12.5~ACK*IA*0*BX~") == "unanswered: "
 }
 
-test "an ACK for the whole line counts the ordered boxes at the size that the reply gives" {
+test "an ACK that accepts the whole line counts the ordered boxes at the size that the reply gives" {
   expect account("AC", "PO1*1**BX~PO4*80~ACK*IA~") == "unanswered: 800 confirmed at 7"
-  expect account("AC", "PO1*1**BX~PO4*80~ACK*IR~") == "rejected unanswered: 800 rejected at 7"
+}
+
+test "a rejection with no quantity rejects the ordered pieces, whatever the supplier's box holds" {
+  expect account(each("AC", "RJ"), "PO1*1**BX~PO4*{each(80, 120)}~ACK*IR~")
+    == "rejected: 1000 rejected at 7"
 }
 
 test "a late requested date counts, even above an ACK that promises to be on time" {
