@@ -241,7 +241,9 @@ pub spec fn offer_shown_by(portion: Portion) -> Offer {
 pub spec fn heeds_rejections(report: LineReport, acknowledgment: Acknowledgment) -> Bool {
   is_turned_down = acknowledgment.blanket == :reject or any item in acknowledgment.items {
     item.line_number == report.number
-      and any answer in item.answers { is_rejection_for_zero(answer, item) }
+      and any answer in item.answers {
+        is_rejection_for_zero(answer, item) or is_rejection_with_no_quantity(answer, item)
+      }
   }
 
   not is_turned_down or (report.quantities.unanswered == 0 and not report.findings.has(:unanswered))
@@ -268,4 +270,8 @@ pub spec fn is_rejection_for_zero(answer: Answer, item: Item) -> Bool {
     } else {
       item.unit is not none and item.count is some(count) and count.units == 0
     }
+}
+
+pub spec fn is_rejection_with_no_quantity(answer: Answer, item: Item) -> Bool {
+  answer.code == :reject and answer.amount is none and item.count is none
 }

@@ -107,3 +107,17 @@ test "a rejection for 0, or of the order, takes just the pieces that are left" (
     }
   }
 }
+
+// With no ACK, it's the BAK that rejects.
+test "a rejection with no quantity is for the ordered pieces, whatever else its PO1 says" {
+  (heading, ack) =
+    each(("AC", "ACK*IR~"), ("AE", "ACK*ID**CA~"), ("RD", "ACK*IR******SR*NEW~"), ("RJ", ""))
+  unit = each("BX", "CA", "EA", "PL")
+  part = each("", "VP*BOLT-M8", "VP*BOLT-M8-ZN", "VP*BOLT-M8*SR*BOLT-M8-ZN", "SR*NEW")
+  pack = each("", "PO4*80~", "PO4*120~")
+  reply = interchange([("855", "BAK*00*{heading}*PO-1001~PO1*1**{unit}***{part}~{pack}{ack}")])
+
+  report = read_acknowledgment(order_of([bolts()]), pack_sizes, reply)[0]
+  expect report.findings == [:rejected]
+  expect report.portions.map(portion => Int(portion.pieces)) == [1000]
+}
