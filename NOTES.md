@@ -1,10 +1,6 @@
 # Notes
 
 ## Open questions about the spec
-Both are left as they were, since neither calls a doubtful line accepted.
-- Should a rejecting ACK with no quantity anywhere reject all of the ordered pieces? Today it counts
-  the ordered units at the reply's size. For 10 boxes of 100, `PO1*1**BX~PO4*80~ACK*IR~` leaves 200
-  pieces unanswered, and a box of 120 would make an excess of 200.
 - Should an ACK's own promise to be on time outrank a late requested date on its PO1 or the heading?
   Today it doesn't, so those pieces are delayed.
 
@@ -17,9 +13,10 @@ Both are left as they were, since neither calls a doubtful line accepted.
 4. A reply whose envelope counts are wrong is refused whole.
 5. "Accepted" means that I get just what I ordered: that part, that many, on time, at that price.
 6. Nothing in an order's text can break out of its element and change what the supplier reads.
-7. Pieces that the supplier has turned down, by a rejection for 0 or by rejecting the order, never
-   show as unanswered.
-8. Such a rejection never takes pieces from another answer, and never makes an excess or adds to one.
+7. Pieces that the supplier has turned down, by a rejection for 0, one with no quantity or one of
+   the order, never show as unanswered.
+8. A rejection for 0, or of the order, never takes pieces from another answer, and never makes an
+   excess or adds to one.
 
 ## Other rules
 ### Orders
@@ -48,7 +45,8 @@ Both are left as they were, since neither calls a doubtful line accepted.
 - A line may have several PO1s, and their answers add up.
 - A lone ACK with no quantity answers for its PO1's quantity, or else for the ordered number of the
   ordered unit, whose size is found as for any other ACK. So does a BAK that accepts, where there's
-  no ACK.
+  no ACK. But a rejecting ACK with no quantity on it or its PO1 is for as many pieces as were
+  ordered, whatever part or pack the PO1 gives.
 - A rejecting ACK for 0, whether the 0 is its own or its PO1's, rejects all of the line's ordered
   pieces that no other answer covers, wherever those answers are. A BAK that rejects the order does
   the same for every line, whatever its PO1s count, though their quantities still have to be valid.

@@ -38,7 +38,7 @@ Unanswered means that the reply says nothing about some pieces, and excess that 
 than were ordered.
 
 A rejection for 0, or of the whole order, rejects all of a line's ordered pieces that no other answer
-covers. They're the line's last portion.
+covers. They're the line's last portion. A rejection with no quantity is for all that were ordered.
 
 A price for a pack of another size is marked `rounded`, and isn't repriced, if it's the ordered price
 converted and then rounded or cut off after two or more places, and that moves it by **at most 1%**.
@@ -84,7 +84,8 @@ Proved, of every report that `ReadAcknowledgment` returns (src/rules.stet):
   into pieces, and finding the pack that a price is for.
 - If the line has a rejection for 0, or the order is rejected, it has no unanswered pieces. Any that
   the answers leave are one last, rejected portion, which points at the first such ACK or else the
-  BAK. That never changes how many pieces are confirmed or delayed, or the excess.
+  BAK. That never changes how many pieces are confirmed or delayed, or the excess. Nor has it any
+  unanswered pieces if it has a rejecting ACK with no quantity, on the ACK or its PO1.
 - It's never repriced if each piece costs exactly what was ordered, whatever the units. It always is
   if some piece's cost moved by more than 1%. Between those, it's repriced just if some price isn't
   the ordered one converted to a pack of another size, and rounded or cut off as above.

@@ -7,6 +7,7 @@ import ./line { Offer, Terms }
 import ./offers { Context }
 import ./order { OrderLine, Packs, Pieces, PiecesPerUnit, standard_size }
 import ./price { UnitPrice }
+import ./rules { is_rejection_with_no_quantity }
 import ./segments { Fraction }
 
 // All of a line's answers, in the reply's order. Those with no meaning are left out.
@@ -87,7 +88,12 @@ pub spec fn offer_meant(answer: Answer, context: Context) -> Offer? {
   opaque
   amount = try amount_meant(answer, context)
   part = part_meant(answer, context)
-  pieces = try pieces_meant(amount, part, context)
+  pieces = try if is_rejection_with_no_quantity(answer, context.item) {
+    pieces_ordered(context)
+  } else {
+    pieces_meant(amount, part, context)
+  }
+
   segment = answer.source.position
   match answer.code {
     :reject => return Offer { pieces, terms: none, segment }
@@ -118,6 +124,11 @@ spec fn part_meant(answer: Answer, context: Context) -> Text {
 
 spec fn part_of_item(context: Context) -> Text {
   if context.item.part is some(part) { part } else { context.line.part }
+}
+
+spec fn pieces_ordered(context: Context) -> Pieces? {
+  Context { line, packs, .. } = context
+  line.quantity * (try packs.size_of(line.part, line.unit))
 }
 
 // A quantity has to come to whole pieces.

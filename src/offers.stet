@@ -8,7 +8,7 @@ import ./meaning { date_meant, has_meanings, offer_meant, offers_in, pieces_mean
 import ./order { OrderLine, Packs, Pieces, PiecesPerUnit, fixed_size }
 import ./price { UnitPrice }
 import ./refusal { Reason, Refusal }
-import ./rules { is_rejection_for_zero }
+import ./rules { covers_line, is_rejection_for_zero, is_rejection_with_no_quantity }
 import ./segments { Fraction, Segment }
 
 // One PO1, and all that its answers are read against.
@@ -24,6 +24,11 @@ pub fn Context.offers(self, blanket: Code?) -> List<Offer> {
   claim if succeeds { result == offers_in(self, blanket) }
   claim if succeeds and (any answer in @item.answers { is_rejection_for_zero(answer, @item) }) {
     any offer in result { offer.is_rejection_for_zero() }
+  }
+
+  claim if succeeds
+      and (any answer in @item.answers { is_rejection_with_no_quantity(answer, @item) }) {
+    any offer in result { covers_line(offer, @line, @packs) }
   }
 
   if @item.answers.is_empty() and blanket is some(code) {
@@ -53,6 +58,11 @@ fn Context.offer(self, answer: Answer) -> Offer {
 
   amount = @amount_of(answer)
   segment = answer.source.position
+
+  // A rejection that counts nothing is for what was ordered, whatever is in the supplier's packs.
+  if answer.code == :reject and answer.amount is none and @item.count is none {
+    return Offer { pieces: @line.quantity * @packs.ordered_size(@line), terms: none, segment }
+  }
 
   // A rejection may suggest another part, but it counts the one that it rejects.
   if answer.code == :reject {

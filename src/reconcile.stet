@@ -8,7 +8,8 @@ import ./order { Order, OrderLine, Packs, Pieces }
 import ./refusal { Refusal }
 import ./rules {
   can_be_counted, can_be_reconciled, follows_rules, gives_every_answer, heeds_rejections, is_about,
-  is_reconciled, is_rejection_for_zero, rejects_only_the_rest,
+  covers_line, is_reconciled, is_rejection_for_zero, is_rejection_with_no_quantity,
+  rejects_only_the_rest,
 }
 import ./segments { Segment }
 
@@ -96,6 +97,13 @@ fn gather_offers(
         any answer in item.answers { is_rejection_for_zero(answer, item) }
       }) {
     any offer in result { offer.is_rejection_for_zero() }
+  }
+
+  claim if succeeds
+      and (any item in items {
+        any answer in item.answers { is_rejection_with_no_quantity(answer, item) }
+      }) {
+    any offer in result { covers_line(offer, ordered, packs) }
   }
 
   items.flat_map(item => {

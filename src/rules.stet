@@ -240,10 +240,9 @@ pub spec fn offer_shown_by(portion: Portion) -> Offer {
 // The buyer is never left waiting for pieces that the supplier has turned down.
 pub spec fn heeds_rejections(report: LineReport, acknowledgment: Acknowledgment) -> Bool {
   is_turned_down = acknowledgment.blanket == :reject or any item in acknowledgment.items {
-    item.line_number == report.number
-      and any answer in item.answers {
-        is_rejection_for_zero(answer, item) or is_rejection_with_no_quantity(answer, item)
-      }
+    item.line_number == report.number and any answer in item.answers {
+      is_rejection_for_zero(answer, item) or is_rejection_with_no_quantity(answer, item)
+    }
   }
 
   not is_turned_down or (report.quantities.unanswered == 0 and not report.findings.has(:unanswered))
@@ -274,4 +273,8 @@ pub spec fn is_rejection_for_zero(answer: Answer, item: Item) -> Bool {
 
 pub spec fn is_rejection_with_no_quantity(answer: Answer, item: Item) -> Bool {
   answer.code == :reject and answer.amount is none and item.count is none
+}
+
+pub spec fn covers_line(offer: Offer, line: OrderLine, packs: Packs) -> Bool {
+  packs.size_of(line.part, line.unit) is some(size) and offer.pieces == line.quantity * size
 }
