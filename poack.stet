@@ -15,6 +15,11 @@ export fn write_order(order: Order, pack_sizes: [PackSize], transmission: Transm
     fails InvalidOrder {
   claim if succeeds { is_read_as(result, order) }
 
+  // The writer's own claims hold of this text too.
+  claim if succeeds {
+    result == writer.write(order, Packs(pack_sizes), transmission)
+  }
+
   packs = Packs(pack_sizes)
   order.check(packs)
   writer.write(order, packs, transmission)
