@@ -1,8 +1,23 @@
 # Notes
 
 ## Open questions about the spec
-- Should an ACK's own promise to be on time outrank a late requested date on its PO1 or the heading?
-  Today it doesn't, so those pieces are delayed.
+The examples are for 10 boxes of 100 bolts at 12.50, due on February 1. Tests pin today's answers.
+- Should an ACK's own promise outrank a late requested date on its PO1 or the heading? Today it
+  doesn't, so no doubtful line is accepted. But that can hide a split delivery. Under a heading's
+  `DTM*002*20270215`, ACKs for January 25 and February 10 are both reported for February 15.
+- Should a promise that can't be taken at its word still make a line accepted? Today it does for a
+  backorder with a dummy date (`ACK*IB***067*19000101`), and for an ACK that ships in time while its
+  PO1 promises delivery in March. They could be delayed.
+- Should IQ (quantity changed) with no quantity anywhere be refused, as IP with no price is? Today
+  it accepts all that was ordered.
+- Whose box does a PO1 mean when it's about a substitute? Say that the substitute has 50 in a box.
+  Today `PO1*1*10*BX*12.5` is repriced if its IS is for `10*BX`, but not for `500*EA`. And
+  `PO1*1*10*BX***VP*BOLT-M8*SR*BOLT-M8-ZN~ACK*IR` rejects only 500 pieces. It could always be the
+  box of the PO1's VP, or else of the ordered part.
+- Should a price with more than 9 places, such as 0.6666666667, be rounded? X12 allows 17 digits.
+  Today it refuses the reply.
+- Should a rejection be read even if its unit is missing or of unknown size, where the quantity
+  doesn't matter (`ACK*IR*0*PL`, or a PO1 of a rejected order)? Today it refuses the reply.
 
 ## Rules that must always hold
 1. No piece goes missing. For every line, the confirmed, delayed, rejected and unanswered quantities
@@ -54,9 +69,9 @@
   first rejecting ACK for 0, or else at the BAK, and that segment is among the supporting ones.
 - Any other ACK answers for just its quantity, so one for 0 answers for nothing.
 - A quantity may have up to 6 places, but has to come to whole pieces. A line's total may be at most
-  10^18 pieces.
+  10^18 pieces. A price may have up to 9 places. Zeros after those don't count.
 - The supplier's PO4 outranks our pack size, except for EA, PC and DZ. A unit of unknown size refuses
-  the reply.
+  the reply, if an answer is counted or priced by it.
 - An ACK's part outranks its PO1's. In one segment SR outranks VP, and two different numbers of the
   kind that counts refuse the reply. Other kinds, such as BP, are skipped if either is there.
 - A substitute is counted in its own packs. If its ACK has the PO1's unit, the PO1's price is for one

@@ -41,7 +41,7 @@ A rejection for 0, or of the whole order, rejects all of a line's ordered pieces
 covers. They're the line's last portion. A rejection with no quantity is for all that were ordered.
 
 A price for a pack of another size is marked `rounded`, and isn't repriced, if it's the ordered price
-converted and then rounded or cut off after two or more places, and that moves it by **at most 1%**.
+converted and then rounded or cut off after two to nine places, and that moves it by **at most 1%**.
 So for 8.00 a dozen, 0.6667, 0.6666 and 0.66 a piece are all rounded. Beyond 1% the bill has really
 moved: for 12.50 a hundred, 0.12 a piece is repriced. Between packs of the same size, any difference
 is a price change.
@@ -111,6 +111,8 @@ Also proved:
   for DZ. None is made up, and your list is refused just if sizes disagree.
 - If a PO1's price is for its ACK's unit, the pieces cost that price times the ACK's quantity. Pieces
   are never expected sooner than their ACK promises, nor on time if they're put off with no promise.
+- The part that's read from a PO1 or an ACK is each SR number that it gives, or with none of those,
+  each VP number. So a second number can't hide a substitute.
 - When two prices are compared for packs of the same size, any difference is a price change. A
   conversion to another size that's right to four places never is, if that unit is worth at least
   half a cent.
@@ -125,6 +127,8 @@ prices that were read from them. These are only tested:
 
 The made-up suppliers in tests/ mix their units, turn pieces down, round and cut off prices, put
 dates and remarks at every level, and send an order back as its own reply. A line's supporting
-segments are tested to be just its own, and to be enough to give the same report. Every code in the
-dialect is tried, and so are damaged replies, but no real supplier's files. The ranges of arguments
-are checked on every call, and a panic would come back to Go as an error.
+segments are tested to be just its own, and to be enough to give the same report. Others misplace or
+leave out elements, which mustn't get a changed line accepted, and pad segments, which mustn't swell
+other lines' reports. Every code in the dialect is tried, and so are damaged replies, but no real
+supplier's files. The ranges of arguments are checked on every call, and a panic would come back to
+Go as an error.

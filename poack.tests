@@ -139,6 +139,24 @@ test "a rejection with no quantity rejects the ordered pieces, whatever the supp
 test "a late requested date counts, even above an ACK that promises to be on time" {
   expect account("AC", "DTM*002*20270210~PO1*1~ACK*IA***067*20270125~")
     == "delayed: 1000 delayed at 7"
+
+  two_dates = "DTM*002*20270215~PO1*1~ACK*IA*6*BX*067*20270125~ACK*IA*4*BX*067*20270210~"
+  expect read_set("AC", two_dates)[0].portions.map(portion => portion.delivery?.date)
+    == [date("2027-02-15"), date("2027-02-15")]
+}
+
+test "an ACK's own promise counts, however early it is and whatever its PO1 promises" {
+  body = each("PO1*1~ACK*IB***067*19000101~", "PO1*1~DTM*067*20270301~ACK*IA***068*20270125~")
+  expect statuses("AC", body)[0] == :accepted
+}
+
+test "a PO1's box may be the substitute's" {
+  priced = "PO1*1*10*BX*12.5~ACK*IS*10*BX****VP*BOLT-M8-ZN~"
+  expect account("AC", priced) == "substituted repriced unanswered: 500 confirmed at 6"
+  expect account("AC", priced.replace("IS*10*BX", "IS*500*EA"))
+    == "substituted unanswered: 500 confirmed at 6"
+  expect account("AC", "PO1*1*10*BX***VP*BOLT-M8*SR*BOLT-M8-ZN~ACK*IR~")
+    == "rejected unanswered: 500 rejected at 6"
 }
 
 test "a rejected order has just its ordered pieces rejected, whatever its PO1s count" {
