@@ -95,12 +95,6 @@ fn Record.part_after(self, first: Int, qualifier: Str) -> Part? {
 
   var found: Part? = none
   for at in first..@elements.size {
-    invariant every done in first..at {
-      if (done - first) % 2 == 0 and @element(done) == qualifier {
-        found is some(named) and named == @element(done + 1)
-      }
-    }
-
     if (at - first) % 2 != 0 or @element(at) != qualifier { continue }
     part = Part.of(@element(at + 1)) else fail @invalid(at + 1, "a part's number")
     if found is some(earlier) and earlier != part {

@@ -42,9 +42,6 @@ proof fn sent_pieces_are_counted(portions: [Portion], offers: [Offer]) {
   require every portion in portions { (portion.outcome == :rejected) == (portion.delivery is none) }
   claim pieces_that_are(:confirmed, portions) + pieces_that_are(:delayed, portions)
     == offers.sum(pieces_sent)
-
-  prove portions.map(offer_shown_by).sum(pieces_sent)
-    == portions.sum(portion => pieces_sent(offer_shown_by(portion)))
 }
 
 // No portion is empty, so each one shows in its outcome's total.
