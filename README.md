@@ -111,8 +111,8 @@ Also proved:
   for DZ. None is made up, and your list is refused just if sizes disagree.
 - If a PO1's price is for its ACK's unit, the pieces cost that price times the ACK's quantity. Pieces
   are never expected sooner than their ACK promises, nor on time if they're put off with no promise.
-- The part that's read from a PO1 or an ACK is each SR number that it gives, or with none of those,
-  each VP number. So a second number can't hide a substitute.
+- When a segment's part is read, every SR number in its pairs is that part. If it has no SR, every
+  VP number is. Which element the pairs start at is only tested.
 - When two prices are compared for packs of the same size, any difference is a price change. A
   conversion to another size that's right to four places never is, if that unit is worth at least
   half a cent.
