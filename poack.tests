@@ -136,15 +136,6 @@ test "a rejection with no quantity rejects the ordered pieces, whatever the supp
     == "rejected: 1000 rejected at 7"
 }
 
-test "a late requested date counts, even above an ACK that promises to be on time" {
-  expect account("AC", "DTM*002*20270210~PO1*1~ACK*IA***067*20270125~")
-    == "delayed: 1000 delayed at 7"
-
-  two_dates = "DTM*002*20270215~PO1*1~ACK*IA*6*BX*067*20270125~ACK*IA*4*BX*067*20270210~"
-  expect read_set("AC", two_dates)[0].portions.map(portion => portion.delivery?.date)
-    == [date("2027-02-15"), date("2027-02-15")]
-}
-
 test "an ACK's own promise counts, however early it is and whatever its PO1 promises" {
   body = each("PO1*1~ACK*IB***067*19000101~", "PO1*1~DTM*067*20270301~ACK*IA***068*20270125~")
   expect statuses("AC", body)[0] == :accepted

@@ -1,0 +1,37 @@
+// Which date each portion gets, for 10 boxes of 100 that were ordered on January 7 and are due on
+// February 1.
+
+import ../poack { read_acknowledgment }
+import ../src/line { Portion }
+import ../src/samples { bolts, interchange, order_of, pack_sizes }
+
+// Gives the line's status, whether it's split, and its portions.
+fn schedule(body: Str) -> Text {
+  reply = interchange([("855", "BAK*00*AC*PO-1001~{body}")])
+  line = read_acknowledgment(order_of([bolts()]), pack_sizes, reply)[0]
+  split = if line.is_split { ", split" } else { "" }
+  "{line.status.name}{split}: {line.portions.map(describe).join(", ")}"
+}
+
+fn describe(portion: Portion) -> Text {
+  counted = "{portion.pieces} {portion.outcome.name}"
+  if portion.delivery?.date is some(date) { "{counted} {date}" } else { counted }
+}
+
+test "a requested date doesn't count if a promise stands nearer to the pieces" {
+  expect schedule("DTM*002*20270215~PO1*1~ACK*IA*6*BX*067*20270125~ACK*IA*4*BX*067*20270210~")
+    == "delayed, split: 600 confirmed 2027-01-25, 400 delayed 2027-02-10"
+  expect schedule("PO1*1~DTM*002*20270215~ACK*IA*6*BX*067*20270125~ACK*IA*4*BX~")
+    == "delayed, split: 600 confirmed 2027-01-25, 400 delayed 2027-02-15"
+  expect schedule("DTM*002*20270215~PO1*1~DTM*067*20270125~ACK*IA~")
+    == "accepted: 1000 confirmed 2027-01-25"
+  expect schedule("DTM*002*20270215~PO1*1~DTM*067*20270125~ACK*IB~") == "delayed: 1000 delayed"
+}
+
+test "a late requested date counts if it's as near as the promise, or nearer" {
+  body = each(
+    "PO1*1~ACK*IA***067*20270125~DTM*002*20270215~",
+    "DTM*067*20270125~PO1*1~DTM*002*20270215~ACK*IA~",
+  )
+  expect schedule(body) == "delayed: 1000 delayed 2027-02-15"
+}
