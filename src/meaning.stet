@@ -164,7 +164,16 @@ spec fn price_meant(amount: Amount, part: Str, context: Context) -> UnitPrice? {
 pub spec fn date_meant(answer: Answer, context: Context) -> time.Date? {
   Context { item, line, heading_dates, .. } = context
   promised = nearest(answer.dates.promised, item.dates.promised, heading_dates.promised)
-  requested = nearest(answer.dates.requested, item.dates.requested, heading_dates.requested)
+
+  // A requested date doesn't count if a promise stands nearer to the pieces.
+  requested = if answer.dates.promised is not none {
+    answer.dates.requested?.date
+  } else if item.dates.promised is not none {
+    nearest(answer.dates.requested, item.dates.requested, none)
+  } else {
+    nearest(answer.dates.requested, item.dates.requested, heading_dates.requested)
+  }
+
   if requested is some(moved)
       and moved > line.due
       and not (promised is some(date) and date >= moved) {

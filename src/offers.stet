@@ -155,6 +155,11 @@ fn Context.date_of(self, answer: Answer) -> time.Date? {
     answer.dates.promised?.date == date
   }
 
+  // A date that's only requested, on the PO1 or the heading, never overrides the ACK's promise.
+  claim if answer.dates.promised is some(own) {
+    result is some(date) and (date == own.date or answer.dates.requested?.date == date)
+  }
+
   promised = (answer.dates.promised else @item.dates.promised else @heading_dates.promised)?.date
   requested =
     (answer.dates.requested else @item.dates.requested else @heading_dates.requested)?.date

@@ -101,8 +101,13 @@ fn latest(dtms: [Dtm], is_promise: Bool) -> Day? {
 fn is_late(day: Day) -> Bool { Int(day) > Int(Day.due) }
 
 fn day_meant(is_put_off: Bool, of_ack: [Dtm], of_po1: [Dtm], of_heading: [Dtm]) -> Day? {
-  promised = latest(of_ack, true) else latest(of_po1, true) else latest(of_heading, true)
-  requested = latest(of_ack, false) else latest(of_po1, false) else latest(of_heading, false)
+  // Nothing counts that's further from the pieces than the nearest promise.
+  var promised: Day? = none, requested: Day? = none
+  for dtms in [of_ack, of_po1, of_heading] {
+    requested = requested else latest(dtms, false)
+    promised = latest(dtms, true)
+    if promised is not none { break }
+  }
 
   // If either is late, the later one counts.
   late_days = [promised, requested].filter_map(day => day).filter(is_late)
