@@ -2,9 +2,6 @@
 
 ## Open questions about the spec
 The examples are for 10 boxes of 100 bolts at 12.50, due on February 1. Tests pin today's answers.
-- Should an ACK's own promise outrank a late requested date on its PO1 or the heading? Today it
-  doesn't, so no doubtful line is accepted. But that can hide a split delivery. Under a heading's
-  `DTM*002*20270215`, ACKs for January 25 and February 10 are both reported for February 15.
 - Should a promise that can't be taken at its word still make a line accepted? Today it does for a
   backorder with a dummy date (`ACK*IB***067*19000101`), and for an ACK that ships in time while its
   PO1 promises delivery in March. They could be delayed.
@@ -32,6 +29,7 @@ The examples are for 10 boxes of 100 bolts at 12.50, due on February 1. Tests pi
    the order, never show as unanswered.
 8. A rejection for 0, or of the order, never takes pieces from another answer, and never makes an
    excess or adds to one.
+9. A date that's only requested, on a PO1 or the heading, never overrides an ACK's promise.
 
 ## Other rules
 ### Orders
@@ -82,7 +80,7 @@ The examples are for 10 boxes of 100 bolts at 12.50, due on February 1. Tests pi
   Promised and requested dates are each chosen that way, separately. With none, it's the order's due
   date. A shipping date is taken as the delivery date.
 - A requested date (002) counts only if it's later than both the due date and any promised date
-  that was chosen.
+  that was chosen, and no promise stands nearer to the pieces. The ACK is nearest, then the PO1.
 - Pieces that are put off are delayed with no date, unless their ACK has a promised date or they
   inherit a late one. If the ACK's date is on time, and no requested date counts, they're confirmed.
 - A line's supporting segments are its PO1s with all that follows each but CTT and AMT, and the

@@ -160,19 +160,23 @@ fn Context.date_of(self, answer: Answer) -> time.Date? {
     result is some(date) and (date == own.date or answer.dates.requested?.date == date)
   }
 
-  promised = (answer.dates.promised else @item.dates.promised else @heading_dates.promised)?.date
-  requested =
-    (answer.dates.requested else @item.dates.requested else @heading_dates.requested)?.date
+  dates = inherit(answer.dates, inherit(@item.dates, @heading_dates))
 
   // A supplier may move the requested date, in place of saying that it's late.
-  var date = promised else @line.due
-  if requested is some(moved) and moved > @line.due and moved > date { date = moved }
+  var date = dates.promised?.date else @line.due
+  if dates.requested?.date is some(moved) and moved > @line.due and moved > date { date = moved }
 
   // A date that's meant for other pieces, or just echoes the order, doesn't put a backorder on
   // time.
   is_put_off = answer.code is :backorder | :reschedule
   if is_put_off and answer.dates.promised is none and date <= @line.due { return none }
   date
+}
+
+// A promise outranks every date that stands further from the pieces, even a requested one.
+fn inherit(nearer: Dates, further: Dates) -> Dates {
+  if nearer.promised is not none { return nearer }
+  Dates { ..further, requested: nearer.requested else further.requested }
 }
 
 fn refusal(reason: Reason, source: Segment, message: Str) -> Refusal {
