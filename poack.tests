@@ -136,9 +136,8 @@ test "a rejection with no quantity rejects the ordered pieces, whatever the supp
     == "rejected: 1000 rejected at 7"
 }
 
-test "an ACK's own promise counts, however early it is and whatever its PO1 promises" {
-  body = each("PO1*1~ACK*IB***067*19000101~", "PO1*1~DTM*067*20270301~ACK*IA***068*20270125~")
-  expect statuses("AC", body)[0] == :accepted
+test "an ACK's own promise counts, whatever its PO1 promises" {
+  expect statuses("AC", "PO1*1~DTM*067*20270301~ACK*IA***068*20270125~")[0] == :accepted
 }
 
 test "a PO1's box may be the substitute's" {

@@ -35,3 +35,20 @@ test "a late requested date counts if it's as near as the promise, or nearer" {
   )
   expect schedule(body) == "delayed: 1000 delayed 2027-02-15"
 }
+
+test "for pieces that are put off, a promise from before the order is no promise" {
+  expect schedule(each("PO1*1~ACK*IB***067*19000101~", "PO1*1~ACK*DR***067*20270106~"))
+    == "delayed: 1000 delayed"
+
+  inheriting = each(
+    "PO1*1~DTM*067*20270301~ACK*IB***067*19000101~",
+    "DTM*067*20270301~PO1*1~DTM*067*19000101~ACK*IB~",
+    "PO1*1~DTM*002*20270301~ACK*IB***067*19000101~",
+  )
+  expect schedule(inheriting) == "delayed: 1000 delayed 2027-03-01"
+}
+
+test "a backorder may be promised for the order's day, and other pieces for an earlier one" {
+  expect schedule("PO1*1~ACK*IB***067*20270107~") == "accepted: 1000 confirmed 2027-01-07"
+  expect schedule("PO1*1~ACK*IA***011*20270105~") == "accepted: 1000 confirmed 2027-01-05"
+}
