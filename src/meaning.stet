@@ -11,9 +11,17 @@ import ./rules { is_rejection_with_no_quantity }
 import ./segments { Fraction }
 
 // All of a line's answers, in the reply's order. Those with no meaning are left out.
-pub spec fn offers_for(line: OrderLine, packs: Packs, acknowledgment: Acknowledgment) -> [Offer] {
+pub spec fn offers_for(
+  line: OrderLine,
+  order_date: time.Date,
+  packs: Packs,
+  acknowledgment: Acknowledgment,
+) -> [Offer] {
   items_for(line, acknowledgment).flat_map(
-    item => offers_in(context_of(item, line, packs, acknowledgment), acknowledgment.blanket)
+    item => offers_in(
+      context_of(item, line, order_date, packs, acknowledgment),
+      acknowledgment.blanket,
+    )
   )
 }
 
@@ -35,9 +43,14 @@ pub spec fn rest_rejected(
 }
 
 // Whether each of a line's answers has a meaning.
-pub spec fn is_readable(line: OrderLine, packs: Packs, acknowledgment: Acknowledgment) -> Bool {
+pub spec fn is_readable(
+  line: OrderLine,
+  order_date: time.Date,
+  packs: Packs,
+  acknowledgment: Acknowledgment,
+) -> Bool {
   every item in items_for(line, acknowledgment) {
-    has_meanings(context_of(item, line, packs, acknowledgment), acknowledgment.blanket)
+    has_meanings(context_of(item, line, order_date, packs, acknowledgment), acknowledgment.blanket)
   }
 }
 
@@ -60,10 +73,11 @@ pub spec fn items_for(line: OrderLine, acknowledgment: Acknowledgment) -> [Item]
 pub spec fn context_of(
   item: Item,
   line: OrderLine,
+  order_date: time.Date,
   packs: Packs,
   acknowledgment: Acknowledgment,
 ) -> Context {
-  Context { item, line, packs, heading_dates: acknowledgment.dates }
+  Context { item, line, order_date, packs, heading_dates: acknowledgment.dates }
 }
 
 // A BAK that rejects is for the line as a whole, so it gives no PO1 an answer of its own.

@@ -8,13 +8,16 @@ import ./meaning { date_meant, has_meanings, offer_meant, offers_in, pieces_mean
 import ./order { OrderLine, Packs, Pieces, PiecesPerUnit, fixed_size }
 import ./price { UnitPrice }
 import ./refusal { Reason, Refusal }
-import ./rules { covers_line, is_rejection_for_zero, is_rejection_with_no_quantity }
+import ./rules {
+  comes_late, covers_line, is_rejection_for_zero, is_rejection_with_no_quantity, warns_of_delay,
+}
 import ./segments { Fraction, Segment }
 
 // One PO1, and all that its answers are read against.
 pub data Context {
   item: read Item,
   line: read OrderLine,
+  order_date: time.Date,
   packs: read Packs,
   heading_dates: read Dates,
 }
@@ -29,6 +32,10 @@ pub fn Context.offers(self, blanket: Code?) -> List<Offer> {
   claim if succeeds
       and (any answer in @item.answers { is_rejection_with_no_quantity(answer, @item) }) {
     any offer in result { covers_line(offer, @line, @packs) }
+  }
+
+  claim if succeeds and warns_of_delay(@item, @order_date) {
+    any offer in result { comes_late(offer, @line) }
   }
 
   if @item.answers.is_empty() and blanket is some(code) {
@@ -149,10 +156,10 @@ fn Context.date_of(self, answer: Answer) -> time.Date? {
   claim result == date_meant(answer, self)
 
   // The buyer never expects pieces sooner than their ACK promises. Nor, if they're put off, on time
-  // without such a promise.
+  // without such a promise, for the order's day or later.
   claim if answer.dates.promised is some(own) { result is some(date) and date >= own.date }
   claim if answer.code is :backorder | :reschedule and result is some(date) and date <= @line.due {
-    answer.dates.promised?.date == date
+    answer.dates.promised?.date == date and date >= @order_date
   }
 
   // A date that's only requested, on the PO1 or the heading, never overrides the ACK's promise.

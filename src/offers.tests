@@ -7,8 +7,16 @@ fn offered(body: Str) -> Text {
   line = bolts()
   packs = Packs(pack_sizes)
   reply = Reply(interchange([("855", "BAK*00*AC*PO-1001~{body}")]))
-  read = acknowledgment.read(reply.acknowledgment_of(order_of([line])))
-  context = Context { item: read.items[0], line, packs, heading_dates: read.dates }
+  order = order_of([line])
+  read = acknowledgment.read(reply.acknowledgment_of(order))
+  context = Context {
+    item: read.items[0],
+    line,
+    order_date: order.date,
+    packs,
+    heading_dates: read.dates,
+  }
+
   context.offers(none).map(describe).join(", ")
 }
 

@@ -1,5 +1,6 @@
 // Sets an acknowledgment beside its order, line by line.
 
+import time
 import ./acknowledgment { Acknowledgment, Item }
 import ./line { LineReport, Offer }
 import ./meaning { is_readable, items_for, offers_for, rest_rejected }
@@ -7,9 +8,9 @@ import ./offers { Context }
 import ./order { Order, OrderLine, Packs, Pieces }
 import ./refusal { Refusal }
 import ./rules {
-  can_be_counted, can_be_reconciled, follows_rules, gives_every_answer, heeds_rejections, is_about,
-  covers_line, is_reconciled, is_rejection_for_zero, is_rejection_with_no_quantity,
-  rejects_only_the_rest,
+  can_be_counted, can_be_reconciled, comes_late, covers_line, follows_rules, gives_every_answer,
+  heeds_delays, heeds_rejections, is_about, is_reconciled, is_rejection_for_zero,
+  is_rejection_with_no_quantity, rejects_only_the_rest, warns_of_delay,
 }
 import ./segments { Segment }
 
@@ -21,27 +22,32 @@ pub fn reconcile(order: Order, packs: Packs, acknowledgment: Acknowledgment) -> 
   items_by_line = acknowledgment.items.group_by(item => item.line_number)
   order.lines.map(ordered => {
     items = items_by_line.get(ordered.number) else [bare_item(ordered, acknowledgment)]
-    reconcile_line(ordered, packs, acknowledgment, items)
+    reconcile_line(ordered, order.date, packs, acknowledgment, items)
   })
 }
 
 fn reconcile_line(
   ordered: OrderLine,
+  order_date: time.Date,
   packs: Packs,
   acknowledgment: Acknowledgment,
   items: [Item],
 ) -> LineReport {
   proved require items == items_for(ordered, acknowledgment)
-  claim succeeds == can_be_counted(ordered, packs, acknowledgment)
+  claim succeeds == can_be_counted(ordered, order_date, packs, acknowledgment)
   claim if succeeds { follows_rules(result, ordered) }
-  claim if succeeds { gives_every_answer(result, ordered, packs, acknowledgment) }
-  claim if succeeds { heeds_rejections(result, acknowledgment) }
   claim if succeeds {
-    rejects_only_the_rest(result, offers_for(ordered, packs, acknowledgment))
+    gives_every_answer(result, ordered, order_date, packs, acknowledgment)
+  }
+
+  claim if succeeds { heeds_rejections(result, acknowledgment) }
+  claim if succeeds { heeds_delays(result, ordered, order_date, acknowledgment) }
+  claim if succeeds {
+    rejects_only_the_rest(result, offers_for(ordered, order_date, packs, acknowledgment))
   }
 
   pack_size = packs.ordered_size(ordered)
-  var offers = gather_offers(ordered, packs, acknowledgment, items)
+  var offers = gather_offers(ordered, order_date, packs, acknowledgment, items)
   reject_the_rest(edit offers, ordered.quantity * pack_size, acknowledgment)
   segments = supporting_segments(acknowledgment, items, offers)
   line.report(ordered, pack_size, offers, segments)
@@ -85,13 +91,17 @@ fn bare_item(ordered: OrderLine, acknowledgment: Acknowledgment) -> Item {
 
 fn gather_offers(
   ordered: OrderLine,
+  order_date: time.Date,
   packs: Packs,
   acknowledgment: Acknowledgment,
   items: [Item],
 ) -> List<Offer> {
   proved require items == items_for(ordered, acknowledgment)
-  claim succeeds == is_readable(ordered, packs, acknowledgment)
-  claim if succeeds { result == offers_for(ordered, packs, acknowledgment) }
+  claim succeeds == is_readable(ordered, order_date, packs, acknowledgment)
+  claim if succeeds {
+    result == offers_for(ordered, order_date, packs, acknowledgment)
+  }
+
   claim if succeeds
       and (any item in items {
         any answer in item.answers { is_rejection_for_zero(answer, item) }
@@ -106,8 +116,19 @@ fn gather_offers(
     any offer in result { covers_line(offer, ordered, packs) }
   }
 
+  claim if succeeds and (any item in items { warns_of_delay(item, order_date) }) {
+    any offer in result { comes_late(offer, ordered) }
+  }
+
   items.flat_map(item => {
-    context = Context { item, line: ordered, packs, heading_dates: acknowledgment.dates }
+    context = Context {
+      item,
+      line: ordered,
+      order_date,
+      packs,
+      heading_dates: acknowledgment.dates,
+    }
+
     context.offers(acknowledgment.blanket)
   })
 }

@@ -17,16 +17,20 @@ pub spec fn is_reconciled(
 ) -> Bool {
   reports.size == order.lines.size and every at, report in reports {
     follows_rules(report, order.lines[at])
-      and gives_every_answer(report, order.lines[at], packs, acknowledgment)
+      and gives_every_answer(report, order.lines[at], order.date, packs, acknowledgment)
       and heeds_rejections(report, acknowledgment)
-      and rejects_only_the_rest(report, offers_for(order.lines[at], packs, acknowledgment))
+      and heeds_delays(report, order.lines[at], order.date, acknowledgment)
+      and rejects_only_the_rest(
+        report,
+        offers_for(order.lines[at], order.date, packs, acknowledgment),
+      )
   }
 }
 
 // An acknowledgment has to be reported on if this holds, and refused if it doesn't.
 pub spec fn can_be_reconciled(order: Order, packs: Packs, acknowledgment: Acknowledgment) -> Bool {
   is_about(order, acknowledgment)
-    and every line in order.lines { can_be_counted(line, packs, acknowledgment) }
+    and every line in order.lines { can_be_counted(line, order.date, packs, acknowledgment) }
 }
 
 pub spec fn is_about(order: Order, acknowledgment: Acknowledgment) -> Bool {
@@ -36,11 +40,16 @@ pub spec fn is_about(order: Order, acknowledgment: Acknowledgment) -> Bool {
     }
 }
 
-pub spec fn can_be_counted(line: OrderLine, packs: Packs, acknowledgment: Acknowledgment) -> Bool {
+pub spec fn can_be_counted(
+  line: OrderLine,
+  order_date: time.Date,
+  packs: Packs,
+  acknowledgment: Acknowledgment,
+) -> Bool {
   opaque
   packs.size_of(line.part, line.unit) is not none
-    and is_readable(line, packs, acknowledgment)
-    and offers_for(line, packs, acknowledgment).sum(offer => offer.pieces)
+    and is_readable(line, order_date, packs, acknowledgment)
+    and offers_for(line, order_date, packs, acknowledgment).sum(offer => offer.pieces)
       <= 1_000_000_000_000_000_000
 }
 
@@ -219,11 +228,12 @@ pub spec fn comes_on_several_dates(portions: [Portion]) -> Bool {
 pub spec fn gives_every_answer(
   report: LineReport,
   line: OrderLine,
+  order_date: time.Date,
   packs: Packs,
   acknowledgment: Acknowledgment,
 ) -> Bool {
   opaque
-  offers = offers_for(line, packs, acknowledgment)
+  offers = offers_for(line, order_date, packs, acknowledgment)
   packs.size_of(line.part, line.unit) == report.ordered_price.pieces
     and report.portions.map(offer_shown_by)
       == offers.filter(offer => offer.pieces > 0)
@@ -263,12 +273,15 @@ pub spec fn pieces_sent(offer: Offer) -> Int {
 }
 
 pub spec fn is_rejection_for_zero(answer: Answer, item: Item) -> Bool {
-  answer.code == :reject
-    and if answer.amount is some(amount) {
-      amount.count.units == 0
-    } else {
-      item.unit is not none and item.count is some(count) and count.units == 0
-    }
+  answer.code == :reject and is_for_zero(answer, item)
+}
+
+spec fn is_for_zero(answer: Answer, item: Item) -> Bool {
+  if answer.amount is some(amount) {
+    amount.count.units == 0
+  } else {
+    item.unit is not none and item.count is some(count) and count.units == 0
+  }
 }
 
 pub spec fn is_rejection_with_no_quantity(answer: Answer, item: Item) -> Bool {
@@ -277,4 +290,38 @@ pub spec fn is_rejection_with_no_quantity(answer: Answer, item: Item) -> Bool {
 
 pub spec fn covers_line(offer: Offer, line: OrderLine, packs: Packs) -> Bool {
   packs.size_of(line.part, line.unit) is some(size) and offer.pieces == line.quantity * size
+}
+
+// The buyer is never told that a line is accepted while the reply warns that pieces will be late.
+pub spec fn heeds_delays(
+  report: LineReport,
+  line: OrderLine,
+  order_date: time.Date,
+  acknowledgment: Acknowledgment,
+) -> Bool {
+  is_warned = any item in acknowledgment.items {
+    item.line_number == line.number and warns_of_delay(item, order_date)
+  }
+
+  not is_warned or (report.status != :accepted and report.findings.has(:delayed))
+}
+
+pub spec fn warns_of_delay(item: Item, order_date: time.Date) -> Bool {
+  any answer in item.answers { is_put_off_with_no_real_date(answer, item, order_date) }
+}
+
+spec fn is_put_off_with_no_real_date(answer: Answer, item: Item, order_date: time.Date) -> Bool {
+  answer.code is :backorder | :reschedule
+    and sends_pieces(answer, item)
+    and not (answer.dates.promised is some(own) and own.date >= order_date)
+}
+
+pub spec fn sends_pieces(answer: Answer, item: Item) -> Bool {
+  answer.code != :reject and not is_for_zero(answer, item)
+}
+
+pub spec fn comes_late(offer: Offer, line: OrderLine) -> Bool {
+  offer.pieces > 0
+    and offer.terms is some(terms)
+    and not (terms.date is some(date) and date <= line.due)
 }

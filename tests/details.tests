@@ -8,6 +8,8 @@ import ../src/order { OrderLine }
 import ../src/samples { bolts, date, interchange, order_of, pack_sizes }
 
 table Day | text: Str {
+  dummy   | "1900-01-01"
+  ordered | "2027-01-07"
   early   | "2027-01-31"
   due     | "2027-02-01"
   late    | "2027-02-02"
@@ -100,19 +102,24 @@ fn latest(dtms: [Dtm], is_promise: Bool) -> Day? {
 
 fn is_late(day: Day) -> Bool { Int(day) > Int(Day.due) }
 
+// The dates that count for an ACK's pieces.
+fn heeded(dtms: [Dtm], is_put_off: Bool) -> List<Dtm> {
+  dtms.filter(dtm => not (is_put_off and dtm.is_promise and dtm.day == :dummy))
+}
+
 fn day_meant(is_put_off: Bool, of_ack: [Dtm], of_po1: [Dtm], of_heading: [Dtm]) -> Day? {
   // Nothing counts that's further from the pieces than the nearest promise.
   var promised: Day? = none, requested: Day? = none
   for dtms in [of_ack, of_po1, of_heading] {
     requested = requested else latest(dtms, false)
-    promised = latest(dtms, true)
+    promised = latest(heeded(dtms, is_put_off), true)
     if promised is not none { break }
   }
 
   // If either is late, the later one counts.
   late_days = [promised, requested].filter_map(day => day).filter(is_late)
   if late_days.max_by(day => Int(day)) is some(day) { return day }
-  if is_put_off { latest(of_ack, true) } else { promised else Day.due }
+  if is_put_off { latest(heeded(of_ack, true), true) } else { promised else Day.due }
 }
 
 fn Plan.shipments(self) -> List<Shipment> {
