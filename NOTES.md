@@ -2,9 +2,8 @@
 
 ## Open questions about the spec
 The examples are for 10 boxes of 100 bolts at 12.50, due on February 1. Tests pin today's answers.
-- Should a promise that can't be taken at its word still make a line accepted? Today it does for a
-  backorder with a dummy date (`ACK*IB***067*19000101`), and for an ACK that ships in time while its
-  PO1 promises delivery in March. They could be delayed.
+- Should an ACK that ships in time still make a line accepted, while its PO1 promises delivery in
+  March? Today it does.
 - Should IQ (quantity changed) with no quantity anywhere be refused, as IP with no price is? Today
   it accepts all that was ordered.
 - Whose box does a PO1 mean when it's about a substitute? Say that the substitute has 50 in a box.
@@ -30,6 +29,7 @@ The examples are for 10 boxes of 100 bolts at 12.50, due on February 1. Tests pi
 8. A rejection for 0, or of the order, never takes pieces from another answer, and never makes an
    excess or adds to one.
 9. A date that's only requested, on a PO1 or the heading, never overrides an ACK's promise.
+10. A line is never accepted if pieces are put off with only a date from before my order.
 
 ## Other rules
 ### Orders
@@ -81,6 +81,8 @@ The examples are for 10 boxes of 100 bolts at 12.50, due on February 1. Tests pi
   date. A shipping date is taken as the delivery date.
 - A requested date (002) counts only if it's later than both the due date and any promised date
   that was chosen, and no promise stands nearer to the pieces. The ACK is nearest, then the PO1.
+- For pieces that are put off, a promise earlier than the order's own date counts as no promise,
+  wherever it stands. Other pieces keep such a date.
 - Pieces that are put off are delayed with no date, unless their ACK has a promised date or they
   inherit a late one. If the ACK's date is on time, and no requested date counts, they're confirmed.
 - A line's supporting segments are its PO1s with all that follows each but CTT and AMT, and the

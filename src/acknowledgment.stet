@@ -53,6 +53,8 @@ table code_named(name: Str) -> Code? {
   else                                 => none
 }
 
+pub fn Answer.is_put_off(self) -> Bool { @code is :backorder | :reschedule }
+
 // `records` runs from BAK to the segment before SE.
 pub fn read(records: [Record]) -> Acknowledgment {
   var acknowledgment = read_heading(records[0])

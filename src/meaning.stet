@@ -177,12 +177,14 @@ spec fn price_meant(amount: Amount, part: Str, context: Context) -> UnitPrice? {
 // Returns none for pieces that are put off with no new date.
 pub spec fn date_meant(answer: Answer, context: Context) -> time.Date? {
   Context { item, line, heading_dates, .. } = context
-  promised = nearest(answer.dates.promised, item.dates.promised, heading_dates.promised)
+  of_ack = promise_meant(answer.dates.promised?.date, answer, context)
+  of_po1 = promise_meant(item.dates.promised?.date, answer, context)
+  promised = of_ack else of_po1 else promise_meant(heading_dates.promised?.date, answer, context)
 
   // A requested date doesn't count if a promise stands nearer to the pieces.
-  requested = if answer.dates.promised is not none {
+  requested = if of_ack is not none {
     answer.dates.requested?.date
-  } else if item.dates.promised is not none {
+  } else if of_po1 is not none {
     nearest(answer.dates.requested, item.dates.requested, none)
   } else {
     nearest(answer.dates.requested, item.dates.requested, heading_dates.requested)
@@ -196,13 +198,19 @@ pub spec fn date_meant(answer: Answer, context: Context) -> time.Date? {
 
   match answer.code {
     :backorder | :reschedule => if promised is some(date)
-        and (date > line.due or answer.dates.promised is not none) {
+        and (date > line.due or of_ack is not none) {
       date
     } else {
       none
     }
     :accept | :reprice | :substitute | :reject => promised else line.due
   }
+}
+
+// For pieces that are put off, a promise earlier than the order's own date counts as no promise.
+pub spec fn promise_meant(promised: time.Date?, answer: Answer, context: Context) -> time.Date? {
+  date = try promised
+  if answer.code is :backorder | :reschedule and date < context.order_date { none } else { date }
 }
 
 spec fn nearest(of_ack: Dated?, of_po1: Dated?, of_heading: Dated?) -> time.Date? {

@@ -4,7 +4,9 @@
 import time
 import ./acknowledgment { Amount, Answer, Code, Dates, Item }
 import ./line { Offer, Terms }
-import ./meaning { date_meant, has_meanings, offer_meant, offers_in, pieces_meant, size_meant }
+import ./meaning {
+  date_meant, has_meanings, offer_meant, offers_in, pieces_meant, promise_meant, size_meant,
+}
 import ./order { OrderLine, Packs, Pieces, PiecesPerUnit, fixed_size }
 import ./price { UnitPrice }
 import ./refusal { Reason, Refusal }
@@ -157,17 +159,19 @@ fn Context.date_of(self, answer: Answer) -> time.Date? {
 
   // The buyer never expects pieces sooner than their ACK promises. Nor, if they're put off, on time
   // without such a promise, for the order's day or later.
-  claim if answer.dates.promised is some(own) { result is some(date) and date >= own.date }
+  spec promise = promise_meant(answer.dates.promised?.date, answer, self)
+  claim if promise is some(promised) { result is some(date) and date >= promised }
   claim if answer.code is :backorder | :reschedule and result is some(date) and date <= @line.due {
     answer.dates.promised?.date == date and date >= @order_date
   }
 
   // A date that's only requested, on the PO1 or the heading, never overrides the ACK's promise.
-  claim if answer.dates.promised is some(own) {
-    result is some(date) and (date == own.date or answer.dates.requested?.date == date)
+  claim if promise is some(promised) {
+    result is some(date) and (date == promised or answer.dates.requested?.date == date)
   }
 
-  dates = inherit(answer.dates, inherit(@item.dates, @heading_dates))
+  own = @heeded(answer.dates, answer)
+  dates = inherit(own, inherit(@heeded(@item.dates, answer), @heeded(@heading_dates, answer)))
 
   // A supplier may move the requested date, in place of saying that it's late.
   var date = dates.promised?.date else @line.due
@@ -175,9 +179,15 @@ fn Context.date_of(self, answer: Answer) -> time.Date? {
 
   // A date that's meant for other pieces, or just echoes the order, doesn't put a backorder on
   // time.
-  is_put_off = answer.code is :backorder | :reschedule
-  if is_put_off and answer.dates.promised is none and date <= @line.due { return none }
+  if answer.is_put_off() and own.promised is none and date <= @line.due { return none }
   date
+}
+
+// For pieces that are put off, a promise from before the order is a dummy. Other pieces may really
+// have shipped before their order was written.
+fn Context.heeded(self, dates: Dates, answer: Answer) -> Dates {
+  is_dummy = answer.is_put_off() and dates.promised is some(dated) and dated.date < @order_date
+  if is_dummy { Dates { requested: dates.requested } } else { dates }
 }
 
 // A promise outranks every date that stands further from the pieces, even a requested one.
