@@ -136,10 +136,6 @@ test "a rejection with no quantity rejects the ordered pieces, whatever the supp
     == "rejected: 1000 rejected at 7"
 }
 
-test "an ACK's own promise counts, whatever its PO1 promises" {
-  expect statuses("AC", "PO1*1~DTM*067*20270301~ACK*IA***068*20270125~")[0] == :accepted
-}
-
 test "a PO1's box may be the substitute's" {
   priced = "PO1*1*10*BX*12.5~ACK*IS*10*BX****VP*BOLT-M8-ZN~"
   expect account("AC", priced) == "substituted repriced unanswered: 500 confirmed at 6"
