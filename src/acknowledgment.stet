@@ -40,7 +40,16 @@ pub type Basis = unit(Unit) | pieces(PiecesPerUnit)
 pub type Code = accept | reprice | substitute | backorder | reschedule | reject
 
 // The latest date of each kind. A requested date is usually just an echo of the order's.
-pub data Dates { promised: Dated? = none, requested: Dated? = none }
+pub data Dates {
+  // To ship or to deliver.
+  promised: Dated? = none,
+  // Of those promises, just the ones to deliver.
+  delivery: time.Date? = none,
+  requested: Dated? = none,
+}
+  where delivery is none
+    or (promised is some(dated) and delivery is some(date) and date <= dated.date)
+
 pub data Dated { date: time.Date, source: Segment }
 
 table code_named(name: Str) -> Code? {
@@ -51,6 +60,15 @@ table code_named(name: Str) -> Code? {
   "DR"                                 => :reschedule
   "IR" or "ID"                         => :reject
   else                                 => none
+}
+
+type DateKind = shipping | delivery | requested
+
+table date_kind_named(qualifier: Str) -> DateKind? {
+  "011" or "068"          => :shipping
+  "017" or "067" or "069" => :delivery
+  "002"                   => :requested
+  else                    => none
 }
 
 pub fn Answer.is_put_off(self) -> Bool { @code is :backorder | :reschedule }
@@ -183,14 +201,18 @@ fn Item.set_pack_size(edit self, record: Record) {
 
 // Reads a qualifier, and the date in the element after it.
 fn Dates.add(edit self, record: Record, qualifier: Int) {
-  is_promise = match record.required(qualifier) {
-    "011" | "017" | "067" | "068" | "069" => true
-    "002" => false
-    else => fail record.unsupported(qualifier)
+  kind = date_kind_named(record.required(qualifier)) else fail record.unsupported(qualifier)
+  date = record.date(qualifier + 1) else fail record.missing(qualifier + 1)
+  dated = Dated { date, source: record.source }
+  if kind == :requested {
+    @requested = later(@requested, dated)
+  } else {
+    @promised = later(@promised, dated)
   }
 
-  date = record.date(qualifier + 1) else fail record.missing(qualifier + 1)
-  edit kept = if is_promise { @promised } else { @requested }
-  if kept is some(earlier) and earlier.date >= date { return }
-  kept = Dated { date, source: record.source }
+  if kind == :delivery { @delivery = max(@delivery else date, date) }
+}
+
+fn later(kept: Dated?, dated: Dated) -> Dated {
+  if kept is some(earlier) and earlier.date >= dated.date { earlier } else { dated }
 }

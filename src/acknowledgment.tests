@@ -28,6 +28,7 @@ test "a date belongs to the nearest ACK, PO1 or BAK above it, and the latest is 
   expect item.dates.promised is none
   expect item.dates.requested?.date == date("2027-03-02")
   expect item.answers[0].dates.promised?.date == date("2027-03-05")
+  expect item.answers[0].dates.delivery == date("2027-03-05") and item.dates.delivery is none
 }
 
 test "what's outside the dialect is refused, and not skipped" {

@@ -36,7 +36,7 @@ pub fn Context.offers(self, blanket: Code?) -> List<Offer> {
     any offer in result { covers_line(offer, @line, @packs) }
   }
 
-  claim if succeeds and warns_of_delay(@item, @order_date) {
+  claim if succeeds and warns_of_delay(@item, @line, @order_date) {
     any offer in result { comes_late(offer, @line) }
   }
 

@@ -116,7 +116,7 @@ fn gather_offers(
     any offer in result { covers_line(offer, ordered, packs) }
   }
 
-  claim if succeeds and (any item in items { warns_of_delay(item, order_date) }) {
+  claim if succeeds and (any item in items { warns_of_delay(item, ordered, order_date) }) {
     any offer in result { comes_late(offer, ordered) }
   }
 

@@ -300,14 +300,25 @@ pub spec fn heeds_delays(
   acknowledgment: Acknowledgment,
 ) -> Bool {
   is_warned = any item in acknowledgment.items {
-    item.line_number == line.number and warns_of_delay(item, order_date)
+    item.line_number == line.number and warns_of_delay(item, line, order_date)
   }
 
   not is_warned or (report.status != :accepted and report.findings.has(:delayed))
 }
 
-pub spec fn warns_of_delay(item: Item, order_date: time.Date) -> Bool {
-  any answer in item.answers { is_put_off_with_no_real_date(answer, item, order_date) }
+pub spec fn warns_of_delay(item: Item, line: OrderLine, order_date: time.Date) -> Bool {
+  only_ships_before_late_delivery(item, line)
+    or any answer in item.answers { is_put_off_with_no_real_date(answer, item, order_date) }
+}
+
+// The PO1 sends pieces and promises late delivery, and no ACK that sends any promises delivery.
+spec fn only_ships_before_late_delivery(item: Item, line: OrderLine) -> Bool {
+  item.dates.delivery is some(date)
+    and date > line.due
+    and (any answer in item.answers { sends_pieces(answer, item) })
+    and every answer in item.answers {
+      if sends_pieces(answer, item) { answer.dates.delivery is none }
+    }
 }
 
 spec fn is_put_off_with_no_real_date(answer: Answer, item: Item, order_date: time.Date) -> Bool {

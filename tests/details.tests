@@ -107,6 +107,21 @@ fn heeded(dtms: [Dtm], is_put_off: Bool) -> List<Dtm> {
   dtms.filter(dtm => not (is_put_off and dtm.is_promise and dtm.day == :dummy))
 }
 
+fn Ack.promises(self) -> List<Dtm> {
+  heeded(@dtms, @verdict != :accept).filter(dtm => dtm.is_promise)
+}
+
+fn Dtm.is_delivery(self) -> Bool { @text()[..3] is "017" | "067" | "069" }
+
+// The ACK's dates, and its PO1's promises of delivery if those are for its pieces.
+fn dtms_for(ack: Ack, sending: [Ack], of_po1: [Dtm]) -> List<Dtm> {
+  ships = latest(ack.promises(), true) else return ack.dtms
+  is_last =
+    sending.all(other => latest(other.promises(), true) is some(day) and Int(day) <= Int(ships))
+  if not is_last or ack.promises().any(dtm => dtm.is_delivery()) { return ack.dtms }
+  ack.dtms + of_po1.filter(dtm => dtm.is_delivery())
+}
+
 fn day_meant(is_put_off: Bool, of_ack: [Dtm], of_po1: [Dtm], of_heading: [Dtm]) -> Day? {
   // Nothing counts that's further from the pieces than the nearest promise.
   var promised: Day? = none, requested: Day? = none
@@ -133,10 +148,9 @@ fn Plan.shipments(self) -> List<Shipment> {
       })
     }
 
-    for ack in po1.acks.filter(
-      each_ack => each_ack.boxes > 0 and @verdict_of(each_ack) != :reject
-    ) {
-      day = day_meant(ack.verdict != :accept, ack.dtms, po1.dtms, @dtms)
+    sending = po1.acks.filter(ack => ack.boxes > 0 and @verdict_of(ack) != :reject)
+    for ack in sending {
+      day = day_meant(ack.verdict != :accept, dtms_for(ack, sending, po1.dtms), po1.dtms, @dtms)
       shipments.push(Shipment { line: po1.line, pieces: ack.boxes * po1.box(), day })
     }
   }
@@ -150,7 +164,38 @@ fn Plan.shipments(self) -> List<Shipment> {
   shipments
 }
 
-test "each portion has the date that's meant for it" (plan: Plan) {
+test "each portion has the date that's meant for it" (plan: Plan) { expect_dates(plan) }
+
+// A drawn plan seldom has two ACKs that send pieces under a PO1 that promises delivery.
+test "that holds for every pair of promises under a PO1" {
+  var choices: List<Dtms> = [[]]
+  for day in [Day.dummy, :ordered, :early] {
+    // These are 068 and 067.
+    for qualifier in [3, 2] { choices.push([Dtm { day, is_promise: true, qualifier }]) }
+  }
+
+  first = Ack {
+    verdict: each(Verdict.accept, :backorder),
+    boxes: 6,
+    dtms: each(choices),
+    holds_a_date: true,
+    has_remark: false,
+  }
+
+  second = Ack { ..first, verdict: each(Verdict.accept, :backorder, :reject), dtms: each(choices) }
+  promise = Dtm { day: each(Day.due, :later), is_promise: true, qualifier: each(0..5) }
+  po1 = Po1 {
+    line: :first,
+    has_own_box: false,
+    has_remark: false,
+    dtms: [promise],
+    acks: [first, second],
+  }
+
+  expect_dates(Plan { heading: :detailed, dtms: [], has_remark: false, po1s: [po1] })
+}
+
+fn expect_dates(plan: Plan) {
   reports = read(plan.segments())
   for line in Line.all {
     report = reports[Int(line)]
