@@ -2,8 +2,6 @@
 
 ## Open questions about the spec
 The examples are for 10 boxes of 100 bolts at 12.50, due on February 1. Tests pin today's answers.
-- Should an ACK that ships in time still make a line accepted, while its PO1 promises delivery in
-  March? Today it does.
 - Should IQ (quantity changed) with no quantity anywhere be refused, as IP with no price is? Today
   it accepts all that was ordered.
 - Whose box does a PO1 mean when it's about a substitute? Say that the substitute has 50 in a box.
@@ -29,7 +27,8 @@ The examples are for 10 boxes of 100 bolts at 12.50, due on February 1. Tests pi
 8. A rejection for 0, or of the order, never takes pieces from another answer, and never makes an
    excess or adds to one.
 9. A date that's only requested, on a PO1 or the heading, never overrides an ACK's promise.
-10. A line is never accepted if pieces are put off with only a date from before my order.
+10. A line is never accepted if a PO1 that sends pieces promises late delivery while its ACKs
+    promise only shipping, or if pieces are put off with only a date from before my order.
 
 ## Other rules
 ### Orders
@@ -78,7 +77,11 @@ The examples are for 10 boxes of 100 bolts at 12.50, due on February 1. Tests pi
 - With no price in the reply, a piece costs what was ordered. Rejected pieces have no price or part.
 - An ACK's date outranks its PO1's, which outranks the heading's, and of several the latest counts.
   Promised and requested dates are each chosen that way, separately. With none, it's the order's due
-  date. A shipping date is taken as the delivery date.
+  date.
+- A PO1's promise of delivery (017, 067, 069) is for its last shipment. So an ACK that promises only
+  to ship (011, 068) takes its PO1's latest delivery date, if that's later. It doesn't if another
+  ACK that sends pieces under that PO1 has a later promise, or no promise. ACKs that tie all take
+  it. Otherwise a shipping date is taken as the delivery date.
 - A requested date (002) counts only if it's later than both the due date and any promised date
   that was chosen, and no promise stands nearer to the pieces. The ACK is nearest, then the PO1.
 - For pieces that are put off, a promise earlier than the order's own date counts as no promise,

@@ -177,7 +177,7 @@ spec fn price_meant(amount: Amount, part: Str, context: Context) -> UnitPrice? {
 // Returns none for pieces that are put off with no new date.
 pub spec fn date_meant(answer: Answer, context: Context) -> time.Date? {
   Context { item, line, heading_dates, .. } = context
-  of_ack = promise_meant(answer.dates.promised?.date, answer, context)
+  of_ack = promise_for_ack(answer, context)
   of_po1 = promise_meant(item.dates.promised?.date, answer, context)
   promised = of_ack else of_po1 else promise_meant(heading_dates.promised?.date, answer, context)
 
@@ -207,8 +207,44 @@ pub spec fn date_meant(answer: Answer, context: Context) -> time.Date? {
   }
 }
 
+// An ACK that promises only to ship takes its PO1's delivery date, if it's the last shipment.
+spec fn promise_for_ack(answer: Answer, context: Context) -> time.Date? {
+  own = try own_promise(answer, context)
+  if promise_meant(answer.dates.delivery, answer, context) is none
+      and is_last_promise(own, context.item.answers, context)
+      and context.item.dates.delivery is some(delivery)
+      and delivery > own {
+    delivery
+  } else {
+    own
+  }
+}
+
+// Some ACK that sends pieces has this promise, and no other has a later promise, or no promise. If
+// it's none, there's an ACK that sends pieces with no promise, or there's none that sends any.
+pub spec fn is_last_promise(promise: time.Date?, answers: [Answer], context: Context) -> Bool {
+  is_made = any answer in answers {
+    is_shipment(answer) and own_promise(answer, context) == promise
+  }
+
+  date = promise else return is_made or every answer in answers { not is_shipment(answer) }
+  is_made and every other in answers {
+    if is_shipment(other) {
+      own_promise(other, context) is some(promised) and promised <= date
+    }
+  }
+}
+
+pub spec fn own_promise(answer: Answer, context: Context) -> time.Date? {
+  promise_meant(answer.dates.promised?.date, answer, context)
+}
+
+pub spec fn is_shipment(answer: Answer) -> Bool {
+  answer.code != :reject and answer.amount?.count.units != 0
+}
+
 // For pieces that are put off, a promise earlier than the order's own date counts as no promise.
-pub spec fn promise_meant(promised: time.Date?, answer: Answer, context: Context) -> time.Date? {
+spec fn promise_meant(promised: time.Date?, answer: Answer, context: Context) -> time.Date? {
   date = try promised
   if answer.code is :backorder | :reschedule and date < context.order_date { none } else { date }
 }

@@ -5,7 +5,8 @@ import time
 import ./acknowledgment { Amount, Answer, Code, Dates, Item }
 import ./line { Offer, Terms }
 import ./meaning {
-  date_meant, has_meanings, offer_meant, offers_in, pieces_meant, promise_meant, size_meant,
+  date_meant, has_meanings, is_last_promise, offer_meant, offers_in, pieces_meant, own_promise,
+  is_shipment, size_meant,
 }
 import ./order { OrderLine, Packs, Pieces, PiecesPerUnit, fixed_size }
 import ./price { UnitPrice }
@@ -40,17 +41,21 @@ pub fn Context.offers(self, blanket: Code?) -> List<Offer> {
     any offer in result { comes_late(offer, @line) }
   }
 
+  // This is found once, since a PO1 may have any number of ACKs.
+  last_promise = @last_promise()
   if @item.answers.is_empty() and blanket is some(code) {
-    offer = @offer(Answer { source: @item.source, code, amount: none, part: none, dates: Dates {} })
+    answer = Answer { source: @item.source, code, amount: none, part: none, dates: Dates {} }
+    offer = @offer(answer, last_promise)
 
     // The PO1's quantity has to be valid, but a BAK that rejects is for the line as a whole.
     return if code == :reject { [] } else { [offer] }
   }
 
-  @item.answers.map(answer => @offer(answer))
+  @item.answers.map(answer => @offer(answer, last_promise))
 }
 
-fn Context.offer(self, answer: Answer) -> Offer {
+fn Context.offer(self, answer: Answer, last_promise: time.Date?) -> Offer {
+  proved require is_last_promise(last_promise, @item.answers, self)
   claim succeeds == (offer_meant(answer, self) is not none)
   claim if succeeds { offer_meant(answer, self) == result }
 
@@ -84,7 +89,8 @@ fn Context.offer(self, answer: Answer) -> Offer {
   }
 
   pieces = @pieces_in(amount, part, answer.source)
-  terms = Terms { part, date: @date_of(answer), price: @price_of(answer, amount, part) }
+  date = @date_of(answer, last_promise)
+  terms = Terms { part, date, price: @price_of(answer, amount, part) }
   Offer { pieces, terms, segment }
 }
 
@@ -153,28 +159,55 @@ fn Context.price_of(self, answer: Answer, amount: Amount, part: Str) -> UnitPric
   UnitPrice { amount: quote.price, pieces }
 }
 
+// Returns the latest promise of the ACKs that send pieces, or none if one of them has no promise.
+fn Context.last_promise(self) -> time.Date? {
+  claim is_last_promise(result, @item.answers, self)
+
+  var last: time.Date? = none
+  for at, answer in @item.answers {
+    invariant is_last_promise(last, @item.answers[..at], self)
+    invariant if last is none {
+      every done in @item.answers[..at] { not is_shipment(done) }
+    }
+
+    if answer.code == :reject or (answer.amount is some(amount) and amount.count == 0) { continue }
+    promised = try @heeded(answer.dates, answer).promised?.date
+    last = max(last else promised, promised)
+  }
+
+  last
+}
+
 // Returns none if the pieces are put off with no new date.
-fn Context.date_of(self, answer: Answer) -> time.Date? {
+fn Context.date_of(self, answer: Answer, last_promise: time.Date?) -> time.Date? {
+  proved require is_last_promise(last_promise, @item.answers, self)
   claim result == date_meant(answer, self)
 
   // The buyer never expects pieces sooner than their ACK promises. Nor, if they're put off, on time
   // without such a promise, for the order's day or later.
-  spec promise = promise_meant(answer.dates.promised?.date, answer, self)
+  spec promise = own_promise(answer, self)
   claim if promise is some(promised) { result is some(date) and date >= promised }
   claim if answer.code is :backorder | :reschedule and result is some(date) and date <= @line.due {
-    answer.dates.promised?.date == date and date >= @order_date
+    answer.dates.promised is some(dated) and @order_date <= dated.date <= date
   }
 
   // A date that's only requested, on the PO1 or the heading, never overrides the ACK's promise.
   claim if promise is some(promised) {
-    result is some(date) and (date == promised or answer.dates.requested?.date == date)
+    result is some(date)
+      and (date == promised or @item.dates.delivery == date or answer.dates.requested?.date == date)
   }
 
   own = @heeded(answer.dates, answer)
   dates = inherit(own, inherit(@heeded(@item.dates, answer), @heeded(@heading_dates, answer)))
+  var date = dates.promised?.date else @line.due
+
+  // A PO1's promise of delivery is for its last shipment.
+  only_ships = own.promised is not none and own.delivery is none
+  if only_ships and last_promise == date and @item.dates.delivery is some(delivery) {
+    date = max(date, delivery)
+  }
 
   // A supplier may move the requested date, in place of saying that it's late.
-  var date = dates.promised?.date else @line.due
   if dates.requested?.date is some(moved) and moved > @line.due and moved > date { date = moved }
 
   // A date that's meant for other pieces, or just echoes the order, doesn't put a backorder on
@@ -186,8 +219,13 @@ fn Context.date_of(self, answer: Answer) -> time.Date? {
 // For pieces that are put off, a promise from before the order is a dummy. Other pieces may really
 // have shipped before their order was written.
 fn Context.heeded(self, dates: Dates, answer: Answer) -> Dates {
-  is_dummy = answer.is_put_off() and dates.promised is some(dated) and dated.date < @order_date
-  if is_dummy { Dates { requested: dates.requested } } else { dates }
+  var kept = copy dates
+  if answer.is_put_off() {
+    if kept.delivery is some(date) and date < @order_date { kept.delivery = none }
+    if kept.promised is some(dated) and dated.date < @order_date { kept.promised = none }
+  }
+
+  kept
 }
 
 // A promise outranks every date that stands further from the pieces, even a requested one.
