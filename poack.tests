@@ -240,6 +240,28 @@ test "a value that has slipped into the next element, or the one before, refuses
   expect read_set("AC", body) fails Refusal { .. }
 }
 
+test "a unit of two digits refuses the reply, even with a PO4" {
+  (body, at) = each(
+    ("PO1*1*10*15~ACK*IA*10*BX~", 5),
+    ("PO1*1*10*15~PO4*100~ACK*IA~", 5),
+    ("PO1*1*10*BX~ACK*IQ**40~", 6),
+  )
+  expect read_set("AC", body) fails Refusal { reason: :invalid_value, segment: some(segment), .. }
+    and segment == at
+}
+
+test "a unit that's in our pack sizes may be two digits, and any other needs no size if it's unused" {
+  listed = pack_sizes + [PackSize { part: "BOLT-M8", unit: "15", pieces: 100 }]
+  reply = interchange([("855", "BAK*00*AC*PO-1001~PO1*1*10*15~ACK*IA~")])
+  expect read_acknowledgment(order_of([bolts()]), listed, reply)[0].status == :accepted
+  expect statuses("AC", "PO1*1*1*PL~ACK*IA*1000*EA~")[0] == :accepted
+}
+
+test "a unit of two digits in another order's acknowledgment doesn't refuse this one" {
+  reply = interchange([("855", "BAK*00*AT*PO-1002~PO1*1*10*15~"), ("855", "BAK*00*AT*PO-1001~")])
+  expect read(reply)[0].status == :accepted
+}
+
 test "two different numbers for the part that will be sent refuse the reply" {
   body = each(
     "PO1*1*10*BX*12.5**VP*BOLT-M8*VP*BOLT-M8-ZN~ACK*IA~",
