@@ -6,7 +6,7 @@ import ./src/order { InvalidOrder, Order, PackSize, Packs }
 import ./src/reconcile { reconcile }
 import ./src/refusal { Refusal }
 import ./src/reply { Reply }
-import ./src/rules { can_be_reconciled, is_reconciled }
+import ./src/rules { can_be_reconciled, has_real_units, is_reconciled }
 import ./src/wire { is_read_as }
 import ./src/writer { Transmission }
 
@@ -51,6 +51,11 @@ export fn read_acknowledgment(order: Order, pack_sizes: [PackSize], reply: [u8])
       and opened.acknowledgment_of(order) returns records
       and acknowledgment.read(records) returns read {
     succeeds == can_be_reconciled(order, known, read)
+  }
+
+  // No number that has slipped into a unit's place passes for a unit.
+  claim if succeeds {
+    has_real_units(Reply(reply).acknowledgment_of(order), pack_sizes)
   }
 
   // A Reply's counts are right.

@@ -5,8 +5,9 @@ import time
 import ./acknowledgment { Acknowledgment, Answer, Item }
 import ./line { Delivery, LineReport, Offer, Outcome, Portion, Quantities, Status, Terms }
 import ./meaning { is_readable, offers_for, rest_rejected }
-import ./order { Order, OrderLine, Packs }
+import ./order { Order, OrderLine, PackSize, Packs }
 import ./price { UnitPrice }
+import ./segments { Record }
 
 // All that's claimed of an order's reports.
 pub spec fn is_reconciled(
@@ -335,4 +336,18 @@ pub spec fn comes_late(offer: Offer, line: OrderLine) -> Bool {
   offer.pieces > 0
     and offer.terms is some(terms)
     and not (terms.date is some(date) and date <= line.due)
+}
+
+// A PO1's or an ACK's unit is only two digits if one of the buyer's pack sizes is for it.
+pub spec fn has_real_units(records: [Record], pack_sizes: [PackSize]) -> Bool {
+  every record in records {
+    if has_number_for_unit(record) {
+      any size in pack_sizes { size.unit == record.element(3) }
+    }
+  }
+}
+
+pub spec fn has_number_for_unit(record: Record) -> Bool {
+  unit = record.element(3)
+  record.tag() is "PO1" | "ACK" and unit.size == 2 and unit[0] is '0'..='9' and unit[1] is '0'..='9'
 }

@@ -2,6 +2,7 @@
 // mustn't be told that a line is accepted while the reply says something else.
 
 import ../poack { read_acknowledgment }
+import ../src/order { PackSize }
 import ../src/refusal { Refusal }
 import ../src/samples { bolts, interchange, order_of, pack_sizes }
 
@@ -51,6 +52,7 @@ test "a change isn't lost to an element too many or too few" {
   (before, segment, after, change) = each(
     ("", "PO1*1*400*EA", "", "400"),
     ("", "PO1*1*10*BX*15.00", "ACK*IA*10*BX~", "15.00"),
+    ("", "PO1*1*10*BX*15", "ACK*IA*10*BX~", "15"),
     ("", "PO1*1*10*BX*15.00*UM*VP*BOLT-M8", "ACK*IA*10*BX~", "15.00"),
     ("", "PO1*1*10*BX*12.5**VP*BOLT-M8-ZN", "", "BOLT-M8-ZN"),
     ("", "PO1*1*10*BX*12.5**VP*BOLT-M8*SR*BOLT-M8-ZN", "", "BOLT-M8-ZN"),
@@ -72,4 +74,28 @@ test "a change isn't lost to an element too many or too few" {
   }
 
   expect not is_accepted(before, elements, after)
+}
+
+// None of these needs the unit's size, so nothing else refuses them.
+test "a unit is refused just if it's a number that none of our pack sizes is for" {
+  body = each(
+    "PO1*1*10*??~ACK*IA*10*BX~",
+    "PO1*1**??~",
+    "PO1*1*10*??~PO4*100~ACK*IR~",
+    "PO1*1~ACK*IA**??~",
+    "PO1*1~ACK*IR**??~",
+  )
+  listed = pack_sizes + [PackSize { part: "WASHER", unit: "15", pieces: 500 }]
+  symbols = "0123456789AZ".char_list()
+  for unit in symbols.flat_map(first => symbols.map(second => "{first}{second}")) {
+    reply = interchange([("855", "BAK*00*AE*PO-1001~{body.replace("??", unit)}")])
+    if unit.to_int() is none or unit == "15" {
+      expect read_acknowledgment(order_of([bolts()]), listed, reply) succeeds
+    } else {
+      expect read_acknowledgment(order_of([bolts()]), listed, reply) fails Refusal {
+        reason: :invalid_value,
+        ..,
+      }
+    }
+  }
 }
