@@ -45,9 +45,10 @@ The examples are for 10 boxes of 100 bolts at 12.50, due on February 1. Tests pi
 - It's refused if it acknowledges the order twice, or has a line that wasn't ordered.
 - It's refused if BAK rejects the order and an ACK doesn't, if IP comes with no price, or if IS names
   no other part.
-- A unit is two capital letters or digits, so a two-digit price or quantity in its place passes for
-  one. A unit may come with no quantity, and a price's basis with no price. A date or a part's number
-  and its qualifier need each other.
+- A unit is two capital letters or digits. One of two digits, on any PO1 or ACK of the order, refuses
+  the reply unless one of our pack sizes, of any part, is for that unit. A PO4 isn't enough.
+- A unit may come with no quantity, and a price's basis with no price. A date or a part's number and
+  its qualifier need each other.
 - Each reply is read on its own. A later one isn't merged with an earlier one.
 - Control numbers are compared as numbers. CTT's hash total isn't checked.
 - Spaces around elements and segments are ignored. Bytes that aren't UTF-8 are reported as U+FFFD.

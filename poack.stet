@@ -50,7 +50,7 @@ export fn read_acknowledgment(order: Order, pack_sizes: [PackSize], reply: [u8])
       and Reply(reply) returns opened
       and opened.acknowledgment_of(order) returns records
       and acknowledgment.read(records) returns read {
-    succeeds == can_be_reconciled(order, known, read)
+    succeeds == (has_real_units(records, pack_sizes) and can_be_reconciled(order, known, read))
   }
 
   // No number that has slipped into a unit's place passes for a unit.
@@ -63,5 +63,9 @@ export fn read_acknowledgment(order: Order, pack_sizes: [PackSize], reply: [u8])
 
   packs = Packs(pack_sizes)
   order.check(packs)
-  reconcile(order, packs, acknowledgment.read(Reply(reply).acknowledgment_of(order)))
+  whole = Reply(reply)
+  own = whole.acknowledgment_of(order)
+  answers = acknowledgment.read(own)
+  acknowledgment.check_units(own, pack_sizes)
+  reconcile(order, packs, answers)
 }

@@ -1,8 +1,9 @@
 // What a supplier said about one order, in the supplier's own units.
 
 import time
-import ./order { Part, PiecesPerUnit, Price, Unit }
+import ./order { PackSize, Part, PiecesPerUnit, Price, Unit }
 import ./refusal { Refusal }
+import ./rules { has_real_units }
 import ./segments { Count, Record, Segment }
 
 pub data Acknowledgment {
@@ -97,6 +98,21 @@ pub fn read(records: [Record]) -> Acknowledgment {
   }
 
   acknowledgment
+}
+
+// A unit of two digits is likely to be a price or a quantity that has slipped out of its place. A
+// PO4 doesn't vouch for it, since that would be there anyway.
+pub fn check_units(records: [Record], pack_sizes: [PackSize]) {
+  claim succeeds == has_real_units(records, pack_sizes)
+
+  listed = Set.of(pack_sizes.map(size => Text(size.unit)))
+  for record in records {
+    if record.tag() is not ("PO1" | "ACK") { continue }
+    unit = record.element(3)
+    if unit.size == 2 and unit[0].is_digit() and unit[1].is_digit() and not listed.has(unit) {
+      fail record.invalid(3, "a unit in our pack sizes")
+    }
+  }
 }
 
 // X12's longest BAK or DTM is under 200 bytes, so this leaves room for padding.

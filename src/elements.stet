@@ -18,7 +18,7 @@ pub fn Record.unsupported(self, number: Int) -> Refusal {
   @refusal(:unsupported, "{@name_of(number)} is \"{@element(number)}\", which isn't in the dialect")
 }
 
-fn Record.invalid(self, number: Int, expected: Str) -> Refusal {
+pub fn Record.invalid(self, number: Int, expected: Str) -> Refusal {
   @refusal(:invalid_value, "{@name_of(number)} is \"{@element(number)}\", which isn't {expected}")
 }
 
