@@ -131,6 +131,16 @@ test "an ACK that accepts the whole line counts the ordered boxes at the size th
   expect account("AC", "PO1*1**BX~PO4*80~ACK*IA~") == "unanswered: 800 confirmed at 7"
 }
 
+test "a changed quantity has to be given, on the ACK or its PO1" {
+  expect read_set("AC", each("PO1*1~ACK*IQ~", "PO1*1**BX~ACK*IQ**BX~")) fails Refusal {
+    reason: :invalid_value,
+    segment: 6,
+    ..,
+  }
+
+  expect account("AC", "PO1*1*6*BX~ACK*IQ~") == "unanswered: 600 confirmed at 6"
+}
+
 test "a rejection with no quantity rejects the ordered pieces, whatever the supplier's box holds" {
   expect account(each("AC", "RJ"), "PO1*1**BX~PO4*{each(80, 120)}~ACK*IR~")
     == "rejected: 1000 rejected at 7"

@@ -41,11 +41,11 @@ test "BAK's answers for a line with no ACK" {
   ]
 }
 
-// With no price or part given, IP and IS can't be read.
+// With no price, quantity or part given, IP, IQ and IS can't be read.
 test "ACK's answers" {
   expect known_codes("BAK*00*AC*PO-1001~PO1*1~ACK*??~") == [
     "AC accepted", "AR accepted", "DR delayed", "IA accepted", "IB delayed", "IC accepted",
-    "ID rejected", "IP invalid_value", "IQ accepted", "IR rejected", "IS invalid_value",
+    "ID rejected", "IP invalid_value", "IQ invalid_value", "IR rejected", "IS invalid_value",
   ]
 }
 
