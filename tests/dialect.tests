@@ -78,3 +78,24 @@ test "a PO4 has to give a size" {
     ..,
   }
 }
+
+// Otherwise the order's own figure would stand in for the one that the supplier has changed.
+test "a code that announces a change is refused just if the new figure is missing" {
+  code = each("IA", "IP", "IQ", "IS")
+  (of_po1, of_ack) = (each("*", "*BX", "0*BX", "6*BX"), each("*", "*BX", "0*BX", "600*EA"))
+  (price, part) = (each("*", "13*HP"), each("", "SR*BOLT-M8-ZN"))
+  body = "BAK*00*{each("AC", "AT")}*PO-1001~PO1*1*{of_po1}*{price}~ACK*{code}*{of_ack}****{part}~"
+
+  is_missing = match code {
+    "IP" => price == "*"
+    "IQ" => of_po1.starts_with("*") and of_ack.starts_with("*")
+    "IS" => part.is_empty()
+    else => false
+  }
+
+  if is_missing {
+    expect read(body) fails Refusal { reason: :invalid_value, segment: 6, .. }
+  } else {
+    expect read(body) succeeds
+  }
+}
