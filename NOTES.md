@@ -2,8 +2,6 @@
 
 ## Open questions about the spec
 The examples are for 10 boxes of 100 bolts at 12.50, due on February 1. Tests pin today's answers.
-- Should IQ (quantity changed) with no quantity anywhere be refused, as IP with no price is? Today
-  it accepts all that was ordered.
 - Whose box does a PO1 mean when it's about a substitute? Say that the substitute has 50 in a box.
   Today `PO1*1*10*BX*12.5` is repriced if its IS is for `10*BX`, but not for `500*EA`. And
   `PO1*1*10*BX***VP*BOLT-M8*SR*BOLT-M8-ZN~ACK*IR` rejects only 500 pieces. It could always be the
@@ -43,8 +41,8 @@ The examples are for 10 boxes of 100 bolts at 12.50, due on February 1. Tests pi
 - A reply has to be from the order's supplier to its buyer, and marked as production and not test.
 - Sets other than 855 have their envelopes checked, and are otherwise skipped.
 - It's refused if it acknowledges the order twice, or has a line that wasn't ordered.
-- It's refused if BAK rejects the order and an ACK doesn't, if IP comes with no price, or if IS names
-  no other part.
+- It's refused if BAK rejects the order and an ACK doesn't, if IP comes with no price, if IQ has no
+  quantity on it or its PO1, or if IS names no other part.
 - A unit is two capital letters or digits. One of two digits, on any PO1 or ACK of the order, refuses
   the reply unless one of our pack sizes, of any part, is for that unit. A PO4 isn't enough.
 - A unit may come with no quantity, and a price's basis with no price. A date or a part's number and

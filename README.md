@@ -63,7 +63,7 @@ delimiters. Each 855 in it may have these:
 | CUR | 02 has to be the order's currency. |
 | PO1 | 01 line number, 02 quantity, 03 unit, 04 price. 05 says that the price is for one unit (empty, UM), or for 1 (PE), 100 (HP) or 1,000 (TP) pieces. From 06, the part, after VP or SR. |
 | PO4 | 01 is how many pieces the supplier puts in the PO1's unit. |
-| ACK | 01 is accepted (IA, AC, AR, IC, IQ), repriced (IP), substituted (IS), put off (IB, DR) or rejected (IR, ID). 02 quantity, 03 unit, 04 and 05 a date as in DTM. From 07, the part. |
+| ACK | 01 is accepted (IA, AC, AR, IC), accepted in a new quantity (IQ), repriced (IP), substituted (IS), put off (IB, DR) or rejected (IR, ID). 02 quantity, 03 unit, 04 and 05 a date as in DTM. From 07, the part. |
 | DTM | 01 is promised (011, 017, 067, 068, 069) or requested (002), and 02 is CCYYMMDD. It applies to the nearest ACK, PO1 or BAK above it. |
 | CTT | 01 has to be the number of PO1s. |
 | AMT, MSG, N1 to N4, N9, PER, PID, REF, TD5 | None. |

@@ -38,7 +38,7 @@ pub data Amount { count: Count, unit: Unit }
 pub data Quote { price: Price, per: Basis }
 pub type Basis = unit(Unit) | pieces(PiecesPerUnit)
 
-pub type Code = accept | reprice | substitute | backorder | reschedule | reject
+pub type Code = accept | recount | reprice | substitute | backorder | reschedule | reject
 
 // The latest date of each kind. A requested date is usually just an echo of the order's.
 pub data Dates {
@@ -54,13 +54,14 @@ pub data Dates {
 pub data Dated { date: time.Date, source: Segment }
 
 table code_named(name: Str) -> Code? {
-  "IA" or "AC" or "AR" or "IC" or "IQ" => :accept
-  "IP"                                 => :reprice
-  "IS"                                 => :substitute
-  "IB"                                 => :backorder
-  "DR"                                 => :reschedule
-  "IR" or "ID"                         => :reject
-  else                                 => none
+  "IA" or "AC" or "AR" or "IC" => :accept
+  "IQ"                         => :recount
+  "IP"                         => :reprice
+  "IS"                         => :substitute
+  "IB"                         => :backorder
+  "DR"                         => :reschedule
+  "IR" or "ID"                 => :reject
+  else                         => none
 }
 
 type DateKind = shipping | delivery | requested

@@ -113,20 +113,22 @@ pub spec fn offer_meant(answer: Answer, context: Context) -> Offer? {
     :reject => return Offer { pieces, terms: none, segment }
     :substitute => if part == context.line.part { return none }
     :reprice => if context.item.quote is none { return none }
-    :accept | :backorder | :reschedule => {}
+    :accept | :recount | :backorder | :reschedule => {}
   }
 
   price = try price_meant(amount, part, context)
   Offer { pieces, terms: Terms { part, date: date_meant(answer, context), price }, segment }
 }
 
-// A lone ACK with no quantity answers for its PO1's, or else for the order's.
+// A lone ACK with no quantity answers for its PO1's, or else for the order's, unless it says
+// that the quantity has changed.
 spec fn amount_meant(answer: Answer, context: Context) -> Amount? {
   Context { item, line, .. } = context
   match (answer.amount, item.count, item.unit) {
     (some(own), _, _) => own
     (none, _, _) if item.answers.size > 1 => none
     (none, some(count), some(unit)) => Amount { count, unit }
+    _ if answer.code == :recount => none
     else => Amount { count: Fraction.units(line.quantity * 1_000_000), unit: line.unit }
   }
 }
@@ -203,7 +205,7 @@ pub spec fn date_meant(answer: Answer, context: Context) -> time.Date? {
     } else {
       none
     }
-    :accept | :reprice | :substitute | :reject => promised else line.due
+    :accept | :recount | :reprice | :substitute | :reject => promised else line.due
   }
 }
 

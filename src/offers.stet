@@ -103,6 +103,10 @@ fn Context.amount_of(self, answer: Answer) -> Amount {
   }
 
   if @item.count is some(count) and @item.unit is some(unit) { return Amount { count, unit } }
+  if answer.code == :recount {
+    fail refusal(:invalid_value, answer.source, "the new quantity isn't given")
+  }
+
   Amount { count: Fraction(@line.quantity), unit: @line.unit }
 }
 
