@@ -151,8 +151,22 @@ test "a PO1's box may be the substitute's" {
   expect account("AC", priced) == "substituted repriced unanswered: 500 confirmed at 6"
   expect account("AC", priced.replace("IS*10*BX", "IS*500*EA"))
     == "substituted unanswered: 500 confirmed at 6"
-  expect account("AC", "PO1*1*10*BX***VP*BOLT-M8*SR*BOLT-M8-ZN~ACK*IR~")
-    == "rejected unanswered: 500 rejected at 6"
+}
+
+test "a PO1 that's only rejected counts the ordered part's packs, whatever part it names" {
+  part = each("VP*BOLT-M8*SR*BOLT-M8-ZN", "SR*NEW")
+  expect account("AC", "PO1*1*10*BX***{part}~ACK*IR~") == "rejected: 1000 rejected at 6"
+  expect account("RJ", "PO1*1*10*BX***{part}~") == "rejected: 1000 rejected at 4"
+}
+
+test "a rejection still counts its PO4's packs, or those of a substitute that's sent beside it" {
+  expect account("AC", "PO1*1*10*BX***SR*BOLT-M8-ZN~PO4*80~ACK*IR~")
+    == "rejected unanswered: 800 rejected at 7"
+
+  body = "PO1*1*20*BX*6.25**SR*BOLT-M8-ZN~ACK*IS*12*BX~ACK*IR*8*BX~"
+  expect account("AC", body) == "rejected substituted: 600 confirmed at 6, 400 rejected at 7"
+  sent = read_set("AC", body)[0].portions[0].delivery else panic("it's sent")
+  expect sent.part == "BOLT-M8-ZN" and sent.price_change == :same
 }
 
 test "a rejected order has just its ordered pieces rejected, whatever its PO1s count" {
