@@ -121,3 +121,25 @@ test "a rejection with no quantity is for the ordered pieces, whatever else its 
   expect report.findings == [:rejected]
   expect report.portions.map(portion => Int(portion.pieces)) == [1000]
 }
+
+test "the part that a PO1 names changes nothing if all of its answers reject" (
+  heading: Heading,
+  boxes: Boxes,
+  acks: Acks,
+  leaves_quantity_out: Bool,
+  has_own_box: Bool,
+) {
+  if acks.is_empty() and not heading.rejects() { return }
+  is_bare = leaves_quantity_out and acks.size == 1
+  rejections = acks.map(ack => if is_bare { "ACK*ID~" } else { "ACK*IR*{ack.boxes.count}*BX~" })
+  rest = (if has_own_box { "PO4*80~" } else { "" }) + rejections.join("")
+
+  reports = ["", "VP*BOLT-M8-ZN", "VP*BOLT-M8*SR*BOLT-M8-ZN", "SR*NEW"].map(part => {
+    body = "BAK*00*{heading.code}*PO-1001~PO1*1*{boxes.count}*BX***{part}~{rest}"
+    read_acknowledgment(order_of([bolts()]), pack_sizes, interchange([("855", body)]))[0]
+  })
+
+  for report in reports {
+    expect report.portions == reports[0].portions and report.quantities == reports[0].quantities
+  }
+}
