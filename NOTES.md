@@ -3,9 +3,7 @@
 ## Open questions about the spec
 The examples are for 10 boxes of 100 bolts at 12.50, due on February 1. Tests pin today's answers.
 - Whose box does a PO1 mean when it's about a substitute? Say that the substitute has 50 in a box.
-  Today `PO1*1*10*BX*12.5` is repriced if its IS is for `10*BX`, but not for `500*EA`. And
-  `PO1*1*10*BX***VP*BOLT-M8*SR*BOLT-M8-ZN~ACK*IR` rejects only 500 pieces. It could always be the
-  box of the PO1's VP, or else of the ordered part.
+  Today `PO1*1*10*BX*12.5` is repriced if its IS is for `10*BX`, but not for `500*EA`.
 - Should a price with more than 9 places, such as 0.6666666667, be rounded? X12 allows 17 digits.
   Today it refuses the reply.
 - Should a rejection be read even if its unit is missing or of unknown size, where the quantity
@@ -59,6 +57,9 @@ The examples are for 10 boxes of 100 bolts at 12.50, due on February 1. Tests pi
   ordered unit, whose size is found as for any other ACK. So does a BAK that accepts, where there's
   no ACK. But a rejecting ACK with no quantity on it or its PO1 is for as many pieces as were
   ordered, whatever part or pack the PO1 gives.
+- If all of a PO1's answers reject, whether its ACKs or else the BAK, they're counted in the ordered
+  part's packs, whatever part the PO1 names. A PO4 still outranks our pack size. Beside any other
+  ACK, even one for 0, a rejection is counted in the packs of the PO1's part.
 - A rejecting ACK for 0, whether the 0 is its own or its PO1's, rejects all of the line's ordered
   pieces that no other answer covers, wherever those answers are. A BAK that rejects the order does
   the same for every line, whatever its PO1s count, though their quantities still have to be valid.

@@ -77,7 +77,9 @@ pub spec fn context_of(
   packs: Packs,
   acknowledgment: Acknowledgment,
 ) -> Context {
-  Context { item, line, order_date, packs, heading_dates: acknowledgment.dates }
+  answers = answers_in(item, acknowledgment.blanket)
+  only_rejects = answers.size > 0 and every answer in answers { answer.code == :reject }
+  Context { item, line, order_date, packs, heading_dates: acknowledgment.dates, only_rejects }
 }
 
 // A BAK that rejects is for the line as a whole, so it gives no PO1 an answer of its own.
@@ -138,8 +140,13 @@ spec fn part_meant(answer: Answer, context: Context) -> Text {
   if answer.code != :reject and answer.part is some(part) { part } else { part_of_item(context) }
 }
 
+// If all of a PO1's answers reject, they count the ordered part, whatever part the PO1 names.
 spec fn part_of_item(context: Context) -> Text {
-  if context.item.part is some(part) { part } else { context.line.part }
+  if not context.only_rejects and context.item.part is some(part) {
+    part
+  } else {
+    context.line.part
+  }
 }
 
 spec fn pieces_ordered(context: Context) -> Pieces? {

@@ -23,6 +23,14 @@ pub data Context {
   order_date: time.Date,
   packs: read Packs,
   heading_dates: read Dates,
+  // Whether all of the PO1's answers reject. It's found once, since there may be any number of
+  // them.
+  only_rejects: Bool,
+}
+
+pub fn only_rejects(item: Item, blanket: Code?) -> Bool {
+  if item.answers.is_empty() { return blanket == :reject }
+  item.answers.all(answer => answer.code == :reject)
 }
 
 pub fn Context.offers(self, blanket: Code?) -> List<Offer> {
@@ -94,7 +102,10 @@ fn Context.offer(self, answer: Answer, last_promise: time.Date?) -> Offer {
   Offer { pieces, terms, segment }
 }
 
-fn Context.part(self) -> Str { @item.part else @line.part }
+// If nothing is sent, any other part that the PO1 names is only a suggestion.
+fn Context.part(self) -> Str {
+  if @only_rejects { @line.part } else { @item.part else @line.part }
+}
 
 fn Context.amount_of(self, answer: Answer) -> Amount {
   if answer.amount is some(amount) { return amount }

@@ -15,6 +15,7 @@ fn offered(body: Str) -> Text {
     order_date: order.date,
     packs,
     heading_dates: read.dates,
+    only_rejects: only_rejects(read.items[0], none),
   }
 
   context.offers(none).map(describe).join(", ")

@@ -4,7 +4,7 @@ import time
 import ./acknowledgment { Acknowledgment, Item }
 import ./line { LineReport, Offer }
 import ./meaning { is_readable, items_for, offers_for, rest_rejected }
-import ./offers { Context }
+import ./offers { Context, only_rejects }
 import ./order { Order, OrderLine, Packs, Pieces }
 import ./refusal { Refusal }
 import ./rules {
@@ -127,6 +127,7 @@ fn gather_offers(
       order_date,
       packs,
       heading_dates: acknowledgment.dates,
+      only_rejects: only_rejects(item, acknowledgment.blanket),
     }
 
     context.offers(acknowledgment.blanket)

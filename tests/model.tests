@@ -40,7 +40,10 @@ fn spoken(decision: Decision) -> Text {
   // The size of the supplier's own bag is only given for the PO1's unit.
   priced_in: Unit = if decision.counted_in == :own_bag { :own_bag } else { decision.priced_in }
   (price_unit, price_unit_size) = unit_of(priced_in, decision.is_substitute)
-  (count_unit, count_unit_size) = unit_of(decision.counted_in, decision.is_substitute)
+
+  // A PO1 that's only rejected counts the ordered part's packs, even if it names a substitute.
+  (count_unit, count_unit_size) =
+    unit_of(decision.counted_in, decision.is_substitute and decision.fate != :refused)
   (basis, priced_pieces) = match decision.basis {
     :per_unit => ("", price_unit_size)
     :per_piece => ("PE", 1)
