@@ -227,6 +227,28 @@ test pricing {
   OrderLine { ..bolts(), price: 12.509 }, "PO1*1*10*BX*12.50"      => "repriced, lower"
 }
 
+// Gives a line's status and its price as it's reported, when the supplier accepts it with this PO1.
+fn long_pricing(line: OrderLine, po1: Str) -> Text {
+  sizes = pack_sizes + [PackSize { part: "PIN", unit: "BX", pieces: 11 }]
+  reply = interchange([("855", "BAK*00*AC*PO-1001~{po1}~ACK*IA~")])
+  report = read_acknowledgment(order_of([line]), sizes, reply)[0]
+  delivery = report.portions[0].delivery else panic("it's accepted")
+  "{report.status.name}, {delivery.price_change.name} at {delivery.price.amount.text()}"
+}
+
+fn pins() -> OrderLine { OrderLine { ..bolts(), part: "PIN", price: 6.00 } }
+
+test long_pricing {
+  studs(), "PO1*1*120*EA*0.6666666667"       => "accepted, rounded at 0.666666667"
+  studs(), "PO1*1*120*EA*0.6666666666666666" => "accepted, rounded at 0.666666667"
+  studs(), "PO1*1*120*EA*0.6766666667"       => "repriced, higher at 0.676666667"
+  pins(), "PO1*1*110*EA*0.5454545455"        => "accepted, rounded at 0.545454545"
+  bolts(), "PO1*1*10*BX*12.499999999999998"  => "accepted, same at 12.500000000"
+  bolts(), "PO1*1*10*BX*12.5000000005"       => "accepted, same at 12.500000000"
+  bolts(), "PO1*1*10*BX*12.50000000051"      => "repriced, higher at 12.500000001"
+  bolts(), "PO1*1*1000*EA*0.0000000001"      => "repriced, lower at 0.000000000"
+}
+
 test "another currency, or a line that wasn't ordered, is refused" {
   expect read_set("AT", each("CUR*SE*EUR~", "PO1*3*1*EA~")) fails Refusal {
     reason: :wrong_order,

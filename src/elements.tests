@@ -23,10 +23,16 @@ test "numbers and dates are read" {
 }
 
 test "a number that's out of range is refused, and never rounded" {
-  text = each("-1", "1,5", "ten", "1000000000000", "0.0000000001", "99999999999999999999")
+  text = each("-1", "1,5", "ten", "1000000000000", "-0.0000000001", "99999999999999999999")
   expect record("X*{text}").count(1) fails Refusal { reason: :invalid_value, segment: 5, .. }
   expect record("X*{text}").price(1) fails Refusal { reason: :invalid_value, .. }
   expect record("X*{text}").pack_size(1) fails Refusal { reason: :invalid_value, .. }
+}
+
+test "only a price is rounded" {
+  expect record("X*0.0000000001").price(1) == 0
+  expect record("X*0.0000000001").count(1) fails Refusal { reason: :invalid_value, segment: 5, .. }
+  expect record("X*0.0000000001").pack_size(1) fails Refusal { reason: :invalid_value, .. }
 }
 
 test "a date has to be real, and have its century" {
