@@ -35,6 +35,53 @@ test "only a price is rounded" {
   expect record("X*0.0000000001").pack_size(1) fails Refusal { reason: :invalid_value, .. }
 }
 
+type Zeros = Int where 0 <= it <= 40
+type Shift = Int where -30 <= it <= 30
+
+// `rest` is what follows the ninth place. The point may be anywhere, if an exponent puts it back.
+test "a price is rounded to nine places, with an exact half going down" (
+  cut: Price,
+  zeros: Zeros,
+  shift: Shift,
+) {
+  gap = "0".repeat(zeros)
+  for (rest, step) in [
+    ("{gap}", 0),
+    ("0{gap}9", 0),
+    ("4{"9".repeat(zeros)}", 0),
+    ("5{gap}", 0),
+    ("5{gap}1", 1),
+    ("6{gap}", 1),
+  ] {
+    digits = cut.units.zero_pad(50) + rest.pad_end(30, '0')
+    point = 41 - shift
+    for text in [cut.text() + rest, "+{digits[..point]}.{digits[point..]}E{shift}"] {
+      if Price.of(Money.units(cut.units + step)) is some(rounded) {
+        expect record("X*{text}").price(1) == rounded
+      } else {
+        expect record("X*{text}").price(1) fails Refusal { reason: :invalid_value, .. }
+      }
+    }
+  }
+}
+
+test "a long price still has to be a number that's in range" {
+  text = each(
+    "1.0000000000x",
+    "1.00000000001.5",
+    "1.0000000000é",
+    "1.00000000001e",
+    "e-20",
+    "++1.00000000001",
+    "999999999.9999999996",
+    "99999999999999999999.0000000001",
+    "1e-9223372036854775808",
+    "1e9223372036854775807",
+  )
+  expect record("X*{text}").price(1) fails Refusal { reason: :invalid_value, .. }
+  expect record("X*9e-11").price(1) == 0 and record("X*9e-10").price(1) == 0.000000001
+}
+
 test "a date has to be real, and have its century" {
   text = each("20270229", "20271301", "270201", "2027-2-1", "202é011")
   expect record("X*{text}").date(1) fails Refusal { reason: :invalid_value, .. }

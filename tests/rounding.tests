@@ -2,6 +2,7 @@
 // it, cuts it off or slips in a change. The report has to tell those apart.
 
 import ../poack { read_acknowledgment }
+import ../src/line { Delivery }
 import ../src/order { Money, OrderLine, PackSize }
 import ../src/price { PriceChange }
 import ../src/samples { bolts, interchange, order_of }
@@ -10,6 +11,7 @@ import ../src/samples { bolts, interchange, order_of }
 table OurPack | unit: Text | pieces: Int {
   piece       | "EA"       | 1
   dozen       | "DZ"       | 12
+  carton      | "CT"       | 11
   box         | "BX"       | 70
   gross       | "GS"       | 144
 }
@@ -31,6 +33,7 @@ type Cents = Int where 1 <= it <= 20_000
 type Places = Int where 1 <= it <= 9
 
 const pack_sizes: List<PackSize> = [
+  PackSize { part: "BOLT-M8", unit: "CT", pieces: 11 },
   PackSize { part: "BOLT-M8", unit: "BX", pieces: 70 },
   PackSize { part: "BOLT-M8", unit: "GS", pieces: 144 },
 ]
@@ -67,19 +70,25 @@ fn Conversion.expected_change(self, billionths: Int) -> PriceChange {
   if after > before { :higher } else { :lower }
 }
 
-// Returns the change that's reported, once it has checked the rest of the report.
-fn reported_change(conversion: Conversion, billionths: Int) -> PriceChange {
+// Returns what's reported of this price, once it has checked the rest of the report.
+fn reported_delivery(conversion: Conversion, price: Str) -> Delivery {
   Conversion { cents, ordered, quoted } = conversion
-  price = "{billionths / 1_000_000_000}.{(billionths % 1_000_000_000).zero_pad(9)}"
-  po1 = "PO1*1**{quoted.unit}*{price.without_trailing_zeros()}*{quoted.basis}~{quoted.pack}"
+  po1 = "PO1*1**{quoted.unit}*{price}*{quoted.basis}~{quoted.pack}"
   reply = interchange([("855", "BAK*00*AC*PO-1001~{po1}ACK*IA*{10 * ordered.pieces}*EA~")])
   line = OrderLine { ..bolts(), unit: ordered.unit, price: Money.units(cents * 10_000_000) }
 
   report = read_acknowledgment(order_of([line]), pack_sizes, reply)[0]
   delivery = report.portions[0].delivery else panic("it's accepted")
-  expect delivery.price.amount.units == billionths and delivery.price.pieces == quoted.pieces
+  expect delivery.price.pieces == quoted.pieces
   expect report.status
     == if delivery.price_change is :same | :rounded { :accepted } else { :repriced }
+  delivery
+}
+
+fn reported_change(conversion: Conversion, billionths: Int) -> PriceChange {
+  price = "{billionths / 1_000_000_000}.{(billionths % 1_000_000_000).zero_pad(9)}"
+  delivery = reported_delivery(conversion, price.without_trailing_zeros())
+  expect delivery.price.amount.units == billionths
   delivery.price_change
 }
 
@@ -109,4 +118,39 @@ test "that holds for every pair of packs, and every habit" {
   }
 
   expect seen == Set.of(PriceChange.all)
+}
+
+type ManyPlaces = Int where 10 <= it <= 28
+
+// Rounding twice mustn't give a figure that rounding or cutting off once couldn't.
+test "a converted price is never a price change for having many places" (
+  conversion: Conversion,
+  places: ManyPlaces,
+  rounds: Bool,
+) {
+  expect_no_change(conversion, places, rounds)
+}
+
+// Some elevenths end in 4545, which ten places make an exact half.
+test "that holds for every pair of packs, at ten places" {
+  conversion = Conversion {
+    cents: each(5, 6, 800),
+    ordered: each(OurPack.all),
+    quoted: each(TheirPack.all),
+  }
+
+  expect_no_change(conversion, 10, each(true, false))
+}
+
+fn expect_no_change(conversion: Conversion, places: ManyPlaces, rounds: Bool) {
+  // This has one more digit than is kept.
+  var digits = i128(conversion.cents * conversion.quoted.pieces)
+  for _ in 1..places { digits *= 10 }
+  digits /= conversion.ordered.pieces
+  kept = "{(digits + if rounds { 5 } else { 0 }) / 10}".pad_start(places + 1, '0')
+
+  point = kept.size - places
+  delivery = reported_delivery(conversion, "{kept[..point]}.{kept[point..]}")
+  expect delivery.price_change is :same | :rounded
+  expect delivery.price_change == conversion.expected_change(delivery.price.amount.units)
 }
