@@ -4,8 +4,6 @@
 The examples are for 10 boxes of 100 bolts at 12.50, due on February 1. Tests pin today's answers.
 - Whose box does a PO1 mean when it's about a substitute? Say that the substitute has 50 in a box.
   Today `PO1*1*10*BX*12.5` is repriced if its IS is for `10*BX`, but not for `500*EA`.
-- Should a price with more than 9 places, such as 0.6666666667, be rounded? X12 allows 17 digits.
-  Today it refuses the reply.
 - Should a rejection be read even if its unit is missing or of unknown size, where the quantity
   doesn't matter (`ACK*IR*0*PL`, or a PO1 of a rejected order)? Today it refuses the reply.
 
@@ -13,7 +11,7 @@ The examples are for 10 boxes of 100 bolts at 12.50, due on February 1. Tests pi
 1. No piece goes missing. For every line, the confirmed, delayed, rejected and unanswered quantities
    equal the amount ordered plus any reported excess.
 2. A change of unit alone is never called a price change. Nor is a price that was only converted to
-   a pack of another size, and then rounded or cut off within 1%.
+   a pack of another size, and then rounded or cut off within 1%, however many places it has.
 3. A price change never hides behind a change of unit.
 4. A reply whose envelope counts are wrong is refused whole.
 5. "Accepted" means that I get just what I ordered: that part, that many, on time, at that price.
@@ -67,7 +65,9 @@ The examples are for 10 boxes of 100 bolts at 12.50, due on February 1. Tests pi
   first rejecting ACK for 0, or else at the BAK, and that segment is among the supporting ones.
 - Any other ACK answers for just its quantity, so one for 0 answers for nothing.
 - A quantity may have up to 6 places, but has to come to whole pieces. A line's total may be at most
-  10^18 pieces. A price may have up to 9 places. Zeros after those don't count.
+  10^18 pieces. Zeros after those places don't count.
+- A reply's price may have any number of places. It's first rounded to nine, with an exact half going
+  down, and that figure is compared and reported. It has to be less than 1,000,000,000.
 - The supplier's PO4 outranks our pack size, except for EA, PC and DZ. A unit of unknown size refuses
   the reply, if an answer is counted or priced by it.
 - An ACK's part outranks its PO1's. In one segment SR outranks VP, and two different numbers of the

@@ -46,8 +46,30 @@ pub fn Record.count(self, number: Int) -> Count? {
 pub fn Record.unit(self, number: Int) -> Unit? { @value(number, "a unit", text => Unit.of(text)) }
 
 pub fn Record.price(self, number: Int) -> Price? {
-  @value(number, "a price", text => Price.of(try Money.read(text)))
+  @value(number, "a price", text => Price.of(try (Money.read(text) else round_long_price(text))))
 }
+
+// Reads a number that has more than nine places. An exact half goes down, since the supplier may
+// have rounded up to it, and rounding up twice would make a conversion look like a price change.
+fn round_long_price(text: Str) -> Money? {
+  lowered = text.trim_prefix("+").lower_ascii()
+  (number, exponent) = lowered.cut('e')
+  (whole, fraction) = number.cut('.')
+  digits = whole + (fraction else "")
+  if digits.is_empty() or not digits.bytes.all(byte => byte.is_digit()) { return none }
+
+  // This many of the digits come no later than the ninth place.
+  kept = whole.size + Money.places + try Exponent.of(try (exponent else "0").to_int())
+  if kept < 0 { return Money.units(0) }
+  if kept >= digits.size { return none }
+
+  is_over_half = digits[kept..] > "5".pad_end(digits.size - kept, '0')
+  cut = try "0{digits[..kept]}".to_int()
+  Money.units(try cut.checked_add(if is_over_half { 1 } else { 0 }))
+}
+
+// Money.read allows three digits after an E.
+type Exponent = Int where -999 <= it <= 999
 
 pub fn Record.pack_size(self, number: Int) -> PiecesPerUnit? {
   @value(number, "a pack size", text => PiecesPerUnit.of(try text.to_int()))
