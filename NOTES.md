@@ -68,6 +68,8 @@ The examples are for 10 boxes of 100 bolts at 12.50, due on February 1. Tests pi
   10^18 pieces. Zeros after those places don't count.
 - A reply's price may have any number of places. It's first rounded to nine, with an exact half going
   down, and that figure is compared and reported. It has to be less than 1,000,000,000.
+- If that figure is the ordered price converted to nine places, yet more than 1% from it, a price
+  that had more places refuses the reply, to keep rule 2.
 - The supplier's PO4 outranks our pack size, except for EA, PC and DZ. A unit of unknown size refuses
   the reply, if an answer is counted or priced by it.
 - An ACK's part outranks its PO1's. In one segment SR outranks VP, and two different numbers of the

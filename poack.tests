@@ -249,6 +249,21 @@ test long_pricing {
   bolts(), "PO1*1*1000*EA*0.0000000001"      => "repriced, lower at 0.000000000"
 }
 
+test "a conversion that nine places would move by over 1% is refused, and not called repriced" {
+  tiny = OrderLine { ..bolts(), price: 0.00000014 }
+  expect long_pricing(tiny, "PO1*1*1000*EA*0.0000000014") fails Refusal {
+    reason: :invalid_value,
+    segment: 5,
+    ..,
+  }
+
+  // Here the supplier has done the shortening, or changed the price, or it's within 1%.
+  expect long_pricing(tiny, "PO1*1*1000*EA*0.000000001") == "repriced, lower at 0.000000001"
+  expect long_pricing(tiny, "PO1*1*1000*EA*0.0000000018") == "repriced, higher at 0.000000002"
+  expect long_pricing(OrderLine { ..tiny, price: 0.000000101 }, "PO1*1*1000*EA*0.00000000101")
+    == "accepted, rounded at 0.000000001"
+}
+
 test "another currency, or a line that wasn't ordered, is refused" {
   expect read_set("AT", each("CUR*SE*EUR~", "PO1*3*1*EA~")) fails Refusal {
     reason: :wrong_order,

@@ -1,7 +1,7 @@
 // What a supplier said about one order, in the supplier's own units.
 
 import time
-import ./order { PackSize, Part, PiecesPerUnit, Price, Unit }
+import ./order { Money, PackSize, Part, PiecesPerUnit, Price, Unit }
 import ./refusal { Refusal }
 import ./rules { has_real_units }
 import ./segments { Count, Record, Segment }
@@ -35,7 +35,9 @@ pub data Item {
 pub data Answer { source: Segment, code: Code, amount: Amount?, part: Part?, dates: Dates }
 
 pub data Amount { count: Count, unit: Unit }
-pub data Quote { price: Price, per: Basis }
+
+// If `was_long`, the supplier gave more than nine places, and `price` is rounded.
+pub data Quote { price: Price, per: Basis, was_long: Bool }
 pub type Basis = unit(Unit) | pieces(PiecesPerUnit)
 
 pub type Code = accept | recount | reprice | substitute | backorder | reschedule | reject
@@ -172,8 +174,9 @@ fn read_quote(record: Record) -> Quote? {
   }
 
   price = try record.price(4)
-  if pieces is some(count) { return Quote { price, per: :pieces(count) } }
-  Quote { price, per: :unit(record.unit(3) else fail record.missing(3)) }
+  was_long = Money.read(record.element(4)) is none
+  if pieces is some(count) { return Quote { price, per: :pieces(count), was_long } }
+  Quote { price, per: :unit(record.unit(3) else fail record.missing(3)), was_long }
 }
 
 fn Acknowledgment.current_item(self, record: Record) -> edit Item fails Refusal {

@@ -13,7 +13,7 @@ test "each PO1 gathers the segments that follow it" {
   )
   expect items.map(item => item.segments.map(segment => segment.position))
     == [[6, 7, 8, 9, 10], [11]]
-  expect items[0].quote == Quote { price: 12.5, per: :pieces(100) }
+  expect items[0].quote == Quote { price: 12.5, per: :pieces(100), was_long: false }
   expect items[0].pack_size == 50
   expect items[0].answers.map(answer => answer.code) == [:accept, :reject]
   expect items[0].answers[0].amount == Amount { count: 6, unit: "BX" }

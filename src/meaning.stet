@@ -7,7 +7,7 @@ import ./line { Offer, Terms }
 import ./offers { Context }
 import ./order { OrderLine, Packs, Pieces, PiecesPerUnit, standard_size }
 import ./price { UnitPrice }
-import ./rules { is_rejection_with_no_quantity }
+import ./rules { is_only_converted, is_rejection_with_no_quantity, is_shortened }
 import ./segments { Fraction }
 
 // All of a line's answers, in the reply's order. Those with no meaning are left out.
@@ -168,19 +168,26 @@ pub spec fn size_meant(part: Str, unit: Str, context: Context) -> PiecesPerUnit?
 }
 
 spec fn price_meant(amount: Amount, part: Str, context: Context) -> UnitPrice? {
-  line = context.line
-  quote = context.item.quote else return UnitPrice {
-    amount: line.price,
-    pieces: try context.packs.size_of(line.part, line.unit),
-  }
-
+  quote = context.item.quote else return price_ordered(context)
   pieces = match quote.per {
     :pieces(count) => count
     :unit(unit) if unit == amount.unit => try size_meant(part, unit, context)
     :unit(unit) => try size_meant(part_of_item(context), unit, context)
   }
 
-  UnitPrice { amount: quote.price, pieces }
+  // A long price may have been just a conversion, which only its lost places would show.
+  quoted = UnitPrice { amount: quote.price, pieces }
+  if quote.was_long {
+    ordered = try price_ordered(context)
+    if is_shortened(1, ordered, quoted) and not is_only_converted(ordered, quoted) { return none }
+  }
+
+  quoted
+}
+
+spec fn price_ordered(context: Context) -> UnitPrice? {
+  Context { line, packs, .. } = context
+  UnitPrice { amount: line.price, pieces: try packs.size_of(line.part, line.unit) }
 }
 
 // Returns none for pieces that are put off with no new date.

@@ -9,10 +9,11 @@ import ./meaning {
   is_shipment, size_meant,
 }
 import ./order { OrderLine, Packs, Pieces, PiecesPerUnit, fixed_size }
-import ./price { UnitPrice }
+import ./price { UnitPrice, needs_more_places }
 import ./refusal { Reason, Refusal }
 import ./rules {
-  comes_late, covers_line, is_rejection_for_zero, is_rejection_with_no_quantity, warns_of_delay,
+  comes_late, covers_line, is_rejection_for_zero, is_rejection_with_no_quantity, sends_pieces,
+  warns_of_delay,
 }
 import ./segments { Fraction, Segment }
 
@@ -59,6 +60,7 @@ pub fn Context.offers(self, blanket: Code?) -> List<Offer> {
     return if code == :reject { [] } else { [offer] }
   }
 
+  proof warning_makes_an_answer_late(self, last_promise)
   @item.answers.map(answer => @offer(answer, last_promise))
 }
 
@@ -66,6 +68,11 @@ fn Context.offer(self, answer: Answer, last_promise: time.Date?) -> Offer {
   proved require is_last_promise(last_promise, @item.answers, self)
   claim succeeds == (offer_meant(answer, self) is not none)
   claim if succeeds { offer_meant(answer, self) == result }
+  claim if succeeds and sends_pieces(answer, @item) {
+    result.pieces > 0 and result.terms is some(terms) and terms.date == date_meant(answer, self)
+  }
+
+  claim if succeeds and @item.answers.size > 1 { answer.amount is not none }
 
   // If the PO1 gives a price for the ACK's own unit, the pieces cost just what the supplier will
   // bill: that price, times the ACK's quantity.
@@ -161,7 +168,7 @@ fn Context.price_of(self, answer: Answer, amount: Amount, part: Str) -> UnitPric
       fail refusal(:invalid_value, answer.source, "the new price isn't given")
     }
 
-    return UnitPrice { amount: @line.price, pieces: @packs.ordered_size(@line) }
+    return @ordered_price()
   }
 
   pieces = match quote.per {
@@ -171,7 +178,17 @@ fn Context.price_of(self, answer: Answer, amount: Amount, part: Str) -> UnitPric
     :unit(unit) => @size_of(if unit == amount.unit { part } else { @part() }, unit, @item.source)
   }
 
-  UnitPrice { amount: quote.price, pieces }
+  // Our own rounding mustn't turn a change of unit into a price change.
+  quoted = UnitPrice { amount: quote.price, pieces }
+  if quote.was_long and needs_more_places(@ordered_price(), quoted) {
+    fail refusal(:invalid_value, @item.source, "the price is too small to compare at nine places")
+  }
+
+  quoted
+}
+
+fn Context.ordered_price(self) -> UnitPrice {
+  UnitPrice { amount: @line.price, pieces: @packs.ordered_size(@line) }
 }
 
 // Returns the latest promise of the ACKs that send pieces, or none if one of them has no promise.
@@ -251,4 +268,18 @@ fn inherit(nearer: Dates, further: Dates) -> Dates {
 
 fn refusal(reason: Reason, source: Segment, message: Str) -> Refusal {
   Refusal { reason, segment: source.position, message }
+}
+
+// It's an ACK that's put off with no real date, or one with no promise, or else the last shipment.
+proof fn warning_makes_an_answer_late(context: Context, last_promise: time.Date?) {
+  require is_last_promise(last_promise, context.item.answers, context)
+
+  spec item = context.item
+  claim if warns_of_delay(item, context.line, context.order_date)
+      and (item.answers.size == 1 or every answer in item.answers { answer.amount is not none }) {
+    any answer in item.answers {
+      sends_pieces(answer, item)
+        and not (date_meant(answer, context) is some(date) and date <= context.line.due)
+    }
+  }
 }

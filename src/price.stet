@@ -69,6 +69,16 @@ pub fn compare(ordered: UnitPrice, quoted: UnitPrice) -> PriceChange {
   if quoted_cost > ordered_cost { :higher } else { :lower }
 }
 
+// Whether `quoted` is the ordered price converted to nine places, and those are too few to come
+// within 1% of it.
+pub fn needs_more_places(ordered: UnitPrice, quoted: UnitPrice) -> Bool {
+  claim result == (is_shortened(1, ordered, quoted) and not is_only_converted(ordered, quoted))
+
+  rise = i128(quoted.amount.units) * ordered.pieces - i128(ordered.amount.units) * quoted.pieces
+  proof near_is_shortened(ordered, quoted)
+  -ordered.pieces < rise and 2 * rise <= ordered.pieces and compare(ordered, quoted).is_repricing()
+}
+
 // Measuring the gap gives the same answer as the rule's long division.
 proof fn near_is_shortened(ordered: UnitPrice, quoted: UnitPrice) {
   spec rise = quoted.amount.units * ordered.pieces - ordered.amount.units * quoted.pieces

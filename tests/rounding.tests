@@ -5,6 +5,7 @@ import ../poack { read_acknowledgment }
 import ../src/line { Delivery }
 import ../src/order { Money, OrderLine, PackSize }
 import ../src/price { PriceChange }
+import ../src/refusal { Refusal }
 import ../src/samples { bolts, interchange, order_of }
 
 // Few of these divide a price evenly.
@@ -153,4 +154,22 @@ fn expect_no_change(conversion: Conversion, places: ManyPlaces, rounds: Bool) {
   delivery = reported_delivery(conversion, "{kept[..point]}.{kept[point..]}")
   expect delivery.price_change is :same | :rounded
   expect delivery.price_change == conversion.expected_change(delivery.price.amount.units)
+}
+
+type Billionths = Int where 1 <= it <= 10_000
+
+test "however small it is, an exact conversion is never called a price change" (
+  ordered: Billionths,
+) {
+  line = OrderLine { ..bolts(), price: Money.units(ordered) }
+  sizes = [PackSize { part: "BOLT-M8", unit: "BX", pieces: 100 }]
+  reply = interchange([("855", "BAK*00*AT*PO-1001~PO1*1*1000*EA*0.{ordered.zero_pad(11)}~")])
+
+  // This is how far nine places are from the price of a piece, in hundredths of a billionth.
+  moved = min(ordered % 100, 100 - ordered % 100)
+  if 100 * moved > ordered {
+    expect read_acknowledgment(order_of([line]), sizes, reply) fails Refusal { segment: 5, .. }
+  } else {
+    expect read_acknowledgment(order_of([line]), sizes, reply)[0].status == :accepted
+  }
 }
