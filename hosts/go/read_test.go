@@ -109,3 +109,24 @@ func TestLargestOrder(t *testing.T) {
 		}
 	}
 }
+
+// No ACK may take a pass over its PO1's others, and no digit a pass over its price.
+func TestLargestPO1(t *testing.T) {
+	const size = 200_000
+	stored := sampleOrder(t)
+	heading, _, _ := strings.Cut(sample(t, "reply.edi"), "PO1|")
+	po1 := "PO1|1|10|BX|12.4" + strings.Repeat("9", 1_000_000) + "~DTM|067|20270301~"
+	for ack, want := range map[string]poack.Quantities{
+		"ACK|IA|1|EA|068|20270125~": {Ordered: 1000, Delayed: size, Excess: size - 1000},
+		"ACK|IR|1|BX~":              {Ordered: 1000, Rejected: 100 * size, Excess: 100*size - 1000},
+	} {
+		reply := heading + po1 + strings.Repeat(ack, size) + fmt.Sprintf("SE|%d|0001~GE|1|7~IEA|1|7~", size+5)
+		lines, err := poack.ReadAcknowledgment(stored.Order, stored.PackSizes, []byte(reply))
+		if err != nil {
+			t.Fatal(err)
+		}
+		if lines[0].Quantities != want || slices.Contains(lines[0].Findings, poack.StatusRepriced) {
+			t.Errorf("%s: got %+v, %v", ack, lines[0].Quantities, lines[0].Findings)
+		}
+	}
+}
