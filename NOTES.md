@@ -1,11 +1,11 @@
 # Notes
 
 ## Open questions about the spec
-The examples are for 10 boxes of 100 bolts at 12.50, due on February 1. Tests pin today's answers.
-- Whose box does a PO1 mean when it's about a substitute? Say that the substitute has 50 in a box.
-  Today `PO1*1*10*BX*12.5` is repriced if its IS is for `10*BX`, but not for `500*EA`.
-- Should a rejection be read even if its unit is missing or of unknown size, where the quantity
-  doesn't matter (`ACK*IR*0*PL`, or a PO1 of a rejected order)? Today it refuses the reply.
+- What should a long price be, if it's too small for nine places? For 0.00000014 a hundred,
+  0.0000000014 a piece is exact, but its nine places are 29% lower. Rule 2 forbids calling that
+  repriced, so today it refuses the reply. It could be compared and reported with all of its places.
+  That would also show a real change of less than half a billionth, which rounding now hides, even
+  behind a change of unit. Both only matter for a unit that costs less than about 0.00000006.
 
 ## Rules that must always hold
 1. No piece goes missing. For every line, the confirmed, delayed, rejected and unanswered quantities
@@ -52,9 +52,10 @@ The examples are for 10 boxes of 100 bolts at 12.50, due on February 1. Tests pi
   same price isn't repriced. A lower price is repriced too.
 - A line may have several PO1s, and their answers add up.
 - A lone ACK with no quantity answers for its PO1's quantity, or else for the ordered number of the
-  ordered unit, whose size is found as for any other ACK. So does a BAK that accepts, where there's
-  no ACK. But a rejecting ACK with no quantity on it or its PO1 is for as many pieces as were
-  ordered, whatever part or pack the PO1 gives.
+  ordered unit, even if those packs now hold another number of pieces. So does a BAK that accepts,
+  where there's no ACK. But a rejecting ACK with no quantity on it or its PO1 is for as many pieces
+  as were ordered, whatever part or pack the PO1 gives.
+- A rejection that has a quantity, even 0, still needs a unit of known size.
 - If all of a PO1's answers reject, whether its ACKs or else the BAK, they're counted in the ordered
   part's packs, whatever part the PO1 names. A PO4 still outranks our pack size. Beside any other
   ACK, even one for 0, a rejection is counted in the packs of the PO1's part.
@@ -64,8 +65,8 @@ The examples are for 10 boxes of 100 bolts at 12.50, due on February 1. Tests pi
 - Those pieces, if there are any, are one portion after the line's others. It points at the line's
   first rejecting ACK for 0, or else at the BAK, and that segment is among the supporting ones.
 - Any other ACK answers for just its quantity, so one for 0 answers for nothing.
-- A quantity may have up to 6 places, but has to come to whole pieces. A line's total may be at most
-  10^18 pieces. Zeros after those places don't count.
+- A quantity may have up to 6 places, not counting zeros at its end, but has to come to whole pieces.
+  A line's total may be at most 10^18 pieces.
 - A reply's price may have any number of places. It's first rounded to nine, with an exact half going
   down, and that figure is compared and reported. It has to be less than 1,000,000,000.
 - If that figure is the ordered price converted to nine places, yet more than 1% from it, a price
@@ -75,7 +76,7 @@ The examples are for 10 boxes of 100 bolts at 12.50, due on February 1. Tests pi
 - An ACK's part outranks its PO1's. In one segment SR outranks VP, and two different numbers of the
   kind that counts refuse the reply. Other kinds, such as BP, are skipped if either is there.
 - A substitute is counted in its own packs. If its ACK has the PO1's unit, the PO1's price is for one
-  of those packs.
+  of those packs. Otherwise it's for a pack of the PO1's part.
 - With no price in the reply, a piece costs what was ordered. Rejected pieces have no price or part.
 - An ACK's date outranks its PO1's, which outranks the heading's, and of several the latest counts.
   Promised and requested dates are each chosen that way, separately. With none, it's the order's due

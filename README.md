@@ -44,7 +44,8 @@ A price for a pack of another size is marked `rounded`, and isn't repriced, if i
 converted and then rounded or cut off after two to nine places, and that moves it by **at most 1%**.
 So for 8.00 a dozen, 0.6667, 0.6666 and 0.66 a piece are all rounded. Beyond 1% the bill has really
 moved: for 12.50 a hundred, 0.12 a piece is repriced. Between packs of the same size, any difference
-is a price change.
+is a price change. A reply's price may have any number of places. It's first rounded to nine, with an
+exact half going down, and that figure is compared and reported.
 
 An error is a `Refusal` if the reply is at fault, with a reason and the segment's position. It's an
 `InvalidOrder` or `ErrInvalidArgument` if your own order is. `go doc -all stet/poack`, in hosts/go,
@@ -64,13 +65,35 @@ delimiters. Each 855 in it may have these:
 | PO1 | 01 line number, 02 quantity, 03 unit, 04 price. 05 says that the price is for one unit (empty, UM), or for 1 (PE), 100 (HP) or 1,000 (TP) pieces. From 06, the part, after VP or SR. |
 | PO4 | 01 is how many pieces the supplier puts in the PO1's unit. |
 | ACK | 01 is accepted (IA, AC, AR, IC), accepted in a new quantity (IQ), repriced (IP), substituted (IS), put off (IB, DR) or rejected (IR, ID). 02 quantity, 03 unit, 04 and 05 a date as in DTM. From 07, the part. |
-| DTM | 01 is promised (011, 017, 067, 068, 069) or requested (002), and 02 is CCYYMMDD. It applies to the nearest ACK, PO1 or BAK above it. |
+| DTM | 01 is a promise to ship (011, 068) or to deliver (017, 067, 069), or a requested date (002), and 02 is CCYYMMDD. It applies to the nearest ACK, PO1 or BAK above it. |
 | CTT | 01 has to be the number of PO1s. |
 | AMT, MSG, N1 to N4, N9, PER, PID, REF, TD5 | None. |
 
 Any other segment or code refuses the reply, since it might change what a line means. So does a BAK
 or a DTM of more than 1,000 bytes, since each line that rests on one has its own copy.
 [NOTES.md](NOTES.md) has the finer rules.
+
+## Limits
+
+A reply can't settle everything. These examples are for 10 boxes of 100, due on February 1.
+- **Whose box a substitute's price is for.** If its ACK has its PO1's unit, the price is for one of
+  the substitute's packs, since that's what would be billed. Otherwise it's for a pack of the PO1's
+  part. So if the substitute has 50 in a box, `PO1*1*10*BX*12.5` is repriced by an IS for `10*BX`,
+  but not by one for `500*EA`.
+- **An acceptance with no quantity anywhere** is for the ordered number of the ordered unit, even if
+  those packs now hold another number of pieces. `PO1*1**BX~PO4*80~ACK*IA~` confirms 800.
+- **Time in transit isn't known.** An ACK that promises only to ship takes its PO1's later delivery
+  date, if it's that PO1's last shipment. Any other shipping date is taken as the delivery date, so
+  pieces that ship on February 1 are on time. A late delivery date in the heading doesn't change
+  that, and one on the PO1 doesn't outrank an ACK's own promise of delivery.
+- **A dummy date is only noticed** if the pieces are put off and it's earlier than the order's date.
+  A backorder for the order's own day is accepted, and so is `ACK*IA***067*19000101`, since goods can
+  ship before their order is written. 99991231 is reported as a real, late date.
+- **A number that slips into a unit's place** refuses the reply, unless one of your pack sizes is for
+  a unit of that name. If you list a unit called 15, for any part, `PO1*1*10*15~ACK*IA*10*BX~` is
+  accepted at the ordered price.
+- **A unit that costs less than about 0.00000006** may be more than 1% from its nine places. If that
+  would make a conversion look like a price change, the reply is refused.
 
 ## What's proved, and what's tested
 
@@ -95,6 +118,9 @@ Proved, of every report that `ReadAcknowledgment` returns (src/rules.stet):
   only one of them has a date.
 - It's accepted only if just the ordered number of the ordered part is confirmed, on time and within
   1% of its price. It always is if that's so at the exact price.
+- It's delayed, and never accepted, if an ACK puts pieces off with no promise of its own for the
+  order's day or later. So it is if a PO1 promises late delivery, and has ACKs that send pieces, none
+  of which promises delivery.
 
 Proved, of every text that `WriteOrder` returns (src/wire.stet):
 - Split by the delimiters that its ISA declares, it has just the segments and elements that were put
@@ -105,12 +131,13 @@ Proved, of every text that `WriteOrder` returns (src/wire.stet):
 Also proved:
 - If any SE, GE or IEA has a wrong count, neither reading function returns a result.
 - Once a valid order's acknowledgment has been read from its segments, it's refused just if it has
-  another currency, a line that wasn't ordered, an answer that has no meaning by those rules, or a
-  line of more than 10^18 pieces.
+  another currency, a line that wasn't ordered, a unit of two digits that none of your pack sizes is
+  for, an answer that has no meaning by those rules, or a line of more than 10^18 pieces.
 - A pack size of ours is the one that you listed for that part and unit, or 1 for EA and PC and 12
   for DZ. None is made up, and your list is refused just if sizes disagree.
-- If a PO1's price is for its ACK's unit, the pieces cost that price times the ACK's quantity. Pieces
-  are never expected sooner than their ACK promises, nor on time if they're put off with no promise.
+- If a PO1's price is for its ACK's unit, the pieces cost that price times the ACK's quantity.
+- Pieces are never expected sooner than their ACK promises, and a date that's only requested, on the
+  PO1 or the heading, never overrides that promise. A backorder's dummy date isn't a promise.
 - When a segment's part is read, every SR number in its pairs is that part. If it has no SR, every
   VP number is. Which element the pairs start at is only tested.
 - When two prices are compared for packs of the same size, any difference is a price change. A
@@ -118,17 +145,20 @@ Also proved:
   half a cent.
 
 The proofs about replies start from the segments, and from the codes, quantities, units, dates and
-prices that were read from them. These are only tested:
+prices that were read from them. So wherever they speak of a price, it's the one with nine places.
+These are only tested:
+- Rounding a longer price to nine places, and that this never makes a conversion a price change.
+- Which dates are promises to ship or to deliver, and which is the latest of each kind.
 - Splitting a reply, finding the order's 855, reading each element, and which PO1 or ACK a segment
   belongs to. So is that a good reply gets that far, and the reason that a refusal gives.
 - Supporting segments, CTT's count, control numbers, and that an order's line numbers differ.
 - The prices, pack sizes, dates and envelopes that an order is written with, and that a valid order
   isn't refused.
 
-The made-up suppliers in tests/ mix their units, turn pieces down, round and cut off prices, put
-dates and remarks at every level, and send an order back as its own reply. A line's supporting
-segments are tested to be just its own, and to be enough to give the same report. Others misplace or
-leave out elements, which mustn't get a changed line accepted, and pad segments, which mustn't swell
-other lines' reports. Every code in the dialect is tried, and so are damaged replies, but no real
-supplier's files. The ranges of arguments are checked on every call, and a panic would come back to
-Go as an error.
+The made-up suppliers in tests/ mix their units, turn pieces down, round and cut off prices at up to
+28 places, put dates and remarks at every level, and send an order back as its own reply. A line's
+supporting segments are tested to be just its own, and to be enough to give the same report. Others
+misplace or leave out elements, which mustn't get a changed line accepted, and pad segments, which
+mustn't swell other lines' reports. Every code in the dialect is tried, and so are damaged replies,
+but no real supplier's files. The ranges of arguments are checked on every call, and a panic would
+come back to Go as an error.
