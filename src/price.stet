@@ -75,7 +75,6 @@ pub fn needs_more_places(ordered: UnitPrice, quoted: UnitPrice) -> Bool {
   claim result == (is_shortened(1, ordered, quoted) and not is_only_converted(ordered, quoted))
 
   rise = i128(quoted.amount.units) * ordered.pieces - i128(ordered.amount.units) * quoted.pieces
-  proof near_is_shortened(ordered, quoted)
   -ordered.pieces < rise and 2 * rise <= ordered.pieces and compare(ordered, quoted).is_repricing()
 }
 
