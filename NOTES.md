@@ -5,7 +5,7 @@
   0.0000000014 a piece is exact, but its nine places are 29% lower. Rule 2 forbids calling that
   repriced, so today it refuses the reply. It could be compared and reported with all of its places.
   That would also show a real change of less than half a billionth, which rounding now hides, even
-  behind a change of unit. Both only matter for a unit that costs less than about 0.00000006.
+  behind a change of unit. Both only matter for a unit that costs less than 0.0000001.
 
 ## Rules that must always hold
 1. No piece goes missing. For every line, the confirmed, delayed, rejected and unanswered quantities

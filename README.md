@@ -92,7 +92,7 @@ A reply can't settle everything. These examples are for 10 boxes of 100, due on 
 - **A number that slips into a unit's place** refuses the reply, unless one of your pack sizes is for
   a unit of that name. If you list a unit called 15, for any part, `PO1*1*10*15~ACK*IA*10*BX~` is
   accepted at the ordered price.
-- **A unit that costs less than about 0.00000006** may be more than 1% from its nine places. If that
+- **A unit that costs less than 0.0000001** may be more than 1% from its nine places. If that
   would make a conversion look like a price change, the reply is refused.
 
 ## What's proved, and what's tested

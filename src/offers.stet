@@ -5,8 +5,8 @@ import time
 import ./acknowledgment { Amount, Answer, Code, Dates, Item }
 import ./line { Offer, Terms }
 import ./meaning {
-  date_meant, has_meanings, is_last_promise, offer_meant, offers_in, pieces_meant, own_promise,
-  is_shipment, size_meant,
+  date_meant, has_meanings, is_last_promise, is_shipment, offer_meant, offers_in, own_promise,
+  pieces_meant, size_meant,
 }
 import ./order { OrderLine, Packs, Pieces, PiecesPerUnit, fixed_size }
 import ./price { UnitPrice, needs_more_places }
@@ -24,8 +24,7 @@ pub data Context {
   order_date: time.Date,
   packs: read Packs,
   heading_dates: read Dates,
-  // Whether all of the PO1's answers reject. It's found once, since there may be any number of
-  // them.
+  // Whether all of the PO1's answers reject. It's found once, since a PO1 may have many.
   only_rejects: Bool,
 }
 
