@@ -28,8 +28,8 @@
 ### Orders
 - An order needs at least one line, line numbers that differ, and a pack size for each unit but EA
   and PC (1) and DZ (12). Pack sizes that disagree are refused.
-- Its text is printable ASCII, within X12's lengths. A quantity has at most 12 digits, a pack size 6,
-  and a price 9 before the point and 9 after it.
+- Its text is printable ASCII, within X12's lengths. A quantity has at most 12 digits, a pack size
+  6, and a price 9 before the point and 9 after it.
 - It's written with `*`, `>` and `~`, and a segment on each line. A delimiter that's in its text
   gives way to `|`, `:` or `!`, and then to a control character.
 
@@ -39,8 +39,8 @@
 - It's refused if it acknowledges the order twice, or has a line that wasn't ordered.
 - It's refused if BAK rejects the order and an ACK doesn't, if IP comes with no price, if IQ has no
   quantity on it or its PO1, or if IS names no other part.
-- A unit is two capital letters or digits. One of two digits, on any PO1 or ACK of the order, refuses
-  the reply unless one of our pack sizes, of any part, is for that unit. A PO4 isn't enough.
+- A unit is two capital letters or digits. One of two digits, on any PO1 or ACK of the order,
+  refuses the reply unless one of our pack sizes, of any part, is for that unit. A PO4 isn't enough.
 - A unit may come with no quantity, and a price's basis with no price. A date or a part's number and
   its qualifier need each other.
 - Each reply is read on its own. A later one isn't merged with an earlier one.
@@ -65,18 +65,18 @@
 - Those pieces, if there are any, are one portion after the line's others. It points at the line's
   first rejecting ACK for 0, or else at the BAK, and that segment is among the supporting ones.
 - Any other ACK answers for just its quantity, so one for 0 answers for nothing.
-- A quantity may have up to 6 places, not counting zeros at its end, but has to come to whole pieces.
-  A line's total may be at most 10^18 pieces.
-- A reply's price may have any number of places. It's first rounded to nine, with an exact half going
-  down, and that figure is compared and reported. It has to be less than 1,000,000,000.
+- A quantity may have up to 6 places, not counting zeros at its end, but has to come to whole
+  pieces. A line's total may be at most 10^18 pieces.
+- A reply's price may have any number of places. It's first rounded to nine, with an exact half
+  going down, and that figure is compared and reported. It has to be less than 1,000,000,000.
 - If that figure is the ordered price converted to nine places, yet more than 1% from it, a price
   that had more places refuses the reply, to keep rule 2.
-- The supplier's PO4 outranks our pack size, except for EA, PC and DZ. A unit of unknown size refuses
-  the reply, if an answer is counted or priced by it.
+- The supplier's PO4 outranks our pack size, except for EA, PC and DZ. A unit of unknown size
+  refuses the reply, if an answer is counted or priced by it.
 - An ACK's part outranks its PO1's. In one segment SR outranks VP, and two different numbers of the
   kind that counts refuse the reply. Other kinds, such as BP, are skipped if either is there.
-- A substitute is counted in its own packs. If its ACK has the PO1's unit, the PO1's price is for one
-  of those packs. Otherwise it's for a pack of the PO1's part.
+- A substitute is counted in its own packs. If its ACK has the PO1's unit, the PO1's price is for
+  one of those packs. Otherwise it's for a pack of the PO1's part.
 - With no price in the reply, a piece costs what was ordered. Rejected pieces have no price or part.
 - An ACK's date outranks its PO1's, which outranks the heading's, and of several the latest counts.
   Promised and requested dates are each chosen that way, separately. With none, it's the order's due

@@ -37,15 +37,16 @@ unanswered and excess that holds for any piece. Its `Status` is the first of tho
 Unanswered means that the reply says nothing about some pieces, and excess that it answers for more
 than were ordered.
 
-A rejection for 0, or of the whole order, rejects all of a line's ordered pieces that no other answer
-covers. They're the line's last portion. A rejection with no quantity is for all that were ordered.
+A rejection for 0, or of the whole order, rejects all of a line's ordered pieces that no other
+answer covers. They're the line's last portion. A rejection with no quantity is for all that were
+ordered.
 
-A price for a pack of another size is marked `rounded`, and isn't repriced, if it's the ordered price
-converted and then rounded or cut off after two to nine places, and that moves it by **at most 1%**.
-So for 8.00 a dozen, 0.6667, 0.6666 and 0.66 a piece are all rounded. Beyond 1% the bill has really
-moved: for 12.50 a hundred, 0.12 a piece is repriced. Between packs of the same size, any difference
-is a price change. A reply's price may have any number of places. It's first rounded to nine, with an
-exact half going down, and that figure is compared and reported.
+A price for a pack of another size is marked `rounded`, and isn't repriced, if it's the ordered
+price converted and then rounded or cut off after two to nine places, and that moves it by **at most
+1%**. So for 8.00 a dozen, 0.6667, 0.6666 and 0.66 a piece are all rounded. Beyond 1% the bill has
+really moved: for 12.50 a hundred, 0.12 a piece is repriced. Between packs of the same size, any
+difference is a price change. A reply's price may have any number of places. It's first rounded to
+nine, with an exact half going down, and that figure is compared and reported.
 
 An error is a `Refusal` if the reply is at fault, with a reason and the segment's position. It's an
 `InvalidOrder` or `ErrInvalidArgument` if your own order is. `go doc -all stet/poack`, in hosts/go,
@@ -55,8 +56,8 @@ gives every field and its range. Replies have no size limit, so a service should
 ## The dialect
 
 [order.edi](hosts/go/testdata/order.edi) and [reply.edi](hosts/go/testdata/reply.edi) are samples.
-The dialect is a subset of X12 4010's 850 and 855. A reply is one interchange, whose ISA declares its
-delimiters. Each 855 in it may have these:
+The dialect is a subset of X12 4010's 850 and 855. A reply is one interchange, whose ISA declares
+its delimiters. Each 855 in it may have these:
 
 | Segment | Elements that are read |
 |-|-|
@@ -87,11 +88,11 @@ A reply can't settle everything. These examples are for 10 boxes of 100, due on 
   pieces that ship on February 1 are on time. A late delivery date in the heading doesn't change
   that, and one on the PO1 doesn't outrank an ACK's own promise of delivery.
 - **A dummy date is only noticed** if the pieces are put off and it's earlier than the order's date.
-  A backorder for the order's own day is accepted, and so is `ACK*IA***067*19000101`, since goods can
-  ship before their order is written. 99991231 is reported as a real, late date.
-- **A number that slips into a unit's place** refuses the reply, unless one of your pack sizes is for
-  a unit of that name. If you list a unit called 15, for any part, `PO1*1*10*15~ACK*IA*10*BX~` is
-  accepted at the ordered price.
+  A backorder for the order's own day is accepted, and so is `ACK*IA***067*19000101`, since goods
+  can ship before their order is written. 99991231 is reported as a real, late date.
+- **A number that slips into a unit's place** refuses the reply, unless one of your pack sizes is
+  for a unit of that name. If you list a unit called 15, for any part, `PO1*1*10*15~ACK*IA*10*BX~`
+  is accepted at the ordered price.
 - **A unit that costs less than 0.0000001** may be more than 1% from its nine places. If that
   would make a conversion look like a price change, the reply is refused.
 
@@ -103,8 +104,8 @@ Proved, of every report that `ReadAcknowledgment` returns (src/rules.stet):
   unanswered pieces and an excess.
 - Its portions are the line's own answers, in the reply's order, leaving out just those for 0. Each
   points at its answer's segment, and has the pieces, part, date and price that the answer means by
-  the rules in NOTES.md, which src/meaning.stet states apart from the code. That covers turning units
-  into pieces, and finding the pack that a price is for.
+  the rules in NOTES.md, which src/meaning.stet states apart from the code. That covers turning
+  units into pieces, and finding the pack that a price is for.
 - If the line has a rejection for 0, or the order is rejected, it has no unanswered pieces. Any that
   the answers leave are one last, rejected portion, which points at the first such ACK or else the
   BAK. That never changes how many pieces are confirmed or delayed, or the excess. Nor has it any
@@ -119,8 +120,8 @@ Proved, of every report that `ReadAcknowledgment` returns (src/rules.stet):
 - It's accepted only if just the ordered number of the ordered part is confirmed, on time and within
   1% of its price. It always is if that's so at the exact price.
 - It's delayed, and never accepted, if an ACK puts pieces off with no promise of its own for the
-  order's day or later. So it is if a PO1 promises late delivery, and has ACKs that send pieces, none
-  of which promises delivery.
+  order's day or later. So it is if a PO1 promises late delivery, and has ACKs that send pieces,
+  none of which promises delivery.
 
 Proved, of every text that `WriteOrder` returns (src/wire.stet):
 - Split by the delimiters that its ISA declares, it has just the segments and elements that were put
