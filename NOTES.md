@@ -1,11 +1,10 @@
 # Notes
 
 ## Open questions about the spec
-- What should a long price be, if it's too small for nine places? For 0.00000014 a hundred,
-  0.0000000014 a piece is exact, but its nine places are 29% lower. Rule 2 forbids calling that
-  repriced, so today it refuses the reply. It could be compared and reported with all of its places.
-  That would also show a real change of less than half a billionth, which rounding now hides, even
-  behind a change of unit. Both only matter for a unit that costs less than 0.0000001.
+- Should a late date that's only requested (002), in the heading of a later BAK that accepts, move
+  pieces whose date an older ACK promised? The ticket on following an order moves pieces to any late
+  date that such a heading gives, but rule 9 forbids that. So today those pieces keep their promise,
+  and only a promised date in the heading moves them.
 
 ## Rules that must always hold
 1. No piece goes missing. For every line, the confirmed, delayed, rejected and unanswered quantities
@@ -17,12 +16,19 @@
 5. "Accepted" means that I get just what I ordered: that part, that many, on time, at that price.
 6. Nothing in an order's text can break out of its element and change what the supplier reads.
 7. Pieces that the supplier has turned down, by a rejection for 0, one with no quantity or one of
-   the order, never show as unanswered.
-8. A rejection for 0, or of the order, never takes pieces from another answer, and never makes an
-   excess or adds to one.
-9. A date that's only requested, on a PO1 or the heading, never overrides an ACK's promise.
+   the order, never show as unanswered, unless a replacement has withdrawn that.
+8. A rejection for 0, or of the order, never takes pieces from another answer in its own reply, and
+   never makes an excess or adds to one. It does take back older replies' answers.
+9. A date that's only requested, on a PO1 or the heading, never overrides an ACK's promise, even
+   one in an older reply.
 10. A line is never accepted if a PO1 that sends pieces promises late delivery while its ACKs
     promise only shipping, or if pieces are put off with only a date from before my order.
+11. Listing the replies in another order, or one of them twice, never changes a line's standing or
+    history.
+12. A reply with no PO1 for a line never clears its rejection, delay, new price or substitute,
+    unless it's a replacement or rejects the order.
+13. After any replies, a line's pieces add up and its findings follow from its portions. Following
+    one reply gives the same quantities, findings and portions as reading it.
 
 ## Other rules
 ### Orders
@@ -43,7 +49,6 @@
   refuses the reply unless one of our pack sizes, of any part, is for that unit. A PO4 isn't enough.
 - A unit may come with no quantity, and a price's basis with no price. A date or a part's number and
   its qualifier need each other.
-- Each reply is read on its own. A later one isn't merged with an earlier one.
 - Control numbers are compared as numbers. CTT's hash total isn't checked.
 - Spaces around elements and segments are ignored. Bytes that aren't UTF-8 are reported as U+FFFD.
 
@@ -94,3 +99,42 @@
 - A line's supporting segments are its PO1s with all that follows each but CTT and AMT, and the
   heading's latest promised and requested DTMs, even if they're outranked. The BAK is one too if the
   line has no PO1, has a PO1 with no ACK, or has a portion that points at the BAK.
+
+### The sequence of an order's replies
+- Each reply is first read alone, and then its date and time are. The first in the list that's
+  refused refuses the call, even if it would have been passed over or withdrawn.
+- Replies count from oldest to newest, by the date and time in the GS around the order's 855, and
+  then by ISA's control number.
+- The date is CCYYMMDD. The time is HHMM, and may go on with seconds, and then tenths or hundredths.
+  Anything else is an invalid value at that GS, but only when an order is followed.
+- Replies that tie count as one if their bytes match. Otherwise the one that's listed later is an
+  invalid value at its ISA. Ties are only looked for once every reply has been read alone.
+- A control number that isn't a number ties with any other of the same date and time.
+- A duplicate (07) is passed over if an older reply has the same BAK02, and the same elements
+  between BAK and SE. Delimiters, padding and empty elements at a segment's end make no difference.
+  Any other duplicate counts as an original does.
+- A replacement (05) withdraws all older answers and prices, even rejections, and revises each line.
+
+### Revising a line
+- A reply revises the lines that it has a PO1 for, or all if its BAK rejects. A BAK that accepts
+  also revises lines with no portion.
+- On other lines, if that BAK's heading gives a late date, pieces that are expected sooner move to
+  it. They keep their place, part and price, and point at that BAK. Pieces with no date stay. It's a
+  revision just if some pieces move.
+- Pieces that point at an ACK with a promise of its own only move to a date that's promised, to keep
+  rule 9.
+- If a revision answers for all the ordered pieces, its portions replace the line's. If it answers
+  for fewer, the first of these applies, or the third if it has an IQ for the line or answers for
+  none:
+  1. If the line's confirmed, delayed, rejected or unanswered pieces are just as many as its own, it
+     replaces them. If several are, only the outcome that all its own pieces have qualifies.
+  2. If the line stood wholly in one portion, even one with an excess, its pieces come out of that,
+     unless every piece would then be confirmed.
+  3. Older rejections stay, oldest first, as far as the ordered number allows. The rest is
+     unanswered.
+- Portions that stay come first, in their order.
+- Pieces that are sent with no price keep the last price that older replies gave for sent pieces of
+  that part on that line, even if those pieces are gone. If one reply gave several, it's the last in
+  that reply. It's judged against the order's price.
+- A missing date or part means what it does in a reply that's read alone.
+- A line's history has an entry for each reply that revised it, even if the line stood as before.
