@@ -82,6 +82,18 @@ pub fn Record.date(self, number: Int) -> time.Date? {
   })
 }
 
+// The seconds may be left out, or be followed by tenths or hundredths.
+pub fn Record.time_of_day(self, number: Int) -> time.TimeOfDay? {
+  @value(number, "a time as HHMM, HHMMSS or HHMMSSDD", text => {
+    if text.size is not (4 | 6 | 7 | 8) or not text.bytes.all(byte => byte.is_digit()) {
+      return none
+    }
+
+    digits = text.pad_end(8, '0')
+    time.TimeOfDay.parse("{digits[..2]}:{digits[2..4]}:{digits[4..6]}.{digits[6..]}")
+  })
+}
+
 // From `first` on, the elements are pairs of a qualifier and a part's number. A substitute's number
 // (SR) outranks the supplier's number (VP). Other numbers can't be compared with the order's, so if
 // there are only those, they might be hiding a substitution.

@@ -4,8 +4,8 @@
 import ./refusal { Refusal }
 import ./segments { Record }
 
-// A set's segments from ST to SE are `records[start..end]`.
-pub data TransactionSet { start: Size, end: Size }
+// A set's segments from ST to SE are `records[start..end]`, and its GS is `records[group_start]`.
+pub data TransactionSet { start: Size, end: Size, group_start: Size }
 
 type Role =
   | open_interchange
@@ -62,7 +62,7 @@ fn find_sets(records: [Record]) -> List<TransactionSet> {
       :open_set => set_start = at
       :close_set => {
         check_control_number(record, records[set_start].element(2))
-        sets.push(TransactionSet { start: set_start, end: at + 1 })
+        sets.push(TransactionSet { start: set_start, end: at + 1, group_start })
       }
       :close_group => check_control_number(record, records[group_start].element(6))
       :close_interchange => check_control_number(record, records[0].element(13))

@@ -1,5 +1,6 @@
 // A reply whose envelopes have been checked. It may acknowledge several orders.
 
+import time
 import ./envelope { TransactionSet, check_count, counts_are_right }
 import ./order { Order }
 import ./refusal { Refusal }
@@ -8,6 +9,15 @@ import ./segments { Record }
 // Each of the acknowledgments is an 855 whose second segment is a BAK.
 pub type Reply { records: List<Record>, acknowledgments: List<TransactionSet> }
   claim counts_are_right(@records)
+
+// When a reply was sent. No two replies that count have the same stamp, so it also names one.
+pub data Stamp {
+  // From the GS around the order's 855.
+  date: time.Date,
+  time: time.TimeOfDay,
+  // From the ISA, or none if that one isn't a number.
+  control_number: Int?,
+}
 
 // Sets of other kinds, such as a 997 receipt, only have their envelopes checked.
 pub fn Reply.new(bytes: [u8]) -> Reply {
@@ -44,6 +54,20 @@ pub fn Reply.order_numbers(self) -> List<Text> {
 
 // Returns the segments of the order's acknowledgment, from BAK to the one before SE.
 pub fn Reply.acknowledgment_of(self, order: Order) -> [Record] {
+  set = @set_for(order)
+  @records[set.start + 1..set.end - 1]
+}
+
+pub fn Reply.stamp_of(self, order: Order) -> Stamp {
+  group = @records[@set_for(order).group_start]
+  Stamp {
+    date: group.date(4) else fail group.missing(4),
+    time: group.time_of_day(5) else fail group.missing(5),
+    control_number: @records[0].element(13).to_int(),
+  }
+}
+
+fn Reply.set_for(self, order: Order) -> TransactionSet {
   header = @records[0]
   (sender, receiver) = (header.element(6), header.element(8))
   if sender != order.supplier or receiver != order.buyer {
@@ -68,5 +92,5 @@ pub fn Reply.acknowledgment_of(self, order: Order) -> [Record] {
     )
   }
 
-  @records[set.start + 1..set.end - 1]
+  set
 }

@@ -53,3 +53,52 @@ test "a test interchange is refused" {
     ..,
   }
 }
+
+fn stamp(text: Str) -> Text {
+  Stamp { date, time, control_number } = Reply(text).stamp_of(order_of([bolts()]))
+  "{date} {time} {control_number else -1}"
+}
+
+fn stamp_at(date_and_time: Str) -> Text {
+  stamp(interchange([ours]).replace("20270108*1015", date_and_time))
+}
+
+test stamp_at {
+  "20270108*1015"     => "2027-01-08 10:15:00 7"
+  "20280229*000059"   => "2028-02-29 00:00:59 7"
+  "20270108*1015305"  => "2027-01-08 10:15:30.500 7"
+  "99991231*23595999" => "9999-12-31 23:59:59.990 7"
+}
+
+test "a date or a time that can't be read is an invalid value at the GS" {
+  bad = each(
+    "20270230*1015",
+    "270108*1015",
+    "*1015",
+    "20270108*",
+    "20270108*2460",
+    "20270108*2400",
+    "20270108*1060",
+    "20270108*101560",
+    "20270108*235960",
+    "20270108*915",
+    "20270108*10153",
+    "20270108*101530000",
+    "20270108*10:15",
+    "20270108*+915",
+    "20270108*1é1",
+  )
+  expect stamp_at(bad) fails Refusal { reason: :invalid_value, segment: 2, .. }
+}
+
+test "the stamp is from the group that holds the order's 855" {
+  text = interchange([ours])
+    .replace("GS*PR", "GS*FA*ACME*PARTSCO*x*y*6~ST*997*1~SE*2*1~GE*1*6~GS*PR")
+    .replace("IEA*1", "GS*PR*ACME*PARTSCO*20270109*0800*8~GE*0*8~IEA*3")
+  expect stamp(text) == "2027-01-08 10:15:00 7"
+}
+
+test "a control number that isn't a number is left out of the stamp" {
+  text = interchange([ours]).replace("000000007", "A7")
+  expect Reply(text).stamp_of(order_of([bolts()])).control_number is none
+}
