@@ -26,3 +26,14 @@ Refusal is Shown {
     if @segment is some(position) { "segment {position}: {@message}" } else { @message }
   }
 }
+
+// One of several replies is refused, and so the call that it was given to is.
+pub data RefusedReply {
+  // Where it comes in the caller's list. The first is 1.
+  place: Int,
+  refusal: Refusal,
+}
+
+RefusedReply is Shown {
+  fn text(self) -> Text { "reply {@place}: {@refusal.text()}" }
+}

@@ -54,3 +54,17 @@ pub fn interchange(sets: [(Str, Str)]) -> Text {
 
   text + "GE*{sets.size}*7~IEA*1*000000007~"
 }
+
+// A reply to the order. `codes` are BAK01 and BAK02, and `sent` is the date and time in its GS.
+pub fn reply_at(sent: Str, control_number: Str, codes: Str, body: Str) -> List<u8> {
+  interchange([("855", "BAK*{codes}*PO-1001~")])
+    .replace("20270108*1015", sent)
+    .replace("000000007", control_number)
+    .replace("SE*3", "{body}SE*{body.count("~") + 3}")
+    .into_bytes()
+}
+
+// Reply 1 is sent on January 8, reply 2 on January 9, and so on. The BAK is segment 4.
+pub fn nth_reply(number: Int, body: Str, codes: Str = "00*AC") -> List<u8> {
+  reply_at("202701{(number + 7).zero_pad(2)}*1015", number.zero_pad(9), codes, body)
+}
