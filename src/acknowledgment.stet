@@ -9,12 +9,16 @@ import ./segments { Count, Record, Segment }
 pub data Acknowledgment {
   // The BAK.
   source: Segment,
+  purpose: Purpose,
   // What holds for a line that has no ACK.
   blanket: Code?,
   dates: Dates = Dates {},
   currencies: List<Record> = [],
   items: List<Item> = [],
 }
+
+// What a reply is to the older ones for its order.
+pub type Purpose = update | replacement | duplicate
 
 // A PO1 and the segments that follow it. A line may have several, each with its own price.
 pub data Item {
@@ -131,8 +135,13 @@ fn check_is_short(record: Record) {
 fn read_heading(record: Record) -> Acknowledgment {
   check_is_short(record)
 
-  // Original, replacement, confirmation or duplicate. A cancellation would mean the opposite.
-  if record.required(1) is not ("00" | "05" | "06" | "07") { fail record.unsupported(1) }
+  // 00 is an original and 06 a confirmation. A cancellation would mean the opposite.
+  purpose: Purpose = match record.required(1) {
+    "00" | "06" => :update
+    "05" => :replacement
+    "07" => :duplicate
+    else => fail record.unsupported(1)
+  }
 
   blanket: Code? = match record.required(2) {
     "AC" | "AD" | "AK" => none
@@ -141,7 +150,7 @@ fn read_heading(record: Record) -> Acknowledgment {
     else => fail record.unsupported(2)
   }
 
-  Acknowledgment { source: record.source, blanket }
+  Acknowledgment { source: record.source, purpose, blanket }
 }
 
 fn read_item(record: Record) -> Item {

@@ -6,11 +6,20 @@ import ./order { Order, PackSize, Packs }
 import ./reconcile { reconcile }
 import ./refusal { Refusal, RefusedReply }
 import ./reply { Reply, Stamp }
+import ./segments { Record }
 
 // A reply that isn't refused when it's read alone.
-pub data Received { stamp: Stamp, acknowledgment: Acknowledgment }
+pub data Received { stamp: Stamp, acknowledgment: Acknowledgment, wordings: List<Wording> }
 
-// Returns the replies from oldest to newest, and each only once.
+// BAK02 and the elements between BAK and SE, whatever delimiters they were written with.
+pub type Wording = List<u8>
+
+// These stand for the delimiters in a Wording. No element has them, since they aren't UTF-8.
+const component_mark: u8 = 0xFD
+const element_mark: u8 = 0xFE
+const segment_mark: u8 = 0xFF
+
+// Returns the replies from oldest to newest, without repeats or duplicates.
 pub fn read_all(
   order: Order,
   pack_sizes: [PackSize],
@@ -28,7 +37,7 @@ pub fn read_all(
 
   var sequence = without_repeats(listed, replies)
   sequence.sort_by(received => sort_key(received.stamp))
-  sequence
+  without_duplicates(sequence)
 }
 
 fn read_alone(order: Order, pack_sizes: [PackSize], packs: Packs, reply: [u8]) -> Received {
@@ -37,7 +46,28 @@ fn read_alone(order: Order, pack_sizes: [PackSize], packs: Packs, reply: [u8]) -
   answers = acknowledgment.read(own)
   acknowledgment.check_units(own, pack_sizes)
   _ = reconcile(order, packs, answers)
-  Received { stamp: whole.stamp_of(order), acknowledgment: answers }
+  wordings = wordings_of(own, whole.component_separator())
+  Received { stamp: whole.stamp_of(order), acknowledgment: answers, wordings }
+}
+
+// A component separator in an element may be a delimiter, which changes with the others, or just
+// text, which doesn't. So there's a wording for each.
+fn wordings_of(records: [Record], component_separator: Str) -> List<Wording> {
+  var wording = copy records[0].element(2).bytes
+  for record in records[1..] {
+    wording.push(segment_mark)
+    last = record.elements.find_last_where(element => not element.is_empty()) else 0
+    for element in record.elements[..last + 1] {
+      wording.push(element_mark)
+      wording.extend(element)
+    }
+  }
+
+  if component_separator.is_empty() or not wording.contains(component_separator) {
+    return [wording]
+  }
+
+  [wording.replace(component_separator, [component_mark]), wording]
 }
 
 // A reply with no control number is the only one of its date and time, so any number will do.
@@ -66,6 +96,18 @@ fn without_repeats(take listed: List<Received>, replies: [List<u8>]) -> List<Rec
         refusal: Refusal { reason: :invalid_value, segment: 1, message },
       }
     }
+  }
+
+  kept
+}
+
+// A duplicate of a reply that never came is the only word of it, so that one counts.
+fn without_duplicates(take sequence: List<Received>) -> List<Received> {
+  var seen = Set<Wording>(), kept = List<Received>()
+  for received in take sequence {
+    is_old = received.wordings.any(wording => seen.has(wording))
+    seen.extend(received.wordings)
+    if not (is_old and received.acknowledgment.purpose == :duplicate) { kept.push(received) }
   }
 
   kept

@@ -81,3 +81,35 @@ test "an unreadable date comes after a reply's other faults, and ties come after
   expect counted([nth_reply(1, ""), nth_reply(1, "PO1*1~"), nth_reply(2, "SAC~")])
     == "reply 3: unsupported at 5"
 }
+
+const answer = "PO1*1~ACK*IA*6*BX~REF*ZZ*1**A>B~"
+
+// Reply 1 has `answer`, and reply 2 has something else.
+fn counted_with_third(codes: Str, body: Str) -> Text {
+  counted([nth_reply(3, body, codes), nth_reply(2, "PO1*1~"), nth_reply(1, answer)])
+}
+
+test counted_with_third {
+  "07*AC", answer                                    => "[1, 2]"
+  "07*AC", "PO1*1~"                                  => "[1, 2]"
+  "07*AC", "PO1*1**~\nACK* IA*6*BX *~REF*ZZ*1**A>B~" => "[1, 2]"
+  "07*AD", answer                                    => "[1, 2, 3]"
+  "07*AC", "PO1*1~ACK*IA*6.0*BX~REF*ZZ*1**A>B~"      => "[1, 2, 3]"
+  "07*AC", "PO1*1~ACK*IA*6*BX~REF*ZZ*1*A>B~"         => "[1, 2, 3]"
+  "07*AC", "PO1*1~ACK*IA*6*BX~REF*ZZ1***A>B~"        => "[1, 2, 3]"
+  "07*AC", answer + "CTT*1~"                         => "[1, 2, 3]"
+  "00*AC", answer                                    => "[1, 2, 3]"
+  "05*AC", answer                                    => "[1, 2, 3]"
+  "06*AC", answer                                    => "[1, 2, 3]"
+}
+
+test "a duplicate may have other delimiters, and other elements in its BAK" {
+  (right, other) =
+    each(("*", "|"), ("~", "\n"), (">", "^"), ("*>~", "*^~"), ("1001", "1001*20270110"))
+  duplicate = nth_reply(3, answer, "07*AC").replace(right, other)
+  expect counted([nth_reply(1, answer, each("00*AC", "05*AC", "07*AC")), duplicate]) == "[1]"
+}
+
+test "a duplicate counts if the same reply is only newer" {
+  expect counted([nth_reply(2, answer), nth_reply(1, answer, "07*AC")]) == "[1, 2]"
+}
