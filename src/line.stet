@@ -76,6 +76,11 @@ pub data Terms { part: Text, date: time.Date?, price: UnitPrice }
 
 pub fn Offer.is_rejection_for_zero(self) -> Bool { @terms is none and @pieces == 0 }
 
+pub fn Offer.outcome(self, due: time.Date) -> Outcome {
+  terms = @terms else return :rejected
+  if terms.date is some(date) and date <= due { :confirmed } else { :delayed }
+}
+
 pub fn report(
   line: OrderLine,
   pack_size: PiecesPerUnit,
@@ -136,8 +141,8 @@ fn judge(offer: Offer, due: time.Date, ordered_price: UnitPrice) -> Portion {
   claim offer_shown_by(result) == offer
 
   Offer { pieces, segment, .. } = offer
-  terms = offer.terms else return Portion { pieces, outcome: :rejected, delivery: none, segment }
-  outcome: Outcome = if terms.date is some(date) and date <= due { :confirmed } else { :delayed }
+  outcome = offer.outcome(due)
+  terms = offer.terms else return Portion { pieces, outcome, delivery: none, segment }
   price_change = price.compare(ordered_price, terms.price)
   delivery = Delivery { part: terms.part, date: terms.date, price: terms.price, price_change }
   Portion { pieces, outcome, delivery, segment }
