@@ -1,12 +1,14 @@
 // Writes X12-style purchase orders, and reads suppliers' acknowledgments against them.
 
 import ./src/acknowledgment
+import ./src/history { FollowedLine }
 import ./src/line { LineReport }
 import ./src/order { InvalidOrder, Order, PackSize, Packs }
 import ./src/reconcile { reconcile }
-import ./src/refusal { Refusal }
+import ./src/refusal { Refusal, RefusedReply }
 import ./src/reply { Reply }
 import ./src/rules { can_be_reconciled, has_real_units, is_reconciled }
+import ./src/sequence
 import ./src/wire { is_read_as }
 import ./src/writer { Transmission }
 
@@ -68,4 +70,16 @@ export fn read_acknowledgment(order: Order, pack_sizes: [PackSize], reply: [u8])
   answers = acknowledgment.read(own)
   acknowledgment.check_units(own, pack_sizes)
   reconcile(order, packs, answers)
+}
+
+// Returns where each of the order's lines stands after all of its replies, and how it got there.
+// The replies may be listed in any order.
+export fn follow_order(
+  order: Order,
+  pack_sizes: [PackSize],
+  replies: [List<u8>],
+) -> List<FollowedLine> fails InvalidOrder | RefusedReply {
+  packs = Packs(pack_sizes)
+  order.check(packs)
+  history.follow(order, packs, sequence.read_all(order, pack_sizes, packs, replies))
 }

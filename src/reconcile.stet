@@ -14,6 +14,9 @@ import ./rules {
 }
 import ./segments { Segment }
 
+// All that one reply says of one line, and the segments that say it.
+pub data Statement { offers: List<Offer>, segments: List<Segment> }
+
 pub fn reconcile(order: Order, packs: Packs, acknowledgment: Acknowledgment) -> List<LineReport> {
   claim succeeds == can_be_reconciled(order, packs, acknowledgment)
   claim if succeeds { is_reconciled(result, order, packs, acknowledgment) }
@@ -46,11 +49,24 @@ fn reconcile_line(
     rejects_only_the_rest(result, offers_for(ordered, order_date, packs, acknowledgment))
   }
 
+  Statement { offers, segments } = statement_on(ordered, order_date, packs, acknowledgment, items)
+  line.report(ordered, packs.ordered_size(ordered), offers, segments)
+}
+
+pub fn statement_on(
+  ordered: OrderLine,
+  order_date: time.Date,
+  packs: Packs,
+  acknowledgment: Acknowledgment,
+  items: [Item],
+) -> Statement {
+  proved require items == items_for(ordered, acknowledgment)
+
   pack_size = packs.ordered_size(ordered)
   var offers = gather_offers(ordered, order_date, packs, acknowledgment, items)
   reject_the_rest(edit offers, ordered.quantity * pack_size, acknowledgment)
   segments = supporting_segments(acknowledgment, items, offers)
-  line.report(ordered, pack_size, offers, segments)
+  Statement { offers, segments }
 }
 
 fn check_is_for(order: Order, acknowledgment: Acknowledgment) {
@@ -78,7 +94,7 @@ fn check_is_for(order: Order, acknowledgment: Acknowledgment) {
 }
 
 // Stands for a line that the reply doesn't mention, so that only the BAK answers for it.
-fn bare_item(ordered: OrderLine, acknowledgment: Acknowledgment) -> Item {
+pub fn bare_item(ordered: OrderLine, acknowledgment: Acknowledgment) -> Item {
   Item {
     source: acknowledgment.source,
     line_number: ordered.number,

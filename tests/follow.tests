@@ -1,0 +1,177 @@
+// An order's replies, in the cases that its owner gave. A is reply 1, B is 2 and C is 3.
+
+import ../poack { follow_order, read_acknowledgment }
+import ../src/history { FollowedLine, Standing, TracedPortion }
+import ../src/order { InvalidOrder, Order, OrderLine, PackSize }
+import ../src/refusal { Refusal, RefusedReply }
+import ../src/reply { Stamp }
+import ../src/samples { bolts, nth_reply, nuts, order_of, reply_at }
+
+// Ten boxes of 100 bolts at 12.50, and 500 nuts at 0.04, are due on February 1.
+fn order() -> Order {
+  order_of([
+    OrderLine { ..bolts(), part: "BOLT" },
+    OrderLine { ..nuts(), part: "NUT", due: bolts().due },
+  ])
+}
+
+const boxes: List<PackSize> = [PackSize { part: "BOLT", unit: "BX", pieces: 100 }]
+
+fn follow(replies: [List<u8>]) -> List<FollowedLine> { follow_order(order(), boxes, replies) }
+
+fn a(body: Str, codes: Str = "00*AC") -> List<u8> { nth_reply(1, body, codes) }
+fn b(body: Str, codes: Str = "00*AC") -> List<u8> { nth_reply(2, body, codes) }
+fn c(body: Str, codes: Str = "00*AC") -> List<u8> { nth_reply(3, body, codes) }
+
+const usual = "PO1*1~ACK*IA*6*BX*067*20270125~ACK*IB*4*BX~PO1*2~ACK*IR~"
+
+fn letter(reply: Stamp) -> Str {
+  ["A", "B", "C", "D"][(reply.control_number else panic("it has one")) - 1]
+}
+
+// Such as "600 confirmed 01-25 A6", which is segment 6 of A.
+fn describe(traced: TracedPortion) -> Text {
+  portion = traced.portion
+  day = if portion.delivery?.date is some(date) { " {date.text()[5..]}" } else { "" }
+  "{portion.pieces} {portion.outcome.name}{day} {letter(traced.reply)}{portion.segment}"
+}
+
+fn account(standing: Standing) -> Text {
+  var parts = standing.portions.map(describe)
+  if standing.quantities.unanswered > 0 {
+    parts.push("{standing.quantities.unanswered} unanswered")
+  }
+
+  "{standing.status.name}{if standing.is_split { " and split" } else { "" }}: {parts.join(", ")}"
+}
+
+fn line_1(replies: [List<u8>]) -> Text { account(follow(replies)[0].standing) }
+
+fn line_2(replies: [List<u8>]) -> Text { account(follow(replies)[1].standing) }
+
+fn histories(replies: [List<u8>]) -> List<Text> {
+  follow(replies).map(line => line.history.map(entry => letter(entry.reply)).join(""))
+}
+
+fn supporting(line: FollowedLine) -> Text {
+  "{line.history.map(entry => entry.segments.map(segment => segment.position))}"
+}
+
+test "a backorder's new date leaves the rest of the order as it stood" {
+  news = b("PO1*1~ACK*IB*400*EA*067*20270315~", "00*AE")
+  replies = [a(usual), news]
+  expect line_1(replies) == "delayed and split: 600 confirmed 01-25 A6, 400 delayed 03-15 B6"
+  expect line_2(replies) == "rejected: 500 rejected A9"
+  expect histories(replies) == ["AB", "A"]
+  expect follow([news, a(usual), news]) == follow(replies)
+
+  line = follow(replies)[0]
+  expect account(line.history[0].standing)
+    == "delayed and split: 600 confirmed 01-25 A6, 400 delayed A7"
+  expect line.history[1].standing == line.standing
+  expect "{line.history[1].reply.date} {line.history[1].reply.time}" == "2027-01-09 10:15:00"
+  expect supporting(line) == "[[5, 6, 7], [5, 6]]"
+
+  expect line_1([a(usual), news, c("PO1*1~ACK*IA*4*BX*067*20270129~")])
+    == "accepted and split: 600 confirmed 01-25 A6, 400 confirmed 01-29 C6"
+}
+
+test "with no replies, each line is unanswered and has no history" {
+  expect line_1([]) == "unanswered: 1000 unanswered"
+  expect line_2([]) == "unanswered: 500 unanswered"
+  expect histories([]) == ["", ""]
+}
+
+test "an order that was accepted whole is revised in part, or rejected" {
+  accepted = a("", "00*AT")
+  put_off = b("PO1*1~ACK*IB*3*BX*067*20270301~")
+  cut = b("PO1*1~ACK*IA*6*BX~")
+  expect line_1([accepted, put_off])
+    == "delayed and split: 700 confirmed 02-01 A4, 300 delayed 03-01 B6"
+  expect line_1([accepted, cut]) == "unanswered: 600 confirmed 02-01 B6, 400 unanswered"
+  expect line_2([accepted, each(put_off, cut)]) == "accepted: 500 confirmed 02-01 A4"
+  expect line_1([accepted, b("", "00*RJ")]) == "rejected: 1000 rejected B4"
+  expect line_2([accepted, b("", "00*RJ")]) == "rejected: 500 rejected B4"
+}
+
+fn revised(older: Str, newer: Str) -> Text { line_1([a(older), b(newer)]) }
+
+const halves = "PO1*1~ACK*IA*5*BX~ACK*IB*5*BX~"
+
+test revised {
+  halves, "PO1*1~ACK*DR*5*BX*067*20270301~"              => "delayed and split: 500 confirmed 02-01 A6, 500 delayed 03-01 B6"
+  halves, "PO1*1~ACK*IR*5*BX~"                           => "rejected: 500 rejected B6, 500 unanswered"
+  usual, "PO1*1~ACK*IQ*4*BX~"                            => "unanswered: 400 confirmed 02-01 B6, 600 unanswered"
+  usual, "PO1*1~ACK*IR*0*BX~"                            => "rejected: 1000 rejected B6"
+  "PO1*1~ACK*IA*2*BX~ACK*IR*8*BX~", "PO1*1~ACK*IB*3*BX~" => "rejected: 700 rejected A7, 300 delayed B6"
+
+  // An IQ counts even if it's for 0, but not if it's for another line.
+  usual, "PO1*1~ACK*IA*4*BX~ACK*IQ*0*BX~"                => "unanswered: 400 confirmed 02-01 B6, 600 unanswered"
+  usual, "PO1*1~ACK*IA*4*BX~PO1*2~ACK*IQ*1*EA~"          => "accepted and split: 600 confirmed 01-25 A6, 400 confirmed 02-01 B6"
+  usual, "PO1*1~"                                        => "unanswered: 1000 unanswered"
+}
+
+test "a BAK that accepts only answers for lines with no portion" {
+  replies = [a("PO1*1~ACK*IA*6*BX~PO1*2~"), b("", "00*AT")]
+  expect line_1(replies) == "unanswered: 600 confirmed 02-01 A6, 400 unanswered"
+  expect line_2(replies) == "accepted: 500 confirmed 02-01 B4"
+  expect histories(replies) == ["A", "AB"]
+}
+
+test "a replacement withdraws every older answer, and revises every line" {
+  replies = [a(usual), b("PO1*1~ACK*IA~", "05*AC")]
+  expect line_1(replies) == "accepted: 1000 confirmed 02-01 B6"
+  expect line_2(replies) == "unanswered: 500 unanswered"
+  expect histories(replies) == ["AB", "AB"]
+  expect supporting(follow(replies)[1]) == "[[8, 9], [4]]"
+  expect line_2([a(usual), b("PO1*2~ACK*IA*1*EA~", "05*AC")])
+    == "unanswered: 1 confirmed 02-01 B6, 499 unanswered"
+}
+
+test "a duplicate doesn't undo newer news, and counts if its original is missing" {
+  news = b("PO1*1~ACK*IB*4*BX*067*20270315~")
+  duplicate = c(usual, "07*AC").replace("*", "|").replace("~", "!").replace(">", "^")
+  expect follow([a(usual), news, duplicate]) == follow([a(usual), news])
+  expect line_1([a(usual), news, duplicate])
+    == "delayed and split: 600 confirmed 01-25 A6, 400 delayed 03-15 B6"
+  expect line_1([news, duplicate]) == "delayed and split: 600 confirmed 01-25 C6, 400 delayed C7"
+}
+
+// A rejects line 1, and B accepts it at 1015 on the same day.
+fn on_one_day(time_of_a: Str, number_of_b: Str) -> Text {
+  line_1([
+    reply_at("20270108*{time_of_a}", "1", "00*AC", "PO1*1~ACK*IR~"),
+    reply_at("20270108*1015", number_of_b, "00*AC", "PO1*1~ACK*IA~"),
+  ])
+}
+
+test "replies of one day count by their time, and then by their control number" {
+  expect on_one_day("1015", "2") == "accepted: 1000 confirmed 02-01 B6"
+  expect on_one_day("101530", "2") == "rejected: 1000 rejected A6"
+  expect on_one_day("1015", "1") fails RefusedReply {
+    place: 2,
+    refusal: Refusal { reason: :invalid_value, segment: 1, .. },
+  }
+}
+
+test "the first reply that's refused refuses the call" {
+  replies = [a(usual), b("").replace("SE*3", "SE*4"), c("").replace("PO-1001", "PO-2002")]
+  expect follow(replies) fails RefusedReply {
+    place: 2,
+    refusal: Refusal { reason: :wrong_count, segment: 5, .. },
+  }
+}
+
+test "a date or a time that can't be read only matters when an order is followed" {
+  lone = reply_at(each("20270230*1015", "20270108*2460"), "1", "00*AC", usual)
+  expect follow([lone]) fails RefusedReply {
+    place: 1,
+    refusal: Refusal { reason: :invalid_value, segment: 2, .. },
+  }
+
+  expect read_acknowledgment(order(), boxes, lone) == read_acknowledgment(order(), boxes, a(usual))
+}
+
+test "the caller's own mistake isn't blamed on a reply, and is noticed with none" {
+  expect follow_order(order(), [], each([], [a(usual)])) fails InvalidOrder { .. }
+}
