@@ -2,7 +2,7 @@
 
 import time
 import ./acknowledgment { Acknowledgment, Item }
-import ./line { LineReport, Portion, Quantities, Status, report }
+import ./line { LineReport, Offer, Portion, Quantities, Status, report }
 import ./lots { Lot, left_standing }
 import ./order { Order, OrderLine, Packs, PiecesPerUnit }
 import ./price { UnitPrice }
@@ -45,6 +45,8 @@ type Ledger {
   line: OrderLine,
   pack_size: PiecesPerUnit,
   lots: List<Lot> = [],
+  // The last price that a reply gave for sent pieces of each part.
+  prices: Map<Text, UnitPrice> = Map(),
   history: List<Revision> = [],
 }
 
@@ -69,7 +71,11 @@ pub fn follow(order: Order, packs: Packs, sequence: [Received]) -> List<Followed
 // `items` are the reply's PO1s for this line.
 fn Ledger.apply(edit self, received: Received, items: [Item], order_date: time.Date, packs: Packs) {
   acknowledgment = received.acknowledgment
-  if acknowledgment.purpose == :replacement { @lots.clear() }
+  if acknowledgment.purpose == :replacement {
+    @lots.clear()
+    @prices.clear()
+  }
+
   if not items.is_empty() {
     @revise(received, items, order_date, packs)
   } else if @is_revised_with_no_po1(acknowledgment) {
@@ -94,13 +100,27 @@ fn Ledger.revise(
     panic("the reply wasn't refused when it was read alone")
   }
 
-  own = statement.offers
-    .filter(offer => offer.pieces > 0)
-    .map(offer => Lot { offer, reply: received.stamp })
+  offers = statement.offers.filter(offer => offer.pieces > 0)
+  own = offers.map(offer => Lot { offer: at_last_price(offer, @prices), reply: received.stamp })
+  for offer in offers {
+    if offer.terms is some(terms) and terms.is_quoted { @prices[terms.part] = terms.price }
+  }
+
   has_new_quantity = items.any(item => item.answers.any(answer => answer.code == :recount))
   ordered = @line.quantity * @pack_size
   @lots = left_standing(@lots, own, has_new_quantity, ordered, @line.due) + own
   @record(received.stamp, statement.segments)
+}
+
+// A supplier that has changed a price needn't repeat it.
+fn at_last_price(take offer: Offer, prices: Map<Text, UnitPrice>) -> Offer {
+  if edit offer.terms is some(terms)
+      and not terms.is_quoted
+      and prices.get(terms.part) is some(price) {
+    terms.price = price
+  }
+
+  offer
 }
 
 fn Ledger.record(edit self, reply: Stamp, take segments: List<Segment>) {

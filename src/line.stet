@@ -7,7 +7,7 @@ import ./order { OrderLine, Pieces, PiecesPerUnit }
 import ./price { PriceChange, UnitPrice }
 import ./refusal { Refusal }
 import ./rules {
-  adds_up, comes_on_several_dates, follows_rules, has_right_findings, is_accepted_rightly,
+  adds_up, as_shown, comes_on_several_dates, follows_rules, has_right_findings, is_accepted_rightly,
   is_in_rank_order, is_judged_rightly, is_priced_fairly, is_repriced_rightly, offer_shown_by,
   pieces_sent, pieces_that_are, rank,
 }
@@ -72,7 +72,14 @@ pub data Delivery {
 
 // An answer in pieces, before it's compared with the order. A rejection has no terms.
 pub data Offer { pieces: Pieces, terms: Terms?, segment: Int }
-pub data Terms { part: Text, date: time.Date?, price: UnitPrice }
+
+pub data Terms {
+  part: Text,
+  date: time.Date?,
+  price: UnitPrice,
+  // Whether the answer's own reply gave the price.
+  is_quoted: Bool = false,
+}
 
 pub fn Offer.is_rejection_for_zero(self) -> Bool { @terms is none and @pieces == 0 }
 
@@ -94,7 +101,7 @@ pub fn report(
 
   // No answer is dropped, changed or counted twice.
   claim if succeeds {
-    result.portions.map(offer_shown_by) == offers.filter(offer => offer.pieces > 0)
+    result.portions.map(offer_shown_by) == offers.filter(offer => offer.pieces > 0).map(as_shown)
   }
 
   claim if succeeds {
@@ -138,7 +145,7 @@ pub fn report(
 // The supplier's figures decide, whatever code it gave them.
 fn judge(offer: Offer, due: time.Date, ordered_price: UnitPrice) -> Portion {
   claim is_judged_rightly(result, due, ordered_price) and result.pieces == offer.pieces
-  claim offer_shown_by(result) == offer
+  claim offer_shown_by(result) == as_shown(offer)
 
   Offer { pieces, segment, .. } = offer
   outcome = offer.outcome(due)

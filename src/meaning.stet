@@ -119,7 +119,9 @@ pub spec fn offer_meant(answer: Answer, context: Context) -> Offer? {
   }
 
   price = try price_meant(amount, part, context)
-  Offer { pieces, terms: Terms { part, date: date_meant(answer, context), price }, segment }
+  date = date_meant(answer, context)
+  is_quoted = context.item.quote is not none
+  Offer { pieces, terms: Terms { part, date, price, is_quoted }, segment }
 }
 
 // A lone ACK with no quantity answers for its PO1's, or else for the order's, unless it says

@@ -104,7 +104,13 @@ fn Context.offer(self, answer: Answer, last_promise: time.Date?) -> Offer {
 
   pieces = @pieces_in(amount, part, answer.source)
   date = @date_of(answer, last_promise)
-  terms = Terms { part, date, price: @price_of(answer, amount, part) }
+  terms = Terms {
+    part,
+    date,
+    price: @price_of(answer, amount, part),
+    is_quoted: @item.quote is not none,
+  }
+
   Offer { pieces, terms, segment }
 }
 

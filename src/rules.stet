@@ -237,7 +237,7 @@ pub spec fn gives_every_answer(
   offers = offers_for(line, order_date, packs, acknowledgment)
   packs.size_of(line.part, line.unit) == report.ordered_price.pieces
     and report.portions.map(offer_shown_by)
-      == offers.filter(offer => offer.pieces > 0)
+      == offers.filter(offer => offer.pieces > 0).map(as_shown)
         + rest_rejected(offers, report.quantities.ordered, acknowledgment)
 }
 
@@ -246,6 +246,12 @@ pub spec fn offer_shown_by(portion: Portion) -> Offer {
   Delivery { part, date, price, .. } = portion.delivery
     else return Offer { pieces, terms: none, segment }
   Offer { pieces, terms: Terms { part, date, price }, segment }
+}
+
+// A portion doesn't say where its terms came from.
+pub spec fn as_shown(offer: Offer) -> Offer {
+  Terms { part, date, price, .. } = offer.terms else return offer
+  Offer { ..offer, terms: Terms { part, date, price } }
 }
 
 // The buyer is never left waiting for pieces that the supplier has turned down.

@@ -111,6 +111,50 @@ test revised {
   usual, "PO1*1~"                                        => "unanswered: 1000 unanswered"
 }
 
+// Gives line 1's status, and the price of each portion that will be sent.
+fn pricing(replies: [List<u8>]) -> Text {
+  standing = follow(replies)[0].standing
+  prices = standing.portions.filter_map(traced => traced.portion.delivery).map(sent => {
+    amount = sent.price.amount.text().without_trailing_zeros()
+    "{amount}/{sent.price.pieces} {sent.price_change.name}"
+  })
+
+  "{standing.status.name}: {prices.join(", ")}"
+}
+
+const dearer = "PO1*1*10*BX*14~ACK*IB***067*20270301~"
+const sooner = "ACK*DR*1000*EA*067*20270128~"
+
+test "pieces with no price keep the last one for their part, until a replacement" {
+  expect line_1([a(dearer), b("PO1*1~{sooner}")]) == "repriced: 1000 confirmed 01-28 B6"
+  expect pricing([a(dearer), b("PO1*1~{sooner}")]) == "repriced: 14/100 higher"
+  expect pricing([a(dearer), b("PO1*1*1000*EA*0.125~{sooner}")]) == "accepted: 0.125/1 same"
+  expect pricing([a(dearer), b("PO1*1~{sooner}", "05*AC")]) == "accepted: 12.5/100 same"
+
+  substitute = b("PO1*1~ACK*IS*1000*EA****SR*BOLT-ZN~")
+  expect follow([a(dearer), substitute])[0].standing.findings == [:substituted]
+  expect follow([a(dearer), b("PO1*2~ACK*IA~")])[1].standing.status == :accepted
+}
+
+test "a price outlasts the pieces that it was given for" {
+  between = b(each("PO1*1~ACK*IR~", "PO1*1~", "PO1*1**EA*0.2~ACK*IS*1000*EA****SR*BOLT-ZN~"))
+  expect pricing([a(dearer), between, c("PO1*1~ACK*IA~")]) == "repriced: 14/100 higher"
+  expect pricing([a(dearer), b("PO1*1~"), c("", "00*AT")]) == "repriced: 14/100 higher"
+}
+
+test "a price is only kept if it was for pieces that are sent" {
+  unsent = a("PO1*1*10*BX*14~{each("", "ACK*IR~", "ACK*IA*0*BX~")}")
+  expect pricing([unsent, b("PO1*1~ACK*IA~")]) == "accepted: 12.5/100 same"
+}
+
+test "a reply's last price is kept for newer replies, and isn't lent within its own" {
+  mixed = a("PO1*1*3*BX*15~ACK*IA~PO1*1*3*BX*14~ACK*IA~PO1*1*4*BX~ACK*IA~")
+  expect pricing([mixed]) == "repriced: 15/100 higher, 14/100 higher, 12.5/100 same"
+  expect pricing([mixed, b("PO1*1~ACK*IA~")]) == "repriced: 14/100 higher"
+  expect pricing([a("PO1*1*10*BX*14~ACK*IA~"), b("PO1*1*4*BX*12.5~ACK*IB~")])
+    == "repriced: 14/100 higher, 12.5/100 same"
+}
+
 test "a BAK that accepts only answers for lines with no portion" {
   replies = [a("PO1*1~ACK*IA*6*BX~PO1*2~"), b("", "00*AT")]
   expect line_1(replies) == "unanswered: 600 confirmed 02-01 A6, 400 unanswered"

@@ -38,7 +38,7 @@ proof fn acceptance_is_right(report: LineReport, line: OrderLine) {
 }
 
 proof fn sent_pieces_are_counted(portions: [Portion], offers: [Offer]) {
-  require portions.map(offer_shown_by) == offers.filter(offer => offer.pieces > 0)
+  require portions.map(offer_shown_by) == offers.filter(offer => offer.pieces > 0).map(as_shown)
   require every portion in portions { (portion.outcome == :rejected) == (portion.delivery is none) }
   claim pieces_that_are(:confirmed, portions) + pieces_that_are(:delayed, portions)
     == offers.sum(pieces_sent)
