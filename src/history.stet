@@ -6,7 +6,7 @@ import ./line { LineReport, Offer, Portion, Quantities, Status, report }
 import ./lots { Lot, left_standing }
 import ./order { Order, OrderLine, Packs, PiecesPerUnit }
 import ./price { UnitPrice }
-import ./reconcile { bare_item, statement_on }
+import ./reconcile { bare_item, statement_on, supporting_segments }
 import ./reply { Stamp }
 import ./segments { Segment }
 import ./sequence { Received }
@@ -80,6 +80,8 @@ fn Ledger.apply(edit self, received: Received, items: [Item], order_date: time.D
     @revise(received, items, order_date, packs)
   } else if @is_revised_with_no_po1(acknowledgment) {
     @revise(received, [bare_item(@line, acknowledgment)], order_date, packs)
+  } else if acknowledgment.blanket == :accept {
+    @postpone(acknowledgment, received.stamp)
   }
 }
 
@@ -110,6 +112,13 @@ fn Ledger.revise(
   ordered = @line.quantity * @pack_size
   @lots = left_standing(@lots, own, has_new_quantity, ordered, @line.due) + own
   @record(received.stamp, statement.segments)
+}
+
+fn Ledger.postpone(edit self, acknowledgment: Acknowledgment, reply: Stamp) {
+  moved = @lots.map(lot => lot.postponed(acknowledgment, reply, @line.due))
+  if moved.all(lot => lot is none) { return }
+  @lots = List.filled_by(@lots.size, at => moved[at] else @lots[at])
+  @record(reply, supporting_segments(acknowledgment, [bare_item(@line, acknowledgment)], []))
 }
 
 // A supplier that has changed a price needn't repeat it.

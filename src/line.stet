@@ -79,6 +79,8 @@ pub data Terms {
   price: UnitPrice,
   // Whether the answer's own reply gave the price.
   is_quoted: Bool = false,
+  // Whether the answer is an ACK with a promised date of its own.
+  is_promised: Bool = false,
 }
 
 pub fn Offer.is_rejection_for_zero(self) -> Bool { @terms is none and @pieces == 0 }

@@ -1,7 +1,8 @@
 // Decides which of a line's pieces a newer reply is about, since a reply doesn't say.
 
 import time
-import ./line { Offer, Outcome }
+import ./acknowledgment { Acknowledgment }
+import ./line { Offer, Outcome, Terms }
 import ./order { Pieces }
 import ./reply { Stamp }
 
@@ -69,6 +70,27 @@ fn oldest_rejections(lots: [Lot], room: Pieces) -> List<Lot> {
   }
 
   kept
+}
+
+// Returns the lot at the late date in a reply's heading, or none if it doesn't move.
+pub fn Lot.postponed(self, acknowledgment: Acknowledgment, reply: Stamp, due: time.Date) -> Lot? {
+  terms = try @offer.terms
+  expected = try terms.date
+  var date = acknowledgment.dates.promised?.date else due
+
+  // A date that's only requested never overrides an ACK's promise.
+  if not terms.is_promised and acknowledgment.dates.requested is some(requested) {
+    date = max(date, requested.date)
+  }
+
+  if date <= due or date <= expected { return none }
+  offer = Offer {
+    pieces: @offer.pieces,
+    terms: Terms { part: terms.part, date, price: terms.price },
+    segment: acknowledgment.source.position,
+  }
+
+  Lot { offer, reply }
 }
 
 fn Lot.cut_to(self, pieces: Pieces) -> Lot { Lot { ..self, offer: Offer { ..@offer, pieces } } }

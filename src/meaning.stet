@@ -121,7 +121,8 @@ pub spec fn offer_meant(answer: Answer, context: Context) -> Offer? {
   price = try price_meant(amount, part, context)
   date = date_meant(answer, context)
   is_quoted = context.item.quote is not none
-  Offer { pieces, terms: Terms { part, date, price, is_quoted }, segment }
+  is_promised = own_promise(answer, context) is not none
+  Offer { pieces, terms: Terms { part, date, price, is_quoted, is_promised }, segment }
 }
 
 // A lone ACK with no quantity answers for its PO1's, or else for the order's, unless it says

@@ -109,6 +109,7 @@ fn Context.offer(self, answer: Answer, last_promise: time.Date?) -> Offer {
     date,
     price: @price_of(answer, amount, part),
     is_quoted: @item.quote is not none,
+    is_promised: @heeded(answer.dates, answer).promised is not none,
   }
 
   Offer { pieces, terms, segment }

@@ -179,7 +179,7 @@ fn reject_the_rest(edit offers: List<Offer>, ordered: Pieces, acknowledgment: Ac
   }
 }
 
-fn supporting_segments(
+pub fn supporting_segments(
   acknowledgment: Acknowledgment,
   items: [Item],
   offers: [Offer],

@@ -162,6 +162,43 @@ test "a BAK that accepts only answers for lines with no portion" {
   expect histories(replies) == ["A", "AB"]
 }
 
+test "a late date in the heading of a BAK that accepts moves the pieces that were expected sooner" {
+  replies = [a(usual), b("DTM*067*20270210~", "00*AT")]
+  expect line_1(replies) == "delayed and split: 600 delayed 02-10 B4, 400 delayed A7"
+  expect line_2(replies) == "rejected: 500 rejected A9"
+  expect histories(replies) == ["AB", "A"]
+  expect supporting(follow(replies)[0]) == "[[5, 6, 7], [4, 5]]"
+}
+
+test "pieces that move keep their place, part and price" {
+  older = a("PO1*1**EA*0.2~ACK*IB*1*EA*067*20270205~ACK*IB*2*EA*067*20270210~ACK*IS*3*EA****SR*ZN~")
+  replies = [older, b("DTM*068*20270210~", "00*AE")]
+  expect line_1(replies)
+    == "substituted: 1 delayed 02-10 B4, 2 delayed 02-10 A7, 3 delayed 02-10 B4, 994 unanswered"
+  expect pricing(replies) == "substituted: 0.2/1 higher, 0.2/1 higher, 0.2/1 higher"
+}
+
+test "a heading's date moves nothing if it's on time, or if its BAK doesn't accept" {
+  news = each(b("DTM*067*20270201~", "00*AT"), b("DTM*067*20270210~", "00*AC"))
+  expect follow([a(usual), news]) == follow([a(usual)])
+}
+
+fn moved(older: Str, heading: Str) -> Text { line_1([a("PO1*1~{older}"), b(heading, "00*AT")]) }
+
+const requested = "DTM*002*20270220~"
+const promised = "DTM*067*20270210~"
+
+// A date that's only requested moves any pieces but those that an ACK promised.
+test moved {
+  "ACK*IA~", requested                                 => "delayed: 1000 delayed 02-20 B4"
+  "ACK*IA~", promised + requested                      => "delayed: 1000 delayed 02-20 B4"
+  "DTM*067*20270125~ACK*IA~", requested                => "delayed: 1000 delayed 02-20 B4"
+  "DTM*067*20270205~ACK*IB***067*19000101~", requested => "delayed: 1000 delayed 02-20 B4"
+  "ACK*IA***067*20270125~", requested                  => "accepted: 1000 confirmed 01-25 A6"
+  "ACK*IA***067*20270125~", promised + requested       => "delayed: 1000 delayed 02-10 B4"
+  "ACK*IB~DTM*068*20270215~", promised + requested     => "delayed: 1000 delayed 02-15 A6"
+}
+
 test "a replacement withdraws every older answer, and revises every line" {
   replies = [a(usual), b("PO1*1~ACK*IA~", "05*AC")]
   expect line_1(replies) == "accepted: 1000 confirmed 02-01 B6"
