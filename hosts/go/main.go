@@ -15,7 +15,8 @@ import (
 )
 
 const usage = `usage: buyer write ORDER.json CONTROL-NUMBER
-       buyer read ORDER.json REPLY.edi`
+       buyer read ORDER.json REPLY.edi
+       buyer follow ORDER.json [REPLY.edi ...]`
 
 // storedOrder is what the service keeps of an order.
 type storedOrder struct {
@@ -31,12 +32,16 @@ func main() {
 }
 
 func run(args []string, now time.Time, out io.Writer) error {
-	if len(args) != 3 || (args[0] != "write" && args[0] != "read") {
+	isFollow := len(args) >= 2 && args[0] == "follow"
+	if !isFollow && (len(args) != 3 || (args[0] != "write" && args[0] != "read")) {
 		return errors.New(usage)
 	}
 	stored, err := load(args[1])
 	if err != nil {
 		return err
+	}
+	if isFollow {
+		return follow(stored, args[2:], out)
 	}
 	if args[0] == "write" {
 		return write(stored, args[2], now, out)
@@ -89,6 +94,30 @@ func read(stored storedOrder, path string, out io.Writer) error {
 	}
 	for _, line := range lines {
 		if _, err := io.WriteString(out, describeLine(line)); err != nil {
+			return err
+		}
+	}
+	return nil
+}
+
+func follow(stored storedOrder, paths []string, out io.Writer) error {
+	var replies [][]byte
+	for _, path := range paths {
+		reply, err := os.ReadFile(path)
+		if err != nil {
+			return err
+		}
+		replies = append(replies, reply)
+	}
+	lines, err := poack.FollowOrder(stored.Order, stored.PackSizes, replies)
+	var refused poack.RefusedReply
+	if errors.As(err, &refused) {
+		return fmt.Errorf("%s refused (%s): %w", paths[refused.Place-1], refused.Refusal.Reason, err)
+	} else if err != nil {
+		return err
+	}
+	for _, line := range lines {
+		if _, err := io.WriteString(out, describeFollowedLine(line)); err != nil {
 			return err
 		}
 	}
