@@ -81,6 +81,11 @@ table date_kind_named(qualifier: Str) -> DateKind? {
 
 pub fn Answer.is_put_off(self) -> Bool { @code is :backorder | :reschedule }
 
+pub fn Dates.has_one_after(self, day: time.Date) -> Bool {
+  (@promised is some(promised) and promised.date > day)
+    or (@requested is some(requested) and requested.date > day)
+}
+
 // `records` runs from BAK to the segment before SE.
 pub fn read(records: [Record]) -> Acknowledgment {
   var acknowledgment = read_heading(records[0])

@@ -115,9 +115,13 @@ fn Ledger.revise(
 }
 
 fn Ledger.postpone(edit self, acknowledgment: Acknowledgment, reply: Stamp) {
-  moved = @lots.map(lot => lot.postponed(acknowledgment, reply, @line.due))
-  if moved.all(lot => lot is none) { return }
-  @lots = List.filled_by(@lots.size, at => moved[at] else @lots[at])
+  due = @line.due
+  if not acknowledgment.dates.has_one_after(due)
+      or @lots.all(lot => lot.postponed(acknowledgment, reply, due) is none) {
+    return
+  }
+
+  @lots = @lots.map(lot => lot.postponed(acknowledgment, reply, due) else lot)
   @record(reply, supporting_segments(acknowledgment, [bare_item(@line, acknowledgment)], []))
 }
 

@@ -29,6 +29,17 @@ pub fn reconcile(order: Order, packs: Packs, acknowledgment: Acknowledgment) -> 
   })
 }
 
+// Refuses what `reconcile` would. It skips the lines that have no PO1, which can't be at fault in a
+// valid order, since an order may have many lines and many replies that name only a few.
+pub fn check_can_reconcile(order: Order, packs: Packs, acknowledgment: Acknowledgment) {
+  check_is_for(order, acknowledgment)
+  items_by_line = acknowledgment.items.group_by(item => item.line_number)
+  for ordered in order.lines {
+    items = items_by_line.get(ordered.number) else continue
+    _ = reconcile_line(ordered, order.date, packs, acknowledgment, items)
+  }
+}
+
 fn reconcile_line(
   ordered: OrderLine,
   order_date: time.Date,

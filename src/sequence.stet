@@ -3,7 +3,7 @@
 import time
 import ./acknowledgment { Acknowledgment }
 import ./order { Order, PackSize, Packs }
-import ./reconcile { reconcile }
+import ./reconcile { check_can_reconcile }
 import ./refusal { Refusal, RefusedReply }
 import ./reply { Reply, Stamp }
 import ./segments { Record }
@@ -45,7 +45,7 @@ fn read_alone(order: Order, pack_sizes: [PackSize], packs: Packs, reply: [u8]) -
   own = whole.acknowledgment_of(order)
   answers = acknowledgment.read(own)
   acknowledgment.check_units(own, pack_sizes)
-  _ = reconcile(order, packs, answers)
+  check_can_reconcile(order, packs, answers)
   wordings = wordings_of(own, whole.component_separator())
   Received { stamp: whole.stamp_of(order), acknowledgment: answers, wordings }
 }

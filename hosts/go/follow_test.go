@@ -2,6 +2,7 @@ package main
 
 import (
 	"errors"
+	"fmt"
 	"io"
 	"reflect"
 	"slices"
@@ -76,4 +77,82 @@ func TestGoroutinesMayFollowAtOnce(t *testing.T) {
 		}()
 	}
 	group.Wait()
+}
+
+// nthReply wraps the segments after a BAK. A higher number makes a newer reply.
+func nthReply(number int, codes, body string) []byte {
+	return fmt.Appendf(nil, "ISA*00**00**ZZ*ACME*ZZ*PARTSCO*270108*1015*U*00401*%[1]d*0*P*>~"+
+		"GS*PR*ACME*PARTSCO*20270108*1015*1~ST*855*1~BAK*%[2]s*PO-1001~%[3]sSE*%[4]d*1~GE*1*1~IEA*1*%[1]d~",
+		number, codes, body, strings.Count(body, "~")+3)
+}
+
+// A reply that names one line mustn't cost as much as one that names them all.
+func TestFollowLargestOrder(t *testing.T) {
+	const size, updates = 100_000, 200
+	stored := sampleOrder(t)
+	line := stored.Order.Lines[0]
+	stored.Order.Lines, stored.PackSizes = nil, nil
+
+	var body strings.Builder
+	for number := 1; number <= size; number++ {
+		line.Number, line.Part = number, fmt.Sprintf("BOLT-%d", number)
+		stored.Order.Lines = append(stored.Order.Lines, line)
+		stored.PackSizes = append(stored.PackSizes, poack.PackSize{Part: line.Part, Unit: "BX", Pieces: 100})
+		fmt.Fprintf(&body, "PO1*%d~ACK*IA*6*BX~ACK*IB*4*BX~", number)
+	}
+	var replies [][]byte
+	for number := 1; number <= updates; number++ {
+		replies = append(replies, nthReply(number+1, "00*AE", fmt.Sprintf("PO1*%d~ACK*IA*4*BX~", number)))
+	}
+	replies = append(replies, nthReply(1, "00*AC", body.String()))
+
+	lines, err := poack.FollowOrder(stored.Order, stored.PackSizes, replies)
+	if err != nil || len(lines) != size {
+		t.Fatalf("got %d lines, %v", len(lines), err)
+	}
+	for _, got := range lines {
+		status, entries := poack.StatusDelayed, 1
+		if got.Number <= updates {
+			status, entries = poack.StatusAccepted, 2
+		}
+		if got.Standing.Status != status || len(got.History) != entries {
+			t.Fatalf("got %+v", got)
+		}
+	}
+}
+
+// No reply may take a pass over the others, or over a line's history.
+func TestFollowManyReplies(t *testing.T) {
+	const size = 50_000
+	stored := sampleOrder(t)
+	var replies [][]byte
+	for number := size; number >= 1; number-- {
+		replies = append(replies, nthReply(number, "07*AC", fmt.Sprintf("PO1*1~ACK*IB*10*BX~MSG*%d~", (number+1)/2)))
+	}
+	lines, err := poack.FollowOrder(stored.Order, stored.PackSizes, replies)
+	if err != nil {
+		t.Fatal(err)
+	}
+	if history := lines[0].History; len(history) != size/2 || *history[size/2-1].Reply.ControlNumber != size-1 {
+		t.Errorf("got %d entries", len(history))
+	}
+}
+
+// No portion may take a pass over its line's others.
+func TestFollowManyPortions(t *testing.T) {
+	const size = 100_000
+	stored := sampleOrder(t)
+	stored.Order.Lines[0].Quantity = size
+	lines, err := poack.FollowOrder(stored.Order, stored.PackSizes, [][]byte{
+		nthReply(1, "00*AC", "PO1*1~"+strings.Repeat("ACK*IR*1*EA~ACK*IA*1*EA~", size)),
+		nthReply(2, "00*AT", "DTM*067*20270301~"),
+		nthReply(3, "00*AC", "PO1*1~ACK*IA*1*EA~"),
+	})
+	if err != nil {
+		t.Fatal(err)
+	}
+	want := poack.Quantities{Ordered: 100 * size, Confirmed: 1, Rejected: size, Unanswered: 99*size - 1}
+	if got := lines[0].Standing.Quantities; got != want || lines[0].History[1].Standing.Quantities.Delayed != size {
+		t.Errorf("got %+v", got)
+	}
 }
