@@ -2,6 +2,7 @@
 
 import ./src/acknowledgment
 import ./src/history { FollowedLine }
+import ./src/history_rules { are_followed }
 import ./src/line { LineReport }
 import ./src/order { InvalidOrder, Order, PackSize, Packs }
 import ./src/reconcile { reconcile }
@@ -79,6 +80,8 @@ export fn follow_order(
   pack_sizes: [PackSize],
   replies: [List<u8>],
 ) -> List<FollowedLine> fails InvalidOrder | RefusedReply {
+  claim if succeeds { are_followed(result, order, Packs(pack_sizes)) }
+
   packs = Packs(pack_sizes)
   order.check(packs)
   history.follow(order, packs, sequence.read_all(order, pack_sizes, packs, replies))

@@ -2,12 +2,15 @@
 
 import time
 import ./acknowledgment { Acknowledgment, Item }
+import ./history_rules { are_followed, is_followed, stands_by_rules }
 import ./line { LineReport, Offer, Portion, Quantities, Status, report }
 import ./lots { Lot, left_standing }
+import ./meaning { items_for }
 import ./order { Order, OrderLine, Packs, PiecesPerUnit }
 import ./price { UnitPrice }
 import ./reconcile { bare_item, statement_on, supporting_segments }
 import ./reply { Stamp }
+import ./rules { as_shown, offer_shown_by }
 import ./segments { Segment }
 import ./sequence { Received }
 
@@ -49,18 +52,29 @@ type Ledger {
   prices: Map<Text, UnitPrice> = Map(),
   history: List<Revision> = [],
 }
+  claim every lot in @lots { lot.offer.pieces > 0 }
+  claim every entry in @history { stands_by_rules(entry.standing, @line, @pack_size) }
 
 pub fn follow(order: Order, packs: Packs, sequence: [Received]) -> List<FollowedLine> {
+  claim if succeeds { are_followed(result, order, packs) }
+
   var ledgers = order.lines.map(line => Ledger { line, pack_size: packs.ordered_size(line) })
   for received in sequence {
+    invariant are_for(ledgers, order, packs)
+
     items_by_line = received.acknowledgment.items.group_by(item => item.line_number)
     for edit ledger in ledgers {
+      invariant are_for(ledgers, order, packs)
+
       ledger.apply(received, items_by_line.get(ledger.line.number) else [], order.date, packs)
     }
   }
 
   var lines = List<FollowedLine>()
-  for ledger in take ledgers {
+  for at, ledger in take ledgers {
+    invariant lines.size == at
+    invariant every done, followed in lines { is_followed(followed, order.lines[done], packs) }
+
     standing = ledger.standing()
     lines.push(FollowedLine { number: ledger.line.number, standing, history: ledger.history })
   }
@@ -68,8 +82,17 @@ pub fn follow(order: Order, packs: Packs, sequence: [Received]) -> List<Followed
   lines
 }
 
+spec fn are_for(ledgers: [Ledger], order: Order, packs: Packs) -> Bool {
+  ledgers.size == order.lines.size and every at, line in order.lines {
+    ledgers[at].line == line and packs.size_of(line.part, line.unit) == ledgers[at].pack_size
+  }
+}
+
 // `items` are the reply's PO1s for this line.
 fn Ledger.apply(edit self, received: Received, items: [Item], order_date: time.Date, packs: Packs) {
+  proved require items
+    == received.acknowledgment.items.filter(item => item.line_number == @line.number)
+
   acknowledgment = received.acknowledgment
   if acknowledgment.purpose == :replacement {
     @lots.clear()
@@ -98,6 +121,8 @@ fn Ledger.revise(
   order_date: time.Date,
   packs: Packs,
 ) {
+  proved require items == items_for(@line, received.acknowledgment)
+
   statement = statement_on(@line, order_date, packs, received.acknowledgment, items) catch _ {
     panic("the reply wasn't refused when it was read alone")
   }
@@ -141,6 +166,14 @@ fn Ledger.record(edit self, reply: Stamp, take segments: List<Segment>) {
 }
 
 fn Ledger.standing(self) -> Standing {
+  claim stands_by_rules(result, @line, @pack_size)
+
+  // Each portion is its lot's answer, and names the reply that gave it.
+  claim result.portions.size == @lots.size and every at, lot in @lots {
+    result.portions[at].reply == lot.reply
+      and offer_shown_by(result.portions[at].portion) == as_shown(lot.offer)
+  }
+
   made = report(@line, @pack_size, @lots.map(lot => lot.offer), []) catch _ {
     panic("a line has no more pieces than were ordered, or than one reply gave it")
   }

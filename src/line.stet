@@ -98,7 +98,9 @@ pub fn report(
 ) -> LineReport {
   claim succeeds == (offers.sum(offer => offer.pieces) <= 1_000_000_000_000_000_000)
   claim if succeeds {
-    follows_rules(result, line) and result.ordered_price.pieces == pack_size
+    follows_rules(result, line)
+      and result.ordered_price.pieces == pack_size
+      and result.segments == segments
   }
 
   // No answer is dropped, changed or counted twice.

@@ -17,6 +17,10 @@ pub fn left_standing(
   ordered: Pieces,
   due: time.Date,
 ) -> List<Lot> {
+  claim if (every lot in older { lot.offer.pieces > 0 }) {
+    every lot in result { lot.offer.pieces > 0 }
+  }
+
   answered = pieces_in(own)
   if answered >= ordered { return [] }
   if has_new_quantity or answered == 0 { return oldest_rejections(older, ordered - answered) }
