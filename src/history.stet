@@ -2,7 +2,7 @@
 
 import time
 import ./acknowledgment { Acknowledgment, Item }
-import ./history_rules { are_followed, is_followed, stands_by_rules }
+import ./history_rules { are_followed, clears_nothing, is_followed, stands_by_rules }
 import ./line { LineReport, Offer, Portion, Quantities, Status, report }
 import ./lots { Lot, left_standing }
 import ./meaning { items_for }
@@ -92,6 +92,12 @@ spec fn are_for(ledgers: [Ledger], order: Order, packs: Packs) -> Bool {
 fn Ledger.apply(edit self, received: Received, items: [Item], order_date: time.Date, packs: Packs) {
   proved require items
     == received.acknowledgment.items.filter(item => item.line_number == @line.number)
+
+  claim if items.is_empty()
+      and received.acknowledgment.purpose != :replacement
+      and received.acknowledgment.blanket != :reject {
+    clears_nothing(old @lots, @lots)
+  }
 
   acknowledgment = received.acknowledgment
   if acknowledgment.purpose == :replacement {

@@ -3,6 +3,7 @@
 
 import ./history { FollowedLine, Standing }
 import ./line { LineReport }
+import ./lots { Lot }
 import ./order { Order, OrderLine, Packs }
 import ./rules { follows_rules }
 
@@ -36,4 +37,36 @@ pub spec fn as_report(standing: Standing, line: OrderLine) -> LineReport {
     portions: standing.portions.map(traced => traced.portion),
     segments: [],
   }
+}
+
+// Each answer keeps its pieces, part and price. None is taken back, gets a date or comes sooner.
+pub spec fn clears_nothing(before: [Lot], after: [Lot]) -> Bool {
+  before.is_empty()
+    or (after.size == before.size and every at, lot in before { is_no_better(lot, after[at]) })
+}
+
+pub spec fn is_no_better(before: Lot, after: Lot) -> Bool {
+  after == before
+    or (after.offer.pieces == before.offer.pieces
+      and before.offer.terms is some(was)
+      and after.offer.terms is some(now)
+      and now.part == was.part
+      and now.price == was.price
+      and was.date is some(expected)
+      and now.date is some(date)
+      and date > expected)
+}
+
+pub spec fn total_of(lots: [Lot]) -> Int { lots.sum(lot => lot.offer.pieces) }
+
+pub spec fn rejected_in(lots: [Lot]) -> Int {
+  lots.sum(lot => if lot.offer.terms is none { lot.offer.pieces } else { 0 })
+}
+
+// It's some or all of the other's pieces, on the same terms and by the same reply and segment.
+pub spec fn is_part_of(lot: Lot, other: Lot) -> Bool {
+  lot.reply == other.reply
+    and lot.offer.segment == other.offer.segment
+    and lot.offer.terms == other.offer.terms
+    and lot.offer.pieces <= other.offer.pieces
 }

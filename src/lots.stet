@@ -2,6 +2,7 @@
 
 import time
 import ./acknowledgment { Acknowledgment }
+import ./history_rules { is_no_better, is_part_of, rejected_in, total_of }
 import ./line { Offer, Outcome, Terms }
 import ./order { Pieces }
 import ./reply { Stamp }
@@ -21,11 +22,25 @@ pub fn left_standing(
     every lot in result { lot.offer.pieces > 0 }
   }
 
+  // No answer is made up or altered, and none stands beside a revision of the whole line.
+  claim every lot in result {
+    any other in older { is_part_of(lot, other) }
+  }
+
+  claim if total_of(own) >= ordered { result.is_empty() }
+
+  // Putting two replies together never makes an excess, or adds to one.
+  claim total_of(result) + total_of(own) <= max(ordered, max(total_of(older), total_of(own)))
+
+  // Rejected pieces only give way to the revision's own, so they never turn into unanswered ones.
+  claim rejected_in(result) + total_of(own) >= min(rejected_in(older), ordered)
+
   answered = pieces_in(own)
   if answered >= ordered { return [] }
   if has_new_quantity or answered == 0 { return oldest_rejections(older, ordered - answered) }
 
   if share_replaced(older, own, ordered, due) is some(share) {
+    proof share_is_taken_out(share, older, due)
     return older.filter(lot => share != :answered(lot.offer.outcome(due)))
   }
 
@@ -51,6 +66,9 @@ const shares: List<Share> = [
 
 // A revision for just as many pieces as one of the line's shares is taken to be about that share.
 fn share_replaced(older: [Lot], own: [Lot], ordered: Pieces, due: time.Date) -> Share? {
+  claim if result is :answered(outcome) { pieces_with(outcome, older, due) == total_of(own) }
+  claim if result == :unanswered { max(ordered - total_of(older), 0) == total_of(own) }
+
   matching = shares.filter(share => size_of(share, older, ordered, due) == pieces_in(own))
   if matching is [only] { return only }
   matching.first_where(share => share is :answered(outcome) and are_all(outcome, own, due))
@@ -65,6 +83,14 @@ fn size_of(share: Share, lots: [Lot], ordered: Pieces, due: time.Date) -> Int {
 }
 
 fn oldest_rejections(lots: [Lot], room: Pieces) -> List<Lot> {
+  claim every lot in result {
+    any other in lots {
+      is_part_of(lot, other) and (lot.offer.pieces > 0 or other.offer.pieces == 0)
+    }
+  }
+
+  claim total_of(result) == rejected_in(result) == min(rejected_in(lots), room)
+
   var kept = List<Lot>(), left = room
   for lot in lots {
     if lot.offer.terms is not none or left == 0 { continue }
@@ -78,11 +104,27 @@ fn oldest_rejections(lots: [Lot], room: Pieces) -> List<Lot> {
 
 // Returns the lot at the late date in a reply's heading, or none if it doesn't move.
 pub fn Lot.postponed(self, acknowledgment: Acknowledgment, reply: Stamp, due: time.Date) -> Lot? {
+  claim if result is some(moved) {
+    is_no_better(self, moved)
+      and moved.reply == reply
+      and moved.offer.segment == acknowledgment.source.position
+  }
+
+  // A date that's only requested never overrides an ACK's promise.
+  claim if @offer.terms is some(terms) and terms.is_promised and result is some(moved) {
+    acknowledgment.dates.promised is some(promised) and moved.offer.terms?.date == promised.date
+  }
+
+  // No pieces are still expected before a late date that the heading promises.
+  claim if acknowledgment.dates.promised is some(promised)
+      and promised.date > due
+      and (result else self).offer.terms?.date is some(date) {
+    date >= promised.date
+  }
+
   terms = try @offer.terms
   expected = try terms.date
   var date = acknowledgment.dates.promised?.date else due
-
-  // A date that's only requested never overrides an ACK's promise.
   if not terms.is_promised and acknowledgment.dates.requested is some(requested) {
     date = max(date, requested.date)
   }
@@ -103,4 +145,15 @@ fn pieces_in(lots: [Lot]) -> Int { lots.sum(lot => lot.offer.pieces) }
 
 fn are_all(outcome: Outcome, lots: [Lot], due: time.Date) -> Bool {
   lots.all(lot => lot.offer.outcome(due) == outcome)
+}
+
+spec fn pieces_with(outcome: Outcome, lots: [Lot], due: time.Date) -> Int {
+  lots.sum(lot => if lot.offer.outcome(due) == outcome { lot.offer.pieces } else { 0 })
+}
+
+proof fn share_is_taken_out(share: Share, lots: [Lot], due: time.Date) {
+  spec kept = lots.filter(lot => share != :answered(lot.offer.outcome(due)))
+  claim total_of(kept)
+    == total_of(lots)
+      - (if share is :answered(outcome) { pieces_with(outcome, lots, due) } else { 0 })
 }
