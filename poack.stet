@@ -82,6 +82,11 @@ export fn follow_order(
 ) -> List<FollowedLine> fails InvalidOrder | RefusedReply {
   claim if succeeds { are_followed(result, order, Packs(pack_sizes)) }
 
+  // Every reply's counts are right, even if it's passed over or withdrawn.
+  claim if succeeds {
+    every reply in replies { Reply(reply) succeeds }
+  }
+
   packs = Packs(pack_sizes)
   order.check(packs)
   history.follow(order, packs, sequence.read_all(order, pack_sizes, packs, replies))

@@ -15,7 +15,7 @@ pub data Acknowledgment {
   dates: Dates = Dates {},
   currencies: List<Record> = [],
   items: List<Item> = [],
-}
+} where blanket is none or blanket == :accept or blanket == :reject
 
 // What a reply is to the older ones for its order.
 pub type Purpose = update | replacement | duplicate

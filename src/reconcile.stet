@@ -32,9 +32,16 @@ pub fn reconcile(order: Order, packs: Packs, acknowledgment: Acknowledgment) -> 
 // Refuses what `reconcile` would. It skips the lines that have no PO1, which can't be at fault in a
 // valid order, since an order may have many lines and many replies that name only a few.
 pub fn check_can_reconcile(order: Order, packs: Packs, acknowledgment: Acknowledgment) {
+  claim if (every ordered in order.lines {
+    packs.size_of(ordered.part, ordered.unit) is not none
+  }) {
+    succeeds == can_be_reconciled(order, packs, acknowledgment)
+  }
+
   check_is_for(order, acknowledgment)
   items_by_line = acknowledgment.items.group_by(item => item.line_number)
   for ordered in order.lines {
+    proof silence_can_be_counted(ordered, order.date, packs, acknowledgment)
     items = items_by_line.get(ordered.number) else continue
     _ = reconcile_line(ordered, order.date, packs, acknowledgment, items)
   }
@@ -205,4 +212,16 @@ pub fn supporting_segments(
   if acknowledgment.dates.requested is some(dated) { segments.push(dated.source) }
   segments.sort_by(segment => segment.position)
   segments
+}
+
+proof fn silence_can_be_counted(
+  ordered: OrderLine,
+  order_date: time.Date,
+  packs: Packs,
+  acknowledgment: Acknowledgment,
+) {
+  claim if packs.size_of(ordered.part, ordered.unit) is not none
+      and every item in acknowledgment.items { item.line_number != ordered.number } {
+    can_be_counted(ordered, order_date, packs, acknowledgment)
+  }
 }

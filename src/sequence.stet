@@ -26,6 +26,10 @@ pub fn read_all(
   packs: Packs,
   replies: [List<u8>],
 ) -> List<Received> {
+  claim if succeeds {
+    every reply in replies { Reply(reply) succeeds }
+  }
+
   var listed = List<Received>()
   for at, reply in replies {
     received = read_alone(order, pack_sizes, packs, reply) catch Refusal(refusal) {
@@ -41,6 +45,8 @@ pub fn read_all(
 }
 
 fn read_alone(order: Order, pack_sizes: [PackSize], packs: Packs, reply: [u8]) -> Received {
+  claim if succeeds { Reply(reply) succeeds }
+
   whole = Reply(reply)
   own = whole.acknowledgment_of(order)
   answers = acknowledgment.read(own)
