@@ -20,7 +20,7 @@
 8. A rejection for 0, or of the order, never takes pieces from another answer in its own reply, and
    never makes an excess or adds to one. It does take back older replies' answers.
 9. A date that's only requested, on a PO1 or the heading, never overrides an ACK's promise, even
-   one in an older reply.
+   one that still stands from an older reply.
 10. A line is never accepted if a PO1 that sends pieces promises late delivery while its ACKs
     promise only shipping, or if pieces are put off with only a date from before my order.
 11. Listing the replies in another order, or one of them twice, never changes a line's standing or

@@ -3,7 +3,8 @@
 A library for Go that writes X12-style purchase orders (850), and reads suppliers' acknowledgments
 (855) against them. It counts everything in pieces, so an order by the box can be confirmed by the
 piece, and it shows the split deliveries, substitutions and price changes that other units would
-hide. It keeps no state and does no input or output. Any number of goroutines may call it at once.
+hide. It can read one reply, or follow an order through all of its replies. It keeps no state and
+does no input or output. Any number of goroutines may call it at once.
 
 ## Build it and try it
 
@@ -11,9 +12,10 @@ hide. It keeps no state and does no input or output. Any number of goroutines ma
     cd hosts/go
     go run . write testdata/order.json 42
     go run . read testdata/order.json testdata/reply.edi
+    go run . follow testdata/order.json testdata/update.edi testdata/reply.edi
 
 The first command writes the Go module `stet/poack`, which needs no cgo. hosts/go is a small caller,
-and its go.mod shows how to depend on the module. Its report begins:
+and its go.mod shows how to depend on the module. Its report on one reply begins:
 
     line 1: delayed (split delivery)
       1000 ordered at 12.50 per 100
@@ -30,6 +32,7 @@ and its go.mod shows how to depend on the module. Its report begins:
 | `WriteOrder(order, packSizes, transmission)` | The text to send |
 | `AcknowledgedOrders(reply)` | The numbers of the orders in a reply, so that you can fetch them |
 | `ReadAcknowledgment(order, packSizes, reply)` | A `LineReport` for each of the order's lines |
+| `FollowOrder(order, packSizes, replies)` | A `FollowedLine` for each, with where it stands and its history |
 
 A report has the line's `Quantities` in pieces, the `Portions` that the supplier answered for, and
 the supporting `Segments`. Its `Findings` list each of rejected, substituted, repriced, delayed,
@@ -52,6 +55,26 @@ An error is a `Refusal` if the reply is at fault, with a reason and the segment'
 `InvalidOrder` or `ErrInvalidArgument` if your own order is. `go doc -all stet/poack`, in hosts/go,
 gives every field and its range. Replies have no size limit, so a service should cap them, or call
 `SetMemoryLimit`. Writing and reading 100,000 lines took about 2 seconds and 750 MB.
+
+## Follow an order
+
+`FollowOrder` takes any number of replies, listed in any order. They count from oldest to newest, by
+the date and time in their 855's GS and then by ISA's control number. Those three are a reply's
+`Stamp`. A reply that's listed twice counts once, a duplicate (07) of an older one is passed over,
+and a replacement (05) withdraws all older answers and prices. Any other reply changes only the
+lines that it speaks of, by the rules in [NOTES.md](NOTES.md).
+
+A line's `Standing` has a report's status, findings, quantities and portions, and each portion comes
+with its reply's stamp. Its `History` has an entry for each reply that revised it, oldest first,
+with the stamp, that reply's supporting segments, and the line as it then stood.
+
+If a reply is at fault, the error is a `RefusedReply`, with its `Place` in your list, counting from
+1, and its `Refusal`. Besides what's refused alone, that's a reply whose GS has an unreadable date
+or time, or one that ties with another and isn't the same bytes.
+
+Following 100,000 lines through one full reply and 200 short ones took about 8 seconds and 1.3 GB.
+Each entry has its own copy of the line's portions, so a history's size is their number times the
+number of revisions.
 
 ## The dialect
 
@@ -96,6 +119,25 @@ A reply can't settle everything. These examples are for 10 boxes of 100, due on 
 - **A unit that costs less than 0.0000001** may be more than 1% from its nine places. If that
   would make a conversion look like a price change, the reply is refused.
 
+Nor does a reply say which older pieces it's about, so `FollowOrder` has to guess.
+- **The same number means the same pieces.** After 6 boxes are confirmed and 4 delayed, an answer
+  for 4 replaces the delayed ones, even if the supplier meant 4 of the 6. If several kinds of pieces
+  are that many, it replaces the kind that it has itself, if that's one of them.
+- **A smaller answer comes out of a line that's all one portion.** After 10 are confirmed, a
+  backorder of 3 leaves 7 confirmed. But confirming 6 may be a cut, so it leaves 4 unanswered.
+- **Otherwise only rejections stay,** oldest first and as far as the ordered number allows, and the
+  rest is unanswered. So it is after any IQ for part of the line, or a PO1 that answers for nothing.
+  After 5 are confirmed and 5 delayed, rejecting 5 leaves the others unanswered.
+- **A missing price is the last one** that an older reply gave for sent pieces of that part on that
+  line. A supplier that goes back to your price has to say so, or send a replacement.
+- **A missing date or part isn't carried over.** It means what it does in a lone reply, so
+  `PO1*1~ACK*IA~` confirms the ordered part for February 1, even after a substitute or a delay.
+- **A BAK that accepts doesn't take back bad news.** On a line that has portions and no PO1, it only
+  moves pieces to a late date in its heading. Pieces with no date stay, and so do those that an ACK
+  promised, if the heading's date is only requested.
+- **The supplier's clock is trusted.** A GS has no time zone, and a reply that's sent again with a
+  new date counts as news, unless it's marked as a duplicate and its elements are the same.
+
 ## What's proved, and what's tested
 
 Proved, of every report that `ReadAcknowledgment` returns (src/rules.stet):
@@ -122,6 +164,19 @@ Proved, of every report that `ReadAcknowledgment` returns (src/rules.stet):
 - It's delayed, and never accepted, if an ACK puts pieces off with no promise of its own for the
   order's day or later. So it is if a PO1 promises late delivery, and has ACKs that send pieces,
   none of which promises delivery.
+
+Proved, of all that `FollowOrder` returns (src/history_rules.stet):
+- There's one for each ordered line. Now, and in each entry of its history, its pieces add up as a
+  report's do, and its outcomes, price changes, findings, status and split follow from its portions.
+- No reply that it was given has a wrong count in an SE, GE or IEA.
+
+Proved, of each step from one reply to the next:
+- A reply with no PO1 for a line leaves each of its portions the same pieces, part and price, unless
+  it's a replacement or rejects the order. Rejected and undated ones stay so, and none comes sooner.
+- What stays beside a revision is all or part of older answers, on their own terms, and nothing stays
+  beside one for the whole line. Putting the two together makes no excess larger than either had.
+  Rejected pieces, up to the number ordered, give way to no more than the revision answers for.
+- A heading's requested date never moves pieces from the date that their ACK promised.
 
 Proved, of every text that `WriteOrder` returns (src/wire.stet):
 - Split by the delimiters that its ISA declares, it has just the segments and elements that were put
@@ -153,6 +208,10 @@ These are only tested:
 - Splitting a reply, finding the order's 855, reading each element, and which PO1 or ACK a segment
   belongs to. So is that a good reply gets that far, and the reason that a refusal gives.
 - Supporting segments, CTT's count, control numbers, and that an order's line numbers differ.
+- The sequence of replies, with its ties and duplicates, and so that the order they're listed in
+  makes no difference. So is which of several replies is the one refused.
+- Which lines a reply revises, which older pieces it replaces, which price is carried over, and what
+  each entry of a history holds. So is that following one reply gives the report that reading does.
 - The prices, pack sizes, dates and envelopes that an order is written with, and that a valid order
   isn't refused.
 
@@ -160,6 +219,7 @@ The made-up suppliers in tests/ mix their units, turn pieces down, round and cut
 28 places, put dates and remarks at every level, and send an order back as its own reply. A line's
 supporting segments are tested to be just its own, and to be enough to give the same report. Others
 misplace or leave out elements, which mustn't get a changed line accepted, and pad segments, which
-mustn't swell other lines' reports. Every code in the dialect is tried, and so are damaged replies,
-but no real supplier's files. The ranges of arguments are checked on every call, and a panic would
-come back to Go as an error.
+mustn't swell other lines' reports. One answers an order again and again, and is checked against a
+model that follows each box. Every code in the dialect is tried, and so are damaged replies, but no
+real supplier's files. The ranges of arguments are checked on every call, and a panic would come
+back to Go as an error.
