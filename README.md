@@ -173,10 +173,10 @@ Proved, of all that `FollowOrder` returns (src/history_rules.stet):
 Proved, of each step from one reply to the next:
 - A reply with no PO1 for a line leaves each of its portions the same pieces, part and price, unless
   it's a replacement or rejects the order. Rejected and undated ones stay so, and none comes sooner.
-- What stays beside a revision is all or part of older answers, on their own terms, and nothing stays
-  beside one for the whole line. Putting the two together makes no excess larger than either had.
-  Rejected pieces, up to the number ordered, give way to no more than the revision answers for.
-- A heading's requested date never moves pieces from the date that their ACK promised.
+- What stays beside a revision is all or part of older answers, on their own terms, and nothing
+  stays beside one for the whole line. Putting the two together makes no excess larger than either
+  had. Of the rejected pieces, up to the number ordered, no more go than the revision answers for.
+- If a heading moves pieces whose ACK promised a date, it's to a date that it promises too.
 
 Proved, of every text that `WriteOrder` returns (src/wire.stet):
 - Split by the delimiters that its ISA declares, it has just the segments and elements that were put
