@@ -79,6 +79,18 @@ pub fn statement_on(
   items: [Item],
 ) -> Statement {
   proved require items == items_for(ordered, acknowledgment)
+  claim if succeeds and (any item in items { warns_of_delay(item, ordered, order_date) }) {
+    any offer in result.offers { comes_late(offer, ordered) }
+  }
+
+  claim if succeeds
+      and (acknowledgment.blanket == :reject or any item in items {
+        any answer in item.answers {
+          is_rejection_for_zero(answer, item) or is_rejection_with_no_quantity(answer, item)
+        }
+      }) {
+    result.offers.sum(offer => offer.pieces) >= ordered.quantity * packs.ordered_size(ordered)
+  }
 
   pack_size = packs.ordered_size(ordered)
   var offers = gather_offers(ordered, order_date, packs, acknowledgment, items)
