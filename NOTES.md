@@ -1,10 +1,10 @@
 # Notes
 
 ## Open questions about the spec
-- Should a late date that's only requested (002), in the heading of a later BAK that accepts, move
-  pieces whose date an older ACK promised? The ticket on following an order moves pieces to any late
-  date that such a heading gives, but rule 9 forbids that. So today those pieces keep their promise,
-  and only a promised date in the heading moves them.
+- Should a price that was only converted and rounded be marked as a move? The ticket on marks counts
+  any change in what a piece costs, so 10.00 a dozen to 0.8333 a piece would be a fall, but rule 2
+  forbids that. So today it has no mark, and nor has the way back. 0.8333 to 0.83 a piece does have
+  one, though both are roundings of 10.00 a dozen, since the unit didn't change between them.
 
 ## Rules that must always hold
 1. No piece goes missing. For every line, the confirmed, delayed, rejected and unanswered quantities
@@ -29,6 +29,8 @@
     unless it's a replacement or rejects the order.
 13. After any replies, a line's pieces add up and its findings follow from its portions. Following
     one reply gives the same quantities, findings and portions as reading it.
+14. A mark never shows a price that isn't in that line's history or my order, and changes nothing
+    else in a standing, a history or a report.
 
 ## Other rules
 ### Orders
@@ -138,3 +140,15 @@
   that reply. It's judged against the order's price.
 - A missing date or part means what it does in a reply that's read alone.
 - A line's history has an entry for each reply that revised it, even if the line stood as before.
+
+### Marking where a price moved
+- An entry's price is that of its dearest portion that will be sent, whatever its part, by exactly
+  what a piece costs. Of several that tie, it's the first. With no such portion, an entry has no
+  price and no mark.
+- It's compared with the price of the nearest older entry that has one, marked or not and even
+  across a replacement, or else with the order's. It's a rise if a piece costs more, and a fall if
+  it costs less. The mark gives both prices as they stand there.
+- To keep rule 2, prices for packs of different sizes get no mark if the new one is the old one only
+  converted, or if both are the order's price or the last mark's new price, exactly or only
+  converted. Nor do they if our own rounding of a longer price to nine places can explain the gap.
+- The small caller shows a mark as the first line under its entry's heading.
