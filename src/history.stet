@@ -6,6 +6,7 @@ import ./history_rules { are_followed, clears_nothing, is_followed, stands_by_ru
 import ./line { LineReport, Offer, Portion, Quantities, Status, report }
 import ./lots { Lot, left_standing }
 import ./meaning { items_for }
+import ./moves { Marker, PriceMove }
 import ./order { Order, OrderLine, Packs, PiecesPerUnit }
 import ./price { UnitPrice }
 import ./reconcile { bare_item, statement_on, supporting_segments }
@@ -41,6 +42,8 @@ pub data Revision {
   segments: List<Segment>,
   // The line as it then stood.
   standing: Standing,
+  // How the line's price moved with this reply, or none if it didn't.
+  price_move: PriceMove?,
 }
 
 // What the replies so far have made of one line.
@@ -51,6 +54,7 @@ type Ledger {
   // The last price that a reply gave for sent pieces of each part.
   prices: Map<Text, UnitPrice> = Map(),
   history: List<Revision> = [],
+  marker: Marker,
 }
   claim every lot in @lots { lot.offer.pieces > 0 }
   claim every entry in @history { stands_by_rules(entry.standing, @line, @pack_size) }
@@ -58,7 +62,7 @@ type Ledger {
 pub fn follow(order: Order, packs: Packs, sequence: [Received]) -> List<FollowedLine> {
   claim if succeeds { are_followed(result, order, packs) }
 
-  var ledgers = order.lines.map(line => Ledger { line, pack_size: packs.ordered_size(line) })
+  var ledgers = order.lines.map(line => Ledger(line, packs.ordered_size(line)))
   for received in sequence {
     invariant are_for(ledgers, order, packs)
 
@@ -86,6 +90,11 @@ spec fn are_for(ledgers: [Ledger], order: Order, packs: Packs) -> Bool {
   ledgers.size == order.lines.size and every at, line in order.lines {
     ledgers[at].line == line and packs.size_of(line.part, line.unit) == ledgers[at].pack_size
   }
+}
+
+fn Ledger.new(take line: OrderLine, pack_size: PiecesPerUnit) -> Ledger {
+  marker = Marker(UnitPrice { amount: line.price, pieces: pack_size })
+  Ledger { line, pack_size, marker }
 }
 
 // `items` are the reply's PO1s for this line.
@@ -168,7 +177,9 @@ fn at_last_price(take offer: Offer, prices: Map<Text, UnitPrice>) -> Offer {
 }
 
 fn Ledger.record(edit self, reply: Stamp, take segments: List<Segment>) {
-  @history.push(Revision { reply, segments, standing: @standing() })
+  standing = @standing()
+  price_move = @marker.mark(standing)
+  @history.push(Revision { reply, segments, standing, price_move })
 }
 
 fn Ledger.standing(self) -> Standing {

@@ -6,6 +6,12 @@ import ./rules { is_only_converted, is_shortened }
 // `amount` buys `pieces` pieces. Dividing would lose a third of a cent, so it's never done.
 pub data UnitPrice { amount: Price, pieces: PiecesPerUnit }
 
+// How much more it costs than `other`, in billionths, for as many pieces as the product of their
+// packs.
+pub fn UnitPrice.gap_above(self, other: UnitPrice) -> i128 {
+  i128(@amount.units) * other.pieces - i128(other.amount.units) * @pieces
+}
+
 pub type PriceChange =
   // A piece costs exactly what it did.
   | same

@@ -6,7 +6,9 @@ import time
 import ../poack { follow_order, read_acknowledgment }
 import ../src/history { FollowedLine, Standing }
 import ../src/line { Outcome }
+import ../src/moves { PriceMove }
 import ../src/order { Order, OrderLine }
+import ../src/price { UnitPrice }
 import ../src/samples { bolts, date, nth_reply, order_of, pack_sizes }
 
 // With so few boxes, shares are often the same size.
@@ -256,6 +258,32 @@ test "each line's history is what a model that follows every box gives" (drawn: 
     expect shown == model(messages, line.number)
     expect line.standing
       == (line.history.last()?.standing else follow([])[line.number - 1].standing)
+  }
+}
+
+fn cost_of_a_box(price: UnitPrice) -> Int { price.amount.units * 100 / price.pieces }
+
+// No price here is rounded, so any change in the dearest box is a move.
+test "each entry is marked just if its dearest box costs more or less than the last one" (
+  messages: Messages,
+) {
+  for line in follow(spoken(with_copies(messages))) {
+    var last = copy line.standing.ordered_price
+    for entry in line.history {
+      sent = entry.standing.portions.filter_map(traced => traced.portion.delivery?.price)
+      new_price = sent.sorted_by(price => -cost_of_a_box(price)).first() else {
+        expect entry.price_move is none
+        continue
+      }
+
+      old_price = replace(edit last, new_price)
+      expect entry.price_move
+        == match (cost_of_a_box(new_price) - cost_of_a_box(old_price)).sign() {
+          0 => none
+          1 => PriceMove { direction: :rise, old_price, new_price }
+          else => PriceMove { direction: :fall, old_price, new_price }
+        }
+    }
   }
 }
 
