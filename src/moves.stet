@@ -10,22 +10,38 @@ pub type Direction = rise | fall
 
 // Is shown a line's entries, oldest first, and remembers what the next is compared with.
 pub type Marker {
+  ordered: UnitPrice,
   // The price of the newest entry that has one, or else the order's.
   last: UnitPrice,
+  // The same, of the entries that have a mark.
+  last_marked: UnitPrice,
 }
 
-pub fn Marker.new(ordered: UnitPrice) -> Marker { Marker { last: ordered } }
+pub fn Marker.new(ordered: UnitPrice) -> Marker {
+  Marker { ordered, last: ordered, last_marked: ordered }
+}
 
 pub fn Marker.mark(edit self, standing: Standing) -> PriceMove? {
   new_price = try dearest_price(standing)
+  has_moved = @is_move_to(new_price)
   old_price = replace(edit @last, new_price)
-  direction: Direction = match compare(old_price, new_price) {
-    :same | :rounded => return none
-    :higher => :rise
-    :lower => :fall
-  }
+  if not has_moved { return none }
 
+  @last_marked = new_price
+  direction: Direction = if new_price.gap_above(old_price) > 0 { :rise } else { :fall }
   PriceMove { direction, old_price, new_price }
+}
+
+fn Marker.is_move_to(self, price: UnitPrice) -> Bool {
+  if not compare(@last, price).is_repricing() { return false }
+  if price.pieces == @last.pieces { return true }
+
+  // The last price may be a rounded one itself, as 0.83 a piece is of 10.00 a dozen. Then going
+  // back to the dozen, or on to a third pack, is a change of unit alone.
+  not [@ordered, @last_marked].any(
+    source => not compare(source, @last).is_repricing()
+      and not compare(source, price).is_repricing()
+  )
 }
 
 // Of several portions that tie, the first counts.

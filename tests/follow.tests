@@ -334,8 +334,3 @@ test "of several dearest portions, the first counts" {
   // A price that was rounded up doesn't tie.
   expect marks([a("PO1*1*1*DZ*8~ACK*IP~PO1*1*1*EA*0.67~ACK*IP~")]) == "A rise 12.5/100 to 0.67/1"
 }
-
-test "a price that was only converted and rounded has no mark" {
-  expect marks([a("PO1*1*1*DZ*10~ACK*IP~"), b("PO1*1*1000*EA*0.8333~ACK*IP~")])
-    == "A rise 12.5/100 to 10/12, B"
-}

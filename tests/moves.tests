@@ -1,0 +1,89 @@
+// A made-up supplier keeps changing the pack that it quotes for. Only the replies in which it also
+// changes its price may be marked.
+
+import ../poack { follow_order }
+import ../src/order { OrderLine }
+import ../src/samples { bolts, nth_reply, order_of, pack_sizes }
+
+// Bolts are ordered at 10.00 a dozen. Each quote is a reply, as in "0.83/1" for 0.83 a piece.
+fn moves(quotes: Str) -> Text {
+  words = quotes.words().list()
+  replies = List.filled_by(words.size, at => {
+    (amount, pieces) = words[at].cut('/')
+    nth_reply(at + 1, "PO1*1*1*BG*{amount}~PO4*{pieces else panic("it has a pack")}~ACK*IQ~")
+  })
+
+  order = order_of([OrderLine { ..bolts(), quantity: 1, unit: "DZ", price: 10 }])
+  history = follow_order(order, pack_sizes, replies)[0].history
+  history.map(entry => entry.price_move?.direction.name else "-").join(" ")
+}
+
+test moves {
+  // A price is converted and rounded, and then comes back or goes on to a third pack.
+  "0.8333/1"                       => "-"
+  "0.83/1 10/12"                   => "- -"
+  "0.83/1 83.33/100 0.833/1"       => "- - -"
+  "14/12 1.17/1 14/12"             => "rise - -"
+  "14/12 1.16/1 116.67/100 1.17/1" => "rise - - -"
+  "14/12 0.83/1 10/12"             => "rise fall -"
+  "0.8333/1 9.99/12"               => "- -"
+
+  // Rounding doesn't explain these.
+  "0.84/1"                         => "rise"
+  "0.83/1 10.01/12"                => "- rise"
+  "14/12 1.17/1 14.01/12"          => "rise - fall"
+  "12.5/100 0.12/1 12.5/100"       => "fall fall rise"
+  "0.14/1 14.04/100"               => "fall rise"
+  "0.14/1 14.000000001/100"        => "fall rise"
+  "0/1 0/12 0.000000001/100"       => "fall - rise"
+
+  // Any difference counts between packs of the same size.
+  "10.000000001/12"                => "rise"
+  "0.8333/1 0.83/1"                => "- fall"
+}
+
+table Pack | pieces: Int {
+  piece    | 1
+  carton   | 11
+  dozen    | 12
+  box      | 70
+  hundred  | 100
+  gross    | 144
+}
+
+// Two places are always within 1% of these, and any two are more than 2% apart.
+table Level | cents_a_dozen: Int {
+  low       | 1300
+  middle    | 1400
+  high      | 2000
+}
+
+type Places = Int where 2 <= it <= 9
+data Quote { level: Level, pack: Pack, places: Places, rounds: Bool }
+type Quotes = List<Quote> where it.size <= 8
+
+fn Quote.text(self) -> Text {
+  // This has one more digit than is kept.
+  digits = @level.cents_a_dozen * @pack.pieces * 10.pow(@places - 1) / 12
+  kept = (digits + if @rounds { 5 } else { 0 }) / 10
+  "{kept / 10.pow(@places)}.{(kept % 10.pow(@places)).zero_pad(@places)}/{@pack.pieces}"
+}
+
+test "a new price is marked once, however it's converted afterward" (drawn: Quotes) {
+  var quotes = List<Quote>(), expected = List<Str>(), cents = 1000
+  for quote in drawn {
+    if quote.level.cents_a_dozen != cents {
+      // The supplier gives a new price by the dozen, where it's exact.
+      quotes.push(Quote { ..quote, pack: :dozen })
+      expected.push(if quote.level.cents_a_dozen > cents { "rise" } else { "fall" })
+      cents = quote.level.cents_a_dozen
+    }
+
+    if quote.pack != quotes[quotes.size - 1].pack {
+      quotes.push(quote)
+      expected.push("-")
+    }
+  }
+
+  expect moves(quotes.map(quote => quote.text()).join(" ")) == expected.join(" ")
+}
