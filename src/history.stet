@@ -148,6 +148,10 @@ fn Ledger.revise(
     if offer.terms is some(terms) and terms.is_quoted { @prices[terms.part] = terms.price }
   }
 
+  for item in items {
+    if item.quote is some(quote) and quote.was_long { @marker.note_rounded(quote.price) }
+  }
+
   has_new_quantity = items.any(item => item.answers.any(answer => answer.code == :recount))
   ordered = @line.quantity * @pack_size
   @lots = left_standing(@lots, own, has_new_quantity, ordered, @line.due) + own

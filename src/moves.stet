@@ -1,6 +1,7 @@
 // Marks the entries of a line's history at which its price moved.
 
 import ./history { Standing }
+import ./order { Price }
 import ./price { UnitPrice, compare }
 
 // Each price is as it stands in its entry, or in the order.
@@ -15,11 +16,15 @@ pub type Marker {
   last: UnitPrice,
   // The same, of the entries that have a mark.
   last_marked: UnitPrice,
+  // What we made of the line's prices that had more than nine places.
+  rounded_amounts: Set<Price> = Set(),
 }
 
 pub fn Marker.new(ordered: UnitPrice) -> Marker {
   Marker { ordered, last: ordered, last_marked: ordered }
 }
+
+pub fn Marker.note_rounded(edit self, amount: Price) { @rounded_amounts.add(amount) }
 
 pub fn Marker.mark(edit self, standing: Standing) -> PriceMove? {
   new_price = try dearest_price(standing)
@@ -35,6 +40,12 @@ pub fn Marker.mark(edit self, standing: Standing) -> PriceMove? {
 fn Marker.is_move_to(self, price: UnitPrice) -> Bool {
   if not compare(@last, price).is_repricing() { return false }
   if price.pieces == @last.pieces { return true }
+
+  // Our own rounding moves an amount by up to half a billionth, which a larger pack multiplies.
+  var leeway = 0
+  if @rounded_amounts.has(@last.amount) { leeway += price.pieces }
+  if @rounded_amounts.has(price.amount) { leeway += @last.pieces }
+  if -leeway <= 2 * price.gap_above(@last) <= leeway { return false }
 
   // The last price may be a rounded one itself, as 0.83 a piece is of 10.00 a dozen. Then going
   // back to the dozen, or on to a third pack, is a change of unit alone.

@@ -20,26 +20,36 @@ fn moves(quotes: Str) -> Text {
 
 test moves {
   // A price is converted and rounded, and then comes back or goes on to a third pack.
-  "0.8333/1"                       => "-"
-  "0.83/1 10/12"                   => "- -"
-  "0.83/1 83.33/100 0.833/1"       => "- - -"
-  "14/12 1.17/1 14/12"             => "rise - -"
-  "14/12 1.16/1 116.67/100 1.17/1" => "rise - - -"
-  "14/12 0.83/1 10/12"             => "rise fall -"
-  "0.8333/1 9.99/12"               => "- -"
+  "0.8333/1"                                => "-"
+  "0.83/1 10/12"                            => "- -"
+  "0.83/1 83.33/100 0.833/1"                => "- - -"
+  "14/12 1.17/1 14/12"                      => "rise - -"
+  "14/12 1.16/1 116.67/100 1.17/1"          => "rise - - -"
+  "14/12 0.83/1 10/12"                      => "rise fall -"
+  "0.8333/1 9.99/12"                        => "- -"
 
   // Rounding doesn't explain these.
-  "0.84/1"                         => "rise"
-  "0.83/1 10.01/12"                => "- rise"
-  "14/12 1.17/1 14.01/12"          => "rise - fall"
-  "12.5/100 0.12/1 12.5/100"       => "fall fall rise"
-  "0.14/1 14.04/100"               => "fall rise"
-  "0.14/1 14.000000001/100"        => "fall rise"
-  "0/1 0/12 0.000000001/100"       => "fall - rise"
+  "0.84/1"                                  => "rise"
+  "0.83/1 10.01/12"                         => "- rise"
+  "14/12 1.17/1 14.01/12"                   => "rise - fall"
+  "12.5/100 0.12/1 12.5/100"                => "fall fall rise"
+  "0.14/1 14.04/100"                        => "fall rise"
+  "0.14/1 14.000000001/100"                 => "fall rise"
+  "0/1 0/12 0.000000001/100"                => "fall - rise"
+
+  // Nine places aren't enough to show that these cost the same.
+  "0.1400000004/1 14.00000004/100"          => "fall -"
+  "1.1666666666667/1 116.6666666666667/100" => "rise -"
+  "0.00000014/100 0.0000000014/1"           => "fall -"
+
+  // But they're enough to show that these don't.
+  "0.1400000004/1 14.00000006/100"          => "fall rise"
+  "0.00000014/100 0.000000001/1"            => "fall fall"
+  "0.1400000004/1 0.1400000006/1"           => "fall rise"
 
   // Any difference counts between packs of the same size.
-  "10.000000001/12"                => "rise"
-  "0.8333/1 0.83/1"                => "- fall"
+  "10.000000001/12"                         => "rise"
+  "0.8333/1 0.83/1"                         => "- fall"
 }
 
 table Pack | pieces: Int {
@@ -86,4 +96,20 @@ test "a new price is marked once, however it's converted afterward" (drawn: Quot
   }
 
   expect moves(quotes.map(quote => quote.text()).join(" ")) == expected.join(" ")
+}
+
+// What a piece costs, in trillionths. At such a price a pack's amount has up to twelve places.
+type Trillionths = Int where 1 <= it <= 500_000_000_000
+
+fn exact_quote(cost: Trillionths, pack: Pack) -> Text {
+  amount = cost * pack.pieces
+  "{amount / 10.pow(12)}.{(amount % 10.pow(12)).zero_pad(12)}/{pack.pieces}"
+}
+
+test "an exact conversion is never marked, however many places it has" (
+  cost: Trillionths,
+  first: Pack,
+  second: Pack,
+) {
+  expect moves("{exact_quote(cost, first)} {exact_quote(cost, second)}") == "fall -"
 }
