@@ -28,6 +28,9 @@ func describeFollowedLine(line poack.FollowedLine) string {
 	for _, entry := range line.History {
 		then := entry.Standing
 		fmt.Fprintf(&text, "  after %s: %s\n", describeStamp(entry.Reply), describeStatus(then.Status, then.Findings, then.IsSplit))
+		if move := entry.PriceMove; move != nil {
+			fmt.Fprintf(&text, "    %s\n", describeMove(*move))
+		}
 		writePieces(&text, "    ", then)
 		writeSegments(&text, "      ", entry.Segments)
 	}
@@ -76,6 +79,14 @@ func describeStamp(stamp poack.Stamp) string {
 		return fmt.Sprintf("the reply of %s %s", stamp.Date, stamp.Time)
 	}
 	return fmt.Sprintf("#%d of %s %s", *stamp.ControlNumber, stamp.Date, stamp.Time)
+}
+
+func describeMove(move poack.PriceMove) string {
+	verb := "rose"
+	if move.Direction == poack.DirectionFall {
+		verb = "fell"
+	}
+	return fmt.Sprintf("price %s from %s to %s", verb, describePrice(move.OldPrice), describePrice(move.NewPrice))
 }
 
 func describePortion(portion poack.Portion) string {

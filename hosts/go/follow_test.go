@@ -27,6 +27,29 @@ func TestFollowWithNoReplies(t *testing.T) {
 	}
 }
 
+func TestMarkIsTheFirstLineUnderItsEntry(t *testing.T) {
+	stored := sampleOrder(t)
+	lines, err := poack.FollowOrder(stored.Order, stored.PackSizes, [][]byte{
+		nthReply(1, "00*AC", "PO1*1*10*BX*14~ACK*IP~"),
+		nthReply(2, "00*AC", "PO1*1*1000*EA*0.25~ACK*IP~"),
+		nthReply(3, "00*AC", "PO1*1*10*BX*13~ACK*IP~"),
+	})
+	if err != nil {
+		t.Fatal(err)
+	}
+	got := describeFollowedLine(lines[0])
+	for at, mark := range []string{
+		"price rose from 12.50 per 100 to 14.00 per 100",
+		"price rose from 14.00 per 100 to 0.25 per 1",
+		"price fell from 0.25 per 1 to 13.00 per 100",
+	} {
+		want := fmt.Sprintf("  after #%d of 2027-01-08 10:15:00: repriced\n    %s\n    1000 confirmed", at+1, mark)
+		if !strings.Contains(got, want) {
+			t.Errorf("got:\n%s\nwant it to have:\n%s", got, want)
+		}
+	}
+}
+
 func TestFollowNamesTheRefusedReply(t *testing.T) {
 	err := run([]string{"follow", "testdata/order.json", "testdata/reply.edi", "testdata/order.edi"}, now, io.Discard)
 	want := "testdata/order.edi refused (wrong_order): reply 2: segment 1: " +
@@ -135,6 +158,25 @@ func TestFollowManyReplies(t *testing.T) {
 	}
 	if history := lines[0].History; len(history) != size/2 || *history[size/2-1].Reply.ControlNumber != size-1 {
 		t.Errorf("got %d entries", len(history))
+	}
+}
+
+// No entry may take a pass over the older ones to find the last price.
+func TestFollowManyEntriesWithNoPrice(t *testing.T) {
+	const size = 50_000
+	stored := sampleOrder(t)
+	replies := [][]byte{nthReply(1, "00*AC", "PO1*1*10*BX*14~ACK*IP~")}
+	for number := 2; number < size; number++ {
+		replies = append(replies, nthReply(number, "00*AC", "PO1*1~ACK*IR~"))
+	}
+	replies = append(replies, nthReply(size, "00*AC", "PO1*1*10*BX*13~ACK*IP~"))
+	lines, err := poack.FollowOrder(stored.Order, stored.PackSizes, replies)
+	if err != nil {
+		t.Fatal(err)
+	}
+	move := lines[0].History[size-1].PriceMove
+	if move == nil || describeMove(*move) != "price fell from 14.00 per 100 to 13.00 per 100" {
+		t.Errorf("got %+v", move)
 	}
 }
 

@@ -18,6 +18,7 @@ line 2: repriced, delayed (split delivery)
   750 confirmed: BOLT-M10 for 2027-02-01 at 19.50 per 100 (higher), by segment 9 of #7 of 2027-01-08 10:15:00
   250 delayed: BOLT-M10 for 2027-02-10 at 19.50 per 100 (higher), by segment 8 of #8 of 2027-01-12 08:45:30
   after #7 of 2027-01-08 10:15:00: repriced
+    price rose from 9.00 per 50 to 19.50 per 100
     1000 confirmed: BOLT-M10 for 2027-02-01 at 19.50 per 100 (higher), by segment 9 of #7 of 2027-01-08 10:15:00
       segment 8: "PO1|2|1000|EA|19.5|HP|VP|BOLT-M10"
       segment 9: "ACK|IA|1000|EA"
