@@ -6,6 +6,9 @@ import ./history_rules { are_followed, clears_nothing, is_followed, stands_by_ru
 import ./line { LineReport, Offer, Portion, Quantities, Status, report }
 import ./lots { Lot, left_standing }
 import ./meaning { items_for }
+import ./move_rules {
+  are_marked_rightly, last_marked_price, last_price, right_marks_show_known_prices,
+}
 import ./moves { Marker, PriceMove }
 import ./order { Order, OrderLine, Packs, PiecesPerUnit }
 import ./price { UnitPrice }
@@ -58,6 +61,10 @@ type Ledger {
 }
   claim every lot in @lots { lot.offer.pieces > 0 }
   claim every entry in @history { stands_by_rules(entry.standing, @line, @pack_size) }
+  claim @marker.ordered == UnitPrice { amount: @line.price, pieces: @pack_size }
+  claim @marker.last == last_price(@history, @marker.ordered)
+  claim @marker.last_marked == last_marked_price(@history, @marker.ordered)
+  claim are_marked_rightly(@history, @marker.ordered)
 
 pub fn follow(order: Order, packs: Packs, sequence: [Received]) -> List<FollowedLine> {
   claim if succeeds { are_followed(result, order, packs) }
@@ -80,6 +87,7 @@ pub fn follow(order: Order, packs: Packs, sequence: [Received]) -> List<Followed
     invariant every done, followed in lines { is_followed(followed, order.lines[done], packs) }
 
     standing = ledger.standing()
+    proof right_marks_show_known_prices(ledger.history, standing.ordered_price)
     lines.push(FollowedLine { number: ledger.line.number, standing, history: ledger.history })
   }
 
@@ -187,7 +195,7 @@ fn Ledger.record(edit self, reply: Stamp, take segments: List<Segment>) {
 }
 
 fn Ledger.standing(self) -> Standing {
-  claim stands_by_rules(result, @line, @pack_size)
+  claim stands_by_rules(result, @line, @pack_size) and result.ordered_price == @marker.ordered
 
   // Each portion is its lot's answer, and names the reply that gave it.
   claim result.portions.size == @lots.size and every at, lot in @lots {

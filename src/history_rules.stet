@@ -4,10 +4,12 @@
 import ./history { FollowedLine, Standing }
 import ./line { LineReport }
 import ./lots { Lot }
+import ./move_rules { are_marked_rightly, show_known_prices }
 import ./order { Order, OrderLine, Packs }
 import ./rules { follows_rules }
 
-// Each line obeys the rules of a report, both now and at each point in its history.
+// Each line obeys the rules of a report, both now and at each point in its history, whose marks
+// are right.
 pub spec fn are_followed(lines: [FollowedLine], order: Order, packs: Packs) -> Bool {
   lines.size == order.lines.size
     and every at, followed in lines { is_followed(followed, order.lines[at], packs) }
@@ -17,7 +19,9 @@ pub spec fn is_followed(followed: FollowedLine, line: OrderLine, packs: Packs) -
   followed.number == line.number
     and packs.size_of(line.part, line.unit) is some(pack_size)
     and stands_by_rules(followed.standing, line, pack_size)
-    and every entry in followed.history { stands_by_rules(entry.standing, line, pack_size) }
+    and (every entry in followed.history { stands_by_rules(entry.standing, line, pack_size) })
+    and are_marked_rightly(followed.history, followed.standing.ordered_price)
+    and show_known_prices(followed.history, followed.standing.ordered_price)
 }
 
 pub spec fn stands_by_rules(standing: Standing, line: OrderLine, pack_size: Int) -> Bool {

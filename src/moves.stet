@@ -1,6 +1,7 @@
 // Marks the entries of a line's history at which its price moved.
 
 import ./history { Standing }
+import ./move_rules { are_both_from, are_within_ninth_place, is_marked_rightly, price_of }
 import ./order { Price }
 import ./price { UnitPrice, compare }
 
@@ -11,11 +12,11 @@ pub type Direction = rise | fall
 
 // Is shown a line's entries, oldest first, and remembers what the next is compared with.
 pub type Marker {
-  ordered: UnitPrice,
+  pub readonly ordered: UnitPrice,
   // The price of the newest entry that has one, or else the order's.
-  last: UnitPrice,
+  pub readonly last: UnitPrice,
   // The same, of the entries that have a mark.
-  last_marked: UnitPrice,
+  pub readonly last_marked: UnitPrice,
   // What we made of the line's prices that had more than nine places.
   rounded_amounts: Set<Price> = Set(),
 }
@@ -27,6 +28,11 @@ pub fn Marker.new(ordered: UnitPrice) -> Marker {
 pub fn Marker.note_rounded(edit self, amount: Price) { @rounded_amounts.add(amount) }
 
 pub fn Marker.mark(edit self, standing: Standing) -> PriceMove? {
+  spec price = price_of(standing.portions)
+  claim is_marked_rightly(result, price, @ordered, old @last, old @last_marked)
+  claim @last == (price else old @last)
+  claim @last_marked == (result?.new_price else old @last_marked)
+
   new_price = try dearest_price(standing)
   has_moved = @is_move_to(new_price)
   old_price = replace(edit @last, new_price)
@@ -38,6 +44,18 @@ pub fn Marker.mark(edit self, standing: Standing) -> PriceMove? {
 }
 
 fn Marker.is_move_to(self, price: UnitPrice) -> Bool {
+  // What the same number of pieces costs at each price.
+  spec before = @last.amount.units * price.pieces
+  spec after = price.amount.units * @last.pieces
+
+  // A change of unit alone is never a move. Nor does a bill move unmarked if the pack is the same,
+  // or by more than from 1% under a price to 1% over it, unless that's in the ninth place.
+  claim if after == before { not result }
+  claim if price.pieces == @last.pieces { result == (price.amount != @last.amount) }
+  claim if 99 * after > 101 * before or 99 * before > 101 * after {
+    result or are_within_ninth_place(@last, price)
+  }
+
   if not compare(@last, price).is_repricing() { return false }
   if price.pieces == @last.pieces { return true }
 
@@ -57,8 +75,12 @@ fn Marker.is_move_to(self, price: UnitPrice) -> Bool {
 
 // Of several portions that tie, the first counts.
 fn dearest_price(standing: Standing) -> UnitPrice? {
+  claim result == price_of(standing.portions)
+
   var dearest: UnitPrice? = none
-  for traced in standing.portions {
+  for at, traced in standing.portions {
+    invariant dearest == price_of(standing.portions[..at])
+
     sent = traced.portion.delivery else continue
     if dearest is some(price) and sent.price.gap_above(price) <= 0 { continue }
     dearest = sent.price

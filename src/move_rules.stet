@@ -1,0 +1,103 @@
+// What must be true of the marks in a line's history. These call none of the code that makes one.
+
+import ./history { Revision, TracedPortion }
+import ./moves { PriceMove }
+import ./price { UnitPrice }
+import ./rules { is_only_converted }
+
+pub spec fn are_marked_rightly(history: [Revision], ordered: UnitPrice) -> Bool {
+  every at, entry in history {
+    is_marked_rightly(
+      entry.price_move,
+      price_of(entry.standing.portions),
+      ordered,
+      last_price(history[..at], ordered),
+      last_marked_price(history[..at], ordered),
+    )
+  }
+}
+
+pub spec fn is_marked_rightly(
+  mark: PriceMove?,
+  price: UnitPrice?,
+  ordered: UnitPrice,
+  last: UnitPrice,
+  last_marked: UnitPrice,
+) -> Bool {
+  opaque
+  now = price else return mark is none
+  is_conversion = is_only_converted(last, now)
+    or are_both_from(ordered, last, now)
+    or are_both_from(last_marked, last, now)
+  move = mark else return is_conversion or are_within_ninth_place(last, now)
+
+  not is_conversion
+    and move.old_price == last
+    and move.new_price == now
+    and if move.direction == :rise { costs_more(now, last) } else { costs_more(last, now) }
+}
+
+// They're the same price, converted to packs of two sizes.
+pub spec fn are_both_from(source: UnitPrice, one: UnitPrice, other: UnitPrice) -> Bool {
+  one.pieces != other.pieces and is_only_converted(source, one) and is_only_converted(source, other)
+}
+
+// They're for packs of two sizes, and half a billionth on each amount would close the gap.
+pub spec fn are_within_ninth_place(one: UnitPrice, other: UnitPrice) -> Bool {
+  one.pieces != other.pieces
+    and (2 * one.amount.units - 1) * other.pieces <= (2 * other.amount.units + 1) * one.pieces
+    and (2 * other.amount.units - 1) * one.pieces <= (2 * one.amount.units + 1) * other.pieces
+}
+
+pub spec fn costs_more(one: UnitPrice, other: UnitPrice) -> Bool {
+  one.amount.units * other.pieces > other.amount.units * one.pieces
+}
+
+// The price of the first of the dearest portions that will be sent.
+pub spec fn price_of(portions: [TracedPortion]) -> UnitPrice? {
+  claim (result is none) == every traced in portions { traced.portion.delivery is none }
+  claim if result is some(price) {
+    (any traced in portions { traced.portion.delivery?.price == price })
+      and every traced in portions {
+        if traced.portion.delivery is some(sent) { not costs_more(sent.price, price) }
+      }
+  }
+
+  last = portions.last() else return none
+  earlier = price_of(portions[..portions.size - 1])
+  sent = last.portion.delivery else return earlier
+  if earlier is some(price) and not costs_more(sent.price, price) { price } else { sent.price }
+}
+
+// The price of the newest entry that has one, or else the order's.
+pub spec fn last_price(history: [Revision], ordered: UnitPrice) -> UnitPrice {
+  claim is_known(result, history, ordered)
+
+  newest = history.last() else return ordered
+  price_of(newest.standing.portions) else last_price(history[..history.size - 1], ordered)
+}
+
+pub spec fn last_marked_price(history: [Revision], ordered: UnitPrice) -> UnitPrice {
+  newest = history.last() else return ordered
+  newest.price_move?.new_price else last_marked_price(history[..history.size - 1], ordered)
+}
+
+// No mark shows a price that isn't in the history or the order.
+pub spec fn show_known_prices(history: [Revision], ordered: UnitPrice) -> Bool {
+  every entry in history {
+    if entry.price_move is some(move) {
+      is_known(move.old_price, history, ordered) and is_known(move.new_price, history, ordered)
+    }
+  }
+}
+
+spec fn is_known(price: UnitPrice, history: [Revision], ordered: UnitPrice) -> Bool {
+  price == ordered or any entry in history {
+    any traced in entry.standing.portions { traced.portion.delivery?.price == price }
+  }
+}
+
+pub proof fn right_marks_show_known_prices(history: [Revision], ordered: UnitPrice) {
+  require are_marked_rightly(history, ordered)
+  claim show_known_prices(history, ordered)
+}
