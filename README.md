@@ -68,6 +68,13 @@ A line's `Standing` has a report's status, findings, quantities and portions, an
 with its reply's stamp. Its `History` has an entry for each reply that revised it, oldest first,
 with the stamp, that reply's supporting segments, and the line as it then stood.
 
+An entry's `PriceMove` marks a rise or a fall, with the `OldPrice` and the `NewPrice` as they stand
+in their entries or your order. It's nil if the price didn't move. An entry's price is that of its
+dearest portion that will be sent, by what a piece costs, and it's compared with the nearest older
+entry that has one, or else with your order. As in a report, a price that was only converted to a
+pack of another size and rounded isn't a move, and nor is the way back. The small caller shows a
+mark under its entry's heading, as in `price rose from 12.50 per 100 to 14.00 per 100`.
+
 If a reply is at fault, the error is a `RefusedReply`, with its `Place` in your list, counting from
 1, and its `Refusal`. Besides what's refused alone, that's a reply whose GS has an unreadable date
 or time, or one that ties with another and isn't the same bytes.
@@ -138,6 +145,18 @@ Nor does a reply say which older pieces it's about, so `FollowOrder` has to gues
 - **The supplier's clock is trusted.** A GS has no time zone, and a reply that's sent again with a
   new date counts as news, unless it's marked as a duplicate and its elements are the same.
 
+For the same reason, a mark only follows a line's dearest pieces.
+- **A move in a cheaper portion isn't marked.** While 3 boxes stand at 14.00, the other 7 can go
+  from 12.50 to 13.00 with no mark.
+- **Losing the dearest pieces shows as a fall.** If those 3 are rejected, the entry falls from 14.00
+  to the price of the others, though no price was cut.
+
+Nor does a reply say whether its price is rounded.
+- **A new price is taken as exact.** If a supplier goes from your 10.00 a dozen to 1.17 a piece, and
+  then to 14.00 a dozen, that's a rise and a small fall. In the other order it's just the rise.
+- **Small steps that each look like a conversion aren't marked.** From your 10.00 a dozen, 0.83 a
+  piece and then 9.96 a dozen have no mark, though the line is then repriced.
+
 ## What's proved, and what's tested
 
 Proved, of every report that `ReadAcknowledgment` returns (src/rules.stet):
@@ -169,6 +188,17 @@ Proved, of all that `FollowOrder` returns (src/history_rules.stet):
 - There's one for each ordered line. Now, and in each entry of its history, its pieces add up as a
   report's do, and its outcomes, price changes, findings, status and split follow from its portions.
 - No reply that it was given has a wrong count in an SE, GE or IEA.
+
+Proved, of the marks in each history that it returns (src/move_rules.stet):
+- A mark's new price is that of the first of its entry's dearest portions that will be sent. Its old
+  one is that of the nearest older entry that has a price, or else your order's. So it never shows a
+  price that isn't in the history or the order, and an entry that sends nothing has no mark.
+- It's a rise only if a piece costs more, and a fall only if it costs less.
+- There's no mark if the new price is the old one only converted, or if their packs differ and both
+  are your order's price or the last mark's new one, exactly or only converted.
+- Any other change in what a piece costs is marked, unless the packs differ and half a billionth on
+  each amount would close the gap. So any change is marked if the packs are the same size, and but
+  for that exception, so is any of more than 2.1%.
 
 Proved, of each step from one reply to the next:
 - A reply with no PO1 for a line leaves each of its portions the same pieces, part and price, unless
@@ -212,6 +242,7 @@ These are only tested:
   makes no difference. So is which of several replies is the one refused.
 - Which lines a reply revises, which older pieces it replaces, which price is carried over, and what
   each entry of a history holds. So is that following one reply gives the report that reading does.
+- That a gap in the ninth place goes unmarked just if our rounding of a longer price can explain it.
 - The prices, pack sizes, dates and envelopes that an order is written with, and that a valid order
   isn't refused.
 
@@ -220,6 +251,6 @@ The made-up suppliers in tests/ mix their units, turn pieces down, round and cut
 supporting segments are tested to be just its own, and to be enough to give the same report. Others
 misplace or leave out elements, which mustn't get a changed line accepted, and pad segments, which
 mustn't swell other lines' reports. One answers an order again and again, and is checked against a
-model that follows each box. Every code in the dialect is tried, and so are damaged replies, but no
-real supplier's files. The ranges of arguments are checked on every call, and a panic would come
-back to Go as an error.
+model that follows each box. One keeps changing the pack that it quotes for, which mustn't get a
+mark. Every code in the dialect is tried, and so are damaged replies, but no real supplier's files.
+The ranges of arguments are checked on every call, and a panic would come back to Go as an error.

@@ -47,6 +47,10 @@ test moves {
   "0.00000014/100 0.000000001/1"            => "fall fall"
   "0.1400000004/1 0.1400000006/1"           => "fall rise"
 
+  // These are the limits that README.md gives.
+  "1.17/1 14/12"                            => "rise fall"
+  "0.83/1 9.96/12"                          => "- -"
+
   // Any difference counts between packs of the same size.
   "10.000000001/12"                         => "rise"
   "0.8333/1 0.83/1"                         => "- fall"
