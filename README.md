@@ -140,8 +140,8 @@ Nor does a reply say which older pieces it's about, so `FollowOrder` has to gues
 - **A missing date or part isn't carried over.** It means what it does in a lone reply, so
   `PO1*1~ACK*IA~` confirms the ordered part for February 1, even after a substitute or a delay.
 - **A BAK that accepts doesn't take back bad news.** On a line that has portions and no PO1, it only
-  moves pieces to a late date in its heading. Pieces with no date stay, and so do those that an ACK
-  promised, if the heading's date is only requested.
+  moves pieces to a late date in its heading. Pieces with no date stay. So do those whose date is
+  still an ACK's promise, if the heading's date is only requested.
 - **The supplier's clock is trusted.** A GS has no time zone, and a reply that's sent again with a
   new date counts as news, unless it's marked as a duplicate and its elements are the same.
 
@@ -159,54 +159,66 @@ Nor does a reply say whether its price is rounded.
 
 ## What's proved, and what's tested
 
+The proofs about replies start from the segments, and from the codes, quantities, units, dates and
+prices that were read from them. Reading those is only tested. So a price here is the one with nine
+places. It's *only converted* if a piece costs exactly the same, or if it's `rounded` as above.
+
 Proved, of every report that `ReadAcknowledgment` returns (src/rules.stet):
 - There's one for each ordered line. Its confirmed, delayed, rejected and unanswered pieces equal
   those ordered plus the excess. The first three are the sums of its portions, and it never has both
   unanswered pieces and an excess.
 - Its portions are the line's own answers, in the reply's order, leaving out just those for 0. Each
-  points at its answer's segment, and has the pieces, part, date and price that the answer means by
-  the rules in NOTES.md, which src/meaning.stet states apart from the code. That covers turning
-  units into pieces, and finding the pack that a price is for.
-- If the line has a rejection for 0, or the order is rejected, it has no unanswered pieces. Any that
-  the answers leave are one last, rejected portion, which points at the first such ACK or else the
-  BAK. That never changes how many pieces are confirmed or delayed, or the excess. Nor has it any
-  unanswered pieces if it has a rejecting ACK with no quantity, on the ACK or its PO1.
-- It's never repriced if each piece costs exactly what was ordered, whatever the units. It always is
-  if some piece's cost moved by more than 1%. Between those, it's repriced just if some price isn't
-  the ordered one converted to a pack of another size, and rounded or cut off as above.
+  points at its answer's segment, and has the pieces, part, date and price that NOTES.md's rules
+  give it (src/meaning.stet). That covers turning units into pieces, and finding a price's pack.
+- If a PO1's price is for its ACK's unit, the pieces cost that price times the ACK's quantity.
+- Pieces are never expected sooner than their ACK promises, and a date that's only requested, on the
+  PO1 or the heading, never overrides that promise. A backorder's dummy date isn't a promise.
+- No piece is unanswered if the line has a rejection for 0 or with no quantity, or if the order is
+  rejected.
+- A rejection for 0, or of the order, makes one last portion of the pieces that other answers leave.
+  It points at the first such ACK, or else the BAK. It never changes how many pieces are confirmed
+  or delayed, or the excess.
+- It's repriced just if some price isn't your order's, only converted. So it never is for a change
+  of unit alone, and always is if a piece's cost moved by more than 1%.
 - Each portion's outcome and price change follow from its own date and price. Each other finding is
   listed just if it holds for some piece. The findings come once each in the order above, and the
   status is the first. It's split just if two portions that will be sent differ in their dates, or
   only one of them has a date.
 - It's accepted only if just the ordered number of the ordered part is confirmed, on time and within
   1% of its price. It always is if that's so at the exact price.
-- It's delayed, and never accepted, if an ACK puts pieces off with no promise of its own for the
-  order's day or later. So it is if a PO1 promises late delivery, and has ACKs that send pieces,
-  none of which promises delivery.
+- It's delayed, and never accepted, if an ACK puts pieces off without itself promising a date on or
+  after the order's. So it is if a PO1 promises late delivery, and has ACKs that send pieces, none
+  of which promises delivery.
 
 Proved, of all that `FollowOrder` returns (src/history_rules.stet):
-- There's one for each ordered line. Now, and in each entry of its history, its pieces add up as a
-  report's do, and its outcomes, price changes, findings, status and split follow from its portions.
-- No reply that it was given has a wrong count in an SE, GE or IEA.
+- There's a result for each ordered line. Now, and in each entry of its history, its pieces add up
+  as a report's do, and its outcomes, price changes, findings, status and split follow from its
+  portions. **That those portions are what the replies said is only tested.**
 
 Proved, of the marks in each history that it returns (src/move_rules.stet):
-- A mark's new price is that of the first of its entry's dearest portions that will be sent. Its old
-  one is that of the nearest older entry that has a price, or else your order's. So it never shows a
-  price that isn't in the history or the order, and an entry that sends nothing has no mark.
+- A mark's new price is that of its entry's dearest portion that will be sent, or the first if they
+  tie. Its old one is that of the nearest older entry that has a price, or else your order's. So it
+  never shows a price that isn't in the history or the order, and an entry that sends nothing has no
+  mark.
 - It's a rise only if a piece costs more, and a fall only if it costs less.
-- There's no mark if the new price is the old one only converted, or if their packs differ and both
-  are your order's price or the last mark's new one, exactly or only converted.
-- Any other change in what a piece costs is marked, unless the packs differ and half a billionth on
-  each amount would close the gap. So any change is marked if the packs are the same size, and but
-  for that exception, so is any of more than 2.1%.
+- There's no mark if the new price is the old one, only converted.
+- Nor is there if their packs differ, and both are only converted from your order's price, or both
+  from the last mark's new price. That's all that's proved of the way back from a rounded price, and
+  [REVIEWS.md](REVIEWS.md) has a case where it does get a mark.
+- Any other change in what a piece costs is marked, unless it's in the ninth place: the packs
+  differ, and half a billionth on each amount would close the gap. So any change is marked if the
+  packs are the same size. So is any of more than 2.1%, unless it's in the ninth place.
 
-Proved, of each step from one reply to the next:
+Proved, of single steps in following a line. That `FollowOrder` gives each step the right pieces,
+and keeps its answer, is only tested.
 - A reply with no PO1 for a line leaves each of its portions the same pieces, part and price, unless
   it's a replacement or rejects the order. Rejected and undated ones stay so, and none comes sooner.
-- What stays beside a revision is all or part of older answers, on their own terms, and nothing
-  stays beside one for the whole line. Putting the two together makes no excess larger than either
-  had. Of the rejected pieces, up to the number ordered, no more go than the revision answers for.
-- If a heading moves pieces whose ACK promised a date, it's to a date that it promises too.
+- Older pieces that stay beside a revision keep their part, date and price, and none stays if the
+  revision answers for the whole line. Any excess is no more than the line or the revision had.
+- A revision takes back no more rejected pieces than it answers for, counting only up to the number
+  ordered.
+- A heading's date that's only requested doesn't move pieces whose date is still an ACK's promise.
+  Once a heading's own promise has moved them, a later request can.
 
 Proved, of every text that `WriteOrder` returns (src/wire.stet):
 - Split by the delimiters that its ISA declares, it has just the segments and elements that were put
@@ -215,24 +227,20 @@ Proved, of every text that `WriteOrder` returns (src/wire.stet):
   just the order's lines, each with its own number, quantity, unit and part.
 
 Also proved:
-- If any SE, GE or IEA has a wrong count, neither reading function returns a result.
-- Once a valid order's acknowledgment has been read from its segments, it's refused just if it has
+- If any SE, GE or IEA has a wrong count, no function that reads that reply returns a result.
+- Once its segments are read, `ReadAcknowledgment` refuses a reply to a valid order just if it has
   another currency, a line that wasn't ordered, a unit of two digits that none of your pack sizes is
-  for, an answer that has no meaning by those rules, or a line of more than 10^18 pieces.
+  for, an answer that has no meaning by NOTES.md's rules, or a line of more than 10^18 pieces. That
+  `FollowOrder` refuses those too is only tested.
 - A pack size of ours is the one that you listed for that part and unit, or 1 for EA and PC and 12
   for DZ. None is made up, and your list is refused just if sizes disagree.
-- If a PO1's price is for its ACK's unit, the pieces cost that price times the ACK's quantity.
-- Pieces are never expected sooner than their ACK promises, and a date that's only requested, on the
-  PO1 or the heading, never overrides that promise. A backorder's dummy date isn't a promise.
 - When a segment's part is read, every SR number in its pairs is that part. If it has no SR, every
   VP number is. Which element the pairs start at is only tested.
 - When two prices are compared for packs of the same size, any difference is a price change. A
   conversion to another size that's right to four places never is, if that unit is worth at least
   half a cent.
 
-The proofs about replies start from the segments, and from the codes, quantities, units, dates and
-prices that were read from them. So wherever they speak of a price, it's the one with nine places.
-These are only tested:
+These are only tested too:
 - Rounding a longer price to nine places, and that this never makes a conversion a price change.
 - Which dates are promises to ship or to deliver, and which is the latest of each kind.
 - Splitting a reply, finding the order's 855, reading each element, and which PO1 or ACK a segment
