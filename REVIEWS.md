@@ -78,3 +78,89 @@ I saw each of these. They follow the rules as written, but could hurt a buyer. T
     1. Without the first AT they'd stay.
 11. **A resent reply can refuse the whole call,** if it has its original's date, time and control
     number, and differs only by the code 07 or by a last line break.
+
+## 2027-01-07, of commit a356827
+
+This second review looked where the first didn't. I found two bugs, and both need unusual input. The
+examples are for the same line, written in the same way. The bug above hasn't been fixed yet.
+
+### What I tried
+- The Go boundary: nil, zero and out-of-range arguments, reusing a reply's buffer, editing a result,
+  and results through JSON. With `SetMemoryLimit` and eight goroutines, just large calls stopped.
+- 300,000 drawn prices, packs and quantities, up to the largest allowed, against exact arithmetic in
+  Go. 50,000 orders with odd text, written and sent back as their own replies. All were right, in
+  64-bit and 32-bit builds. The small caller only compiles for 64 bits.
+- About 70 replies and histories by hand: the same answers twice, duplicates in other delimiters,
+  values in elements that aren't read, long and odd prices, and text that's wrapped at 80 columns.
+- One interchange for many orders, and the small caller with incomplete orders and a full disk.
+
+### Bug 1: a duplicate in other delimiters can count as news, and clear a newer delay
+**Input.** A and B declare `>` as their component separator. C is A's duplicate, with BAK01 07, and
+declares `:`.
+
+    A  REF*ZZ*1**A>B~MSG*Note: thanks~PO1*1~ACK*IA~
+    B  PO1*1~ACK*IB***067*20270301~
+    C  REF*ZZ*1**A:B~MSG*Note: thanks~PO1*1~ACK*IA~
+
+**The right answer.** C is passed over, and the line stays delayed to March 1. NOTES.md says that
+delimiters make no difference to a duplicate. That's the answer without the REF, or without the MSG,
+or if C uses `^`.
+
+**What it did.** C has an entry in the history, and the line is accepted for February 1.
+
+It also happens with no delimiter in any text: put `N1*SU*Müller~`, in Latin-1, in the MSG's place,
+and let C's component separator be the byte 0xAC.
+
+### Bug 2: reading one interchange for many orders takes minutes
+**Input.** One interchange with an 855 for each of many orders. Each has 20 lines, such as
+`PO1*1*1000*EA*0.125**VP*BOLT~ACK*IA*1000*EA*067*20270201~`. Call `AcknowledgedOrders`, and then
+`ReadAcknowledgment` for each order, as README.md suggests.
+
+**The right answer.** The reports in a few seconds at most. README.md says that replies have no size
+limit, and that 100,000 lines take about 2 seconds. The largest here has 40,000, in 2.4 MB.
+
+**What it did.** The reports came, but in a time that grows with the square of the number of orders.
+No one call is slow, but the library has no other way to read them all.
+
+| Orders | In one interchange | As many replies of one order |
+|-|-|-|
+| 100 | 0.6 s | 0.03 s |
+| 500 | 13 s | 0.14 s |
+| 1,000 | 47 s | 0.27 s |
+| 2,000 | 168 s | 0.46 s |
+
+### For the owner to decide
+I saw each of these, and none is in the list above. They follow the finer rules, but could hurt a
+buyer. The worst are first.
+
+1. **The same answer twice can double a rejection.** A is `PO1*1~ACK*IA*6*BX~ACK*IR*2*BX~`, and B is
+   a confirmation (06) that repeats it. The line then has 400 rejected and none unanswered, though
+   the supplier only turned down 200. A repeat can also lose confirmed pieces: after 6 boxes are
+   confirmed and 4 delayed, confirming the 4 is accepted, and saying so again leaves 600 unanswered.
+2. **A reply that's only about the price clears a delay.** After a backorder for April 1,
+   `PO1*1*10*BX*14~ACK*IP~` is confirmed for February 1. Or an AK that only echoes the PO1 makes the
+   line unanswered, and then a bare AT makes it accepted.
+3. **A forgotten price is ordered at 0.** If a line in the small caller's JSON has no `Price`, or a
+   null one, it writes `PO1*1*10*BX*0`. A Go caller that leaves the field out gets the same. An
+   order that's due before its own date is written too.
+4. **Delaying one shipment of two loses the other.** A confirms 6 boxes for January 25 and 4 for
+   January 30. B is `PO1*1~ACK*DR*4*BX*067*20270301~`. The 600 become unanswered.
+5. **A PO4 doesn't reach the line's next PO1,** even in the same reply.
+   `PO1*1*12*BX*6.25~PO4*50~ACK*IA~PO1*1*8*BX*6.25~ACK*IB***067*20270301~` is repriced, with an
+   excess of 400. Nor does a price: `PO1*1*10*BX*14~PO1*1~ACK*IA~` is accepted at 12.50.
+6. **A rejection that names another line's part is put on the wrong line.** If line 2 is 500 of NUT,
+   an AE with `PO1*1*500*EA*0.04**VP*NUT~ACK*IR~` rejects 500 bolts and accepts the nuts.
+7. **Changes in what isn't read leave a line accepted.** That goes for `VP*BOLT*RR*ZN` or
+   `VP*BOLT*sr*ZN` on the PO1, a late date in ACK06, a range that ends late in DTM06, an IC that's
+   explained only by a MSG, an AMT of 175.00 for this 125.00 order, and an 865 that rejects the
+   order in the same interchange. A reply that's wrapped at 80 columns may be read or refused. If a
+   break falls inside the `SR` of `VP*BOLT*SR*ZN`, the substitute is lost.
+8. **Two ACKs about the same pieces count twice.**
+   `PO1*1*10*BX*14~ACK*IP*10*BX~ACK*DR*10*BX*067*20270301~` has 1,000 confirmed on time, 1,000
+   delayed and an excess of 1,000.
+9. **Small things refuse a whole reply, and so every `FollowOrder` that lists it:** a backorder
+   dated 00000000 or 99999999, a TA1 receipt after the ISA, or a wrong CTT in another order's 855.
+10. **In Go, `==` is false for two stamps of the same reply,** since `ControlNumber` is a pointer.
+    So `portion.Reply == entry.Reply` compiles, but doesn't find a portion's entry.
+11. **A refusal's message has the supplier's text as it came,** even line breaks and a terminal's
+    escape codes, and the small caller prints it. So a reply can forge a line in a log.
