@@ -334,3 +334,67 @@ test "of several dearest portions, the first counts" {
   // A price that was rounded up doesn't tie.
   expect marks([a("PO1*1*1*DZ*8~ACK*IP~PO1*1*1*EA*0.67~ACK*IP~")]) == "A rise 12.5/100 to 0.67/1"
 }
+
+const in_fifties = "PO1*1*20*BX*6.25~PO4*50~ACK*IA~"
+const fifties_put_off = "PO1*1*20*BX*6.25~ACK*IB*20*BX*067*20270301~"
+
+test "a reply with no PO4 counts and prices the boxes that an older one described" {
+  news =
+    each(fifties_put_off, "PO1*1~ACK*IB***067*20270301~", "PO1*1**BX*6.25~ACK*IB***067*20270301~")
+  replies = [a(in_fifties), b(news)]
+  expect line_1(replies) == "delayed: 1000 delayed 03-01 B6"
+  expect pricing(replies) == "delayed: 6.25/50 same"
+  expect marks(replies) == "A, B"
+  expect line_1([a(in_fifties), b("PO1*1~ACK*IB*4*BX*067*20270301~")])
+    == "delayed and split: 800 confirmed 02-01 A7, 200 delayed 03-01 B6"
+}
+
+test "short boxes stay short when their date changes" {
+  replies = [a("PO1*1*10*BX*12.5~PO4*80~ACK*IA~"), b("PO1*1*10*BX*12.5~ACK*DR***067*20270125~")]
+  expect line_1(replies) == "repriced: 800 confirmed 01-25 B6, 200 unanswered"
+  expect pricing(replies) == "repriced: 12.5/80 higher"
+  expect marks(replies) == "A rise 12.5/100 to 12.5/80, B"
+}
+
+test "a replacement withdraws older PO4s" {
+  replies = [a(in_fifties), b(fifties_put_off, "05*AC")]
+  expect line_1(replies) == "repriced: 2000 delayed 03-01 B6"
+  expect pricing(replies) == "repriced: 6.25/100 lower"
+  expect follow(replies)[0].standing.quantities.excess == 1000
+}
+
+test "a reply with a PO4 for the line uses no older one" {
+  mixed = "PO1*1*8*BX*6.25~PO4*50~ACK*IA~PO1*1*6*BX*12.5~ACK*IA~"
+  expect line_1([a(mixed)]) == "accepted: 400 confirmed 02-01 A7, 600 confirmed 02-01 A9"
+  expect line_1([a(mixed), b(mixed)]) == "accepted: 400 confirmed 02-01 B7, 600 confirmed 02-01 B9"
+}
+
+test "a PO4 is kept for the part that it counted, which is ours if its PO1 only rejects" {
+  rejection = a("PO1*1*10*BX***SR*ZN~PO4*80~ACK*IR~")
+  expect line_1([rejection, b("PO1*1*10*BX***SR*ZN~ACK*IR~")])
+    == "rejected: 800 rejected B6, 200 unanswered"
+}
+
+test "a quantity that isn't whole pieces of the older pack refuses the call, at its place" {
+  (older, news) = (a(in_fifties), b("PO1*1~ACK*IB*0.25*BX~"))
+  (replies, place) = each(([older, news, c("", "05*AC")], 2), ([news, news, older], 1))
+  expect follow(replies) fails RefusedReply {
+    place: refused,
+    refusal: Refusal { reason: :invalid_value, segment: 6, .. },
+  } and refused == place
+}
+
+test "a line that the older pack takes past 10^18 pieces refuses the call" {
+  news = b("PO1*1~" + "ACK*IA*999999999999*BX~".repeat(each(2, 10)))
+  expect follow([a("PO1*1**BX~PO4*999999~"), news]) fails RefusedReply {
+    place: 2,
+    refusal: Refusal { reason: :invalid_value, segment: 7, .. },
+  }
+}
+
+test "an older PO4 doesn't excuse a reply that's refused alone" {
+  expect follow([a("PO1*1*1*PL~PO4*1000~ACK*IA~"), b("PO1*1*1*PL~ACK*IB~")]) fails RefusedReply {
+    place: 2,
+    refusal: Refusal { reason: :unknown_pack, segment: 6, .. },
+  }
+}
