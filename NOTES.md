@@ -5,6 +5,8 @@
   any change in what a piece costs, so 10.00 a dozen to 0.8333 a piece would be a fall, but rule 2
   forbids that. So today it has no mark, and nor has the way back. 0.8333 to 0.83 a piece does have
   one, though both are roundings of 10.00 a dozen, since the unit didn't change between them.
+- Which part is a PO4 for, if its PO1 names a substitute and only rejects? In its own reply it counts
+  the ordered part's packs, so today it's remembered for that part too.
 
 ## Rules that must always hold
 1. No piece goes missing. For every line, the confirmed, delayed, rejected and unanswered quantities
@@ -31,6 +33,8 @@
     one reply gives the same quantities, findings and portions as reading it.
 14. A mark never shows a price that isn't in that line's history or my order, and changes nothing
     else in a standing, a history or a report.
+15. A reply with no PO4 for a line never changes what the supplier's packs hold, unless it's a
+    replacement.
 
 ## Other rules
 ### Orders
@@ -115,7 +119,14 @@
 - A duplicate (07) is passed over if an older reply has the same BAK02, and the same elements
   between BAK and SE. Delimiters, padding and empty elements at a segment's end make no difference.
   Any other duplicate counts as an original does.
-- A replacement (05) withdraws all older answers and prices, even rejections, and revises each line.
+- A replacement (05) withdraws all older answers, prices and PO4s, even rejections, and revises each
+  line.
+- A reply with no PO4 for a line uses the last one that older replies gave on that line, for that
+  part and unit, even if its PO1 answered for nothing. That's just for the quantities and prices
+  that it writes. A reply with any PO4 for the line uses no older one.
+- If that leaves a quantity that isn't whole pieces, a line of more than 10^18 pieces or a price
+  that's too small for nine places, the oldest such reply refuses the call, even if it's withdrawn
+  later. That's only looked for after ties, and not in a duplicate that's passed over.
 
 ### Revising a line
 - A reply revises the lines that it has a PO1 for, or all if its BAK rejects. A BAK that accepts

@@ -10,9 +10,11 @@ import ./move_rules {
   are_marked_rightly, last_marked_price, last_price, right_marks_show_known_prices,
 }
 import ./moves { Marker, PriceMove }
+import ./offers { SupplierPacks, only_rejects, part_counted }
 import ./order { Order, OrderLine, Packs, PiecesPerUnit }
 import ./price { UnitPrice }
 import ./reconcile { bare_item, statement_on, supporting_segments }
+import ./refusal { Refusal, RefusedReply }
 import ./reply { Stamp }
 import ./rules { as_shown, offer_shown_by }
 import ./segments { Segment }
@@ -56,6 +58,8 @@ type Ledger {
   lots: List<Lot> = [],
   // The last price that a reply gave for sent pieces of each part.
   prices: Map<Text, UnitPrice> = Map(),
+  // The last PO4 that a reply gave for each part and unit.
+  supplier_packs: SupplierPacks = Map(),
   history: List<Revision> = [],
   marker: Marker,
 }
@@ -77,7 +81,10 @@ pub fn follow(order: Order, packs: Packs, sequence: [Received]) -> List<Followed
     for edit ledger in ledgers {
       invariant are_for(ledgers, order, packs)
 
-      ledger.apply(received, items_by_line.get(ledger.line.number) else [], order.date, packs)
+      items = items_by_line.get(ledger.line.number) else []
+      ledger.apply(received, items, order.date, packs) catch Refusal(refusal) {
+        fail RefusedReply { place: received.place, refusal }
+      }
     }
   }
 
@@ -105,7 +112,8 @@ fn Ledger.new(take line: OrderLine, pack_size: PiecesPerUnit) -> Ledger {
   Ledger { line, pack_size, marker }
 }
 
-// `items` are the reply's PO1s for this line.
+// `items` are the reply's PO1s for this line. They're refused if an older PO4 leaves them with no
+// meaning.
 fn Ledger.apply(edit self, received: Received, items: [Item], order_date: time.Date, packs: Packs) {
   proved require items
     == received.acknowledgment.items.filter(item => item.line_number == @line.number)
@@ -116,14 +124,21 @@ fn Ledger.apply(edit self, received: Received, items: [Item], order_date: time.D
     clears_nothing(old @lots, @lots)
   }
 
+  claim if received.acknowledgment.purpose != :replacement
+      and (every item in items { item.pack_size is none }) {
+    identical(@supplier_packs, old @supplier_packs)
+  }
+
   acknowledgment = received.acknowledgment
   if acknowledgment.purpose == :replacement {
     @lots.clear()
     @prices.clear()
+    @supplier_packs.clear()
   }
 
   if not items.is_empty() {
     @revise(received, items, order_date, packs)
+    @note_packs(items, acknowledgment)
   } else if @is_revised_with_no_po1(acknowledgment) {
     @revise(received, [bare_item(@line, acknowledgment)], order_date, packs)
   } else if acknowledgment.blanket == :accept {
@@ -146,9 +161,13 @@ fn Ledger.revise(
 ) {
   proved require items == items_for(@line, received.acknowledgment)
 
-  statement = statement_on(@line, order_date, packs, received.acknowledgment, items) catch _ {
-    panic("the reply wasn't refused when it was read alone")
-  }
+  // A reply with a PO4 of its own may mean our packs where it gives none.
+  has_po4 = items.any(item => item.pack_size is not none)
+  older_packs = if has_po4 { SupplierPacks() } else { @supplier_packs }
+  statement = statement_on(@line, order_date, packs, received.acknowledgment, items, older_packs)
+
+  // The line's total was only checked in our packs, which may be smaller.
+  if not older_packs.is_empty() { _ = report(@line, @pack_size, statement.offers, []) }
 
   offers = statement.offers.filter(offer => offer.pieces > 0)
   own = offers.map(offer => Lot { offer: at_last_price(offer, @prices), reply: received.stamp })
@@ -164,6 +183,15 @@ fn Ledger.revise(
   ordered = @line.quantity * @pack_size
   @lots = left_standing(@lots, own, has_new_quantity, ordered, @line.due) + own
   @record(received.stamp, statement.segments)
+}
+
+fn Ledger.note_packs(edit self, items: [Item], acknowledgment: Acknowledgment) {
+  for item in items {
+    if item.pack_size is some(size) and item.unit is some(unit) {
+      part = part_counted(item, @line, only_rejects(item, acknowledgment.blanket))
+      @supplier_packs[(Text(part), unit)] = size
+    }
+  }
 }
 
 fn Ledger.postpone(edit self, acknowledgment: Acknowledgment, reply: Stamp) {

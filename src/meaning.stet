@@ -4,7 +4,7 @@
 import time
 import ./acknowledgment { Acknowledgment, Amount, Answer, Code, Dated, Dates, Item }
 import ./line { Offer, Terms }
-import ./offers { Context }
+import ./offers { Context, SupplierPacks }
 import ./order { OrderLine, Packs, Pieces, PiecesPerUnit, standard_size }
 import ./price { UnitPrice }
 import ./rules { is_only_converted, is_rejection_with_no_quantity, is_shortened }
@@ -16,10 +16,11 @@ pub spec fn offers_for(
   order_date: time.Date,
   packs: Packs,
   acknowledgment: Acknowledgment,
+  older_packs: SupplierPacks,
 ) -> [Offer] {
   items_for(line, acknowledgment).flat_map(
     item => offers_in(
-      context_of(item, line, order_date, packs, acknowledgment),
+      context_of(item, line, order_date, packs, acknowledgment, older_packs),
       acknowledgment.blanket,
     )
   )
@@ -48,9 +49,13 @@ pub spec fn is_readable(
   order_date: time.Date,
   packs: Packs,
   acknowledgment: Acknowledgment,
+  older_packs: SupplierPacks,
 ) -> Bool {
   every item in items_for(line, acknowledgment) {
-    has_meanings(context_of(item, line, order_date, packs, acknowledgment), acknowledgment.blanket)
+    has_meanings(
+      context_of(item, line, order_date, packs, acknowledgment, older_packs),
+      acknowledgment.blanket,
+    )
   }
 }
 
@@ -76,10 +81,19 @@ pub spec fn context_of(
   order_date: time.Date,
   packs: Packs,
   acknowledgment: Acknowledgment,
+  older_packs: SupplierPacks,
 ) -> Context {
   answers = answers_in(item, acknowledgment.blanket)
   only_rejects = answers.size > 0 and every answer in answers { answer.code == :reject }
-  Context { item, line, order_date, packs, heading_dates: acknowledgment.dates, only_rejects }
+  Context {
+    item,
+    line,
+    order_date,
+    packs,
+    older_packs,
+    heading_dates: acknowledgment.dates,
+    only_rejects,
+  }
 }
 
 // A BAK that rejects is for the line as a whole, so it gives no PO1 an answer of its own.
@@ -107,7 +121,7 @@ pub spec fn offer_meant(answer: Answer, context: Context) -> Offer? {
   pieces = try if is_rejection_with_no_quantity(answer, context.item) {
     pieces_ordered(context)
   } else {
-    pieces_meant(amount, part, context)
+    pieces_meant(answer, amount, part, context)
   }
 
   segment = answer.source.position
@@ -158,24 +172,27 @@ spec fn pieces_ordered(context: Context) -> Pieces? {
 }
 
 // A quantity has to come to whole pieces.
-pub spec fn pieces_meant(amount: Amount, part: Str, context: Context) -> Pieces? {
-  millionths = amount.count.units * (try size_meant(part, amount.unit, context))
+pub spec fn pieces_meant(answer: Answer, amount: Amount, part: Str, context: Context) -> Pieces? {
+  is_left_out = answer.amount is none and context.item.count is none
+  millionths = amount.count.units * (try size_meant(part, amount.unit, not is_left_out, context))
   if millionths % 1_000_000 == 0 { millionths / 1_000_000 } else { none }
 }
 
 // A PO4 outranks our pack sizes, but only for its PO1's part and unit, and not for EA, PC or DZ.
-pub spec fn size_meant(part: Str, unit: Str, context: Context) -> PiecesPerUnit? {
+// So does an older reply's, for a quantity or a price that's written in this one.
+pub spec fn size_meant(part: Str, unit: Str, is_written: Bool, context: Context) -> PiecesPerUnit? {
   is_items_pack = part == part_of_item(context) and context.item.unit == unit
   declared = if is_items_pack { context.item.pack_size } else { none }
-  standard_size(unit) else declared else context.packs.size_of(part, unit)
+  older = if is_written { context.older_packs.get((Text(part), Text(unit))) } else { none }
+  standard_size(unit) else declared else older else context.packs.size_of(part, unit)
 }
 
 spec fn price_meant(amount: Amount, part: Str, context: Context) -> UnitPrice? {
   quote = context.item.quote else return price_ordered(context)
   pieces = match quote.per {
     :pieces(count) => count
-    :unit(unit) if unit == amount.unit => try size_meant(part, unit, context)
-    :unit(unit) => try size_meant(part_of_item(context), unit, context)
+    :unit(unit) if unit == amount.unit => try size_meant(part, unit, true, context)
+    :unit(unit) => try size_meant(part_of_item(context), unit, true, context)
   }
 
   // A long price may have been just a conversion, which only its lost places would show.

@@ -17,12 +17,17 @@ import ./rules {
 }
 import ./segments { Fraction, Segment }
 
+// What a supplier's PO4s said is in a pack, by its part and unit.
+pub type SupplierPacks = Map<(Text, Text), PiecesPerUnit>
+
 // One PO1, and all that its answers are read against.
 pub data Context {
   item: read Item,
   line: read OrderLine,
   order_date: time.Date,
   packs: read Packs,
+  // The PO4s of older replies, if this one relies on them.
+  older_packs: read SupplierPacks,
   heading_dates: read Dates,
   // Whether all of the PO1's answers reject. It's found once, since a PO1 may have many.
   only_rejects: Bool,
@@ -94,7 +99,7 @@ fn Context.offer(self, answer: Answer, last_promise: time.Date?) -> Offer {
 
   // A rejection may suggest another part, but it counts the one that it rejects.
   if answer.code == :reject {
-    return Offer { pieces: @pieces_in(amount, @part(), answer.source), terms: none, segment }
+    return Offer { pieces: @pieces_in(answer, amount, @part()), terms: none, segment }
   }
 
   part = answer.part else @part()
@@ -102,7 +107,7 @@ fn Context.offer(self, answer: Answer, last_promise: time.Date?) -> Offer {
     fail refusal(:invalid_value, answer.source, "the substitute isn't named")
   }
 
-  pieces = @pieces_in(amount, part, answer.source)
+  pieces = @pieces_in(answer, amount, part)
   date = @date_of(answer, last_promise)
   terms = Terms {
     part,
@@ -115,10 +120,13 @@ fn Context.offer(self, answer: Answer, last_promise: time.Date?) -> Offer {
   Offer { pieces, terms, segment }
 }
 
-// If nothing is sent, any other part that the PO1 names is only a suggestion.
-fn Context.part(self) -> Str {
-  if @only_rejects { @line.part } else { @item.part else @line.part }
+// The part whose packs a PO1 counts, and its PO4 describes. If nothing is sent, any other part that
+// it names is only a suggestion.
+pub fn part_counted(item: Item, line: OrderLine, sends_nothing: Bool) -> Str {
+  if sends_nothing { line.part } else { item.part else line.part }
 }
+
+fn Context.part(self) -> Str { part_counted(@item, @line, @only_rejects) }
 
 fn Context.amount_of(self, answer: Answer) -> Amount {
   if answer.amount is some(amount) { return amount }
@@ -134,19 +142,20 @@ fn Context.amount_of(self, answer: Answer) -> Amount {
   Amount { count: Fraction(@line.quantity), unit: @line.unit }
 }
 
-fn Context.pieces_in(self, amount: Amount, part: Str, source: Segment) -> Pieces {
+fn Context.pieces_in(self, answer: Answer, amount: Amount, part: Str) -> Pieces {
   claim if succeeds {
-    pieces_meant(amount, part, self) == result
+    pieces_meant(answer, amount, part, self) == result
   } else {
-    pieces_meant(amount, part, self) is none
+    pieces_meant(answer, amount, part, self) is none
   }
 
-  millionths = i128(amount.count.units) * @size_of(part, amount.unit, source)
+  is_written = answer.amount is not none or @item.count is not none
+  millionths = i128(amount.count.units) * @size_of(part, amount.unit, is_written, answer.source)
   if millionths % 1_000_000 != 0 {
     count = amount.count.text().without_trailing_zeros()
     fail refusal(
       :invalid_value,
-      source,
+      answer.source,
       "{count} {amount.unit} of {part} isn't a whole number of pieces",
     )
   }
@@ -154,16 +163,18 @@ fn Context.pieces_in(self, amount: Amount, part: Str, source: Segment) -> Pieces
   Int(millionths / 1_000_000)
 }
 
-// The supplier knows best what's in its own box.
-fn Context.size_of(self, part: Str, unit: Str, source: Segment) -> PiecesPerUnit {
+// The supplier knows best what's in its own box. But an older reply's PO4 is only for the figures
+// that this one writes, and not for those that it leaves to the order.
+fn Context.size_of(self, part: Str, unit: Str, is_written: Bool, source: Segment) -> PiecesPerUnit {
   claim if succeeds {
-    size_meant(part, unit, self) == result
+    size_meant(part, unit, is_written, self) == result
   } else {
-    size_meant(part, unit, self) is none
+    size_meant(part, unit, is_written, self) is none
   }
 
   if fixed_size(unit) is some(size) { return size }
   if @item.pack_size is some(size) and @item.unit == unit and part == @part() { return size }
+  if is_written and @older_packs.get((Text(part), Text(unit))) is some(size) { return size }
   @packs.size_of(part, unit)
     else fail refusal(:unknown_pack, source, "there's no pack size for {unit} of {part}")
 }
@@ -181,7 +192,10 @@ fn Context.price_of(self, answer: Answer, amount: Amount, part: Str) -> UnitPric
     :pieces(count) => count
 
     // If boxes of a substitute are sent at a price for each box, those are the boxes that it buys.
-    :unit(unit) => @size_of(if unit == amount.unit { part } else { @part() }, unit, @item.source)
+    :unit(unit) => {
+      priced_part = if unit == amount.unit { part } else { @part() }
+      @size_of(priced_part, unit, is_written: true, source: @item.source)
+    }
   }
 
   // Our own rounding mustn't turn a change of unit into a price change.

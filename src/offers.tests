@@ -6,6 +6,7 @@ import ./samples { bolts, interchange, order_of, pack_sizes }
 fn offered(body: Str) -> Text {
   line = bolts()
   packs = Packs(pack_sizes)
+  older_packs = SupplierPacks()
   reply = Reply(interchange([("855", "BAK*00*AC*PO-1001~{body}")]))
   order = order_of([line])
   read = acknowledgment.read(reply.acknowledgment_of(order))
@@ -14,6 +15,7 @@ fn offered(body: Str) -> Text {
     line,
     order_date: order.date,
     packs,
+    older_packs,
     heading_dates: read.dates,
     only_rejects: only_rejects(read.items[0], none),
   }

@@ -4,7 +4,7 @@ import time
 import ./acknowledgment { Acknowledgment, Item }
 import ./line { LineReport, Offer }
 import ./meaning { is_readable, items_for, offers_for, rest_rejected }
-import ./offers { Context, only_rejects }
+import ./offers { Context, SupplierPacks, only_rejects }
 import ./order { Order, OrderLine, Packs, Pieces }
 import ./refusal { Refusal }
 import ./rules {
@@ -64,10 +64,11 @@ fn reconcile_line(
   claim if succeeds { heeds_rejections(result, acknowledgment) }
   claim if succeeds { heeds_delays(result, ordered, order_date, acknowledgment) }
   claim if succeeds {
-    rejects_only_the_rest(result, offers_for(ordered, order_date, packs, acknowledgment))
+    rejects_only_the_rest(result, offers_for(ordered, order_date, packs, acknowledgment, Map()))
   }
 
-  Statement { offers, segments } = statement_on(ordered, order_date, packs, acknowledgment, items)
+  Statement { offers, segments } =
+    statement_on(ordered, order_date, packs, acknowledgment, items, Map())
   line.report(ordered, packs.ordered_size(ordered), offers, segments)
 }
 
@@ -77,6 +78,7 @@ pub fn statement_on(
   packs: Packs,
   acknowledgment: Acknowledgment,
   items: [Item],
+  older_packs: SupplierPacks,
 ) -> Statement {
   proved require items == items_for(ordered, acknowledgment)
   claim if succeeds and (any item in items { warns_of_delay(item, ordered, order_date) }) {
@@ -93,7 +95,7 @@ pub fn statement_on(
   }
 
   pack_size = packs.ordered_size(ordered)
-  var offers = gather_offers(ordered, order_date, packs, acknowledgment, items)
+  var offers = gather_offers(ordered, order_date, packs, acknowledgment, items, older_packs)
   reject_the_rest(edit offers, ordered.quantity * pack_size, acknowledgment)
   segments = supporting_segments(acknowledgment, items, offers)
   Statement { offers, segments }
@@ -141,11 +143,12 @@ fn gather_offers(
   packs: Packs,
   acknowledgment: Acknowledgment,
   items: [Item],
+  older_packs: SupplierPacks,
 ) -> List<Offer> {
   proved require items == items_for(ordered, acknowledgment)
-  claim succeeds == is_readable(ordered, order_date, packs, acknowledgment)
+  claim succeeds == is_readable(ordered, order_date, packs, acknowledgment, older_packs)
   claim if succeeds {
-    result == offers_for(ordered, order_date, packs, acknowledgment)
+    result == offers_for(ordered, order_date, packs, acknowledgment, older_packs)
   }
 
   claim if succeeds
@@ -172,6 +175,7 @@ fn gather_offers(
       line: ordered,
       order_date,
       packs,
+      older_packs,
       heading_dates: acknowledgment.dates,
       only_rejects: only_rejects(item, acknowledgment.blanket),
     }

@@ -23,7 +23,7 @@ pub spec fn is_reconciled(
       and heeds_delays(report, order.lines[at], order.date, acknowledgment)
       and rejects_only_the_rest(
         report,
-        offers_for(order.lines[at], order.date, packs, acknowledgment),
+        offers_for(order.lines[at], order.date, packs, acknowledgment, Map()),
       )
   }
 }
@@ -49,8 +49,8 @@ pub spec fn can_be_counted(
 ) -> Bool {
   opaque
   packs.size_of(line.part, line.unit) is not none
-    and is_readable(line, order_date, packs, acknowledgment)
-    and offers_for(line, order_date, packs, acknowledgment).sum(offer => offer.pieces)
+    and is_readable(line, order_date, packs, acknowledgment, Map())
+    and offers_for(line, order_date, packs, acknowledgment, Map()).sum(offer => offer.pieces)
       <= 1_000_000_000_000_000_000
 }
 
@@ -234,7 +234,7 @@ pub spec fn gives_every_answer(
   acknowledgment: Acknowledgment,
 ) -> Bool {
   opaque
-  offers = offers_for(line, order_date, packs, acknowledgment)
+  offers = offers_for(line, order_date, packs, acknowledgment, Map())
   packs.size_of(line.part, line.unit) == report.ordered_price.pieces
     and report.portions.map(offer_shown_by)
       == offers.filter(offer => offer.pieces > 0).map(as_shown)

@@ -9,7 +9,13 @@ import ./reply { Reply, Stamp }
 import ./segments { Record }
 
 // A reply that isn't refused when it's read alone.
-pub data Received { stamp: Stamp, acknowledgment: Acknowledgment, wordings: List<Wording> }
+pub data Received {
+  // Where it comes in the caller's list. The first is 1.
+  place: Int,
+  stamp: Stamp,
+  acknowledgment: Acknowledgment,
+  wordings: List<Wording>,
+}
 
 // BAK02 and the elements between BAK and SE, whatever delimiters they were written with.
 pub type Wording = List<u8>
@@ -32,8 +38,9 @@ pub fn read_all(
 
   var listed = List<Received>()
   for at, reply in replies {
-    received = read_alone(order, pack_sizes, packs, reply) catch Refusal(refusal) {
-      fail RefusedReply { place: at + 1, refusal }
+    place = at + 1
+    received = read_alone(order, pack_sizes, packs, reply, place) catch Refusal(refusal) {
+      fail RefusedReply { place, refusal }
     }
 
     listed.push(received)
@@ -44,7 +51,13 @@ pub fn read_all(
   without_duplicates(sequence)
 }
 
-fn read_alone(order: Order, pack_sizes: [PackSize], packs: Packs, reply: [u8]) -> Received {
+fn read_alone(
+  order: Order,
+  pack_sizes: [PackSize],
+  packs: Packs,
+  reply: [u8],
+  place: Int,
+) -> Received {
   claim if succeeds { Reply(reply) succeeds }
 
   whole = Reply(reply)
@@ -53,7 +66,7 @@ fn read_alone(order: Order, pack_sizes: [PackSize], packs: Packs, reply: [u8]) -
   acknowledgment.check_units(own, pack_sizes)
   check_can_reconcile(order, packs, answers)
   wordings = wordings_of(own, whole.component_separator())
-  Received { stamp: whole.stamp_of(order), acknowledgment: answers, wordings }
+  Received { place, stamp: whole.stamp_of(order), acknowledgment: answers, wordings }
 }
 
 // A component separator in an element may be a delimiter, which changes with the others, or just

@@ -369,6 +369,15 @@ test "a reply with a PO4 for the line uses no older one" {
   expect line_1([a(mixed), b(mixed)]) == "accepted: 400 confirmed 02-01 B7, 600 confirmed 02-01 B9"
 }
 
+test "a PO4 is for a part, whether a newer reply names that on its PO1 or its ACK" {
+  older = a("PO1*1*20*BX***SR*BOLT~PO4*50~ACK*IA~PO1*1**BX***SR*ZN~PO4*25~")
+  sizes = boxes + [PackSize { part: "ZN", unit: "BX", pieces: 100 }]
+  news = b("PO1*1**BX*5~ACK*IA*10*BX~ACK*IS*20*BX****SR*ZN~")
+  portions = follow_order(order(), sizes, [older, news])[0].standing.portions
+  expect portions.map(traced => (traced.portion.pieces, traced.portion.delivery?.price.pieces))
+    == [(500, 50), (500, 25)]
+}
+
 test "a PO4 is kept for the part that it counted, which is ours if its PO1 only rejects" {
   rejection = a("PO1*1*10*BX***SR*ZN~PO4*80~ACK*IR~")
   expect line_1([rejection, b("PO1*1*10*BX***SR*ZN~ACK*IR~")])
