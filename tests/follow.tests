@@ -407,3 +407,18 @@ test "an older PO4 doesn't excuse a reply that's refused alone" {
     refusal: Refusal { reason: :unknown_pack, segment: 6, .. },
   }
 }
+
+test "a duplicate in other delimiters doesn't clear a newer delay, whatever its remarks hold" {
+  (remark, separator) = each(
+    (concat(["MSG*Note: thanks"]), concat([":"])),
+    (concat(["N1*SU*M", [0xFC], "ller"]), concat([[0xAC]])),
+  )
+  body = "REF*ZZ*1**A>B~REMARK~PO1*1~ACK*IA~"
+  replies = [
+    a(body).replace("REMARK", remark),
+    b("PO1*1~ACK*IB***067*20270301~"),
+    c(body, "07*AC").replace(">", separator).replace("REMARK", remark),
+  ]
+  expect line_1(replies) == "delayed: 1000 delayed 03-01 B6"
+  expect histories(replies) == ["AB", ""]
+}
