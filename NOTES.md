@@ -119,6 +119,8 @@
 - A duplicate (07) is passed over if an older reply has the same BAK02, and the same elements
   between BAK and SE. Delimiters, padding and empty elements at a segment's end make no difference.
   Any other duplicate counts as an original does.
+- Wherever one has its component separator, the other may have the same byte, as text, or its own
+  separator. Other bytes that aren't UTF-8 are compared as U+FFFD.
 - A replacement (05) withdraws all older answers, prices and PO4s, even rejections, and revises each
   line.
 - A reply with no PO4 for a line uses the last one that older replies gave on that line, for that

@@ -67,8 +67,6 @@ pub fn Reply.stamp_of(self, order: Order) -> Stamp {
   }
 }
 
-pub fn Reply.component_separator(self) -> Str { @records[0].element(16) }
-
 fn Reply.set_for(self, order: Order) -> TransactionSet {
   header = @records[0]
   (sender, receiver) = (header.element(6), header.element(8))

@@ -13,7 +13,12 @@ pub data Segment {
 
 // A segment that has been split up. Its first element is its tag, so the others have the numbers
 // that X12 gives them.
-pub data Record { source: Segment, elements: List<Text> }
+pub data Record {
+  source: Segment,
+  elements: List<Text>,
+  // Where it begins in the reply's bytes.
+  start: Size,
+}
 
 pub data Delimiters { element: u8, component: u8, terminator: u8 }
 
@@ -31,10 +36,9 @@ pub fn Record.refusal(self, reason: Reason, message: Str) -> Refusal {
 
 // Line breaks and padding between segments are skipped.
 pub fn split(reply: [u8]) -> List<Record> {
-  start = reply.skip(0, blank)
-  delimiters = declared_delimiters(reply[start..])
+  delimiters = delimiters_of(reply)
 
-  var records = List<Record>(), rest = reply[start..]
+  var records = List<Record>(), rest = reply[reply.skip(0, blank)..]
   while not rest.is_empty() {
     position = records.size + 1
     (bytes, after) = rest.cut(delimiters.terminator)
@@ -49,12 +53,17 @@ pub fn split(reply: [u8]) -> List<Record> {
     records.push(Record {
       source: Segment { position, text: bytes.utf8_lossy() },
       elements: bytes.split(delimiters.element).map(element => element.utf8_lossy().trim()),
+      start: reply.size - rest.size,
     })
 
     rest = next[next.skip(0, blank)..]
   }
 
   records
+}
+
+pub fn delimiters_of(reply: [u8]) -> Delimiters {
+  declared_delimiters(reply[reply.skip(0, blank)..])
 }
 
 // The element separator follows "ISA". The header's last element is the component separator, and

@@ -6,7 +6,7 @@ import ./order { Order, PackSize, Packs }
 import ./reconcile { check_can_reconcile }
 import ./refusal { Refusal, RefusedReply }
 import ./reply { Reply, Stamp }
-import ./segments { Record }
+import ./wording { Wording, Wordings, separators_in }
 
 // A reply that isn't refused when it's read alone.
 pub data Received {
@@ -14,16 +14,8 @@ pub data Received {
   place: Int,
   stamp: Stamp,
   acknowledgment: Acknowledgment,
-  wordings: List<Wording>,
+  wording: Wording,
 }
-
-// BAK02 and the elements between BAK and SE, whatever delimiters they were written with.
-pub type Wording = List<u8>
-
-// These stand for the delimiters in a Wording. No element has them, since they aren't UTF-8.
-const component_mark: u8 = 0xFD
-const element_mark: u8 = 0xFE
-const segment_mark: u8 = 0xFF
 
 // Returns the replies from oldest to newest, without repeats or duplicates.
 pub fn read_all(
@@ -36,10 +28,13 @@ pub fn read_all(
     every reply in replies { Reply(reply) succeeds }
   }
 
+  separators = separators_in(replies)
   var listed = List<Received>()
   for at, reply in replies {
     place = at + 1
-    received = read_alone(order, pack_sizes, packs, reply, place) catch Refusal(refusal) {
+    received = read_alone(
+      order, pack_sizes, packs, reply, place, separators,
+    ) catch Refusal(refusal) {
       fail RefusedReply { place, refusal }
     }
 
@@ -57,6 +52,7 @@ fn read_alone(
   packs: Packs,
   reply: [u8],
   place: Int,
+  separators: [u8],
 ) -> Received {
   claim if succeeds { Reply(reply) succeeds }
 
@@ -65,28 +61,8 @@ fn read_alone(
   answers = acknowledgment.read(own)
   acknowledgment.check_units(own, pack_sizes)
   check_can_reconcile(order, packs, answers)
-  wordings = wordings_of(own, whole.component_separator())
-  Received { place, stamp: whole.stamp_of(order), acknowledgment: answers, wordings }
-}
-
-// A component separator in an element may be a delimiter, which changes with the others, or just
-// text, which doesn't. So there's a wording for each.
-fn wordings_of(records: [Record], component_separator: Str) -> List<Wording> {
-  var wording = copy records[0].element(2).bytes
-  for record in records[1..] {
-    wording.push(segment_mark)
-    last = record.elements.find_last_where(element => not element.is_empty()) else 0
-    for element in record.elements[..last + 1] {
-      wording.push(element_mark)
-      wording.extend(element)
-    }
-  }
-
-  if component_separator.is_empty() or not wording.contains(component_separator) {
-    return [wording]
-  }
-
-  [wording.replace(component_separator, [component_mark]), wording]
+  wording = Wording(reply, own, separators)
+  Received { place, stamp: whole.stamp_of(order), acknowledgment: answers, wording }
 }
 
 // A reply with no control number is the only one of its date and time, so any number will do.
@@ -122,11 +98,11 @@ fn without_repeats(take listed: List<Received>, replies: [List<u8>]) -> List<Rec
 
 // A duplicate of a reply that never came is the only word of it, so that one counts.
 fn without_duplicates(take sequence: List<Received>) -> List<Received> {
-  var seen = Set<Wording>(), kept = List<Received>()
+  var seen = Wordings(), kept = List<Received>()
   for received in take sequence {
-    is_old = received.wordings.any(wording => seen.has(wording))
-    seen.extend(received.wordings)
-    if not (is_old and received.acknowledgment.purpose == :duplicate) { kept.push(received) }
+    is_passed_over = received.acknowledgment.purpose == :duplicate and seen.has(received.wording)
+    seen.add(received.wording)
+    if not is_passed_over { kept.push(received) }
   }
 
   kept

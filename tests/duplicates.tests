@@ -92,3 +92,12 @@ test "a duplicate counts if one byte differs, unless each has its own separator 
   expect is_passed_over(original, duplicate)
     == (was == now or (was == older.separator and now == newer.separator))
 }
+
+test "other bytes that aren't UTF-8 are alike, as they are in a report" {
+  older = Dialect { separator: :angle, has_other_delimiters: false, is_padded: false }
+  newer = Dialect { ..older, separator: each(Separator.all) }
+  expect is_passed_over(
+    written(1, "00", [[:latin_1_small, :delimiter]], older),
+    written(3, "07", [[:latin_1_capital, :delimiter]], newer),
+  )
+}
