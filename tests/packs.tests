@@ -3,7 +3,8 @@
 
 import ../poack { follow_order }
 import ../src/history { Standing }
-import ../src/order { OrderLine, PackSize }
+import ../src/line { Quantities }
+import ../src/order { Order, OrderLine, PackSize }
 import ../src/refusal { RefusedReply }
 import ../src/samples { bolts, nth_reply, order_of }
 
@@ -114,15 +115,29 @@ fn spoken(messages: [Message], spells_out: Bool) -> List<List<u8>> {
   })
 }
 
+fn order() -> Order { order_of([bolts(), OrderLine { ..bolts(), number: 2 }]) }
+
 type Ending = followed(List<Standing>) | refused(RefusedReply)
 
 fn ending(replies: [List<u8>]) -> Ending {
-  order = order_of([bolts(), OrderLine { ..bolts(), number: 2 }])
-  lines = follow_order(order, pack_sizes, replies) catch RefusedReply(refused) {
+  lines = follow_order(order(), pack_sizes, replies) catch RefusedReply(refused) {
     return :refused(refused)
   }
 
   :followed(lines.flat_map(line => line.history.map(entry => entry.standing)))
+}
+
+// Returns none if the call is refused.
+fn quantities(messages: [Message]) -> List<Quantities>? {
+  lines = follow_order(
+    order(),
+    pack_sizes,
+    spoken(messages, spells_out: false),
+  ) catch RefusedReply(_) {
+    return none
+  }
+
+  lines.map(line => line.standing.quantities)
 }
 
 test "leaving out a PO4 that an older reply gave changes nothing" (messages: Messages) {
@@ -143,4 +158,11 @@ test "that holds however many replies rely on it" (first: Said, pack: Pack, othe
   all: List<Said> = [Said { ..first, pack }] + alike
   messages = all.map(said => Message { purpose: :original, said: [said] })
   expect ending(spoken(messages, spells_out: false)) == ending(spoken(messages, spells_out: true))
+}
+
+test "sending the newest reply again changes no quantity, whatever packs it relies on" (
+  older: Messages,
+  newest: Message,
+) {
+  expect quantities(older + [newest, newest]) == quantities(older + [newest])
 }

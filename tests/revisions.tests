@@ -72,11 +72,13 @@ fn Message.body(self) -> Text {
   text
 }
 
-// Generated messages are seldom alike, so every other duplicate is made a copy of the first.
+// Generated messages are seldom alike, so every other duplicate is made a copy of the first, and
+// every other confirmation repeats the PO1s before it.
 fn with_copies(messages: [Message]) -> List<Message> {
-  List.filled_by(messages.size, at => {
-    is_copy = messages[at].purpose == :duplicate and at % 2 == 0
-    if is_copy { Message { ..messages[0], purpose: :duplicate } } else { messages[at] }
+  List.filled_by(messages.size, at => match messages[at].purpose {
+    :duplicate if at % 2 == 0 => Message { ..messages[0], purpose: :duplicate }
+    :confirmation if at % 2 == 1 => Message { ..messages[at], said: messages[at - 1].said }
+    else => messages[at]
   })
 }
 
@@ -182,9 +184,23 @@ fn staying(older: [Carton], own: [Carton], has_iq: Bool) -> List<Carton> {
   copy older.filter(carton => carton.part is none).first_items(ordered - own.size)
 }
 
+// What a reply's PO1s gave a line.
+data Answered { cartons: List<Carton> = [], has_iq: Bool = false }
+
+fn Answered.repeats(self, last: Answered) -> Bool {
+  not @cartons.is_empty() and @portions() == last.portions() and (last.has_iq or not @has_iq)
+}
+
+fn Answered.portions(self) -> List<(Int, Outcome, Text?, time.Date?)> {
+  @cartons
+    .chunks_by(carton => carton.origin)
+    .map(boxes => (boxes.size, boxes[0].outcome(), boxes[0].part, boxes[0].date))
+}
+
 // Gives each reply that revises the line, with the boxes after it.
 fn model(messages: [Message], line: Int) -> List<(Int, List<Text>)> {
   var history = List<(Int, List<Text>)>(), cartons = List<Carton>(), costs = Map<Text, Cost>()
+  var last = Answered {}
   for at, message in messages {
     is_old = messages[..at].any(
       older => older.heading == message.heading and older.body() == message.body()
@@ -201,13 +217,23 @@ fn model(messages: [Message], line: Int) -> List<(Int, List<Text>)> {
         or message.heading == :rejecting
         or (message.heading == :accepting and cartons.is_empty()) {
       own = own_cartons(message, at + 1, line, costs)
-      cartons = staying(cartons, own, said.any(one => message.code_of(one) == :recount)) + own
+      has_iq = said.any(one => message.code_of(one) == :recount)
+      answered = Answered { cartons: own.filter(carton => carton.segment != bak), has_iq }
+      cartons = if own.size < ordered and answered.repeats(last) {
+        cartons.filter(carton => not last.cartons.has(carton)) + own
+      } else {
+        staying(cartons, own, has_iq) + own
+      }
+
+      last = answered
       for one in said {
         if one.cost is some(cost) and one.boxes > 0 and message.code_of(one) != :reject {
           costs[one.part()] = cost
         }
       }
-    } else if message.heading != :accepting or not postpone(edit cartons, message, at + 1) {
+    } else if message.heading == :accepting and postpone(edit cartons, message, at + 1) {
+      last = Answered {}
+    } else {
       continue
     }
 
@@ -296,6 +322,19 @@ test "listing the replies in another order, or some twice, changes nothing" (
   var listed = replies + replies.filter(_ => rng.below(2) == 0)
   rng.shuffle(edit listed)
   expect follow(listed) == follow(replies)
+}
+
+test "sending the newest reply again never changes a line's quantities" (
+  older: Messages,
+  newest: Message,
+) {
+  once = with_copies(older) + [newest]
+  again = Message { ..newest, purpose: each(newest.purpose, :confirmation) }
+
+  // A duplicate that was passed over would be news as a confirmation.
+  if newest.purpose == :duplicate and again.purpose != :duplicate { return }
+  expect follow(spoken(once + [again])).map(line => line.standing.quantities)
+    == follow(spoken(once)).map(line => line.standing.quantities)
 }
 
 test "a reply with no PO1 for a line never clears what's wrong with it" (
