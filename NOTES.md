@@ -7,6 +7,8 @@
   one, though both are roundings of 10.00 a dozen, since the unit didn't change between them.
 - Which part is a PO4 for, if its PO1 names a substitute and only rejects? In its own reply it counts
   the ordered part's packs, so today it's remembered for that part too.
+- Is an answer still a repeat if a heading's date has moved its pieces since? That move is the line's
+  last revision, and has no PO1s, so today it isn't, and a rejection in it can count twice.
 
 ## Rules that must always hold
 1. No piece goes missing. For every line, the confirmed, delayed, rejected and unanswered quantities
@@ -35,6 +37,7 @@
     else in a standing, a history or a report.
 15. A reply with no PO4 for a line never changes what the supplier's packs hold, unless it's a
     replacement.
+16. Sending the newest reply again, with a later date, never changes a line's quantities.
 
 ## Other rules
 ### Orders
@@ -138,8 +141,11 @@
   revision just if some pieces move.
 - Pieces that point at an ACK with a promise of its own only move to a date that's promised, to keep
   rule 9.
-- If a revision answers for all the ordered pieces, its portions replace the line's. If it answers
-  for fewer, the first of these applies, or the third if it has an IQ for the line or answers for
+- If a revision answers for all the ordered pieces, its portions replace the line's.
+- If it answers for fewer, but its PO1s give the same portions as the PO1s of the line's last
+  revision did, they just take the place of those. They're compared in order, by pieces, outcome,
+  part and date, but not price. This doesn't apply if only the newer reply has an IQ for the line.
+- Otherwise the first of these applies, or the third if it has an IQ for the line or answers for
   none:
   1. If the line's confirmed, delayed, rejected or unanswered pieces are just as many as its own, it
      replaces them. If several are, only the outcome that all its own pieces have qualifies.

@@ -4,7 +4,7 @@ import time
 import ./acknowledgment { Acknowledgment, Item }
 import ./history_rules { are_followed, clears_nothing, is_followed, stands_by_rules }
 import ./line { LineReport, Offer, Portion, Quantities, Status, report }
-import ./lots { Lot, left_standing }
+import ./lots { LastRevision, Lot, left_standing }
 import ./meaning { items_for }
 import ./move_rules {
   are_marked_rightly, last_marked_price, last_price, right_marks_show_known_prices,
@@ -56,6 +56,8 @@ type Ledger {
   line: OrderLine,
   pack_size: PiecesPerUnit,
   lots: List<Lot> = [],
+  // It's none if the last revision only moved pieces to its heading's date.
+  last_revision: LastRevision? = none,
   // The last price that a reply gave for sent pieces of each part.
   prices: Map<Text, UnitPrice> = Map(),
   // The last PO4 that a reply gave for each part and unit.
@@ -181,7 +183,9 @@ fn Ledger.revise(
 
   has_new_quantity = items.any(item => item.answers.any(answer => answer.code == :recount))
   ordered = @line.quantity * @pack_size
-  @lots = left_standing(@lots, own, has_new_quantity, ordered, @line.due) + own
+  @lots = left_standing(@lots, own, has_new_quantity, ordered, @line.due, @last_revision) + own
+  bak_position = received.acknowledgment.source.position
+  @last_revision = LastRevision { reply: received.stamp, bak_position, has_new_quantity }
   @record(received.stamp, statement.segments)
 }
 
@@ -202,6 +206,7 @@ fn Ledger.postpone(edit self, acknowledgment: Acknowledgment, reply: Stamp) {
   }
 
   @lots = @lots.map(lot => lot.postponed(acknowledgment, reply, due) else lot)
+  @last_revision = none
   @record(reply, supporting_segments(acknowledgment, [bare_item(@line, acknowledgment)], []))
 }
 

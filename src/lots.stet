@@ -10,6 +10,14 @@ import ./reply { Stamp }
 // An answer that stands, and the reply that gave it.
 pub data Lot { offer: Offer, reply: Stamp }
 
+// Enough of a revision to tell whether the next one repeats it.
+pub data LastRevision { reply: Stamp, bak_position: Int, has_new_quantity: Bool }
+
+// Whether one of its PO1s gave the lot.
+fn LastRevision.gave(self, lot: Lot) -> Bool {
+  lot.reply == @reply and lot.offer.segment != @bak_position
+}
+
 // Returns what's left of a line's `older` lots once a revision has given its `own`.
 pub fn left_standing(
   older: [Lot],
@@ -17,6 +25,7 @@ pub fn left_standing(
   has_new_quantity: Bool,
   ordered: Pieces,
   due: time.Date,
+  last: LastRevision?,
 ) -> List<Lot> {
   claim if (every lot in older { lot.offer.pieces > 0 }) {
     every lot in result { lot.offer.pieces > 0 }
@@ -37,6 +46,14 @@ pub fn left_standing(
 
   answered = pieces_in(own)
   if answered >= ordered { return [] }
+
+  if last is some(revision)
+      and answered > 0
+      and (revision.has_new_quantity or not has_new_quantity)
+      and older.filter(lot => revision.gave(lot)).map(gist) == own.map(gist) {
+    return older.filter(lot => not revision.gave(lot))
+  }
+
   if has_new_quantity or answered == 0 { return oldest_rejections(older, ordered - answered) }
 
   if share_replaced(older, own, ordered, due) is some(share) {
@@ -52,6 +69,13 @@ pub fn left_standing(
   }
 
   oldest_rejections(older, ordered - answered)
+}
+
+// What a repeat has to match. The outcome follows from it, and the price may differ.
+data Gist { pieces: Pieces, part: Text?, date: time.Date? }
+
+fn gist(lot: Lot) -> Gist {
+  Gist { pieces: lot.offer.pieces, part: lot.offer.terms?.part, date: lot.offer.terms?.date }
 }
 
 // One of the four kinds of pieces that a line's quantities count.

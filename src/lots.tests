@@ -18,7 +18,7 @@ fn lots(text: Str) -> List<Lot> {
 // Ten pieces were ordered.
 fn left(older: Str, own: Str, has_new_quantity: Bool = false) -> Text {
   due = bolts().due
-  left_standing(lots(older), lots(own), has_new_quantity, 10, due)
+  left_standing(lots(older), lots(own), has_new_quantity, 10, due, none)
     .map(lot => "{lot.offer.pieces}{lot.offer.outcome(due).name[..1]}")
     .join(" ")
 }
