@@ -3,6 +3,7 @@
 
 import ../poack { follow_order }
 import ../src/order { OrderLine }
+import ../src/price { UnitPrice }
 import ../src/samples { bolts, nth_reply, order_of, pack_sizes }
 
 // Bolts are ordered at 10.00 a dozen. Each quote is a reply, as in "0.83/1" for 0.83 a piece.
@@ -54,6 +55,44 @@ test moves {
   // Any difference counts between packs of the same size.
   "10.000000001/12"                         => "rise"
   "0.8333/1 0.83/1"                         => "- fall"
+}
+
+fn per(price: UnitPrice) -> Text {
+  "{price.amount.text().without_trailing_zeros()}/{price.pieces}"
+}
+
+// Each quote is a reply that accepts the whole line, as in "0.67 EA".
+fn marks(line: OrderLine, quotes: Str) -> Text {
+  prices = quotes.split_text(", ").list()
+  replies = List.filled_by(prices.size, at => {
+    (amount, unit) = prices[at].cut(' ')
+    nth_reply(at + 1, "PO1*1**{unit else panic("it has a unit")}*{amount}~ACK*IA~")
+  })
+
+  entries = follow_order(order_of([line]), pack_sizes, replies)[0].history.map(entry => {
+    mark = entry.price_move else return Text("-")
+    "{mark.direction.name} {per(mark.old_price)} to {per(mark.new_price)}"
+  })
+
+  entries.join(", ")
+}
+
+fn studs() -> OrderLine { OrderLine { ..bolts(), unit: "DZ", price: 8 } }
+
+test marks {
+  studs(), "0.67 EA, 8.04 DZ"                       => "-, rise 8/12 to 8.04/12"
+  studs(), "0.6667 EA, 0.6666 EA, 0.66 EA, 8 DZ"    => "-, -, -, -"
+  studs(), "10 DZ, 0.8333 EA, 0.83 EA, 9.96 DZ"     => "rise 8/12 to 10/12, -, -, fall 10/12 to 9.96/12"
+  bolts(), "0.1412 EA, 14.12 BX, 0.14 EA, 14.12 BX" => "rise 12.5/100 to 0.1412/1, -, -, -"
+  bolts(), "0.1412 EA, 0.14 EA"                     => "rise 12.5/100 to 0.1412/1, fall 0.1412/1 to 0.14/1"
+  bolts(), "14 BX, 0.14 EA, 15 BX"                  => "rise 12.5/100 to 14/100, -, rise 14/100 to 15/100"
+
+  // An entry from before the last mark isn't a source.
+  bolts(), "14.12 BX, 15 BX, 0.1412 EA, 0.14 EA"    => "rise 12.5/100 to 14.12/100, rise 14.12/100 to 15/100, fall 15/100 to 0.1412/1, fall 0.1412/1 to 0.14/1"
+
+  // Before the first mark, neither an entry nor our own rounding explains a gap.
+  studs(), "0.6667 EA, 8.0004 DZ"                   => "-, rise 8/12 to 8.0004/12"
+  bolts(), "12.4999999999 BX, 125.000000004 CA"     => "-, rise 12.5/100 to 125.000000004/1000"
 }
 
 table Pack | pieces: Int {
