@@ -4,7 +4,7 @@
 import ./history { FollowedLine, Standing }
 import ./line { LineReport }
 import ./lots { Lot }
-import ./move_rules { are_marked_rightly, show_known_prices }
+import ./move_rules { are_marked_rightly, has_right_first_mark, show_known_prices }
 import ./order { Order, OrderLine, Packs }
 import ./rules { follows_rules }
 
@@ -21,6 +21,7 @@ pub spec fn is_followed(followed: FollowedLine, line: OrderLine, packs: Packs) -
     and stands_by_rules(followed.standing, line, pack_size)
     and (every entry in followed.history { stands_by_rules(entry.standing, line, pack_size) })
     and are_marked_rightly(followed.history, followed.standing.ordered_price)
+    and has_right_first_mark(followed.history, followed.standing.ordered_price)
     and show_known_prices(followed.history, followed.standing.ordered_price)
 }
 

@@ -82,6 +82,20 @@ pub spec fn last_marked_price(history: [Revision], ordered: UnitPrice) -> UnitPr
   newest.price_move?.new_price else last_marked_price(history[..history.size - 1], ordered)
 }
 
+// The buyer hears of it as soon as the price is no longer the order's, and not before.
+pub spec fn has_right_first_mark(history: [Revision], ordered: UnitPrice) -> Bool {
+  every at, entry in history {
+    if not has_mark(history[..at]) {
+      (entry.price_move is not none)
+        == (price_of(entry.standing.portions) is some(price) and not is_only_converted(ordered, price))
+    }
+  }
+}
+
+pub spec fn has_mark(history: [Revision]) -> Bool {
+  any entry in history { entry.price_move is not none }
+}
+
 // No mark shows a price that isn't in the history or the order.
 pub spec fn show_known_prices(history: [Revision], ordered: UnitPrice) -> Bool {
   every entry in history {

@@ -2,12 +2,13 @@
 // changes its price may be marked.
 
 import ../poack { follow_order }
+import ../src/history { Revision }
 import ../src/order { OrderLine }
 import ../src/price { UnitPrice }
 import ../src/samples { bolts, nth_reply, order_of, pack_sizes }
 
 // Bolts are ordered at 10.00 a dozen. Each quote is a reply, as in "0.83/1" for 0.83 a piece.
-fn moves(quotes: Str) -> Text {
+fn history(quotes: Str) -> List<Revision> {
   words = quotes.words().list()
   replies = List.filled_by(words.size, at => {
     (amount, pieces) = words[at].cut('/')
@@ -15,8 +16,11 @@ fn moves(quotes: Str) -> Text {
   })
 
   order = order_of([OrderLine { ..bolts(), quantity: 1, unit: "DZ", price: 10 }])
-  history = follow_order(order, pack_sizes, replies)[0].history
-  history.map(entry => entry.price_move?.direction.name else "-").join(" ")
+  follow_order(order, pack_sizes, replies)[0].history
+}
+
+fn moves(quotes: Str) -> Text {
+  history(quotes).map(entry => entry.price_move?.direction.name else "-").join(" ")
 }
 
 test moves {
@@ -132,13 +136,43 @@ test "a new price is marked once, however it's converted afterward" (drawn: Quot
       cents = quote.level.cents_a_dozen
     }
 
-    if quote.pack != quotes[quotes.size - 1].pack {
-      quotes.push(quote)
-      expected.push("-")
-    }
+    quotes.push(quote)
+    expected.push("-")
   }
 
   expect moves(quotes.map(quote => quote.text()).join(" ")) == expected.join(" ")
+}
+
+type FewPlaces = Int where 2 <= it <= 4
+data Conversion { pack: Pack, places: FewPlaces, rounds: Bool }
+type Conversions = List<Conversion> where it.size <= 8
+
+// Each quote is converted from the one before, and so the price drifts.
+fn drifting(conversions: [Conversion]) -> Text {
+  var ten_thousandths = 100_000, pieces = 12, quotes = List<Text>()
+  for Conversion { pack, places, rounds } in conversions {
+    step = 10.pow(4 - places)
+    tenths = ten_thousandths * pack.pieces * 10 / (pieces * step)
+    ten_thousandths = (tenths + if rounds { 5 } else { 0 }) / 10 * step
+    pieces = pack.pieces
+    quotes.push("{ten_thousandths / 10_000}.{(ten_thousandths % 10_000).zero_pad(4)}/{pieces}")
+  }
+
+  quotes.join(" ")
+}
+
+test "a drifting price is marked when it's first repriced, and each mark goes on from the last" (
+  conversions: Conversions,
+) {
+  entries = history(drifting(conversions))
+  expect entries.find_where(entry => entry.price_move is not none)
+    == entries.find_where(entry => entry.standing.findings.has(:repriced))
+
+  var last = UnitPrice { amount: 10, pieces: 12 }
+  for mark in entries.filter_map(entry => entry.price_move) {
+    expect mark.old_price == last
+    last = mark.new_price
+  }
 }
 
 // What a piece costs, in trillionths. At such a price a pack's amount has up to twelve places.
