@@ -1,10 +1,6 @@
 # Notes
 
 ## Open questions about the spec
-- Should a price that was only converted and rounded be marked as a move? The ticket on marks counts
-  any change in what a piece costs, so 10.00 a dozen to 0.8333 a piece would be a fall, but rule 2
-  forbids that. So today it has no mark, and nor has the way back. 0.8333 to 0.83 a piece does have
-  one, though both are roundings of 10.00 a dozen, since the unit didn't change between them.
 - Which part is a PO4 for, if its PO1 names a substitute and only rejects? In its own reply it counts
   the ordered part's packs, so today it's remembered for that part too.
 - Is an answer still a repeat if a heading's date has moved its pieces since? That move is the line's
@@ -38,6 +34,7 @@
 15. A reply with no PO4 for a line never changes what the supplier's packs hold, unless it's a
     replacement.
 16. Sending the newest reply again, with a later date, never changes a line's quantities.
+17. A line's first mark is at the first entry whose price isn't my order's, only converted.
 
 ## Other rules
 ### Orders
@@ -164,10 +161,13 @@
 - An entry's price is that of its dearest portion that will be sent, whatever its part, by exactly
   what a piece costs. Of several that tie, it's the first. With no such portion, an entry has no
   price and no mark.
-- It's compared with the price of the nearest older entry that has one, marked or not and even
-  across a replacement, or else with the order's. It's a rise if a piece costs more, and a fall if
-  it costs less. The mark gives both prices as they stand there.
-- To keep rule 2, prices for packs of different sizes get no mark if the new one is the old one only
-  converted, or if both are the order's price or the last mark's new price, exactly or only
-  converted. Nor do they if our own rounding of a longer price to nine places can explain the gap.
+- It's compared with the last mark's new price, even across a replacement, or else with the order's,
+  and that's the old price. It's a rise if a piece costs more, and a fall if it costs less. The mark
+  gives both prices as they stand there.
+- There's no mark if both are one source price, only converted, even if their packs match. A source
+  is the order's price, the last mark's new price, or the price of an entry between that mark and
+  this one. Nor is there if their packs differ, and our own rounding of a longer price to nine
+  places can explain the gap. Any other gap is marked, even if the entry before costs the same.
+- Until a line has a mark, the order's price is the only source and our rounding explains nothing,
+  to keep rule 17.
 - The small caller shows a mark as the first line under its entry's heading.

@@ -7,7 +7,8 @@ import ./line { LineReport, Offer, Portion, Quantities, Status, report }
 import ./lots { LastRevision, Lot, left_standing }
 import ./meaning { items_for }
 import ./move_rules {
-  are_marked_rightly, last_marked_price, last_price, right_marks_show_known_prices,
+  are_marked_rightly, last_marked_price, prices_since_mark, right_marks_begin_rightly,
+  right_marks_show_known_prices,
 }
 import ./moves { Marker, PriceMove }
 import ./offers { SupplierPacks, only_rejects, part_counted }
@@ -68,8 +69,8 @@ type Ledger {
   claim every lot in @lots { lot.offer.pieces > 0 }
   claim every entry in @history { stands_by_rules(entry.standing, @line, @pack_size) }
   claim @marker.ordered == UnitPrice { amount: @line.price, pieces: @pack_size }
-  claim @marker.last == last_price(@history, @marker.ordered)
-  claim @marker.last_marked == last_marked_price(@history, @marker.ordered)
+  claim @marker.last_marked == last_marked_price(@history)
+  claim @marker.since_mark.keys() == prices_since_mark(@history)
   claim are_marked_rightly(@history, @marker.ordered)
 
 pub fn follow(order: Order, packs: Packs, sequence: [Received]) -> List<FollowedLine> {
@@ -96,6 +97,7 @@ pub fn follow(order: Order, packs: Packs, sequence: [Received]) -> List<Followed
     invariant every done, followed in lines { is_followed(followed, order.lines[done], packs) }
 
     standing = ledger.standing()
+    proof right_marks_begin_rightly(ledger.history, standing.ordered_price)
     proof right_marks_show_known_prices(ledger.history, standing.ordered_price)
     lines.push(FollowedLine { number: ledger.line.number, standing, history: ledger.history })
   }

@@ -11,8 +11,8 @@ pub spec fn are_marked_rightly(history: [Revision], ordered: UnitPrice) -> Bool 
       entry.price_move,
       price_of(entry.standing.portions),
       ordered,
-      last_price(history[..at], ordered),
-      last_marked_price(history[..at], ordered),
+      last_marked_price(history[..at]),
+      prices_since_mark(history[..at]),
     )
   }
 }
@@ -21,15 +21,17 @@ pub spec fn is_marked_rightly(
   mark: PriceMove?,
   price: UnitPrice?,
   ordered: UnitPrice,
-  last: UnitPrice,
-  last_marked: UnitPrice,
+  last_marked: UnitPrice?,
+  since_mark: [UnitPrice],
 ) -> Bool {
   opaque
   now = price else return mark is none
-  is_conversion = is_only_converted(last, now)
-    or are_both_from(ordered, last, now)
-    or are_both_from(last_marked, last, now)
-  move = mark else return is_conversion or are_within_ninth_place(last, now)
+  last = last_marked else ordered
+  is_conversion = are_both_from(ordered, last, now)
+    or are_both_from(last, last, now)
+    or any source in since_mark { are_both_from(source, last, now) }
+  move = mark
+    else return is_conversion or (last_marked is not none and are_within_ninth_place(last, now))
 
   not is_conversion
     and move.old_price == last
@@ -37,9 +39,9 @@ pub spec fn is_marked_rightly(
     and if move.direction == :rise { costs_more(now, last) } else { costs_more(last, now) }
 }
 
-// They're the same price, converted to packs of two sizes.
+// They're the same price, only converted, even if that's to packs of one size.
 pub spec fn are_both_from(source: UnitPrice, one: UnitPrice, other: UnitPrice) -> Bool {
-  one.pieces != other.pieces and is_only_converted(source, one) and is_only_converted(source, other)
+  is_only_converted(source, one) and is_only_converted(source, other)
 }
 
 // They're for packs of two sizes, and half a billionth on each amount would close the gap.
@@ -69,17 +71,39 @@ pub spec fn price_of(portions: [TracedPortion]) -> UnitPrice? {
   if earlier is some(price) and not costs_more(sent.price, price) { price } else { sent.price }
 }
 
-// The price of the newest entry that has one, or else the order's.
-pub spec fn last_price(history: [Revision], ordered: UnitPrice) -> UnitPrice {
-  claim is_known(result, history, ordered)
+// The new price of the newest mark, if there is one.
+pub spec fn last_marked_price(history: [Revision]) -> UnitPrice? {
+  claim (result is not none) == has_mark(history)
+  claim if result is some(price) {
+    any entry in history { entry.price_move?.new_price == price }
+  }
 
-  newest = history.last() else return ordered
-  price_of(newest.standing.portions) else last_price(history[..history.size - 1], ordered)
+  newest = history.last() else return none
+  newest.price_move?.new_price else last_marked_price(history[..history.size - 1])
 }
 
-pub spec fn last_marked_price(history: [Revision], ordered: UnitPrice) -> UnitPrice {
-  newest = history.last() else return ordered
-  newest.price_move?.new_price else last_marked_price(history[..history.size - 1], ordered)
+// The prices of the entries after the newest mark, once each. With no mark, there are none.
+pub spec fn prices_since_mark(history: [Revision]) -> [UnitPrice] {
+  claim has_mark(history) or result.is_empty()
+
+  newest = history.last() else return []
+  older = history[..history.size - 1]
+  price = price_of(newest.standing.portions)
+  with_entry(prices_since_mark(older), newest.price_move, price, last_marked_price(older))
+}
+
+pub spec fn with_entry(
+  since_mark: [UnitPrice],
+  mark: PriceMove?,
+  price: UnitPrice?,
+  last_marked: UnitPrice?,
+) -> [UnitPrice] {
+  if mark is not none { return [] }
+  if last_marked is not none and price is some(now) and not since_mark.has(now) {
+    since_mark + [now]
+  } else {
+    since_mark
+  }
 }
 
 // The buyer hears of it as soon as the price is no longer the order's, and not before.
@@ -87,7 +111,8 @@ pub spec fn has_right_first_mark(history: [Revision], ordered: UnitPrice) -> Boo
   every at, entry in history {
     if not has_mark(history[..at]) {
       (entry.price_move is not none)
-        == (price_of(entry.standing.portions) is some(price) and not is_only_converted(ordered, price))
+        == (price_of(entry.standing.portions) is some(price)
+          and not is_only_converted(ordered, price))
     }
   }
 }
@@ -114,4 +139,9 @@ spec fn is_known(price: UnitPrice, history: [Revision], ordered: UnitPrice) -> B
 pub proof fn right_marks_show_known_prices(history: [Revision], ordered: UnitPrice) {
   require are_marked_rightly(history, ordered)
   claim show_known_prices(history, ordered)
+}
+
+pub proof fn right_marks_begin_rightly(history: [Revision], ordered: UnitPrice) {
+  require are_marked_rightly(history, ordered)
+  claim has_right_first_mark(history, ordered)
 }

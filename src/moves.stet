@@ -1,7 +1,9 @@
 // Marks the entries of a line's history at which its price moved.
 
 import ./history { Standing }
-import ./move_rules { are_both_from, are_within_ninth_place, is_marked_rightly, price_of }
+import ./move_rules {
+  are_both_from, are_within_ninth_place, is_marked_rightly, price_of, with_entry,
+}
 import ./order { Price }
 import ./price { UnitPrice, compare }
 
@@ -13,64 +15,74 @@ pub type Direction = rise | fall
 // Is shown a line's entries, oldest first, and remembers what the next is compared with.
 pub type Marker {
   pub readonly ordered: UnitPrice,
-  // The price of the newest entry that has one, or else the order's.
-  pub readonly last: UnitPrice,
-  // The same, of the entries that have a mark.
-  pub readonly last_marked: UnitPrice,
+  // The new price of the newest mark, if there is one.
+  pub readonly last_marked: UnitPrice? = none,
+  // The prices of the entries after that mark.
+  pub readonly since_mark: Set<UnitPrice> = Set(),
   // What we made of the line's prices that had more than nine places.
   rounded_amounts: Set<Price> = Set(),
 }
 
-pub fn Marker.new(ordered: UnitPrice) -> Marker {
-  Marker { ordered, last: ordered, last_marked: ordered }
-}
+pub fn Marker.new(ordered: UnitPrice) -> Marker { Marker { ordered } }
 
 pub fn Marker.note_rounded(edit self, amount: Price) { @rounded_amounts.add(amount) }
 
 pub fn Marker.mark(edit self, standing: Standing) -> PriceMove? {
   spec price = price_of(standing.portions)
-  claim is_marked_rightly(result, price, @ordered, old @last, old @last_marked)
-  claim @last == (price else old @last)
+  spec since = (old @since_mark).keys()
+  claim is_marked_rightly(result, price, @ordered, old @last_marked, since)
   claim @last_marked == (result?.new_price else old @last_marked)
+  claim @since_mark.keys() == with_entry(since, result, price, old @last_marked)
 
   new_price = try dearest_price(standing)
-  has_moved = @is_move_to(new_price)
-  old_price = replace(edit @last, new_price)
-  if not has_moved { return none }
+  if not @is_move_to(new_price) {
+    if @last_marked is not none { @since_mark.add(new_price) }
+    return none
+  }
 
+  old_price = @last_marked else @ordered
   @last_marked = new_price
+  @since_mark = Set()
   direction: Direction = if new_price.gap_above(old_price) > 0 { :rise } else { :fall }
   PriceMove { direction, old_price, new_price }
 }
 
 fn Marker.is_move_to(self, price: UnitPrice) -> Bool {
   // What the same number of pieces costs at each price.
-  spec before = @last.amount.units * price.pieces
-  spec after = price.amount.units * @last.pieces
+  spec old_price = @last_marked else @ordered
+  spec before = old_price.amount.units * price.pieces
+  spec after = price.amount.units * old_price.pieces
 
-  // A change of unit alone is never a move. Nor does a bill move unmarked if the pack is the same,
-  // or by more than from 1% under a price to 1% over it, unless that's in the ninth place.
+  // A change of unit alone is never a move. Nor does a bill move unmarked by more than from 1%
+  // under a price to 1% over it, unless that's in the ninth place.
   claim if after == before { not result }
-  claim if price.pieces == @last.pieces { result == (price.amount != @last.amount) }
   claim if 99 * after > 101 * before or 99 * before > 101 * after {
-    result or are_within_ninth_place(@last, price)
+    result or are_within_ninth_place(old_price, price)
   }
 
-  if not compare(@last, price).is_repricing() { return false }
-  if price.pieces == @last.pieces { return true }
+  // The order's price is exact, so the first mark comes just when a report would be repriced.
+  marked = @last_marked else return compare(@ordered, price).is_repricing()
 
   // Our own rounding moves an amount by up to half a billionth, which a larger pack multiplies.
   var leeway = 0
-  if @rounded_amounts.has(@last.amount) { leeway += price.pieces }
-  if @rounded_amounts.has(price.amount) { leeway += @last.pieces }
-  if -leeway <= 2 * price.gap_above(@last) <= leeway { return false }
+  if @rounded_amounts.has(marked.amount) { leeway += price.pieces }
+  if @rounded_amounts.has(price.amount) { leeway += marked.pieces }
+  if price.pieces != marked.pieces and -leeway <= 2 * price.gap_above(marked) <= leeway {
+    return false
+  }
 
-  // The last price may be a rounded one itself, as 0.83 a piece is of 10.00 a dozen. Then going
-  // back to the dozen, or on to a third pack, is a change of unit alone.
-  not [@ordered, @last_marked].any(
-    source => not compare(source, @last).is_repricing()
-      and not compare(source, price).is_repricing()
-  )
+  // The marked price may be a rounded one itself, as 0.83 a piece is of 10.00 a dozen. Then going
+  // back to the dozen, or rounding that in another way, is a change of unit alone.
+  not (explains(marked, marked, price)
+    or explains(@ordered, marked, price)
+    or @since_mark.any(source => explains(source, marked, price)))
+}
+
+// Whether both prices are `source`, only converted.
+fn explains(source: UnitPrice, one: UnitPrice, other: UnitPrice) -> Bool {
+  claim result == are_both_from(source, one, other)
+
+  not compare(source, one).is_repricing() and not compare(source, other).is_repricing()
 }
 
 // Of several portions that tie, the first counts.

@@ -275,7 +275,7 @@ fn marks(replies: [List<u8>], line: Int = 1) -> Text {
 const at_14 = "PO1*1*10*BX*14~ACK*IP~"
 const a_rose = "A rise 12.5/100 to 14/100"
 
-test "a price is marked by how it compares with the one before, and not with the order's" {
+test "a price is marked by how it compares with the last mark's, and not with the order's" {
   (cheaper, as_ordered) = (b("PO1*1*10*BX*13~ACK*IP~"), c("PO1*1*10*BX*12.5~ACK*IA~"))
   replies = [a(at_14), cheaper, as_ordered]
   expect marks(replies) == "{a_rose}, B fall 14/100 to 13/100, C fall 13/100 to 12.5/100"
@@ -323,7 +323,7 @@ test "prices are compared by the piece, and shown as they stand" {
   by_the_piece = b("PO1*1*1000*EA*0.25~ACK*IP~")
   expect marks([a(at_14), by_the_piece]) == "{a_rose}, B rise 14/100 to 0.25/1"
   expect marks([a(at_14), b("PO1*1*1000*EA*0.14~ACK*IP~"), c("PO1*1*10*BX*13~ACK*IP~")])
-    == "{a_rose}, B, C fall 0.14/1 to 13/100"
+    == "{a_rose}, B, C fall 14/100 to 13/100"
 }
 
 test "of several dearest portions, the first counts" {

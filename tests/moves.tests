@@ -30,13 +30,15 @@ test moves {
   "0.83/1 83.33/100 0.833/1"                => "- - -"
   "14/12 1.17/1 14/12"                      => "rise - -"
   "14/12 1.16/1 116.67/100 1.17/1"          => "rise - - -"
+  "0.8333/1 0.83/1"                         => "- -"
   "14/12 0.83/1 10/12"                      => "rise fall -"
-  "0.8333/1 9.99/12"                        => "- -"
 
   // Rounding doesn't explain these.
   "0.84/1"                                  => "rise"
   "0.83/1 10.01/12"                         => "- rise"
-  "14/12 1.17/1 14.01/12"                   => "rise - fall"
+  "0.8333/1 9.99/12"                        => "- fall"
+  "0.83/1 9.96/12"                          => "- fall"
+  "14/12 1.17/1 14.01/12"                   => "rise - rise"
   "12.5/100 0.12/1 12.5/100"                => "fall fall rise"
   "0.14/1 14.04/100"                        => "fall rise"
   "0.14/1 14.000000001/100"                 => "fall rise"
@@ -53,12 +55,13 @@ test moves {
   "0.1400000004/1 0.1400000006/1"           => "fall rise"
 
   // These are the limits that README.md gives.
+  "1.1667/1 1.17/1"                         => "rise rise"
+  "1.1667/1 14/12 1.17/1"                   => "rise - -"
+  "14/12 1.1667/1 14.0004/12"               => "rise - -"
   "1.17/1 14/12"                            => "rise fall"
-  "0.83/1 9.96/12"                          => "- -"
 
-  // Any difference counts between packs of the same size.
+  // Between packs of the same size, any difference counts that no source explains.
   "10.000000001/12"                         => "rise"
-  "0.8333/1 0.83/1"                         => "- fall"
 }
 
 fn per(price: UnitPrice) -> Text {

@@ -290,7 +290,7 @@ test "each line's history is what a model that follows every box gives" (drawn: 
 fn cost_of_a_box(price: UnitPrice) -> Int { price.amount.units * 100 / price.pieces }
 
 // No price here is rounded, so any change in the dearest box is a move.
-test "each entry is marked just if its dearest box costs more or less than the last one" (
+test "each entry is marked just if its dearest box costs more or less than at the last mark" (
   messages: Messages,
 ) {
   for line in follow(spoken(with_copies(messages))) {
@@ -302,7 +302,8 @@ test "each entry is marked just if its dearest box costs more or less than the l
         continue
       }
 
-      old_price = replace(edit last, new_price)
+      old_price = last
+      if entry.price_move is not none { last = new_price }
       expect entry.price_move
         == match (cost_of_a_box(new_price) - cost_of_a_box(old_price)).sign() {
           0 => none
