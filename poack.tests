@@ -227,6 +227,23 @@ test pricing {
   OrderLine { ..bolts(), price: 12.509 }, "PO1*1*10*BX*12.50"      => "repriced, lower"
 }
 
+test "a rounded price for a piece is still rounded when it's given for 100 or 1,000" {
+  line = OrderLine { ..studs(), price: 10.00 }
+  expect pricing(line, "PO1*1*120*EA*{each("833.30*TP", "833*TP", "830*TP", "83.3*HP")}")
+    == "accepted, rounded"
+  expect pricing(line, "PO1*1*120*EA*834*TP") == "repriced, higher"
+  expect pricing(line, "PO1*1*120*EA*820*TP") == "repriced, lower"
+}
+
+test "that doesn't hold between packs of one size, or if the order is by the piece" {
+  expect pricing(OrderLine { ..bolts(), price: 12.55 }, "PO1*1*1000*EA*12.50*HP")
+    == "repriced, lower"
+
+  by_the_piece = OrderLine { ..bolts(), unit: "EA", price: 0.1255 }
+  expect pricing(by_the_piece, "PO1*1*10*EA*{each("0.125", "12.50*HP", "125*TP")}")
+    == "repriced, lower"
+}
+
 // Gives a line's status and its price as it's reported, when the supplier accepts it with this PO1.
 fn long_pricing(line: OrderLine, po1: Str) -> Text {
   sizes = pack_sizes + [PackSize { part: "PIN", unit: "BX", pieces: 11 }]

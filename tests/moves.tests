@@ -30,6 +30,8 @@ test moves {
   "0.83/1 83.33/100 0.833/1"                => "- - -"
   "14/12 1.17/1 14/12"                      => "rise - -"
   "14/12 1.16/1 116.67/100 1.17/1"          => "rise - - -"
+  "833.3/1000 833/1000 830/1000 83.3/100"   => "- - - -"
+  "14/12 1170/1000 14/12"                   => "rise - -"
   "0.8333/1 0.83/1"                         => "- -"
   "14/12 0.83/1 10/12"                      => "rise fall -"
 
