@@ -5,7 +5,7 @@ import time
 import ./acknowledgment { Acknowledgment, Answer, Item }
 import ./line { Delivery, LineReport, Offer, Outcome, Portion, Quantities, Status, Terms }
 import ./meaning { is_readable, offers_for, rest_rejected }
-import ./order { Order, OrderLine, PackSize, Packs }
+import ./order { Money, Order, OrderLine, PackSize, Packs }
 import ./price { UnitPrice }
 import ./segments { Record }
 
@@ -117,7 +117,25 @@ pub spec fn is_only_converted(ordered: UnitPrice, quoted: UnitPrice) -> Bool {
   after == before
     or (quoted.pieces != ordered.pieces
       and 99 * before <= 100 * after <= 101 * before
-      and any places in 2..=9 { is_shortened(10.power(9 - places), ordered, quoted) })
+      and any places in 2..=9 {
+        is_shortened(10.power(9 - places), ordered, quoted)
+          or is_shortened_by_the_piece(10.power(9 - places), ordered, quoted)
+      })
+}
+
+// It was converted to one piece, shortened there, and then given for 100 or 1,000 pieces.
+pub spec fn is_shortened_by_the_piece(
+  last_place: Int,
+  ordered: UnitPrice,
+  quoted: UnitPrice,
+) -> Bool {
+  ordered.pieces != 1
+    and quoted.pieces is 100 | 1000
+    and quoted.amount.units % quoted.pieces == 0
+    and is_shortened(last_place, ordered, UnitPrice {
+      amount: Money.units(quoted.amount.units / quoted.pieces),
+      pieces: 1,
+    })
 }
 
 // Does the long division, and either drops the other digits or rounds. A tie may go either way.

@@ -56,13 +56,23 @@ fn Conversion.converted(self, places: Places, habit: Habit) -> Int {
   kept * 10.pow(9 - places)
 }
 
+// A price for 100 or 1,000 pieces may be one piece's, with its point moved.
+fn Conversion.by_the_piece(self) -> Conversion? {
+  if @quoted.pieces is not (100 | 1000) or @ordered.pieces == 1 { return none }
+  Conversion { ..self, quoted: :piece }
+}
+
 // A change can't be told from rounding if it gives what an honest supplier might have written.
 fn Conversion.expected_change(self, billionths: Int) -> PriceChange {
   (before, after) = (@cents * 10_000_000 * @quoted.pieces, billionths * @ordered.pieces)
   if after == before { return :same }
 
   is_honest = [2, 3, 4, 5, 6, 7, 8, 9].any(
-    places => [Habit.rounds, :cuts_off].any(habit => @converted(places, habit) == billionths)
+    places => [Habit.rounds, :cuts_off].any(
+      habit => @converted(places, habit) == billionths
+        or (@by_the_piece() is some(each_piece)
+          and each_piece.converted(places, habit) * @quoted.pieces == billionths)
+    )
   )
   if is_honest and @quoted.pieces != @ordered.pieces and 100 * (after - before).abs() <= before {
     return :rounded
@@ -119,6 +129,20 @@ test "that holds for every pair of packs, and every habit" {
   }
 
   expect seen == Set.of(PriceChange.all)
+}
+
+test "giving a piece's price by the hundred or the thousand never makes it a price change" (
+  cents: Cents,
+  ordered: OurPack,
+  places: Places,
+  habit: Habit,
+) {
+  by_the_piece = Conversion { cents, ordered, quoted: :piece }
+  billionths = by_the_piece.converted(places, habit)
+  scaled = Conversion { ..by_the_piece, quoted: each(TheirPack.per_hundred, :per_thousand) }
+  change = reported_change(scaled, billionths * scaled.quoted.pieces)
+  expect change == scaled.expected_change(billionths * scaled.quoted.pieces)
+  if change.is_repricing() { expect reported_change(by_the_piece, billionths) == change }
 }
 
 type ManyPlaces = Int where 10 <= it <= 28
