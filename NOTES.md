@@ -10,7 +10,8 @@
 1. No piece goes missing. For every line, the confirmed, delayed, rejected and unanswered quantities
    equal the amount ordered plus any reported excess.
 2. A change of unit alone is never called a price change. Nor is a price that was only converted to
-   a pack of another size, and then rounded or cut off within 1%, however many places it has.
+   a pack of another size, and then rounded or cut off within 1%, after two or more places. For 100
+   or 1,000 pieces, those may be the places of one piece's price.
 3. A price change never hides behind a change of unit.
 4. A reply whose envelope counts are wrong is refused whole.
 5. "Accepted" means that I get just what I ordered: that part, that many, on time, at that price.
@@ -82,6 +83,9 @@
   going down, and that figure is compared and reported. It has to be less than 1,000,000,000.
 - If that figure is the ordered price converted to nine places, yet more than 1% from it, a price
   that had more places refuses the reply, to keep rule 2.
+- A price for 100 or 1,000 pieces, by its basis or its pack, also counts as rounded if exactly the
+  same price for one piece would. So that doesn't help if the ordered price is for one piece. Nor
+  does it between packs of the same size.
 - The supplier's PO4 outranks our pack size, except for EA, PC and DZ. A unit of unknown size
   refuses the reply, if an answer is counted or priced by it.
 - An ACK's part outranks its PO1's. In one segment SR outranks VP, and two different numbers of the

@@ -1,6 +1,6 @@
 // Compares prices that may be for different units.
 
-import ./order { PiecesPerUnit, Price }
+import ./order { Money, PiecesPerUnit, Price }
 import ./rules { is_only_converted, is_shortened }
 
 // `amount` buys `pieces` pieces. Dividing would lose a third of a cent, so it's never done.
@@ -16,7 +16,8 @@ pub type PriceChange =
   // A piece costs exactly what it did.
   | same
   // The supplier converted the ordered price to a pack of another size, and rounded it or cut it
-  // off after two or more places, which moved it by at most 1%.
+  // off after two or more places, which moved it by at most 1%. For 100 or 1,000 pieces, those may
+  // be the places of one piece's price.
   | rounded
   | higher
   | lower
@@ -60,19 +61,35 @@ pub fn compare(ordered: UnitPrice, quoted: UnitPrice) -> PriceChange {
 
   gap = max(quoted_cost - ordered_cost, ordered_cost - quoted_cost)
 
-  // Cutting digits off loses less than one step, and rounding up adds at most half of one.
-  is_rounded = rounding_steps.any(step => {
-    step_cost = i128(step) * ordered.pieces
-    is_near = if quoted_cost < ordered_cost { gap < step_cost } else { 2 * gap <= step_cost }
-    quoted.amount.units % step == 0 and is_near
-  })
-
-  proof near_is_shortened(ordered, quoted)
+  is_rounded = is_rounding_of(ordered, quoted)
+    or (ordered.pieces != 1
+      and quoted.for_one_piece() is some(piece)
+      and is_rounding_of(ordered, piece))
   if quoted.pieces != ordered.pieces and is_rounded and gap * rounding_parts <= ordered_cost {
     return :rounded
   }
 
   if quoted_cost > ordered_cost { :higher } else { :lower }
+}
+
+// Whether `quoted` is the ordered price converted, and rounded or cut off after two to nine places.
+fn is_rounding_of(ordered: UnitPrice, quoted: UnitPrice) -> Bool {
+  claim result == any places in 2..=9 { is_shortened(10.power(9 - places), ordered, quoted) }
+
+  proof near_is_shortened(ordered, quoted)
+  rise = quoted.gap_above(ordered)
+
+  // Cutting digits off loses less than one step, and rounding up adds at most half of one.
+  rounding_steps.any(step => {
+    step_cost = i128(step) * ordered.pieces
+    quoted.amount.units % step == 0 and -step_cost < rise and 2 * rise <= step_cost
+  })
+}
+
+// A price for 100 or 1,000 pieces may be a piece's price with its point moved.
+fn UnitPrice.for_one_piece(self) -> UnitPrice? {
+  if @pieces is not (100 | 1000) or @amount.units % @pieces != 0 { return none }
+  UnitPrice { amount: Money.units(@amount.units / @pieces), pieces: 1 }
 }
 
 // Whether `quoted` is the ordered price converted to nine places, and those are too few to come
