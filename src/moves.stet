@@ -22,6 +22,7 @@ pub type Marker {
   // What we made of the line's prices that had more than nine places.
   rounded_amounts: Set<Price> = Set(),
 }
+  claim @last_marked is not none or @since_mark.is_empty()
 
 pub fn Marker.new(ordered: UnitPrice) -> Marker { Marker { ordered } }
 
@@ -58,6 +59,16 @@ fn Marker.is_move_to(self, price: UnitPrice) -> Bool {
   claim if after == before { not result }
   claim if 99 * after > 101 * before or 99 * before > 101 * after {
     result or are_within_ninth_place(old_price, price)
+  }
+
+  spec is_explained = are_both_from(@ordered, old_price, price)
+    or are_both_from(old_price, old_price, price)
+    or (@last_marked is not none
+      and any source in @since_mark.keys() { are_both_from(source, old_price, price) })
+  claim if result {
+    not is_explained
+  } else {
+    is_explained or (@last_marked is not none and are_within_ninth_place(old_price, price))
   }
 
   // The order's price is exact, so the first mark comes just when a report would be repriced.
