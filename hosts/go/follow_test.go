@@ -198,3 +198,28 @@ func TestFollowManyPortions(t *testing.T) {
 		t.Errorf("got %+v", got)
 	}
 }
+
+// No reply may take a pass over the line's older PO4s, or over the prices since its last mark.
+func TestFollowManyPacks(t *testing.T) {
+	const size = 25_000
+	stored := sampleOrder(t)
+	replies := [][]byte{nthReply(1, "00*AC", "PO1*1*1*BX*7~PO4*50~ACK*IQ~")}
+	for pieces := 1; pieces <= size; pieces++ {
+		other := fmt.Sprintf("PO1*1*1*BX*%de-2**SR*P%d~PO4*%[2]d~ACK*IQ~", 14*pieces, pieces)
+		replies = append(replies,
+			nthReply(2*pieces, "00*AC", other),
+			nthReply(2*pieces+1, "00*AC", "PO1*1*20*BX*7~ACK*IA~"))
+	}
+	lines, err := poack.FollowOrder(stored.Order, stored.PackSizes, replies)
+	if err != nil {
+		t.Fatal(err)
+	}
+	if got := lines[0].Standing.Quantities; got != (poack.Quantities{Ordered: 1000, Confirmed: 1000}) {
+		t.Errorf("got %+v", got)
+	}
+	for at, entry := range lines[0].History {
+		if (entry.PriceMove != nil) != (at == 0) {
+			t.Fatalf("entry %d has the mark %+v", at, entry.PriceMove)
+		}
+	}
+}
