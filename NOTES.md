@@ -1,17 +1,18 @@
 # Notes
 
 ## Open questions about the spec
-- Which part is a PO4 for, if its PO1 names a substitute and only rejects? In its own reply it counts
-  the ordered part's packs, so today it's remembered for that part too.
-- Is an answer still a repeat if a heading's date has moved its pieces since? That move is the line's
-  last revision, and has no PO1s, so today it isn't, and a rejection in it can count twice.
+- Which part is a PO4 for, if its PO1 names a substitute and only rejects? In its own reply it
+  counts the ordered part's packs, so today it's remembered for that part too.
+- Is an answer still a repeat if a heading's date has moved its pieces since? That move is the
+  line's last revision, and has no PO1s, so today it isn't, and a rejection in it can count twice.
 
 ## Rules that must always hold
 1. No piece goes missing. For every line, the confirmed, delayed, rejected and unanswered quantities
    equal the amount ordered plus any reported excess.
 2. A change of unit alone is never called a price change. Nor is a price that was only converted to
    a pack of another size, and then rounded or cut off within 1%, after two or more places. For 100
-   or 1,000 pieces, those may be the places of one piece's price.
+   or 1,000 pieces, those may be the places of one piece's price. A mark is judged from the last
+   mark's price, and not from the entry before.
 3. A price change never hides behind a change of unit.
 4. A reply whose envelope counts are wrong is refused whole.
 5. "Accepted" means that I get just what I ordered: that part, that many, on time, at that price.
@@ -123,8 +124,8 @@
 - A duplicate (07) is passed over if an older reply has the same BAK02, and the same elements
   between BAK and SE. Delimiters, padding and empty elements at a segment's end make no difference.
   Any other duplicate counts as an original does.
-- Wherever one has its component separator, the other may have the same byte, as text, or its own
-  separator. Other bytes that aren't UTF-8 are compared as U+FFFD.
+- Where a duplicate or its original has its component separator, the other may have the same byte,
+  as text, or its own separator. Other bytes that aren't UTF-8 are compared as U+FFFD.
 - A replacement (05) withdraws all older answers, prices and PO4s, even rejections, and revises each
   line.
 - A reply with no PO4 for a line uses the last one that older replies gave on that line, for that

@@ -47,9 +47,11 @@ ordered.
 A price for a pack of another size is marked `rounded`, and isn't repriced, if it's the ordered
 price converted and then rounded or cut off after two to nine places, and that moves it by **at most
 1%**. So for 8.00 a dozen, 0.6667, 0.6666 and 0.66 a piece are all rounded. Beyond 1% the bill has
-really moved: for 12.50 a hundred, 0.12 a piece is repriced. Between packs of the same size, any
-difference is a price change. A reply's price may have any number of places. It's first rounded to
-nine, with an exact half going down, and that figure is compared and reported.
+really moved: for 12.50 a hundred, 0.12 a piece is repriced. A price for 100 or 1,000 pieces is also
+rounded if the same price for one piece would be, as 667 per thousand is for that dozen. Between
+packs of the same size, any difference is a price change. A reply's price may have any number of
+places. It's first rounded to nine, with an exact half going down, and that figure is compared and
+reported.
 
 An error is a `Refusal` if the reply is at fault, with a reason and the segment's position. It's an
 `InvalidOrder` or `ErrInvalidArgument` if your own order is. `go doc -all stet/poack`, in hosts/go,
@@ -61,8 +63,9 @@ gives every field and its range. Replies have no size limit, so a service should
 `FollowOrder` takes any number of replies, listed in any order. They count from oldest to newest, by
 the date and time in their 855's GS and then by ISA's control number. Those three are a reply's
 `Stamp`. A reply that's listed twice counts once, a duplicate (07) of an older one is passed over,
-and a replacement (05) withdraws all older answers and prices. Any other reply changes only the
-lines that it speaks of, by the rules in [NOTES.md](NOTES.md).
+and a replacement (05) withdraws all older answers, prices and PO4s. Any other reply changes only
+the lines that it speaks of, by the rules in [NOTES.md](NOTES.md). Sending the newest reply again
+changes no quantity.
 
 A line's `Standing` has a report's status, findings, quantities and portions, and each portion comes
 with its reply's stamp. Its `History` has an entry for each reply that revised it, oldest first,
@@ -70,18 +73,24 @@ with the stamp, that reply's supporting segments, and the line as it then stood.
 
 An entry's `PriceMove` marks a rise or a fall, with the `OldPrice` and the `NewPrice` as they stand
 in their entries or your order. It's nil if the price didn't move. An entry's price is that of its
-dearest portion that will be sent, by what a piece costs, and it's compared with the nearest older
-entry that has one, or else with your order. As in a report, a price that was only converted to a
-pack of another size and rounded isn't a move, and nor is the way back. The small caller shows a
-mark under its entry's heading, as in `price rose from 12.50 per 100 to 14.00 per 100`.
+dearest portion that will be sent, by what a piece costs, and it's compared with the last mark's new
+price, or else with your order's. There's no mark if both are one source price, converted to some
+pack and perhaps rounded as in a report. A source is your order's price, that mark's new price, or
+the price of an entry since that mark. So a line's first mark is at the first entry whose price
+isn't yours, only converted. The small caller shows a mark under its entry's heading, as in
+`price rose from 12.50 per 100 to 14.00 per 100`.
 
 If a reply is at fault, the error is a `RefusedReply`, with its `Place` in your list, counting from
 1, and its `Refusal`. Besides what's refused alone, that's a reply whose GS has an unreadable date
-or time, or one that ties with another and isn't the same bytes.
+or time, or one that ties with another and isn't the same bytes. So is one that can't be read in the
+packs of an older PO4, such as for a quarter of a box of 50.
 
 Following 100,000 lines through one full reply and 200 short ones took about 8 seconds and 1.3 GB.
 Each entry has its own copy of the line's portions, so a history's size is their number times the
-number of revisions.
+number of revisions. An entry may be compared with each different price since its line's last mark,
+and a duplicate with each older reply that differs from it only in its component separators. With
+50,000 replies that were made for it, the first took 50 seconds and the second 6, against the usual
+1 or 2.
 
 ## The dialect
 
@@ -127,6 +136,11 @@ A reply can't settle everything. These examples are for 10 boxes of 100, due on 
   would make a conversion look like a price change, the reply is refused.
 
 Nor does a reply say which older pieces it's about, so `FollowOrder` has to guess.
+- **The same portions again are a repeat,** even at another price, and take the place of those that
+  the PO1s of the line's last revision gave. So a supplier that rejects 2 boxes, and then 2 more in
+  the same words, has rejected 2. It's no repeat if the portions come in another order, if only the
+  newer reply has an IQ, or if the line was revised between them, even by a heading's date. Then
+  the guesses below apply, and a rejection can count twice.
 - **The same number means the same pieces.** After 6 boxes are confirmed and 4 delayed, an answer
   for 4 replaces the delayed ones, even if the supplier meant 4 of the 6. If several kinds of pieces
   are that many, it replaces the kind that it has itself, if that's one of them.
@@ -137,13 +151,18 @@ Nor does a reply say which older pieces it's about, so `FollowOrder` has to gues
   After 5 are confirmed and 5 delayed, rejecting 5 leaves the others unanswered.
 - **A missing price is the last one** that an older reply gave for sent pieces of that part on that
   line. A supplier that goes back to your price has to say so, or send a replacement.
+- **A missing PO4 is the last one** that an older reply gave on that line, for that part and unit. A
+  supplier that goes back to your pack has to say so, or send a replacement. It's only for the
+  quantities and prices that a reply writes, so after boxes of 80, `PO1*1~ACK*IA~` confirms 1,000.
+  A reply with any PO4 for the line uses no older one. Each reply still has to be readable alone, so
+  you need a pack size of your own for a unit that comes with no PO4.
 - **A missing date or part isn't carried over.** It means what it does in a lone reply, so
   `PO1*1~ACK*IA~` confirms the ordered part for February 1, even after a substitute or a delay.
 - **A BAK that accepts doesn't take back bad news.** On a line that has portions and no PO1, it only
   moves pieces to a late date in its heading. Pieces with no date stay. So do those whose date is
   still an ACK's promise, if the heading's date is only requested.
-- **The supplier's clock is trusted.** A GS has no time zone, and a reply that's sent again with a
-  new date counts as news, unless it's marked as a duplicate and its elements are the same.
+- **The supplier's clock is trusted.** A GS has no time zone, and an older reply that's sent again
+  with a new date counts as news, unless it's marked as a duplicate and its elements are the same.
 
 For the same reason, a mark only follows a line's dearest pieces.
 - **A move in a cheaper portion isn't marked.** While 3 boxes stand at 14.00, the other 7 can go
@@ -154,8 +173,11 @@ For the same reason, a mark only follows a line's dearest pieces.
 Nor does a reply say whether its price is rounded.
 - **A new price is taken as exact.** If a supplier goes from your 10.00 a dozen to 1.17 a piece, and
   then to 14.00 a dozen, that's a rise and a small fall. In the other order it's just the rise.
-- **Small steps that each look like a conversion aren't marked.** From your 10.00 a dozen, 0.83 a
-  piece and then 9.96 a dozen have no mark, though the line is then repriced.
+- **A price since the last mark may pass for the real one.** After a rise to 14.00 a dozen, 1.1667 a
+  piece and then 14.0004 a dozen have no mark, since both dozens could come from 1.1667. After a
+  rise to 1.1667 a piece, 1.17 is another rise, unless 14.00 a dozen came between them.
+- **A mark may come at an entry that costs what the one before did.** From your 8.00 a dozen, 0.67 a
+  piece is taken as rounded, so the rise only shows once the supplier says 8.04 a dozen.
 
 ## What's proved, and what's tested
 
@@ -197,22 +219,23 @@ Proved, of all that `FollowOrder` returns (src/history_rules.stet):
 
 Proved, of the marks in each history that it returns (src/move_rules.stet):
 - A mark's new price is that of its entry's dearest portion that will be sent, or the first if they
-  tie. Its old one is that of the nearest older entry that has a price, or else your order's. So it
-  never shows a price that isn't in the history or the order, and an entry that sends nothing has no
-  mark.
+  tie. Its old one is the last mark's new price, or else your order's. So it never shows a price
+  that isn't in the history or the order, and an entry that sends nothing has no mark.
 - It's a rise only if a piece costs more, and a fall only if it costs less.
-- There's no mark if the new price is the old one, only converted.
-- Nor is there if their packs differ, and both are only converted from your order's price, or both
-  from the last mark's new price. That's all that's proved of the way back from a rounded price, and
-  [REVIEWS.md](REVIEWS.md) has a case where it does get a mark.
-- Any other change in what a piece costs is marked, unless it's in the ninth place: the packs
-  differ, and half a billionth on each amount would close the gap. So any change is marked if the
-  packs are the same size. So is any of more than 2.1%, unless it's in the ninth place.
+- The first mark is at the first entry whose price isn't your order's, only converted.
+- There's no mark if both prices are only converted from your order's price, from the last mark's
+  new price, or from the price of an entry since that mark.
+- Any other gap is marked, unless it's in the ninth place: the packs differ, and half a billionth on
+  each amount would close it. So any gap of more than 2.1% is, unless it's in the ninth place.
 
 Proved, of single steps in following a line. That `FollowOrder` gives each step the right pieces,
 and keeps its answer, is only tested.
 - A reply with no PO1 for a line leaves each of its portions the same pieces, part and price, unless
   it's a replacement or rejects the order. Rejected and undated ones stay so, and none comes sooner.
+- A reply with no PO4 for a line leaves the pack sizes that are kept for it as they were, unless
+  it's a replacement. With those sizes, its answers have the pieces and prices that NOTES.md gives.
+- A partial revision that repeats the last one's portions changes none of the line's quantities,
+  unless only it has an IQ.
 - Older pieces that stay beside a revision keep their part, date and price, and none stays if the
   revision answers for the whole line. Any excess is no more than the line or the revision had.
 - A revision takes back no more rejected pieces than it answers for, counting only up to the number
@@ -248,8 +271,9 @@ These are only tested too:
 - Supporting segments, CTT's count, control numbers, and that an order's line numbers differ.
 - The sequence of replies, with its ties and duplicates, and so that the order they're listed in
   makes no difference. So is which of several replies is the one refused.
-- Which lines a reply revises, which older pieces it replaces, which price is carried over, and what
-  each entry of a history holds. So is that following one reply gives the report that reading does.
+- Which lines a reply revises, which older pieces it replaces, which price and PO4 are carried
+  over, and what each entry of a history holds. So is that following one reply gives the report that
+  reading does, and that sending the newest reply again changes no quantity.
 - That a gap in the ninth place goes unmarked just if our rounding of a longer price can explain it.
 - The prices, pack sizes, dates and envelopes that an order is written with, and that a valid order
   isn't refused.
@@ -259,6 +283,8 @@ The made-up suppliers in tests/ mix their units, turn pieces down, round and cut
 supporting segments are tested to be just its own, and to be enough to give the same report. Others
 misplace or leave out elements, which mustn't get a changed line accepted, and pad segments, which
 mustn't swell other lines' reports. One answers an order again and again, and is checked against a
-model that follows each box. One keeps changing the pack that it quotes for, which mustn't get a
-mark. Every code in the dialect is tried, and so are damaged replies, but no real supplier's files.
+model that follows each box. One leaves out the PO4s that it has already sent, and one resends its
+replies in other delimiters, and neither may make a difference. One keeps changing the pack that it
+quotes for, which mustn't get a mark, and one lets its price drift, which must. Every code in the
+dialect is tried, and so are damaged replies, but no real supplier's files.
 The ranges of arguments are checked on every call, and a panic would come back to Go as an error.

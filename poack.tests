@@ -214,6 +214,7 @@ test pricing {
   studs(), "PO1*1*120*EA*0.6667"                                   => "accepted, rounded"
   studs(), "PO1*1*120*EA*0.666666666"                              => "accepted, rounded"
   studs(), "PO1*1*10*DZ*66.66*HP"                                  => "accepted, rounded"
+  studs(), "PO1*1*10*DZ*667*TP"                                    => "accepted, rounded"
   studs(), "PO1*1*120*EA*0.6665"                                   => "repriced, lower"
   studs(), "PO1*1*120*EA*0.6668"                                   => "repriced, higher"
 

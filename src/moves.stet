@@ -7,7 +7,7 @@ import ./move_rules {
 import ./order { Price }
 import ./price { UnitPrice, compare }
 
-// Each price is as it stands in its entry, or in the order.
+// The old price is the last mark's new one, or else the order's. Each is as it stands there.
 pub data PriceMove { direction: Direction, old_price: UnitPrice, new_price: UnitPrice }
 
 pub type Direction = rise | fall

@@ -60,7 +60,6 @@ pub fn compare(ordered: UnitPrice, quoted: UnitPrice) -> PriceChange {
   if quoted_cost == ordered_cost { return :same }
 
   gap = max(quoted_cost - ordered_cost, ordered_cost - quoted_cost)
-
   is_rounded = is_rounding_of(ordered, quoted)
     or (ordered.pieces != 1
       and quoted.for_one_piece() is some(piece)

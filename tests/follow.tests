@@ -356,6 +356,11 @@ test "short boxes stay short when their date changes" {
   expect marks(replies) == "A rise 12.5/100 to 12.5/80, B"
 }
 
+test "a quantity that a reply leaves to the order is of our own boxes" {
+  expect revised("PO1*1*10*BX~PO4*80~ACK*IA~", "PO1*1~ACK*IA~")
+    == "accepted: 1000 confirmed 02-01 B6"
+}
+
 test "a replacement withdraws older PO4s" {
   replies = [a(in_fifties), b(fifties_put_off, "05*AC")]
   expect line_1(replies) == "repriced: 2000 delayed 03-01 B6"
