@@ -1,42 +1,33 @@
 # Notes
 
-## Open questions about the spec
-- Which part is a PO4 for, if its PO1 names a substitute and only rejects? In its own reply it
-  counts the ordered part's packs, so today it's remembered for that part too.
-- Is an answer still a repeat if a heading's date has moved its pieces since? That move is the
-  line's last revision, and has no PO1s, so today it isn't, and a rejection in it can count twice.
-
 ## Rules that must always hold
-1. No piece goes missing. For every line, the confirmed, delayed, rejected and unanswered quantities
-   equal the amount ordered plus any reported excess.
-2. A change of unit alone is never called a price change. Nor is a price that was only converted to
-   a pack of another size, and then rounded or cut off within 1%, after two or more places. For 100
-   or 1,000 pieces, those may be the places of one piece's price. A mark is judged from the last
-   mark's price, and not from the entry before.
-3. A price change never hides behind a change of unit.
-4. A reply whose envelope counts are wrong is refused whole.
-5. "Accepted" means that I get just what I ordered: that part, that many, on time, at that price.
-6. Nothing in an order's text can break out of its element and change what the supplier reads.
-7. Pieces that the supplier has turned down, by a rejection for 0, one with no quantity or one of
-   the order, never show as unanswered, unless a replacement has withdrawn that.
-8. A rejection for 0, or of the order, never takes pieces from another answer in its own reply, and
-   never makes an excess or adds to one. It does take back older replies' answers.
-9. A date that's only requested, on a PO1 or the heading, never overrides an ACK's promise, even
+1. No piece goes missing. In a report, and after any replies, a line's confirmed, delayed, rejected
+   and unanswered quantities equal the amount ordered plus any reported excess, and its findings
+   follow from its portions. Following one reply gives the same quantities, findings and portions
+   as reading it.
+2. A price change never hides behind a change of unit, and a change of unit alone is never called a
+   price change. Nor is a price that was only converted to a pack of another size, and then rounded
+   or cut off within 1%, after two or more places. For 100 or 1,000 pieces, those may be the places
+   of one piece's price.
+3. A reply whose envelope counts are wrong is refused whole.
+4. "Accepted" means that I get just what I ordered: that part, that many, on time, at that price. So
+   a line is never accepted if a PO1 that sends pieces promises late delivery while its ACKs promise
+   only shipping, or if pieces are put off with only a date from before my order.
+5. Nothing in an order's text can break out of its element and change what the supplier reads.
+6. Pieces that the supplier has turned down, by a rejection for 0, one with no quantity or one of
+   the order, never show as unanswered, unless a replacement has withdrawn that. A rejection for 0,
+   or of the order, takes back older replies' answers, but never takes pieces from another answer
+   in its own reply, and never makes an excess or adds to one.
+7. A date that's only requested, on a PO1 or the heading, never overrides an ACK's promise, even
    one that still stands from an older reply.
-10. A line is never accepted if a PO1 that sends pieces promises late delivery while its ACKs
-    promise only shipping, or if pieces are put off with only a date from before my order.
-11. Listing the replies in another order, or one of them twice, never changes a line's standing or
-    history.
-12. A reply with no PO1 for a line never clears its rejection, delay, new price or substitute,
-    unless it's a replacement or rejects the order.
-13. After any replies, a line's pieces add up and its findings follow from its portions. Following
-    one reply gives the same quantities, findings and portions as reading it.
-14. A mark never shows a price that isn't in that line's history or my order, and changes nothing
-    else in a standing, a history or a report.
-15. A reply with no PO4 for a line never changes what the supplier's packs hold, unless it's a
-    replacement.
-16. Sending the newest reply again, with a later date, never changes a line's quantities.
-17. A line's first mark is at the first entry whose price isn't my order's, only converted.
+8. Listing the replies in another order, or one of them twice, never changes a line's standing or
+   history. Sending the newest reply again, with a later date, never changes its quantities.
+9. Unless it's a replacement, a reply with no PO4 for a line never changes what the supplier's packs
+   hold. Unless it's a replacement or rejects the order, a reply with no PO1 for a line never clears
+   its rejection, delay, new price or substitute.
+10. A line's first mark is at the first entry whose price isn't my order's, only converted. A later
+    one is judged from the last mark's price, and not from the entry before. No mark shows a price
+    that isn't in that line's history or my order.
 
 ## Other rules
 ### Orders
@@ -131,6 +122,8 @@
 - A reply with no PO4 for a line uses the last one that older replies gave on that line, for that
   part and unit, even if its PO1 answered for nothing. That's just for the quantities and prices
   that it writes. A reply with any PO4 for the line uses no older one.
+- A PO4 is remembered for the part whose packs it counted. So it's for the ordered part if its PO1
+  only rejects, even if that names a substitute.
 - If that leaves a quantity that isn't whole pieces, a line of more than 10^18 pieces or a price
   that's too small for nine places, the oldest such reply refuses the call, even if it's withdrawn
   later. That's only looked for after ties, and not in a duplicate that's passed over.
@@ -142,11 +135,13 @@
   it. They keep their place, part and price, and point at that BAK. Pieces with no date stay. It's a
   revision just if some pieces move.
 - Pieces that point at an ACK with a promise of its own only move to a date that's promised, to keep
-  rule 9.
+  rule 7.
 - If a revision answers for all the ordered pieces, its portions replace the line's.
 - If it answers for fewer, but its PO1s give the same portions as the PO1s of the line's last
   revision did, they just take the place of those. They're compared in order, by pieces, outcome,
   part and date, but not price. This doesn't apply if only the newer reply has an IQ for the line.
+- A heading's date that moves pieces is a revision with no PO1s. So the answer after it is never a
+  repeat, and a rejection in that answer can count twice.
 - Otherwise the first of these applies, or the third if it has an IQ for the line or answers for
   none:
   1. If the line's confirmed, delayed, rejected or unanswered pieces are just as many as its own, it
@@ -174,5 +169,5 @@
   this one. Nor is there if their packs differ, and our own rounding of a longer price to nine
   places can explain the gap. Any other gap is marked, even if the entry before costs the same.
 - Until a line has a mark, the order's price is the only source and our rounding explains nothing,
-  to keep rule 17.
+  to keep rule 10.
 - The small caller shows a mark as the first line under its entry's heading.
