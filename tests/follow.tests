@@ -1,10 +1,10 @@
-// An order's replies, in the cases that its owner gave. A is reply 1, B is 2 and C is 3.
+// An order's replies, in the cases that its owner gave. A is reply 1, B is 2, and so on.
 
 import ../poack { follow_order, read_acknowledgment }
 import ../src/history { FollowedLine, Standing, TracedPortion }
 import ../src/order { InvalidOrder, Order, OrderLine, PackSize }
 import ../src/price { UnitPrice }
-import ../src/refusal { Refusal, RefusedReply }
+import ../src/refusal { Reason, Refusal, RefusedReply }
 import ../src/reply { Stamp }
 import ../src/samples { bolts, nth_reply, nuts, order_of, reply_at }
 
@@ -23,6 +23,7 @@ fn follow(replies: [List<u8>]) -> List<FollowedLine> { follow_order(order(), box
 fn a(body: Str, codes: Str = "00*AC") -> List<u8> { nth_reply(1, body, codes) }
 fn b(body: Str, codes: Str = "00*AC") -> List<u8> { nth_reply(2, body, codes) }
 fn c(body: Str, codes: Str = "00*AC") -> List<u8> { nth_reply(3, body, codes) }
+fn d(body: Str, codes: Str = "00*AC") -> List<u8> { nth_reply(4, body, codes) }
 
 const usual = "PO1*1~ACK*IA*6*BX*067*20270125~ACK*IB*4*BX~PO1*2~ACK*IR~"
 
@@ -244,6 +245,20 @@ test "the first reply that's refused refuses the call" {
   }
 }
 
+test "a reply with two faults gets the same refusal whether it's read or followed" {
+  (body, reason, at) = each(
+    ("PO1*1*10*15~SAC*C~", Reason.unsupported, 6),
+    ("CUR*SE*EUR~PO1*1*10*15~", Reason.invalid_value, 6),
+    ("PO1*1~ACK*IA*1*PL~PO1*3~", Reason.wrong_order, 7),
+  )
+  expect read_acknowledgment(order(), boxes, a(body)) fails Refusal(refusal)
+    and refusal.reason == reason
+    and refusal.segment == at
+  expect follow([a(body)]) fails RefusedReply { place: 1, refusal }
+    and refusal.reason == reason
+    and refusal.segment == at
+}
+
 test "a date or a time that can't be read only matters when an order is followed" {
   lone = reply_at(each("20270230*1015", "20270108*2460"), "1", "00*AC", usual)
   expect follow([lone]) fails RefusedReply {
@@ -296,6 +311,24 @@ test "a price that stays has no mark" {
 test "a price is compared across a replacement" {
   expect marks([a(at_14), b("PO1*1~ACK*IA~", "05*AC")]) == "{a_rose}, B fall 14/100 to 12.5/100"
   expect marks([a(at_14), b("", "05*AC"), c(at_14)]) == "{a_rose}, B, C"
+}
+
+test "our own rounding still explains a gap after a replacement" {
+  replacement = b("PO1*1*10*BX*14.00000004~ACK*IP~", "05*AC")
+  first = "A rise 12.5/100 to 0.14/1"
+  expect marks([a("PO1*1*1000*EA*0.1400000004~ACK*IP~"), replacement]) == "{first}, B"
+  expect marks([a("PO1*1*1000*EA*0.14~ACK*IP~"), replacement])
+    == "{first}, B rise 0.14/1 to 14.00000004/100"
+}
+
+test "a price since the last mark is still a source after a replacement" {
+  replies = [
+    a("PO1*1*1000*EA*0.1412~ACK*IP~"),
+    b("PO1*1*10*BX*14.12~ACK*IP~"),
+    c("", "05*AC"),
+    d("PO1*1*1000*EA*0.14~ACK*IP~"),
+  ]
+  expect marks(replies) == "A rise 12.5/100 to 0.1412/1, B, C, D"
 }
 
 test "an entry that sends nothing has no mark, and isn't compared with" {
@@ -368,6 +401,25 @@ test "a replacement withdraws older PO4s" {
   expect follow(replies)[0].standing.quantities.excess == 1000
 }
 
+test "a pack and its price outlast a rejection of the order" {
+  replies = [a("PO1*1*20*BX*7~PO4*50~ACK*IA~"), b("", "00*RJ"), c("PO1*1~ACK*IA*20*BX~")]
+  expect line_1(replies) == "repriced: 1000 confirmed 02-01 C6"
+  expect pricing(replies) == "repriced: 7/50 higher"
+  expect marks(replies) == "A rise 12.5/100 to 7/50, B, C"
+}
+
+test "a duplicate that's passed over doesn't bring back its PO4" {
+  replies = [
+    a(in_fifties),
+    b("PO1*1*10*BX*12.5~PO4*100~ACK*IA~"),
+    c(in_fifties, "07*AC"),
+    d("PO1*1~ACK*IB*4*BX~"),
+  ]
+  expect line_1(replies) == "delayed and split: 600 confirmed 02-01 B7, 400 delayed D6"
+  expect pricing(replies) == "delayed: 12.5/100 same, 12.5/100 same"
+  expect histories(replies) == ["ABD", ""]
+}
+
 test "a reply with a PO4 for the line uses no older one" {
   mixed = "PO1*1*8*BX*6.25~PO4*50~ACK*IA~PO1*1*6*BX*12.5~ACK*IA~"
   expect line_1([a(mixed)]) == "accepted: 400 confirmed 02-01 A7, 600 confirmed 02-01 A9"
@@ -404,6 +456,19 @@ test "a line that the older pack takes past 10^18 pieces refuses the call" {
     place: 2,
     refusal: Refusal { reason: :invalid_value, segment: 7, .. },
   }
+}
+
+test "a price that the older pack makes too small to compare refuses the call" {
+  tiny = order_of([OrderLine { ..order().lines[0], price: 0.00000014 }])
+  (older, news) = (a("PO1*1*1000*BX~PO4*1~ACK*IA~"), b("PO1*1*1000*BX*0.0000000014~ACK*IA~"))
+  expect follow_order(tiny, boxes, [older, news]) fails RefusedReply {
+    place: 2,
+    refusal: Refusal { reason: :invalid_value, segment: 5, .. },
+  }
+
+  alone = follow_order(tiny, boxes, [news])[0].standing
+  expect account(alone) == "repriced: 100000 confirmed 02-01 B6"
+  expect alone.portions[0].portion.delivery?.price_change == :lower
 }
 
 test "an older PO4 doesn't excuse a reply that's refused alone" {
@@ -450,6 +515,17 @@ test "a repeat keeps the pieces that stood beside the first, even if it has a ne
   repriced = repeated(four, "PO1*1*4*BX*14~ACK*IP~")
   expect line_1(repriced) == "repriced: 600 confirmed 02-01 A6, 400 confirmed 02-01 C6"
   expect pricing(repriced) == "repriced: 12.5/100 same, 14/100 higher"
+}
+
+test "a PO1 with no ACK can be repeated, though the BAK gives its answer" {
+  (older, bare) = (a("PO1*1~ACK*IA*6*BX~ACK*IB*4*BX~"), "PO1*1*4*BX~")
+  expect line_1([older, b(bare, "00*AE"), c(bare, "00*AE")])
+    == "accepted: 600 confirmed 02-01 A6, 400 confirmed 02-01 C5"
+}
+
+test "nothing counts twice across a replacement, whether or not that has the same answer" {
+  expect line_1([a(partial), b(each(partial, ""), "05*AC"), c(partial)])
+    == "rejected: 600 confirmed 02-01 C6, 200 rejected C7, 200 unanswered"
 }
 
 test "a new IQ isn't a repeat" {

@@ -50,6 +50,19 @@ func TestMarkIsTheFirstLineUnderItsEntry(t *testing.T) {
 	}
 }
 
+func TestReplyWithNoControlNumberIsNamedByItsTime(t *testing.T) {
+	stored := sampleOrder(t)
+	reply := strings.ReplaceAll(sample(t, "reply.edi"), "000000007", "A7")
+	lines, err := poack.FollowOrder(stored.Order, stored.PackSizes, [][]byte{[]byte(reply)})
+	if err != nil {
+		t.Fatal(err)
+	}
+	want := "\n  after the reply of 2027-01-08 10:15:00: delayed (split delivery)\n"
+	if got := describeFollowedLine(lines[0]); !strings.Contains(got, want) {
+		t.Errorf("got:\n%s\nwant it to have:\n%s", got, want)
+	}
+}
+
 func TestFollowNamesTheRefusedReply(t *testing.T) {
 	err := run([]string{"follow", "testdata/order.json", "testdata/reply.edi", "testdata/order.edi"}, now, io.Discard)
 	want := "testdata/order.edi refused (wrong_order): reply 2: segment 1: " +
