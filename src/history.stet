@@ -1,20 +1,20 @@
 // Follows each of an order's lines through its replies, from the oldest to the newest.
 
-import time
-import ./acknowledgment { Acknowledgment, Item }
+import ./acknowledgment { Acknowledgment }
 import ./history_rules { are_followed, clears_nothing, is_followed, stands_by_rules }
 import ./line { LineReport, Offer, Portion, Quantities, Status, report }
 import ./lots { LastRevision, Lot, left_standing }
-import ./meaning { items_for }
+import ./meaning { po1s_for }
 import ./move_rules {
   are_marked_rightly, last_marked_price, prices_since_mark, right_marks_begin_rightly,
   right_marks_show_known_prices,
 }
 import ./moves { Marker, PriceMove }
-import ./offers { SupplierPacks, only_rejects, part_counted }
+import ./offers { Context }
 import ./order { Order, OrderLine, Packs, PiecesPerUnit }
 import ./price { UnitPrice }
-import ./reconcile { bare_item, statement_on, supporting_segments }
+import ./reading { Reading, SupplierPacks }
+import ./reconcile { statement_on, supporting_segments }
 import ./refusal { Refusal, RefusedReply }
 import ./reply { Stamp }
 import ./rules { as_shown, offer_shown_by }
@@ -80,12 +80,15 @@ pub fn follow(order: Order, packs: Packs, sequence: [Received]) -> List<Followed
   for received in sequence {
     invariant are_for(ledgers, order, packs)
 
-    items_by_line = received.acknowledgment.items.group_by(item => item.line_number)
-    for edit ledger in ledgers {
+    acknowledgment = received.acknowledgment
+    items_by_line = acknowledgment.items.group_by(item => item.line_number)
+    for at, edit ledger in ledgers {
       invariant are_for(ledgers, order, packs)
 
-      items = items_by_line.get(ledger.line.number) else []
-      ledger.apply(received, items, order.date, packs) catch Refusal(refusal) {
+      line = order.lines[at]
+      po1s = items_by_line.get(line.number) else []
+      alone = Reading { line, order_date: order.date, packs, acknowledgment, po1s }
+      ledger.apply(alone, received.stamp) catch Refusal(refusal) {
         fail RefusedReply { place: received.place, refusal }
       }
     }
@@ -116,37 +119,33 @@ fn Ledger.new(take line: OrderLine, pack_size: PiecesPerUnit) -> Ledger {
   Ledger { line, pack_size, marker }
 }
 
-// `items` are the reply's PO1s for this line. They're refused if an older PO4 leaves them with no
-// meaning.
-fn Ledger.apply(edit self, received: Received, items: [Item], order_date: time.Date, packs: Packs) {
-  proved require items
-    == received.acknowledgment.items.filter(item => item.line_number == @line.number)
+// A reply is refused if an older PO4 leaves its PO1s with no meaning.
+fn Ledger.apply(edit self, alone: Reading, reply: Stamp) {
+  proved require alone.line == @line and alone.po1s == po1s_for(@line, alone.acknowledgment)
 
-  claim if items.is_empty()
-      and received.acknowledgment.purpose != :replacement
-      and received.acknowledgment.blanket != :reject {
+  claim if alone.po1s.is_empty()
+      and alone.acknowledgment.purpose != :replacement
+      and alone.acknowledgment.blanket != :reject {
     clears_nothing(old @lots, @lots)
   }
 
-  claim if received.acknowledgment.purpose != :replacement
-      and (every item in items { item.pack_size is none }) {
+  claim if alone.acknowledgment.purpose != :replacement
+      and (every item in alone.po1s { item.pack_size is none }) {
     identical(@supplier_packs, old @supplier_packs)
   }
 
-  acknowledgment = received.acknowledgment
+  acknowledgment = alone.acknowledgment
   if acknowledgment.purpose == :replacement {
     @lots.clear()
     @prices.clear()
     @supplier_packs.clear()
   }
 
-  if not items.is_empty() {
-    @revise(received, items, order_date, packs)
-    @note_packs(items, acknowledgment)
-  } else if @is_revised_with_no_po1(acknowledgment) {
-    @revise(received, [bare_item(@line, acknowledgment)], order_date, packs)
+  if not alone.po1s.is_empty() or @is_revised_with_no_po1(acknowledgment) {
+    @revise(alone, reply)
+    @note_packs(alone)
   } else if acknowledgment.blanket == :accept {
-    @postpone(acknowledgment, received.stamp)
+    @postpone(alone, reply)
   }
 }
 
@@ -156,25 +155,22 @@ fn Ledger.is_revised_with_no_po1(self, acknowledgment: Acknowledgment) -> Bool {
     or (acknowledgment.blanket == :accept and @lots.is_empty())
 }
 
-fn Ledger.revise(
-  edit self,
-  received: Received,
-  items: [Item],
-  order_date: time.Date,
-  packs: Packs,
-) {
-  proved require items == items_for(@line, received.acknowledgment)
+fn Ledger.revise(edit self, alone: Reading, reply: Stamp) {
+  proved require alone.line == @line and alone.po1s == po1s_for(@line, alone.acknowledgment)
 
   // A reply with a PO4 of its own may mean our packs where it gives none.
+  items = alone.po1s
   has_po4 = items.any(item => item.pack_size is not none)
-  older_packs = if has_po4 { SupplierPacks() } else { @supplier_packs }
-  statement = statement_on(@line, order_date, packs, received.acknowledgment, items, older_packs)
+  statement =
+    statement_on(if has_po4 { alone } else { Reading { ..alone, older_packs: @supplier_packs } })
 
   // The line's total was only checked in our packs, which may be smaller.
-  if not older_packs.is_empty() { _ = report(@line, @pack_size, statement.offers, []) }
+  if not has_po4 and not @supplier_packs.is_empty() {
+    _ = report(@line, @pack_size, statement.offers, [])
+  }
 
   offers = statement.offers.filter(offer => offer.pieces > 0)
-  own = offers.map(offer => Lot { offer: at_last_price(offer, @prices), reply: received.stamp })
+  own = offers.map(offer => Lot { offer: at_last_price(offer, @prices), reply })
   for offer in offers {
     if offer.terms is some(terms) and terms.is_quoted { @prices[terms.part] = terms.price }
   }
@@ -186,22 +182,22 @@ fn Ledger.revise(
   has_new_quantity = items.any(item => item.answers.any(answer => answer.code == :recount))
   ordered = @line.quantity * @pack_size
   @lots = left_standing(@lots, own, has_new_quantity, ordered, @line.due, @last_revision) + own
-  bak_position = received.acknowledgment.source.position
-  @last_revision = LastRevision { reply: received.stamp, bak_position, has_new_quantity }
-  @record(received.stamp, statement.segments)
+  bak_position = alone.acknowledgment.source.position
+  @last_revision = LastRevision { reply, bak_position, has_new_quantity }
+  @record(reply, statement.segments)
 }
 
-fn Ledger.note_packs(edit self, items: [Item], acknowledgment: Acknowledgment) {
-  for item in items {
+fn Ledger.note_packs(edit self, reading: Reading) {
+  for item in reading.po1s {
     if item.pack_size is some(size) and item.unit is some(unit) {
-      part = part_counted(item, @line, only_rejects(item, acknowledgment.blanket))
+      part = Context(item, reading).part()
       @supplier_packs[(Text(part), unit)] = size
     }
   }
 }
 
-fn Ledger.postpone(edit self, acknowledgment: Acknowledgment, reply: Stamp) {
-  due = @line.due
+fn Ledger.postpone(edit self, reading: Reading, reply: Stamp) {
+  (acknowledgment, due) = (reading.acknowledgment, @line.due)
   if not acknowledgment.dates.has_one_after(due)
       or @lots.all(lot => lot.postponed(acknowledgment, reply, due) is none) {
     return
@@ -209,7 +205,7 @@ fn Ledger.postpone(edit self, acknowledgment: Acknowledgment, reply: Stamp) {
 
   @lots = @lots.map(lot => lot.postponed(acknowledgment, reply, due) else lot)
   @last_revision = none
-  @record(reply, supporting_segments(acknowledgment, [bare_item(@line, acknowledgment)], []))
+  @record(reply, supporting_segments(reading, []))
 }
 
 // A supplier that has changed a price needn't repeat it.

@@ -4,26 +4,36 @@
 import time
 import ./acknowledgment { Acknowledgment, Amount, Answer, Code, Dated, Dates, Item }
 import ./line { Offer, Terms }
-import ./offers { Context, SupplierPacks }
-import ./order { OrderLine, Packs, Pieces, PiecesPerUnit, standard_size }
+import ./offers { Context }
+import ./order { Order, OrderLine, Packs, Pieces, PiecesPerUnit, standard_size }
 import ./price { UnitPrice }
+import ./reading { Reading }
 import ./rules { is_only_converted, is_rejection_with_no_quantity, is_shortened }
 import ./segments { Fraction }
 
-// All of a line's answers, in the reply's order. Those with no meaning are left out.
-pub spec fn offers_for(
+// A line and a reply, with no older reply's PO4s.
+pub spec fn read_alone(
   line: OrderLine,
-  order_date: time.Date,
+  order: Order,
   packs: Packs,
   acknowledgment: Acknowledgment,
-  older_packs: SupplierPacks,
-) -> [Offer] {
-  items_for(line, acknowledgment).flat_map(
-    item => offers_in(
-      context_of(item, line, order_date, packs, acknowledgment, older_packs),
-      acknowledgment.blanket,
-    )
-  )
+) -> Reading {
+  Reading {
+    line,
+    order_date: order.date,
+    packs,
+    acknowledgment,
+    po1s: po1s_for(line, acknowledgment),
+  }
+}
+
+pub spec fn po1s_for(line: OrderLine, acknowledgment: Acknowledgment) -> [Item] {
+  acknowledgment.items.filter(item => item.line_number == line.number)
+}
+
+// All of a line's answers, in the reply's order. Those with no meaning are left out.
+pub spec fn offers_for(reading: Reading) -> [Offer] {
+  items_for(reading).flat_map(item => offers_in(context_of(item, reading)))
 }
 
 // The ordered pieces that `offers` leave, if there are any and the supplier has turned them down.
@@ -44,29 +54,17 @@ pub spec fn rest_rejected(
 }
 
 // Whether each of a line's answers has a meaning.
-pub spec fn is_readable(
-  line: OrderLine,
-  order_date: time.Date,
-  packs: Packs,
-  acknowledgment: Acknowledgment,
-  older_packs: SupplierPacks,
-) -> Bool {
-  every item in items_for(line, acknowledgment) {
-    has_meanings(
-      context_of(item, line, order_date, packs, acknowledgment, older_packs),
-      acknowledgment.blanket,
-    )
-  }
+pub spec fn is_readable(reading: Reading) -> Bool {
+  every item in items_for(reading) { has_meanings(context_of(item, reading)) }
 }
 
 // A line's PO1s. If it has none, the BAK stands for one that gives nothing but the line's number.
-pub spec fn items_for(line: OrderLine, acknowledgment: Acknowledgment) -> [Item] {
-  own = acknowledgment.items.filter(item => item.line_number == line.number)
-  if own.size > 0 { return own }
+pub spec fn items_for(reading: Reading) -> [Item] {
+  if reading.po1s.size > 0 { return reading.po1s }
   [
     Item {
-      source: acknowledgment.source,
-      line_number: line.number,
+      source: reading.acknowledgment.source,
+      line_number: reading.line.number,
       count: none,
       unit: none,
       quote: none,
@@ -75,35 +73,23 @@ pub spec fn items_for(line: OrderLine, acknowledgment: Acknowledgment) -> [Item]
   ]
 }
 
-pub spec fn context_of(
-  item: Item,
-  line: OrderLine,
-  order_date: time.Date,
-  packs: Packs,
-  acknowledgment: Acknowledgment,
-  older_packs: SupplierPacks,
-) -> Context {
-  answers = answers_in(item, acknowledgment.blanket)
+pub spec fn context_of(item: Item, reading: Reading) -> Context {
+  answers = answers_in(item, reading.acknowledgment.blanket)
   only_rejects = answers.size > 0 and every answer in answers { answer.code == :reject }
-  Context {
-    item,
-    line,
-    order_date,
-    packs,
-    older_packs,
-    heading_dates: acknowledgment.dates,
-    only_rejects,
-  }
+  Context { item, reading, only_rejects }
 }
 
 // A BAK that rejects is for the line as a whole, so it gives no PO1 an answer of its own.
-pub spec fn offers_in(context: Context, blanket: Code?) -> [Offer] {
+pub spec fn offers_in(context: Context) -> [Offer] {
+  blanket = context.reading.acknowledgment.blanket
   if context.item.answers.is_empty() and blanket == :reject { return [] }
   answers_in(context.item, blanket).filter_map(answer => offer_meant(answer, context))
 }
 
-pub spec fn has_meanings(context: Context, blanket: Code?) -> Bool {
-  every answer in answers_in(context.item, blanket) { offer_meant(answer, context) is not none }
+pub spec fn has_meanings(context: Context) -> Bool {
+  every answer in answers_in(context.item, context.reading.acknowledgment.blanket) {
+    offer_meant(answer, context) is not none
+  }
 }
 
 // A PO1 with no ACK has the BAK's answer, if that gives one.
@@ -127,7 +113,7 @@ pub spec fn offer_meant(answer: Answer, context: Context) -> Offer? {
   segment = answer.source.position
   match answer.code {
     :reject => return Offer { pieces, terms: none, segment }
-    :substitute => if part == context.line.part { return none }
+    :substitute => if part == context.reading.line.part { return none }
     :reprice => if context.item.quote is none { return none }
     :accept | :recount | :backorder | :reschedule => {}
   }
@@ -142,7 +128,7 @@ pub spec fn offer_meant(answer: Answer, context: Context) -> Offer? {
 // A lone ACK with no quantity answers for its PO1's, or else for the order's, unless it says
 // that the quantity has changed.
 spec fn amount_meant(answer: Answer, context: Context) -> Amount? {
-  Context { item, line, .. } = context
+  (item, line) = (context.item, context.reading.line)
   match (answer.amount, item.count, item.unit) {
     (some(own), _, _) => own
     (none, _, _) if item.answers.size > 1 => none
@@ -162,12 +148,12 @@ spec fn part_of_item(context: Context) -> Text {
   if not context.only_rejects and context.item.part is some(part) {
     part
   } else {
-    context.line.part
+    context.reading.line.part
   }
 }
 
 spec fn pieces_ordered(context: Context) -> Pieces? {
-  Context { line, packs, .. } = context
+  Reading { line, packs, .. } = context.reading
   line.quantity * (try packs.size_of(line.part, line.unit))
 }
 
@@ -183,8 +169,8 @@ pub spec fn pieces_meant(answer: Answer, amount: Amount, part: Str, context: Con
 pub spec fn size_meant(part: Str, unit: Str, is_written: Bool, context: Context) -> PiecesPerUnit? {
   is_items_pack = part == part_of_item(context) and context.item.unit == unit
   declared = if is_items_pack { context.item.pack_size } else { none }
-  older = if is_written { context.older_packs.get((Text(part), Text(unit))) } else { none }
-  standard_size(unit) else declared else older else context.packs.size_of(part, unit)
+  older = if is_written { context.reading.older_packs?.get((Text(part), Text(unit))) } else { none }
+  standard_size(unit) else declared else older else context.reading.packs.size_of(part, unit)
 }
 
 spec fn price_meant(amount: Amount, part: Str, context: Context) -> UnitPrice? {
@@ -206,13 +192,14 @@ spec fn price_meant(amount: Amount, part: Str, context: Context) -> UnitPrice? {
 }
 
 spec fn price_ordered(context: Context) -> UnitPrice? {
-  Context { line, packs, .. } = context
+  Reading { line, packs, .. } = context.reading
   UnitPrice { amount: line.price, pieces: try packs.size_of(line.part, line.unit) }
 }
 
 // Returns none for pieces that are put off with no new date.
 pub spec fn date_meant(answer: Answer, context: Context) -> time.Date? {
-  Context { item, line, heading_dates, .. } = context
+  (item, line) = (context.item, context.reading.line)
+  heading_dates = context.reading.acknowledgment.dates
   of_ack = promise_for_ack(answer, context)
   of_po1 = promise_meant(item.dates.promised?.date, answer, context)
   promised = of_ack else of_po1 else promise_meant(heading_dates.promised?.date, answer, context)
@@ -282,7 +269,11 @@ pub spec fn is_shipment(answer: Answer) -> Bool {
 // For pieces that are put off, a promise earlier than the order's own date counts as no promise.
 spec fn promise_meant(promised: time.Date?, answer: Answer, context: Context) -> time.Date? {
   date = try promised
-  if answer.code is :backorder | :reschedule and date < context.order_date { none } else { date }
+  if answer.code is :backorder | :reschedule and date < context.reading.order_date {
+    none
+  } else {
+    date
+  }
 }
 
 spec fn nearest(of_ack: Dated?, of_po1: Dated?, of_heading: Dated?) -> time.Date? {

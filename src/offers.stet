@@ -8,8 +8,9 @@ import ./meaning {
   date_meant, has_meanings, is_last_promise, is_shipment, offer_meant, offers_in, own_promise,
   pieces_meant, size_meant,
 }
-import ./order { OrderLine, Packs, Pieces, PiecesPerUnit, fixed_size }
+import ./order { Pieces, PiecesPerUnit, fixed_size }
 import ./price { UnitPrice, needs_more_places }
+import ./reading { Reading }
 import ./refusal { Reason, Refusal }
 import ./rules {
   comes_late, covers_line, is_rejection_for_zero, is_rejection_with_no_quantity, sends_pieces,
@@ -17,46 +18,42 @@ import ./rules {
 }
 import ./segments { Fraction, Segment }
 
-// What a supplier's PO4s said is in a pack, by its part and unit.
-pub type SupplierPacks = Map<(Text, Text), PiecesPerUnit>
-
 // One PO1, and all that its answers are read against.
 pub data Context {
   item: read Item,
-  line: read OrderLine,
-  order_date: time.Date,
-  packs: read Packs,
-  // The PO4s of older replies, if this one relies on them.
-  older_packs: read SupplierPacks,
-  heading_dates: read Dates,
+  reading: Reading,
   // Whether all of the PO1's answers reject. It's found once, since a PO1 may have many.
   only_rejects: Bool,
 }
 
-pub fn only_rejects(item: Item, blanket: Code?) -> Bool {
+pub fn Context.new(item: Item, reading: Reading) -> Context {
+  Context { item, reading, only_rejects: only_rejects(item, reading.acknowledgment.blanket) }
+}
+
+fn only_rejects(item: Item, blanket: Code?) -> Bool {
   if item.answers.is_empty() { return blanket == :reject }
   item.answers.all(answer => answer.code == :reject)
 }
 
-pub fn Context.offers(self, blanket: Code?) -> List<Offer> {
-  claim succeeds == has_meanings(self, blanket)
-  claim if succeeds { result == offers_in(self, blanket) }
+pub fn Context.offers(self) -> List<Offer> {
+  claim succeeds == has_meanings(self)
+  claim if succeeds { result == offers_in(self) }
   claim if succeeds and (any answer in @item.answers { is_rejection_for_zero(answer, @item) }) {
     any offer in result { offer.is_rejection_for_zero() }
   }
 
   claim if succeeds
       and (any answer in @item.answers { is_rejection_with_no_quantity(answer, @item) }) {
-    any offer in result { covers_line(offer, @line, @packs) }
+    any offer in result { covers_line(offer, @reading.line, @reading.packs) }
   }
 
-  claim if succeeds and warns_of_delay(@item, @line, @order_date) {
-    any offer in result { comes_late(offer, @line) }
+  claim if succeeds and warns_of_delay(@item, @reading.line, @reading.order_date) {
+    any offer in result { comes_late(offer, @reading.line) }
   }
 
   // This is found once, since a PO1 may have any number of ACKs.
   last_promise = @last_promise()
-  if @item.answers.is_empty() and blanket is some(code) {
+  if @item.answers.is_empty() and @reading.acknowledgment.blanket is some(code) {
     answer = Answer { source: @item.source, code, amount: none, part: none, dates: Dates {} }
     offer = @offer(answer, last_promise)
 
@@ -94,7 +91,7 @@ fn Context.offer(self, answer: Answer, last_promise: time.Date?) -> Offer {
 
   // A rejection that counts nothing is for what was ordered, whatever is in the supplier's packs.
   if answer.code == :reject and answer.amount is none and @item.count is none {
-    return Offer { pieces: @line.quantity * @packs.ordered_size(@line), terms: none, segment }
+    return Offer { pieces: @reading.line.quantity * @reading.ordered_size(), terms: none, segment }
   }
 
   // A rejection may suggest another part, but it counts the one that it rejects.
@@ -103,7 +100,7 @@ fn Context.offer(self, answer: Answer, last_promise: time.Date?) -> Offer {
   }
 
   part = answer.part else @part()
-  if answer.code == :substitute and part == @line.part {
+  if answer.code == :substitute and part == @reading.line.part {
     fail refusal(:invalid_value, answer.source, "the substitute isn't named")
   }
 
@@ -122,11 +119,9 @@ fn Context.offer(self, answer: Answer, last_promise: time.Date?) -> Offer {
 
 // The part whose packs a PO1 counts, and its PO4 describes. If nothing is sent, any other part that
 // it names is only a suggestion.
-pub fn part_counted(item: Item, line: OrderLine, sends_nothing: Bool) -> Str {
-  if sends_nothing { line.part } else { item.part else line.part }
+pub fn Context.part(self) -> Str {
+  if @only_rejects { @reading.line.part } else { @item.part else @reading.line.part }
 }
-
-fn Context.part(self) -> Str { part_counted(@item, @line, @only_rejects) }
 
 fn Context.amount_of(self, answer: Answer) -> Amount {
   if answer.amount is some(amount) { return amount }
@@ -139,7 +134,7 @@ fn Context.amount_of(self, answer: Answer) -> Amount {
     fail refusal(:invalid_value, answer.source, "the new quantity isn't given")
   }
 
-  Amount { count: Fraction(@line.quantity), unit: @line.unit }
+  Amount { count: Fraction(@reading.line.quantity), unit: @reading.line.unit }
 }
 
 fn Context.pieces_in(self, answer: Answer, amount: Amount, part: Str) -> Pieces {
@@ -174,8 +169,11 @@ fn Context.size_of(self, part: Str, unit: Str, is_written: Bool, source: Segment
 
   if fixed_size(unit) is some(size) { return size }
   if @item.pack_size is some(size) and @item.unit == unit and part == @part() { return size }
-  if is_written and @older_packs.get((Text(part), Text(unit))) is some(size) { return size }
-  @packs.size_of(part, unit)
+  if is_written and @reading.older_packs?.get((Text(part), Text(unit))) is some(size) {
+    return size
+  }
+
+  @reading.packs.size_of(part, unit)
     else fail refusal(:unknown_pack, source, "there's no pack size for {unit} of {part}")
 }
 
@@ -208,7 +206,7 @@ fn Context.price_of(self, answer: Answer, amount: Amount, part: Str) -> UnitPric
 }
 
 fn Context.ordered_price(self) -> UnitPrice {
-  UnitPrice { amount: @line.price, pieces: @packs.ordered_size(@line) }
+  UnitPrice { amount: @reading.line.price, pieces: @reading.ordered_size() }
 }
 
 // Returns the latest promise of the ACKs that send pieces, or none if one of them has no promise.
@@ -239,8 +237,10 @@ fn Context.date_of(self, answer: Answer, last_promise: time.Date?) -> time.Date?
   // without such a promise, for the order's day or later.
   spec promise = own_promise(answer, self)
   claim if promise is some(promised) { result is some(date) and date >= promised }
-  claim if answer.code is :backorder | :reschedule and result is some(date) and date <= @line.due {
-    answer.dates.promised is some(dated) and @order_date <= dated.date <= date
+  claim if answer.code is :backorder | :reschedule
+      and result is some(date)
+      and date <= @reading.line.due {
+    answer.dates.promised is some(dated) and @reading.order_date <= dated.date <= date
   }
 
   // A date that's only requested, on the PO1 or the heading, never overrides the ACK's promise.
@@ -250,8 +250,11 @@ fn Context.date_of(self, answer: Answer, last_promise: time.Date?) -> time.Date?
   }
 
   own = @heeded(answer.dates, answer)
-  dates = inherit(own, inherit(@heeded(@item.dates, answer), @heeded(@heading_dates, answer)))
-  var date = dates.promised?.date else @line.due
+  dates = inherit(
+    own,
+    inherit(@heeded(@item.dates, answer), @heeded(@reading.acknowledgment.dates, answer)),
+  )
+  var date = dates.promised?.date else @reading.line.due
 
   // A PO1's promise of delivery is for its last shipment.
   only_ships = own.promised is not none and own.delivery is none
@@ -260,11 +263,13 @@ fn Context.date_of(self, answer: Answer, last_promise: time.Date?) -> time.Date?
   }
 
   // A supplier may move the requested date, in place of saying that it's late.
-  if dates.requested?.date is some(moved) and moved > @line.due and moved > date { date = moved }
+  if dates.requested?.date is some(moved) and moved > @reading.line.due and moved > date {
+    date = moved
+  }
 
   // A date that's meant for other pieces, or just echoes the order, doesn't put a backorder on
   // time.
-  if answer.is_put_off() and own.promised is none and date <= @line.due { return none }
+  if answer.is_put_off() and own.promised is none and date <= @reading.line.due { return none }
   date
 }
 
@@ -273,8 +278,8 @@ fn Context.date_of(self, answer: Answer, last_promise: time.Date?) -> time.Date?
 fn Context.heeded(self, dates: Dates, answer: Answer) -> Dates {
   var kept = copy dates
   if answer.is_put_off() {
-    if kept.delivery is some(date) and date < @order_date { kept.delivery = none }
-    if kept.promised is some(dated) and dated.date < @order_date { kept.promised = none }
+    if kept.delivery is some(date) and date < @reading.order_date { kept.delivery = none }
+    if kept.promised is some(dated) and dated.date < @reading.order_date { kept.promised = none }
   }
 
   kept
@@ -295,11 +300,11 @@ proof fn warning_makes_an_answer_late(context: Context, last_promise: time.Date?
   require is_last_promise(last_promise, context.item.answers, context)
 
   spec item = context.item
-  claim if warns_of_delay(item, context.line, context.order_date)
+  claim if warns_of_delay(item, context.reading.line, context.reading.order_date)
       and (item.answers.size == 1 or every answer in item.answers { answer.amount is not none }) {
     any answer in item.answers {
       sends_pieces(answer, item)
-        and not (date_meant(answer, context) is some(date) and date <= context.line.due)
+        and not (date_meant(answer, context) is some(date) and date <= context.reading.line.due)
     }
   }
 }

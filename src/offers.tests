@@ -1,4 +1,5 @@
 import ./acknowledgment
+import ./order { Packs }
 import ./reply { Reply }
 import ./samples { bolts, interchange, order_of, pack_sizes }
 
@@ -6,21 +7,11 @@ import ./samples { bolts, interchange, order_of, pack_sizes }
 fn offered(body: Str) -> Text {
   line = bolts()
   packs = Packs(pack_sizes)
-  older_packs = SupplierPacks()
   reply = Reply(interchange([("855", "BAK*00*AC*PO-1001~{body}")]))
   order = order_of([line])
   read = acknowledgment.read(reply.acknowledgment_of(order))
-  context = Context {
-    item: read.items[0],
-    line,
-    order_date: order.date,
-    packs,
-    older_packs,
-    heading_dates: read.dates,
-    only_rejects: only_rejects(read.items[0], none),
-  }
-
-  context.offers(none).map(describe).join(", ")
+  reading = Reading { line, order_date: order.date, packs, acknowledgment: read, po1s: read.items }
+  Context(read.items[0], reading).offers().map(describe).join(", ")
 }
 
 fn describe(offer: Offer) -> Text {

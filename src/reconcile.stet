@@ -1,16 +1,15 @@
 // Sets an acknowledgment beside its order, line by line.
 
-import time
 import ./acknowledgment { Acknowledgment, Item }
-import ./line { LineReport, Offer }
-import ./meaning { is_readable, items_for, offers_for, rest_rejected }
-import ./offers { Context, SupplierPacks, only_rejects }
-import ./order { Order, OrderLine, Packs, Pieces }
+import ./line { LineReport, Offer, report }
+import ./meaning { is_readable, offers_for, po1s_for, read_alone, rest_rejected }
+import ./offers { Context }
+import ./order { Order, Packs, Pieces }
+import ./reading { Reading }
 import ./refusal { Refusal }
 import ./rules {
-  can_be_counted, can_be_reconciled, comes_late, covers_line, follows_rules, gives_every_answer,
-  heeds_delays, heeds_rejections, is_about, is_reconciled, is_rejection_for_zero,
-  is_rejection_with_no_quantity, rejects_only_the_rest, warns_of_delay,
+  can_be_counted, can_be_reconciled, comes_late, covers_line, is_about, is_reconciled,
+  is_rejection_for_zero, is_rejection_with_no_quantity, is_reported, warns_of_delay,
 }
 import ./segments { Segment }
 
@@ -23,9 +22,9 @@ pub fn reconcile(order: Order, packs: Packs, acknowledgment: Acknowledgment) -> 
 
   check_is_for(order, acknowledgment)
   items_by_line = acknowledgment.items.group_by(item => item.line_number)
-  order.lines.map(ordered => {
-    items = items_by_line.get(ordered.number) else [bare_item(ordered, acknowledgment)]
-    reconcile_line(ordered, order.date, packs, acknowledgment, items)
+  order.lines.map(line => {
+    po1s = items_by_line.get(line.number) else []
+    reconcile_line(Reading { line, order_date: order.date, packs, acknowledgment, po1s })
   })
 }
 
@@ -40,64 +39,42 @@ pub fn check_can_reconcile(order: Order, packs: Packs, acknowledgment: Acknowled
 
   check_is_for(order, acknowledgment)
   items_by_line = acknowledgment.items.group_by(item => item.line_number)
-  for ordered in order.lines {
-    proof silence_can_be_counted(ordered, order.date, packs, acknowledgment)
-    items = items_by_line.get(ordered.number) else continue
-    _ = reconcile_line(ordered, order.date, packs, acknowledgment, items)
+  for line in order.lines {
+    proof silence_can_be_counted(read_alone(line, order, packs, acknowledgment))
+    po1s = items_by_line.get(line.number) else continue
+    _ = reconcile_line(Reading { line, order_date: order.date, packs, acknowledgment, po1s })
   }
 }
 
-fn reconcile_line(
-  ordered: OrderLine,
-  order_date: time.Date,
-  packs: Packs,
-  acknowledgment: Acknowledgment,
-  items: [Item],
-) -> LineReport {
-  proved require items == items_for(ordered, acknowledgment)
-  claim succeeds == can_be_counted(ordered, order_date, packs, acknowledgment)
-  claim if succeeds { follows_rules(result, ordered) }
-  claim if succeeds {
-    gives_every_answer(result, ordered, order_date, packs, acknowledgment)
-  }
+fn reconcile_line(reading: Reading) -> LineReport {
+  proved require reading.po1s == po1s_for(reading.line, reading.acknowledgment)
+  claim succeeds == can_be_counted(reading)
+  claim if succeeds { is_reported(result, reading) }
 
-  claim if succeeds { heeds_rejections(result, acknowledgment) }
-  claim if succeeds { heeds_delays(result, ordered, order_date, acknowledgment) }
-  claim if succeeds {
-    rejects_only_the_rest(result, offers_for(ordered, order_date, packs, acknowledgment, Map()))
-  }
-
-  Statement { offers, segments } =
-    statement_on(ordered, order_date, packs, acknowledgment, items, Map())
-  line.report(ordered, packs.ordered_size(ordered), offers, segments)
+  Statement { offers, segments } = statement_on(reading)
+  report(reading.line, reading.ordered_size(), offers, segments)
 }
 
-pub fn statement_on(
-  ordered: OrderLine,
-  order_date: time.Date,
-  packs: Packs,
-  acknowledgment: Acknowledgment,
-  items: [Item],
-  older_packs: SupplierPacks,
-) -> Statement {
-  proved require items == items_for(ordered, acknowledgment)
-  claim if succeeds and (any item in items { warns_of_delay(item, ordered, order_date) }) {
-    any offer in result.offers { comes_late(offer, ordered) }
+pub fn statement_on(reading: Reading) -> Statement {
+  proved require reading.po1s == po1s_for(reading.line, reading.acknowledgment)
+  claim if succeeds
+      and (any item in reading.po1s { warns_of_delay(item, reading.line, reading.order_date) }) {
+    any offer in result.offers { comes_late(offer, reading.line) }
   }
 
   claim if succeeds
-      and (acknowledgment.blanket == :reject or any item in items {
+      and (reading.acknowledgment.blanket == :reject or any item in reading.po1s {
         any answer in item.answers {
           is_rejection_for_zero(answer, item) or is_rejection_with_no_quantity(answer, item)
         }
       }) {
-    result.offers.sum(offer => offer.pieces) >= ordered.quantity * packs.ordered_size(ordered)
+    result.offers.sum(offer => offer.pieces) >= reading.line.quantity * reading.ordered_size()
   }
 
-  pack_size = packs.ordered_size(ordered)
-  var offers = gather_offers(ordered, order_date, packs, acknowledgment, items, older_packs)
-  reject_the_rest(edit offers, ordered.quantity * pack_size, acknowledgment)
-  segments = supporting_segments(acknowledgment, items, offers)
+  ordered = reading.line.quantity * reading.ordered_size()
+  var offers = gather_offers(reading)
+  reject_the_rest(edit offers, ordered, reading.acknowledgment)
+  segments = supporting_segments(reading, offers)
   Statement { offers, segments }
 }
 
@@ -125,63 +102,42 @@ fn check_is_for(order: Order, acknowledgment: Acknowledgment) {
   }
 }
 
-// Stands for a line that the reply doesn't mention, so that only the BAK answers for it.
-pub fn bare_item(ordered: OrderLine, acknowledgment: Acknowledgment) -> Item {
-  Item {
-    source: acknowledgment.source,
-    line_number: ordered.number,
-    count: none,
-    unit: none,
-    quote: none,
-    part: none,
-  }
-}
-
-fn gather_offers(
-  ordered: OrderLine,
-  order_date: time.Date,
-  packs: Packs,
-  acknowledgment: Acknowledgment,
-  items: [Item],
-  older_packs: SupplierPacks,
-) -> List<Offer> {
-  proved require items == items_for(ordered, acknowledgment)
-  claim succeeds == is_readable(ordered, order_date, packs, acknowledgment, older_packs)
-  claim if succeeds {
-    result == offers_for(ordered, order_date, packs, acknowledgment, older_packs)
-  }
-
+fn gather_offers(reading: Reading) -> List<Offer> {
+  claim succeeds == is_readable(reading)
+  claim if succeeds { result == offers_for(reading) }
   claim if succeeds
-      and (any item in items {
+      and (any item in reading.po1s {
         any answer in item.answers { is_rejection_for_zero(answer, item) }
       }) {
     any offer in result { offer.is_rejection_for_zero() }
   }
 
   claim if succeeds
-      and (any item in items {
+      and (any item in reading.po1s {
         any answer in item.answers { is_rejection_with_no_quantity(answer, item) }
       }) {
-    any offer in result { covers_line(offer, ordered, packs) }
+    any offer in result { covers_line(offer, reading.line, reading.packs) }
   }
 
-  claim if succeeds and (any item in items { warns_of_delay(item, ordered, order_date) }) {
-    any offer in result { comes_late(offer, ordered) }
+  claim if succeeds
+      and (any item in reading.po1s { warns_of_delay(item, reading.line, reading.order_date) }) {
+    any offer in result { comes_late(offer, reading.line) }
   }
 
-  items.flat_map(item => {
-    context = Context {
-      item,
-      line: ordered,
-      order_date,
-      packs,
-      older_packs,
-      heading_dates: acknowledgment.dates,
-      only_rejects: only_rejects(item, acknowledgment.blanket),
-    }
+  items = if reading.po1s.is_empty() { [bare_item(reading)] } else { reading.po1s }
+  items.flat_map(item => Context(item, reading).offers())
+}
 
-    context.offers(acknowledgment.blanket)
-  })
+// Stands for a line that the reply doesn't mention, so that only the BAK answers for it.
+fn bare_item(reading: Reading) -> Item {
+  Item {
+    source: reading.acknowledgment.source,
+    line_number: reading.line.number,
+    count: none,
+    unit: none,
+    quote: none,
+    part: none,
+  }
 }
 
 // A rejection for 0, or of the whole order, is for the ordered pieces that no other answer covers.
@@ -213,13 +169,11 @@ fn reject_the_rest(edit offers: List<Offer>, ordered: Pieces, acknowledgment: Ac
   }
 }
 
-pub fn supporting_segments(
-  acknowledgment: Acknowledgment,
-  items: [Item],
-  offers: [Offer],
-) -> List<Segment> {
-  var segments = items.flat_map(item => item.segments)
-  if items.any(item => item.answers.is_empty())
+pub fn supporting_segments(reading: Reading, offers: [Offer]) -> List<Segment> {
+  Reading { acknowledgment, po1s, .. } = reading
+  var segments = po1s.flat_map(item => item.segments)
+  if po1s.is_empty()
+      or po1s.any(item => item.answers.is_empty())
       or offers.any(offer => offer.segment == acknowledgment.source.position) {
     segments.push(acknowledgment.source)
   }
@@ -230,14 +184,9 @@ pub fn supporting_segments(
   segments
 }
 
-proof fn silence_can_be_counted(
-  ordered: OrderLine,
-  order_date: time.Date,
-  packs: Packs,
-  acknowledgment: Acknowledgment,
-) {
-  claim if packs.size_of(ordered.part, ordered.unit) is not none
-      and every item in acknowledgment.items { item.line_number != ordered.number } {
-    can_be_counted(ordered, order_date, packs, acknowledgment)
+proof fn silence_can_be_counted(reading: Reading) {
+  claim if reading.packs.size_of(reading.line.part, reading.line.unit) is not none
+      and reading.po1s.is_empty() {
+    can_be_counted(reading)
   }
 }

@@ -4,9 +4,10 @@
 import time
 import ./acknowledgment { Acknowledgment, Answer, Item }
 import ./line { Delivery, LineReport, Offer, Outcome, Portion, Quantities, Status, Terms }
-import ./meaning { is_readable, offers_for, rest_rejected }
+import ./meaning { is_readable, offers_for, read_alone, rest_rejected }
 import ./order { Money, Order, OrderLine, PackSize, Packs }
 import ./price { UnitPrice }
+import ./reading { Reading }
 import ./segments { Record }
 
 // All that's claimed of an order's reports.
@@ -17,21 +18,23 @@ pub spec fn is_reconciled(
   acknowledgment: Acknowledgment,
 ) -> Bool {
   reports.size == order.lines.size and every at, report in reports {
-    follows_rules(report, order.lines[at])
-      and gives_every_answer(report, order.lines[at], order.date, packs, acknowledgment)
-      and heeds_rejections(report, acknowledgment)
-      and heeds_delays(report, order.lines[at], order.date, acknowledgment)
-      and rejects_only_the_rest(
-        report,
-        offers_for(order.lines[at], order.date, packs, acknowledgment, Map()),
-      )
+    is_reported(report, read_alone(order.lines[at], order, packs, acknowledgment))
   }
+}
+
+pub spec fn is_reported(report: LineReport, reading: Reading) -> Bool {
+  follows_rules(report, reading.line)
+    and gives_every_answer(report, reading)
+    and heeds_rejections(report, reading.acknowledgment)
+    and heeds_delays(report, reading)
+    and rejects_only_the_rest(report, offers_for(reading))
 }
 
 // An acknowledgment has to be reported on if this holds, and refused if it doesn't.
 pub spec fn can_be_reconciled(order: Order, packs: Packs, acknowledgment: Acknowledgment) -> Bool {
-  is_about(order, acknowledgment)
-    and every line in order.lines { can_be_counted(line, order.date, packs, acknowledgment) }
+  is_about(order, acknowledgment) and every line in order.lines {
+    can_be_counted(read_alone(line, order, packs, acknowledgment))
+  }
 }
 
 pub spec fn is_about(order: Order, acknowledgment: Acknowledgment) -> Bool {
@@ -41,17 +44,11 @@ pub spec fn is_about(order: Order, acknowledgment: Acknowledgment) -> Bool {
     }
 }
 
-pub spec fn can_be_counted(
-  line: OrderLine,
-  order_date: time.Date,
-  packs: Packs,
-  acknowledgment: Acknowledgment,
-) -> Bool {
+pub spec fn can_be_counted(reading: Reading) -> Bool {
   opaque
-  packs.size_of(line.part, line.unit) is not none
-    and is_readable(line, order_date, packs, acknowledgment, Map())
-    and offers_for(line, order_date, packs, acknowledgment, Map()).sum(offer => offer.pieces)
-      <= 1_000_000_000_000_000_000
+  reading.packs.size_of(reading.line.part, reading.line.unit) is not none
+    and is_readable(reading)
+    and offers_for(reading).sum(offer => offer.pieces) <= 1_000_000_000_000_000_000
 }
 
 pub spec fn follows_rules(report: LineReport, line: OrderLine) -> Bool {
@@ -244,15 +241,10 @@ pub spec fn comes_on_several_dates(portions: [Portion]) -> Bool {
 
 // The portions are the supplier's answers for the line, each with its own pieces, part, date, price
 // and segment, and then the rest of the line if that's rejected.
-pub spec fn gives_every_answer(
-  report: LineReport,
-  line: OrderLine,
-  order_date: time.Date,
-  packs: Packs,
-  acknowledgment: Acknowledgment,
-) -> Bool {
+pub spec fn gives_every_answer(report: LineReport, reading: Reading) -> Bool {
   opaque
-  offers = offers_for(line, order_date, packs, acknowledgment, Map())
+  Reading { line, packs, acknowledgment, .. } = reading
+  offers = offers_for(reading)
   packs.size_of(line.part, line.unit) == report.ordered_price.pieces
     and report.portions.map(offer_shown_by)
       == offers.filter(offer => offer.pieces > 0).map(as_shown)
@@ -318,12 +310,8 @@ pub spec fn covers_line(offer: Offer, line: OrderLine, packs: Packs) -> Bool {
 }
 
 // The buyer is never told that a line is accepted while the reply warns that pieces will be late.
-pub spec fn heeds_delays(
-  report: LineReport,
-  line: OrderLine,
-  order_date: time.Date,
-  acknowledgment: Acknowledgment,
-) -> Bool {
+pub spec fn heeds_delays(report: LineReport, reading: Reading) -> Bool {
+  Reading { line, order_date, acknowledgment, .. } = reading
   is_warned = any item in acknowledgment.items {
     item.line_number == line.number and warns_of_delay(item, line, order_date)
   }
