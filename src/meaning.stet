@@ -159,26 +159,45 @@ spec fn pieces_ordered(context: Context) -> Pieces? {
 
 // A quantity has to come to whole pieces.
 pub spec fn pieces_meant(answer: Answer, amount: Amount, part: Str, context: Context) -> Pieces? {
-  is_left_out = answer.amount is none and context.item.count is none
-  millionths = amount.count.units * (try size_meant(part, amount.unit, not is_left_out, context))
+  size = try if answer.amount is not none or context.item.count is not none {
+    written_size_meant(part, amount.unit, context)
+  } else {
+    unwritten_size_meant(part, amount.unit, context)
+  }
+
+  millionths = amount.count.units * size
   if millionths % 1_000_000 == 0 { millionths / 1_000_000 } else { none }
 }
 
-// A PO4 outranks our pack sizes, but only for its PO1's part and unit, and not for EA, PC or DZ.
+// A PO4 outranks our pack sizes, but not for EA, PC or DZ.
+pub spec fn unwritten_size_meant(part: Str, unit: Str, context: Context) -> PiecesPerUnit? {
+  standard_size(unit)
+    else po4_for(part, unit, context)
+    else context.reading.packs.size_of(part, unit)
+}
+
 // So does an older reply's, for a quantity or a price that's written in this one.
-pub spec fn size_meant(part: Str, unit: Str, is_written: Bool, context: Context) -> PiecesPerUnit? {
-  is_items_pack = part == part_of_item(context) and context.item.unit == unit
-  declared = if is_items_pack { context.item.pack_size } else { none }
-  older = if is_written { context.reading.older_packs?.get((Text(part), Text(unit))) } else { none }
-  standard_size(unit) else declared else older else context.reading.packs.size_of(part, unit)
+pub spec fn written_size_meant(part: Str, unit: Str, context: Context) -> PiecesPerUnit? {
+  Reading { packs, older_packs, .. } = context.reading
+  older = older_packs?.get((Text(part), Text(unit)))
+  standard_size(unit) else po4_for(part, unit, context) else older else packs.size_of(part, unit)
+}
+
+// A PO4 is only for its PO1's part and unit.
+spec fn po4_for(part: Str, unit: Str, context: Context) -> PiecesPerUnit? {
+  if part == part_of_item(context) and context.item.unit == unit {
+    context.item.pack_size
+  } else {
+    none
+  }
 }
 
 spec fn price_meant(amount: Amount, part: Str, context: Context) -> UnitPrice? {
   quote = context.item.quote else return price_ordered(context)
   pieces = match quote.per {
     :pieces(count) => count
-    :unit(unit) if unit == amount.unit => try size_meant(part, unit, true, context)
-    :unit(unit) => try size_meant(part_of_item(context), unit, true, context)
+    :unit(unit) if unit == amount.unit => try written_size_meant(part, unit, context)
+    :unit(unit) => try written_size_meant(part_of_item(context), unit, context)
   }
 
   // A long price may have been just a conversion, which only its lost places would show.

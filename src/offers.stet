@@ -6,7 +6,7 @@ import ./acknowledgment { Amount, Answer, Code, Dates, Item }
 import ./line { Offer, Terms }
 import ./meaning {
   date_meant, has_meanings, is_last_promise, is_shipment, offer_meant, offers_in, own_promise,
-  pieces_meant, size_meant,
+  pieces_meant, unwritten_size_meant, written_size_meant,
 }
 import ./order { Pieces, PiecesPerUnit, fixed_size }
 import ./price { UnitPrice, needs_more_places }
@@ -144,8 +144,13 @@ fn Context.pieces_in(self, answer: Answer, amount: Amount, part: Str) -> Pieces 
     pieces_meant(answer, amount, part, self) is none
   }
 
-  is_written = answer.amount is not none or @item.count is not none
-  millionths = i128(amount.count.units) * @size_of(part, amount.unit, is_written, answer.source)
+  size = if answer.amount is none and @item.count is none {
+    @size_left_to_order(part, amount.unit, answer.source)
+  } else {
+    @size_as_written(part, amount.unit, answer.source)
+  }
+
+  millionths = i128(amount.count.units) * size
   if millionths % 1_000_000 != 0 {
     count = amount.count.text().without_trailing_zeros()
     fail refusal(
@@ -158,21 +163,39 @@ fn Context.pieces_in(self, answer: Answer, amount: Amount, part: Str) -> Pieces 
   Int(millionths / 1_000_000)
 }
 
-// The supplier knows best what's in its own box. But an older reply's PO4 is only for the figures
-// that this one writes, and not for those that it leaves to the order.
-fn Context.size_of(self, part: Str, unit: Str, is_written: Bool, source: Segment) -> PiecesPerUnit {
+// The pack for a quantity or a price that this reply writes. The supplier knows best what's in its
+// own box, even if it only said so in an older reply.
+fn Context.size_as_written(self, part: Str, unit: Str, source: Segment) -> PiecesPerUnit {
   claim if succeeds {
-    size_meant(part, unit, is_written, self) == result
+    written_size_meant(part, unit, self) == result
   } else {
-    size_meant(part, unit, is_written, self) is none
+    written_size_meant(part, unit, self) is none
   }
 
+  if @declared_size(part, unit) is some(size) { return size }
+  if @reading.older_packs?.get((Text(part), Text(unit))) is some(size) { return size }
+  @our_size(part, unit, source)
+}
+
+// The pack for a quantity that the reply leaves to the order, which an older PO4 says nothing of.
+fn Context.size_left_to_order(self, part: Str, unit: Str, source: Segment) -> PiecesPerUnit {
+  claim if succeeds {
+    unwritten_size_meant(part, unit, self) == result
+  } else {
+    unwritten_size_meant(part, unit, self) is none
+  }
+
+  @declared_size(part, unit) else @our_size(part, unit, source)
+}
+
+// The size that a unit always has, or else that this PO1's PO4 gives it.
+fn Context.declared_size(self, part: Str, unit: Str) -> PiecesPerUnit? {
   if fixed_size(unit) is some(size) { return size }
   if @item.pack_size is some(size) and @item.unit == unit and part == @part() { return size }
-  if is_written and @reading.older_packs?.get((Text(part), Text(unit))) is some(size) {
-    return size
-  }
+  none
+}
 
+fn Context.our_size(self, part: Str, unit: Str, source: Segment) -> PiecesPerUnit {
   @reading.packs.size_of(part, unit)
     else fail refusal(:unknown_pack, source, "there's no pack size for {unit} of {part}")
 }
@@ -192,7 +215,7 @@ fn Context.price_of(self, answer: Answer, amount: Amount, part: Str) -> UnitPric
     // If boxes of a substitute are sent at a price for each box, those are the boxes that it buys.
     :unit(unit) => {
       priced_part = if unit == amount.unit { part } else { @part() }
-      @size_of(priced_part, unit, is_written: true, source: @item.source)
+      @size_as_written(priced_part, unit, @item.source)
     }
   }
 
