@@ -66,11 +66,7 @@ export fn read_acknowledgment(order: Order, pack_sizes: [PackSize], reply: [u8])
 
   packs = Packs(pack_sizes)
   order.check(packs)
-  whole = Reply(reply)
-  own = whole.acknowledgment_of(order)
-  answers = acknowledgment.read(own)
-  acknowledgment.check_units(own, pack_sizes)
-  reconcile(order, packs, answers)
+  reconcile(order, packs, Reply(reply).read(order, packs))
 }
 
 // Returns where each of the order's lines stands after all of its replies, and how it got there.
@@ -89,5 +85,5 @@ export fn follow_order(
 
   packs = Packs(pack_sizes)
   order.check(packs)
-  history.follow(order, packs, sequence.read_all(order, pack_sizes, packs, replies))
+  history.follow(order, packs, sequence.read_all(order, packs, replies))
 }

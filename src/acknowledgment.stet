@@ -1,9 +1,9 @@
 // What a supplier said about one order, in the supplier's own units.
 
 import time
-import ./order { Money, PackSize, Part, PiecesPerUnit, Price, Unit }
+import ./order { Money, Packs, Part, PiecesPerUnit, Price, Unit }
 import ./refusal { Refusal }
-import ./rules { has_real_units }
+import ./rules { has_number_for_unit }
 import ./segments { Count, Record, Segment }
 
 pub data Acknowledgment {
@@ -114,14 +114,15 @@ pub fn read(records: [Record]) -> Acknowledgment {
 
 // A unit of two digits is likely to be a price or a quantity that has slipped out of its place. A
 // PO4 doesn't vouch for it, since that would be there anyway.
-pub fn check_units(records: [Record], pack_sizes: [PackSize]) {
-  claim succeeds == has_real_units(records, pack_sizes)
+pub fn check_units(records: [Record], packs: Packs) {
+  claim succeeds == every record in records {
+    if has_number_for_unit(record) { packs.lists_unit(record.element(3)) }
+  }
 
-  listed = Set.of(pack_sizes.map(size => Text(size.unit)))
   for record in records {
     if record.tag() is not ("PO1" | "ACK") { continue }
     unit = record.element(3)
-    if unit.size == 2 and unit[0].is_digit() and unit[1].is_digit() and not listed.has(unit) {
+    if unit.size == 2 and unit[0].is_digit() and unit[1].is_digit() and not packs.lists_unit(unit) {
       fail record.invalid(3, "a unit in our pack sizes")
     }
   }

@@ -72,7 +72,12 @@ pub fn Order.check(self, packs: Packs) {
   }
 }
 
-pub type Packs { sizes: Map<(Text, Text), PiecesPerUnit> }
+// Our own pack sizes, by their part and unit.
+pub type Packs {
+  sizes: Map<(Text, Text), PiecesPerUnit>,
+  // The units that they're for, whatever the part.
+  units: Set<Text>,
+}
 
 pub table fixed_size(unit: Str) -> PiecesPerUnit? {
   "EA" or "PC" => 1
@@ -93,9 +98,15 @@ pub fn Packs.new(sizes: [PackSize]) -> Packs {
     }
   }
 
+  claim if succeeds {
+    every unit: Text {
+      result.lists_unit(unit) == any size in sizes { size.unit == unit }
+    }
+  }
+
   claim succeeds == sizes_agree(sizes)
 
-  var packs = Packs { sizes: Map() }
+  var packs = Packs { sizes: Map(), units: Set() }
   for at, size in sizes {
     invariant every done in sizes[..at] { packs.size_of(done.part, done.unit) == done.pieces }
     invariant every key, _ in packs.sizes { is_listed(sizes[..at], key.0, key.1) }
@@ -107,6 +118,7 @@ pub fn Packs.new(sizes: [PackSize]) -> Packs {
     }
 
     packs.sizes[(size.part, size.unit)] = size.pieces
+    packs.units.add(size.unit)
   }
 
   packs
@@ -117,6 +129,8 @@ pub fn Packs.size_of(self, part: Str, unit: Str) -> PiecesPerUnit? {
 
   fixed_size(unit) else @sizes.get((Text(part), Text(unit)))
 }
+
+pub fn Packs.lists_unit(self, unit: Str) -> Bool { @units.has(unit) }
 
 pub fn Packs.ordered_size(self, line: OrderLine) -> PiecesPerUnit {
   @size_of(line.part, line.unit) else fail InvalidOrder {

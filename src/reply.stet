@@ -1,8 +1,9 @@
 // A reply whose envelopes have been checked. It may acknowledge several orders.
 
 import time
+import ./acknowledgment { Acknowledgment }
 import ./envelope { TransactionSet, check_count, counts_are_right }
-import ./order { Order }
+import ./order { Order, Packs }
 import ./refusal { Refusal }
 import ./segments { Record }
 
@@ -56,6 +57,15 @@ pub fn Reply.order_numbers(self) -> List<Text> {
 pub fn Reply.acknowledgment_of(self, order: Order) -> [Record] {
   set = @set_for(order)
   @records[set.start + 1..set.end - 1]
+}
+
+// Returns what the supplier said about the order. A reply is read this way whether it stands alone
+// or is followed, so one with several faults is refused for the same one.
+pub fn Reply.read(self, order: Order, packs: Packs) -> Acknowledgment {
+  records = @acknowledgment_of(order)
+  said = acknowledgment.read(records)
+  acknowledgment.check_units(records, packs)
+  said
 }
 
 pub fn Reply.stamp_of(self, order: Order) -> Stamp {

@@ -359,7 +359,7 @@ pub spec fn has_real_units(records: [Record], pack_sizes: [PackSize]) -> Bool {
   }
 }
 
-spec fn has_number_for_unit(record: Record) -> Bool {
+pub spec fn has_number_for_unit(record: Record) -> Bool {
   unit = record.element(3)
   record.tag() is "PO1" | "ACK" and unit.size == 2 and unit[0] is '0'..='9' and unit[1] is '0'..='9'
 }

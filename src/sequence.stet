@@ -2,7 +2,7 @@
 
 import time
 import ./acknowledgment { Acknowledgment }
-import ./order { Order, PackSize, Packs }
+import ./order { Order, Packs }
 import ./reconcile { check_can_reconcile }
 import ./refusal { Refusal, RefusedReply }
 import ./reply { Reply, Stamp }
@@ -18,12 +18,7 @@ pub data Received {
 }
 
 // Returns the replies from oldest to newest, without repeats or duplicates.
-pub fn read_all(
-  order: Order,
-  pack_sizes: [PackSize],
-  packs: Packs,
-  replies: [List<u8>],
-) -> List<Received> {
+pub fn read_all(order: Order, packs: Packs, replies: [List<u8>]) -> List<Received> {
   claim if succeeds {
     every reply in replies { Reply(reply) succeeds }
   }
@@ -32,9 +27,7 @@ pub fn read_all(
   var listed = List<Received>()
   for at, reply in replies {
     place = at + 1
-    received = read_alone(
-      order, pack_sizes, packs, reply, place, separators,
-    ) catch Refusal(refusal) {
+    received = read_alone(order, packs, reply, place, separators) catch Refusal(refusal) {
       fail RefusedReply { place, refusal }
     }
 
@@ -46,23 +39,14 @@ pub fn read_all(
   without_duplicates(sequence)
 }
 
-fn read_alone(
-  order: Order,
-  pack_sizes: [PackSize],
-  packs: Packs,
-  reply: [u8],
-  place: Int,
-  separators: [u8],
-) -> Received {
+fn read_alone(order: Order, packs: Packs, reply: [u8], place: Int, separators: [u8]) -> Received {
   claim if succeeds { Reply(reply) succeeds }
 
   whole = Reply(reply)
-  own = whole.acknowledgment_of(order)
-  answers = acknowledgment.read(own)
-  acknowledgment.check_units(own, pack_sizes)
-  check_can_reconcile(order, packs, answers)
-  wording = Wording(reply, own, separators)
-  Received { place, stamp: whole.stamp_of(order), acknowledgment: answers, wording }
+  acknowledgment = whole.read(order, packs)
+  check_can_reconcile(order, packs, acknowledgment)
+  wording = Wording(reply, whole.acknowledgment_of(order), separators)
+  Received { place, stamp: whole.stamp_of(order), acknowledgment, wording }
 }
 
 // A reply with no control number is the only one of its date and time, so any number will do.

@@ -2,12 +2,7 @@ import ./samples { bolts, nth_reply, order_of, pack_sizes, reply_at }
 
 // Gives the control numbers of the replies that count, or else what's refused.
 fn counted(replies: [List<u8>]) -> Text {
-  sequence = read_all(
-    order_of([bolts()]),
-    pack_sizes,
-    Packs(pack_sizes),
-    replies,
-  ) catch RefusedReply(refused) {
+  sequence = read_all(order_of([bolts()]), Packs(pack_sizes), replies) catch RefusedReply(refused) {
     RefusedReply { place, refusal } = refused
     return "reply {place}: {refusal.reason.name} at {refusal.segment else 0}"
   }
