@@ -2,7 +2,7 @@
 
 import ./acknowledgment { Acknowledgment }
 import ./history_rules { are_followed, clears_nothing, is_followed, stands_by_rules }
-import ./line { LineReport, Offer, Portion, Quantities, Status, report }
+import ./line { LineReport, Offer, Portion, Quantities, Status, check_total, report }
 import ./lots { LastRevision, Lot, left_standing }
 import ./meaning { po1s_for }
 import ./move_rules {
@@ -165,9 +165,7 @@ fn Ledger.revise(edit self, alone: Reading, reply: Stamp) {
     statement_on(if has_po4 { alone } else { Reading { ..alone, older_packs: @supplier_packs } })
 
   // The line's total was only checked in our packs, which may be smaller.
-  if not has_po4 and not @supplier_packs.is_empty() {
-    _ = report(@line, @pack_size, statement.offers, [])
-  }
+  check_total(statement.offers)
 
   offers = statement.offers.filter(offer => offer.pieces > 0)
   own = offers.map(offer => Lot { offer: at_last_price(offer, @prices), reply })

@@ -121,6 +121,7 @@ pub fn report(
     result.findings.has(:unanswered) == (result.quantities.unanswered > 0)
   }
 
+  check_total(offers)
   ordered_price = UnitPrice { amount: line.price, pieces: pack_size }
   portions =
     offers.filter(offer => offer.pieces > 0).map(offer => judge(offer, line.due, ordered_price))
@@ -146,6 +147,22 @@ pub fn report(
   made
 }
 
+// Refuses the first answer that takes a line past what its quantities can hold.
+pub fn check_total(offers: [Offer]) {
+  claim succeeds == (offers.sum(offer => offer.pieces) <= 1_000_000_000_000_000_000)
+
+  var total: Pieces = 0
+  for at, offer in offers {
+    invariant total == offers[..at].sum(done => done.pieces)
+
+    total = Pieces.of(total + offer.pieces) else fail Refusal {
+      reason: :invalid_value,
+      segment: offer.segment,
+      message: "the line adds up to more than 10^18 pieces",
+    }
+  }
+}
+
 // The supplier's figures decide, whatever code it gave them.
 fn judge(offer: Offer, due: time.Date, ordered_price: UnitPrice) -> Portion {
   claim is_judged_rightly(result, due, ordered_price) and result.pieces == offer.pieces
@@ -160,24 +177,14 @@ fn judge(offer: Offer, due: time.Date, ordered_price: UnitPrice) -> Portion {
 }
 
 fn tally(ordered: Pieces, portions: [Portion]) -> Quantities {
-  claim succeeds == (portions.sum(portion => portion.pieces) <= 1_000_000_000_000_000_000)
-  claim if succeeds { result.ordered == ordered and adds_up(result, portions) }
-  claim if succeeds {
-    result.confirmed + result.delayed + result.rejected == portions.sum(portion => portion.pieces)
-  }
+  proved require portions.sum(portion => portion.pieces) <= 1_000_000_000_000_000_000
+  claim result.ordered == ordered and adds_up(result, portions)
+  claim result.confirmed + result.delayed + result.rejected
+    == portions.sum(portion => portion.pieces)
 
   var confirmed = 0, delayed = 0, rejected = 0
   for at, portion in portions {
     invariant confirmed + delayed + rejected == portions[..at].sum(done => done.pieces)
-    invariant confirmed + delayed + rejected <= 1_000_000_000_000_000_000
-
-    if Pieces.of(confirmed + delayed + rejected + portion.pieces) is none {
-      fail Refusal {
-        reason: :invalid_value,
-        segment: portion.segment,
-        message: "the line adds up to more than 10^18 pieces",
-      }
-    }
 
     match portion.outcome {
       :confirmed => confirmed += portion.pieces
