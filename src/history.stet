@@ -1,20 +1,18 @@
 // Follows each of an order's lines through its replies, from the oldest to the newest.
 
-import ./acknowledgment { Acknowledgment }
+import ./carryover { Carryover }
 import ./history_rules { are_followed, clears_nothing, is_followed, stands_by_rules }
-import ./line { LineReport, Offer, Portion, Quantities, Status, check_total, report }
-import ./lots { LastRevision, Lot, left_standing }
+import ./line { LineReport, Portion, Quantities, Status, report }
 import ./meaning { po1s_for }
 import ./move_rules {
   are_marked_rightly, last_marked_price, prices_since_mark, right_marks_begin_rightly,
   right_marks_show_known_prices,
 }
 import ./moves { Marker, PriceMove }
-import ./offers { Context }
 import ./order { Order, OrderLine, Packs, PiecesPerUnit }
 import ./price { UnitPrice }
-import ./reading { Reading, SupplierPacks }
-import ./reconcile { statement_on, supporting_segments }
+import ./reading { Reading }
+import ./reconcile { Statement, supporting_segments }
 import ./refusal { Refusal, RefusedReply }
 import ./reply { Stamp }
 import ./rules { as_shown, offer_shown_by }
@@ -56,17 +54,12 @@ pub data Revision {
 type Ledger {
   line: OrderLine,
   pack_size: PiecesPerUnit,
-  lots: List<Lot> = [],
-  // It's none if the last revision only moved pieces to its heading's date.
-  last_revision: LastRevision? = none,
-  // The last price that a reply gave for sent pieces of each part.
-  prices: Map<Text, UnitPrice> = Map(),
-  // The last PO4 that a reply gave for each part and unit.
-  supplier_packs: SupplierPacks = Map(),
+  // A replacement withdraws this.
+  carryover: Carryover = Carryover(),
+  // These outlast a replacement, so that its price is compared with the last mark's.
   history: List<Revision> = [],
   marker: Marker,
 }
-  claim every lot in @lots { lot.offer.pieces > 0 }
   claim every entry in @history { stands_by_rules(entry.standing, @line, @pack_size) }
   claim @marker.ordered == UnitPrice { amount: @line.price, pieces: @pack_size }
   claim @marker.last_marked == last_marked_price(@history)
@@ -121,100 +114,44 @@ fn Ledger.new(take line: OrderLine, pack_size: PiecesPerUnit) -> Ledger {
 
 // A reply is refused if an older PO4 leaves its PO1s with no meaning.
 fn Ledger.apply(edit self, alone: Reading, reply: Stamp) {
-  proved require alone.line == @line and alone.po1s == po1s_for(@line, alone.acknowledgment)
+  proved require alone.po1s == po1s_for(alone.line, alone.acknowledgment)
 
   claim if alone.po1s.is_empty()
       and alone.acknowledgment.purpose != :replacement
       and alone.acknowledgment.blanket != :reject {
-    clears_nothing(old @lots, @lots)
+    clears_nothing(old @carryover.lots, @carryover.lots)
   }
 
   claim if alone.acknowledgment.purpose != :replacement
       and (every item in alone.po1s { item.pack_size is none }) {
-    identical(@supplier_packs, old @supplier_packs)
+    identical(@carryover.supplier_packs, old @carryover.supplier_packs)
   }
 
-  acknowledgment = alone.acknowledgment
-  if acknowledgment.purpose == :replacement {
-    @lots.clear()
-    @prices.clear()
-    @supplier_packs.clear()
-  }
+  if alone.acknowledgment.purpose == :replacement { @carryover = Carryover() }
 
-  if not alone.po1s.is_empty() or @is_revised_with_no_po1(acknowledgment) {
+  if @is_answered_by(alone) {
     @revise(alone, reply)
-    @note_packs(alone)
-  } else if acknowledgment.blanket == :accept {
-    @postpone(alone, reply)
+  } else if alone.acknowledgment.blanket == :accept and @carryover.postpone(alone, reply) {
+    @record(reply, supporting_segments(alone, []))
   }
 }
 
-fn Ledger.is_revised_with_no_po1(self, acknowledgment: Acknowledgment) -> Bool {
-  acknowledgment.purpose == :replacement
+// Whether the reply answers for the line, by its PO1s or else by its BAK.
+fn Ledger.is_answered_by(self, reading: Reading) -> Bool {
+  acknowledgment = reading.acknowledgment
+  not reading.po1s.is_empty()
+    or acknowledgment.purpose == :replacement
     or acknowledgment.blanket == :reject
-    or (acknowledgment.blanket == :accept and @lots.is_empty())
+    or (acknowledgment.blanket == :accept and @carryover.lots.is_empty())
 }
 
 fn Ledger.revise(edit self, alone: Reading, reply: Stamp) {
-  proved require alone.line == @line and alone.po1s == po1s_for(@line, alone.acknowledgment)
+  proved require alone.po1s == po1s_for(alone.line, alone.acknowledgment)
 
-  // A reply with a PO4 of its own may mean our packs where it gives none.
-  items = alone.po1s
-  has_po4 = items.any(item => item.pack_size is not none)
-  statement =
-    statement_on(if has_po4 { alone } else { Reading { ..alone, older_packs: @supplier_packs } })
-
-  // The line's total was only checked in our packs, which may be smaller.
-  check_total(statement.offers)
-
-  offers = statement.offers.filter(offer => offer.pieces > 0)
-  own = offers.map(offer => Lot { offer: at_last_price(offer, @prices), reply })
-  for offer in offers {
-    if offer.terms is some(terms) and terms.is_quoted { @prices[terms.part] = terms.price }
-  }
-
-  for item in items {
-    if item.quote is some(quote) and quote.was_long { @marker.note_rounded(quote.price) }
-  }
-
-  has_new_quantity = items.any(item => item.answers.any(answer => answer.code == :recount))
-  ordered = @line.quantity * @pack_size
-  @lots = left_standing(@lots, own, has_new_quantity, ordered, @line.due, @last_revision) + own
-  bak_position = alone.acknowledgment.source.position
-  @last_revision = LastRevision { reply, bak_position, has_new_quantity }
-  @record(reply, statement.segments)
-}
-
-fn Ledger.note_packs(edit self, reading: Reading) {
-  for item in reading.po1s {
-    if item.pack_size is some(size) and item.unit is some(unit) {
-      part = Context(item, reading).part()
-      @supplier_packs[(Text(part), unit)] = size
-    }
-  }
-}
-
-fn Ledger.postpone(edit self, reading: Reading, reply: Stamp) {
-  (acknowledgment, due) = (reading.acknowledgment, @line.due)
-  if not acknowledgment.dates.has_one_after(due)
-      or @lots.all(lot => lot.postponed(acknowledgment, reply, due) is none) {
-    return
-  }
-
-  @lots = @lots.map(lot => lot.postponed(acknowledgment, reply, due) else lot)
-  @last_revision = none
-  @record(reply, supporting_segments(reading, []))
-}
-
-// A supplier that has changed a price needn't repeat it.
-fn at_last_price(take offer: Offer, prices: Map<Text, UnitPrice>) -> Offer {
-  if edit offer.terms is some(terms)
-      and not terms.is_quoted
-      and prices.get(terms.part) is some(price) {
-    terms.price = price
-  }
-
-  offer
+  Statement { offers, segments } = @carryover.read(alone)
+  @carryover.revise(alone, offers, reply)
+  @marker.note_long_prices(alone.po1s)
+  @record(reply, segments)
 }
 
 fn Ledger.record(edit self, reply: Stamp, take segments: List<Segment>) {
@@ -227,19 +164,20 @@ fn Ledger.standing(self) -> Standing {
   claim stands_by_rules(result, @line, @pack_size) and result.ordered_price == @marker.ordered
 
   // Each portion is its lot's answer, and names the reply that gave it.
-  claim result.portions.size == @lots.size and every at, lot in @lots {
+  claim result.portions.size == @carryover.lots.size and every at, lot in @carryover.lots {
     result.portions[at].reply == lot.reply
       and offer_shown_by(result.portions[at].portion) == as_shown(lot.offer)
   }
 
-  made = report(@line, @pack_size, @lots.map(lot => lot.offer), []) catch _ {
+  lots = @carryover.lots
+  made = report(@line, @pack_size, lots.map(lot => lot.offer), []) catch _ {
     panic("a line has no more pieces than were ordered, or than one reply gave it")
   }
 
   LineReport { status, findings, is_split, quantities, ordered_price, .. } = made
-  portions = List.filled_by(@lots.size, at => TracedPortion {
+  portions = List.filled_by(lots.size, at => TracedPortion {
     portion: made.portions[at],
-    reply: @lots[at].reply,
+    reply: lots[at].reply,
   })
 
   Standing { status, findings, is_split, quantities, ordered_price, portions }

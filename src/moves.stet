@@ -1,5 +1,6 @@
 // Marks the entries of a line's history at which its price moved.
 
+import ./acknowledgment { Item }
 import ./history { Standing }
 import ./move_rules {
   are_both_from, are_within_ninth_place, is_marked_rightly, price_of, with_entry,
@@ -26,7 +27,11 @@ pub type Marker {
 
 pub fn Marker.new(ordered: UnitPrice) -> Marker { Marker { ordered } }
 
-pub fn Marker.note_rounded(edit self, amount: Price) { @rounded_amounts.add(amount) }
+pub fn Marker.note_long_prices(edit self, po1s: [Item]) {
+  for item in po1s {
+    if item.quote is some(quote) and quote.was_long { @rounded_amounts.add(quote.price) }
+  }
+}
 
 pub fn Marker.mark(edit self, standing: Standing) -> PriceMove? {
   spec price = price_of(standing.portions)
