@@ -10,14 +10,6 @@ import ./reply { Stamp }
 // An answer that stands, and the reply that gave it.
 pub data Lot { offer: Offer, reply: Stamp }
 
-// Enough of a revision to tell whether the next one repeats it.
-pub data LastRevision { reply: Stamp, bak_position: Int, has_new_quantity: Bool }
-
-// Whether one of its PO1s gave the lot.
-fn LastRevision.gave(self, lot: Lot) -> Bool {
-  lot.reply == @reply and lot.offer.segment != @bak_position
-}
-
 // Returns what's left of a line's `older` lots once a revision has given its `own`.
 pub fn left_standing(
   older: [Lot],
@@ -56,31 +48,75 @@ pub fn left_standing(
   }
 
   answered = pieces_in(own)
-  if answered >= ordered { return [] }
+  match subject_of(older, own, has_new_quantity, ordered, due, last) {
+    :whole_line => []
+    :repeat(revision) => {
+      proof repeat_takes_the_place(revision, older, own, due)
+      older.filter(lot => not revision.gave(lot))
+    }
+    :share(share) => {
+      proof share_is_taken_out(share, older, due)
+      older.filter(lot => share != :answered(lot.offer.outcome(due)))
+    }
+    :part_of_only_lot => [older[0].cut_to(older[0].offer.pieces - answered)]
+    :unknown => oldest_rejections(older, ordered - answered)
+  }
+}
 
-  if last is some(revision)
-      and answered > 0
-      and (revision.has_new_quantity or not has_new_quantity)
-      and older.filter(lot => revision.gave(lot)).map(gist) == own.map(gist) {
-    proof repeat_takes_the_place(revision, older, own, due)
-    return older.filter(lot => not revision.gave(lot))
+// The pieces that a revision is taken to be about.
+type Subject =
+  | whole_line
+  // Those that the last revision's PO1s gave, since it says the same.
+  | repeat(LastRevision)
+  | share(Share)
+  // Some of a line that stood wholly in one lot.
+  | part_of_only_lot
+  | unknown
+
+// The guesses go from the surest to the least sure, and the first that fits counts.
+fn subject_of(
+  older: [Lot],
+  own: [Lot],
+  has_new_quantity: Bool,
+  ordered: Pieces,
+  due: time.Date,
+  last: LastRevision?,
+) -> Subject {
+  answered = pieces_in(own)
+  if answered >= ordered { return :whole_line }
+  if answered == 0 { return :unknown }
+  if last is some(revision) and revision.is_repeated_by(own, has_new_quantity, older) {
+    return :repeat(revision)
   }
 
-  if has_new_quantity or answered == 0 { return oldest_rejections(older, ordered - answered) }
-
-  if share_replaced(older, own, ordered, due) is some(share) {
-    proof share_is_taken_out(share, older, due)
-    return older.filter(lot => share != :answered(lot.offer.outcome(due)))
-  }
+  // A new quantity is the line's new size, so it doesn't point to any pieces of that number.
+  if has_new_quantity { return :unknown }
+  if share_replaced(older, own, ordered, due) is some(share) { return :share(share) }
 
   // Confirming some of what was all confirmed would be no news, so it may be a cut.
   if older is [whole]
       and whole.offer.pieces >= ordered
       and not (are_all(:confirmed, older, due) and are_all(:confirmed, own, due)) {
-    return [whole.cut_to(whole.offer.pieces - answered)]
+    return :part_of_only_lot
   }
 
-  oldest_rejections(older, ordered - answered)
+  :unknown
+}
+
+// Enough of a revision to tell whether the next one repeats it.
+pub data LastRevision { reply: Stamp, bak_position: Int, has_new_quantity: Bool }
+
+// An IQ that only the newer reply has is news, even if the lots are the same.
+fn LastRevision.is_repeated_by(self, own: [Lot], has_new_quantity: Bool, older: [Lot]) -> Bool {
+  (@has_new_quantity or not has_new_quantity)
+    and older.filter(lot => @gave(lot)).map(gist) == own.map(gist)
+}
+
+// Whether one of its PO1s gave the lot. Such a lot points at its ACK, or at a PO1 that has none.
+// The only other lots of a reply point at its BAK, which answered for a line with no PO1, or
+// rejected what the PO1s left. A repeat of the PO1s leaves those standing.
+fn LastRevision.gave(self, lot: Lot) -> Bool {
+  lot.reply == @reply and lot.offer.segment != @bak_position
 }
 
 // What a repeat has to match. The outcome follows from it, and the price may differ.
