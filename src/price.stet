@@ -6,10 +6,13 @@ import ./rules { is_only_converted, is_shortened }
 // `amount` buys `pieces` pieces. Dividing would lose a third of a cent, so it's never done.
 pub data UnitPrice { amount: Price, pieces: PiecesPerUnit }
 
-// How much more it costs than `other`, in billionths, for as many pieces as the product of their
-// packs.
+// What it costs, in billionths, for as many pieces as the product of the two packs. That's a whole
+// number of either pack, so both prices can be put that way exactly.
+fn UnitPrice.cost_beside(self, other: UnitPrice) -> i128 { i128(@amount.units) * other.pieces }
+
+// How much more than `other` it costs, for that many pieces.
 pub fn UnitPrice.gap_above(self, other: UnitPrice) -> i128 {
-  i128(@amount.units) * other.pieces - i128(other.amount.units) * @pieces
+  @cost_beside(other) - other.cost_beside(self)
 }
 
 pub type PriceChange =
@@ -26,7 +29,8 @@ pub type PriceChange =
 const rounding_parts = 100
 
 // A Price's units in the last place of a number with 2, 3 and so on up to 9 places.
-const rounding_steps = [10_000_000, 1_000_000, 100_000, 10_000, 1000, 100, 10, 1]
+const rounding_steps = [10_000_000, 1_000_000, 100_000, 10_000, 1000, 100, 10, ninth_place]
+const ninth_place = 1
 
 pub fn PriceChange.is_repricing(self) -> Bool { self is :higher | :lower }
 
@@ -55,20 +59,17 @@ pub fn compare(ordered: UnitPrice, quoted: UnitPrice) -> PriceChange {
     result.is_repricing() == (quoted.amount != ordered.amount)
   }
 
-  ordered_cost = i128(ordered.amount.units) * quoted.pieces
-  quoted_cost = i128(quoted.amount.units) * ordered.pieces
-  if quoted_cost == ordered_cost { return :same }
+  rise = quoted.gap_above(ordered)
+  if rise == 0 { return :same }
 
-  gap = max(quoted_cost - ordered_cost, ordered_cost - quoted_cost)
-  is_rounded = is_rounding_of(ordered, quoted)
-    or (ordered.pieces != 1
-      and quoted.for_one_piece() is some(piece)
-      and is_rounding_of(ordered, piece))
-  if quoted.pieces != ordered.pieces and is_rounded and gap * rounding_parts <= ordered_cost {
+  // Nothing has to be converted between packs of one size, so nothing excuses a gap there.
+  if quoted.pieces != ordered.pieces
+      and max(rise, -rise) * rounding_parts <= ordered.cost_beside(quoted)
+      and (is_rounding_of(ordered, quoted) or is_rounding_by_the_piece(ordered, quoted)) {
     return :rounded
   }
 
-  if quoted_cost > ordered_cost { :higher } else { :lower }
+  if rise > 0 { :higher } else { :lower }
 }
 
 // Whether `quoted` is the ordered price converted, and rounded or cut off after two to nine places.
@@ -76,19 +77,25 @@ fn is_rounding_of(ordered: UnitPrice, quoted: UnitPrice) -> Bool {
   claim result == any places in 2..=9 { is_shortened(10.power(9 - places), ordered, quoted) }
 
   proof near_is_shortened(ordered, quoted)
-  rise = quoted.gap_above(ordered)
-
-  // Cutting digits off loses less than one step, and rounding up adds at most half of one.
-  rounding_steps.any(step => {
-    step_cost = i128(step) * ordered.pieces
-    quoted.amount.units % step == 0 and -step_cost < rise and 2 * rise <= step_cost
-  })
+  rounding_steps.any(step => is_rounding_to(step, ordered, quoted))
 }
 
-// A price for 100 or 1,000 pieces may be a piece's price with its point moved.
-fn UnitPrice.for_one_piece(self) -> UnitPrice? {
-  if @pieces is not (100 | 1000) or @amount.units % @pieces != 0 { return none }
-  UnitPrice { amount: Money.units(@amount.units / @pieces), pieces: 1 }
+// The same for just one number of places, whose last is worth `step`. Cutting digits off loses less
+// than one step, and rounding up adds at most half of one.
+fn is_rounding_to(step: Int, ordered: UnitPrice, quoted: UnitPrice) -> Bool {
+  (rise, step_cost) = (quoted.gap_above(ordered), i128(step) * ordered.pieces)
+  -step_cost < rise and 2 * rise <= step_cost and quoted.amount.units % step == 0
+}
+
+// A price for 100 or 1,000 pieces may be one piece's rounded price, with its point moved.
+fn is_rounding_by_the_piece(ordered: UnitPrice, quoted: UnitPrice) -> Bool {
+  // If we ordered by the piece, one piece's price needed no converting. Going from our 0.1255 to
+  // 0.125 is a price change, and so it has to be when that's written as 12.50 a hundred.
+  if ordered.pieces == 1 { return false }
+  if quoted.pieces is not (100 | 1000) or quoted.amount.units % quoted.pieces != 0 { return false }
+
+  one_piece = UnitPrice { amount: Money.units(quoted.amount.units / quoted.pieces), pieces: 1 }
+  is_rounding_of(ordered, one_piece)
 }
 
 // Whether `quoted` is the ordered price converted to nine places, and those are too few to come
@@ -96,8 +103,7 @@ fn UnitPrice.for_one_piece(self) -> UnitPrice? {
 pub fn needs_more_places(ordered: UnitPrice, quoted: UnitPrice) -> Bool {
   claim result == (is_shortened(1, ordered, quoted) and not is_only_converted(ordered, quoted))
 
-  rise = i128(quoted.amount.units) * ordered.pieces - i128(ordered.amount.units) * quoted.pieces
-  -ordered.pieces < rise and 2 * rise <= ordered.pieces and compare(ordered, quoted).is_repricing()
+  is_rounding_to(ninth_place, ordered, quoted) and compare(ordered, quoted).is_repricing()
 }
 
 // Measuring the gap gives the same answer as the rule's long division.
