@@ -20,8 +20,8 @@ pub type Marker {
   pub readonly last_marked: UnitPrice? = none,
   // The prices of the entries after that mark.
   pub readonly since_mark: Set<UnitPrice> = Set(),
-  // What we made of the line's prices that had more than nine places.
-  rounded_amounts: Set<Price> = Set(),
+  // The nine places that we kept of each of the line's prices that had more.
+  long_amounts: Set<Price> = Set(),
 }
   claim @last_marked is not none or @since_mark.is_empty()
 
@@ -29,7 +29,7 @@ pub fn Marker.new(ordered: UnitPrice) -> Marker { Marker { ordered } }
 
 pub fn Marker.note_long_prices(edit self, po1s: [Item]) {
   for item in po1s {
-    if item.quote is some(quote) and quote.was_long { @rounded_amounts.add(quote.price) }
+    if item.quote is some(quote) and quote.was_long { @long_amounts.add(quote.price) }
   }
 }
 
@@ -76,22 +76,29 @@ fn Marker.is_move_to(self, price: UnitPrice) -> Bool {
     is_explained or (@last_marked is not none and are_within_ninth_place(old_price, price))
   }
 
-  // The order's price is exact, so the first mark comes just when a report would be repriced.
-  marked = @last_marked else return compare(@ordered, price).is_repricing()
-
-  // Our own rounding moves an amount by up to half a billionth, which a larger pack multiplies.
-  var leeway = 0
-  if @rounded_amounts.has(marked.amount) { leeway += price.pieces }
-  if @rounded_amounts.has(price.amount) { leeway += marked.pieces }
-  if price.pieces != marked.pieces and -leeway <= 2 * price.gap_above(marked) <= leeway {
-    return false
+  if @last_marked is some(marked) {
+    not (@is_gap_from_long_prices(marked, price) or @have_one_source(marked, price))
+  } else {
+    // The order's price is exact, so the first mark comes just when a report would be repriced.
+    compare(@ordered, price).is_repricing()
   }
+}
 
-  // The marked price may be a rounded one itself, as 0.83 a piece is of 10.00 a dozen. Then going
-  // back to the dozen, or rounding that in another way, is a change of unit alone.
-  not (explains(marked, marked, price)
+// Whether the gap may only come from our keeping nine places of a longer price. That moves an
+// amount by up to half a billionth, which the other price's pack multiplies.
+fn Marker.is_gap_from_long_prices(self, marked: UnitPrice, price: UnitPrice) -> Bool {
+  var leeway = 0
+  if @long_amounts.has(marked.amount) { leeway += price.pieces }
+  if @long_amounts.has(price.amount) { leeway += marked.pieces }
+  price.pieces != marked.pieces and -leeway <= 2 * price.gap_above(marked) <= leeway
+}
+
+// The marked price may be one that the supplier rounded, as 0.83 a piece is of 10.00 a dozen. Then
+// going back to the dozen, or rounding that in another way, is a change of unit alone.
+fn Marker.have_one_source(self, marked: UnitPrice, price: UnitPrice) -> Bool {
+  explains(marked, marked, price)
     or explains(@ordered, marked, price)
-    or @since_mark.any(source => explains(source, marked, price)))
+    or @since_mark.any(source => explains(source, marked, price))
 }
 
 // Whether both prices are `source`, only converted.
