@@ -2,7 +2,6 @@ import ./samples { date }
 
 fn record(text: Str) -> Record {
   Record {
-    start: 0,
     source: Segment { position: 5, text },
     elements: text.split('*').map(element => Text(element)),
   }

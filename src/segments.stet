@@ -16,8 +16,9 @@ pub data Segment {
 pub data Record {
   source: Segment,
   elements: List<Text>,
-  // Where it begins in the reply's bytes.
-  start: Size,
+  // The bytes of each element that isn't UTF-8, at its number. The list ends with the last of
+  // those, so it's nearly always empty.
+  undecoded: List<List<u8>?> = [],
 }
 
 pub data Delimiters { element: u8, component: u8, terminator: u8 }
@@ -27,6 +28,11 @@ const blank = ascii_set(" \t\r\n")
 
 // X12 leaves off empty elements at the end of a segment, so one that isn't there is empty.
 pub fn Record.element(self, number: Int) -> Str { @elements.get(number) else "" }
+
+// An element as it was sent, even if reading it as text replaced some of its bytes.
+pub fn Record.element_bytes(self, number: Size) -> [u8] {
+  if @undecoded.get(number) is some(some(bytes)) { bytes } else { @element(number).bytes }
+}
 
 pub fn Record.tag(self) -> Str { @element(0) }
 
@@ -48,18 +54,29 @@ pub fn split(reply: [u8]) -> List<Record> {
       message: "the reply ends in the middle of a segment",
     }
 
-    // A name or a remark in Latin-1 is no reason to refuse a reply. An order is all ASCII, so a
-    // replaced byte can't make anything match it.
-    records.push(Record {
-      source: Segment { position, text: bytes.utf8_lossy() },
-      elements: bytes.split(delimiters.element).map(element => element.utf8_lossy().trim()),
-      start: reply.size - rest.size,
-    })
-
+    records.push(split_segment(bytes, position, delimiters.element))
     rest = next[next.skip(0, blank)..]
   }
 
   records
+}
+
+// A name or a remark in Latin-1 is no reason to refuse a reply. An order is all ASCII, so a
+// replaced byte can't make anything match it.
+fn split_segment(bytes: [u8], position: Int, separator: u8) -> Record {
+  var elements = List<Text>(), undecoded = List<List<u8>?>()
+  for padded in bytes.split(separator) {
+    element = padded.trim()
+    if element.utf8() is some(text) {
+      elements.push(text)
+    } else {
+      undecoded.grow_to(elements.size, none)
+      undecoded.push(copy element)
+      elements.push(element.utf8_lossy())
+    }
+  }
+
+  Record { source: Segment { position, text: bytes.utf8_lossy() }, elements, undecoded }
 }
 
 pub fn delimiters_of(reply: [u8]) -> Delimiters {

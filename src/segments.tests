@@ -31,6 +31,12 @@ test "delimiters and text needn't be UTF-8" {
   expect elements_after_header(reply) == [["N1", "M\u{FFFD}ller"]]
 }
 
+test "an element's bytes are kept as they were sent, without their padding" {
+  record = split(concat([header, "N1* M", [0xFC], "ller **é*", [0xAC], "*1~"]))[1]
+  expect List.filled_by(7, number => copy record.element_bytes(number))
+    == [concat(["N1"]), concat(["M", [0xFC], "ller"]), [], concat(["é"]), [0xAC], concat(["1"]), []]
+}
+
 test "a header that's cut short anywhere is refused" {
   expect split(header[..each(0..header.size)]) fails Refusal { reason: :malformed, segment: 1, .. }
 }

@@ -6,6 +6,7 @@ import ./order { Order, Packs }
 import ./reconcile { check_can_reconcile }
 import ./refusal { Refusal, RefusedReply }
 import ./reply { Reply, Stamp }
+import ./segments { delimiters_of }
 import ./wording { Wording, Wordings, separators_in }
 
 // A reply that isn't refused when it's read alone.
@@ -45,7 +46,7 @@ fn read_alone(order: Order, packs: Packs, reply: [u8], place: Int, separators: [
   whole = Reply(reply)
   acknowledgment = whole.read(order, packs)
   check_can_reconcile(order, packs, acknowledgment)
-  wording = Wording(reply, whole.acknowledgment_of(order), separators)
+  wording = Wording(whole.acknowledgment_of(order), delimiters_of(reply).component, separators)
   Received { place, stamp: whole.stamp_of(order), acknowledgment, wording }
 }
 

@@ -32,19 +32,16 @@ pub fn separators_in(replies: [List<u8>]) -> List<u8> {
 }
 
 // `records` runs from the reply's BAK to the segment before SE.
-pub fn Wording.new(reply: [u8], records: [Record], separators: [u8]) -> Wording {
-  delimiters = delimiters_of(reply)
+pub fn Wording.new(records: [Record], declared: u8, separators: [u8]) -> Wording {
   var outline = copy records[0].element(2).bytes, written = List<u8>()
   for record in records[1..] {
     outline.push(segment_mark)
-
-    // A separator that isn't ASCII can only be found in the bytes, before they're read as text.
-    (bytes, _) = reply[record.start..].cut(delimiters.terminator)
-    elements = bytes.split(delimiters.element).map(element => element.trim())
-    last = elements.find_last_where(element => not element.is_empty()) else 0
-    for element in elements[..last + 1] {
+    last = record.elements.find_last_where(element => not element.is_empty()) else 0
+    for number in 0..=last {
       outline.push(element_mark)
-      var rest = element
+
+      // A separator that isn't ASCII can only be found in the bytes, before they're read as text.
+      var rest = record.element_bytes(number)
       while rest.find_where(byte => separators.has(byte)) is some(at) {
         outline.extend(rest[..at].utf8_lossy())
         outline.push(component_mark)
@@ -56,7 +53,7 @@ pub fn Wording.new(reply: [u8], records: [Record], separators: [u8]) -> Wording 
     }
   }
 
-  Wording { outline, spelling: Spelling { declared: delimiters.component, written } }
+  Wording { outline, spelling: Spelling { declared, written } }
 }
 
 pub type Wordings { spellings: Map<List<u8>, Set<Spelling>> = Map() }
