@@ -18,7 +18,7 @@ pub data Received {
   wording: Wording,
 }
 
-// Returns the replies from oldest to newest, without repeats or duplicates.
+// Returns the replies from oldest to newest, once each and without duplicates.
 pub fn read_all(order: Order, packs: Packs, replies: [List<u8>]) -> List<Received> {
   claim if succeeds {
     every reply in replies { Reply(reply) succeeds }
@@ -35,7 +35,7 @@ pub fn read_all(order: Order, packs: Packs, replies: [List<u8>]) -> List<Receive
     listed.push(received)
   }
 
-  var sequence = without_repeats(listed, replies)
+  var sequence = without_ties(listed, replies)
   sequence.sort_by(received => sort_key(received.stamp))
   without_duplicates(sequence)
 }
@@ -55,8 +55,9 @@ fn sort_key(stamp: Stamp) -> (time.Date, time.TimeOfDay, Int) {
   (stamp.date, stamp.time, stamp.control_number else 0)
 }
 
-// Nothing says which of two replies that tie is the newer, so they have to be the same one.
-fn without_repeats(take listed: List<Received>, replies: [List<u8>]) -> List<Received> {
+// Nothing says which of two replies that tie is the newer, so they have to be one reply that was
+// listed twice. Only its first listing is kept.
+fn without_ties(take listed: List<Received>, replies: [List<u8>]) -> List<Received> {
   stamps = listed.map(received => received.stamp)
   var first_at_time = Map<(time.Date, time.TimeOfDay), Int>(), first_with_stamp = Map<Stamp, Int>()
   var kept = List<Received>()

@@ -1,26 +1,36 @@
 // Tells whether two replies say the same thing, whatever delimiters they were written with.
 //
-// A component separator in an element may be a delimiter, which changes with the reply's others, or
-// just text, which doesn't. One reply may have it as both, so each is compared by itself.
+// Only the component separator makes that hard, since it stays inside the elements. There it may be
+// a delimiter, which changes with the reply's others, or just text, which doesn't. These are alike:
+//
+//     declares >    REF*A>B~MSG*Note: hi~
+//     declares :    REF*A:B~MSG*Note: hi~
+//
+// So two bytes match if they're equal, or if each is its own reply's separator. No one key can
+// stand for that, since the second reply also matches one with > in both places, and the first
+// doesn't. But comparing every two replies would be slow, so a wording has two parts:
+//
+//     outline       REF*A_B~MSG*Note_ hi~    the same for both, and looked up in a Map
+//     spelling      >: or ::                 what was in the blanks, compared byte by byte
+//
+// The first reply's colon has to be a blank too, though only the second declares it, or the
+// outlines would differ. That's why a wording depends on the separators of all of an order's
+// replies.
 
 import ./segments { Record, delimiters_of }
 
 // BAK02 and the elements between BAK and SE.
-pub type Wording {
-  // All of that, but with a mark for each byte that any of the replies uses as its separator.
-  outline: List<u8>,
-  spelling: Spelling,
-}
+pub type Wording { outline: List<u8>, spelling: Spelling }
 
-// The reply's own component separator, and the bytes that were taken out of its outline.
-type Spelling { declared: u8, written: List<u8> }
+// The reply's own component separator, and the byte that it had in each of its outline's blanks.
+type Spelling { declared: u8, in_blanks: List<u8> }
 
-// These stand for the delimiters in an outline. No text has them, since they aren't UTF-8.
-const component_mark: u8 = 0xFD
-const element_mark: u8 = 0xFE
-const segment_mark: u8 = 0xFF
+// These give an outline its shape. No text has them, since they aren't UTF-8.
+const blank: u8 = 0xFD
+const element_start: u8 = 0xFE
+const segment_start: u8 = 0xFF
 
-// A reply whose header can't be read declares none.
+// Returns the component separators that the replies declare. One with no readable header has none.
 pub fn separators_in(replies: [List<u8>]) -> List<u8> {
   var separators = List<u8>()
   for reply in replies {
@@ -31,31 +41,40 @@ pub fn separators_in(replies: [List<u8>]) -> List<u8> {
   separators
 }
 
-// `records` runs from the reply's BAK to the segment before SE.
+// `records` runs from the reply's BAK to the segment before SE. `declared` is its own component
+// separator, and `separators` are those of all the replies that it may be compared with.
 pub fn Wording.new(records: [Record], declared: u8, separators: [u8]) -> Wording {
-  var outline = copy records[0].element(2).bytes, written = List<u8>()
+  outline = copy records[0].element(2).bytes
+  var wording = Wording { outline, spelling: Spelling { declared, in_blanks: [] } }
   for record in records[1..] {
-    outline.push(segment_mark)
+    wording.outline.push(segment_start)
+
+    // Empty elements at a segment's end may be left off.
     last = record.elements.find_last_where(element => not element.is_empty()) else 0
     for number in 0..=last {
-      outline.push(element_mark)
-
-      // A separator that isn't ASCII can only be found in the bytes, before they're read as text.
-      var rest = record.element_bytes(number)
-      while rest.find_where(byte => separators.has(byte)) is some(at) {
-        outline.extend(rest[..at].utf8_lossy())
-        outline.push(component_mark)
-        written.push(rest[at])
-        rest = rest[at + 1..]
-      }
-
-      outline.extend(rest.utf8_lossy())
+      wording.add_element(record.element_bytes(number), separators)
     }
   }
 
-  Wording { outline, spelling: Spelling { declared, written } }
+  wording
 }
 
+// A separator that isn't ASCII can only be found in the bytes, so the rest is read as text
+// afterward.
+fn Wording.add_element(edit self, element: [u8], separators: [u8]) {
+  @outline.push(element_start)
+  var rest = element
+  while rest.find_where(byte => separators.has(byte)) is some(at) {
+    @outline.extend(rest[..at].utf8_lossy())
+    @outline.push(blank)
+    @spelling.in_blanks.push(rest[at])
+    rest = rest[at + 1..]
+  }
+
+  @outline.extend(rest.utf8_lossy())
+}
+
+// The wordings that have been seen, as the spellings of each outline.
 pub type Wordings { spellings: Map<List<u8>, Set<Spelling>> = Map() }
 
 pub fn Wordings.new() -> Wordings { Wordings {} }
@@ -69,11 +88,11 @@ pub fn Wordings.has(self, wording: Wording) -> Bool {
     and spellings.any(spelling => spelling.matches(wording.spelling))
 }
 
-// Both are of one outline.
+// Both are of one outline, so they have as many blanks.
 fn Spelling.matches(self, other: Spelling) -> Bool {
-  for at, byte in @written {
-    are_both_delimiters = byte == @declared and other.written[at] == other.declared
-    if byte != other.written[at] and not are_both_delimiters { return false }
+  for at, byte in @in_blanks {
+    are_both_delimiters = byte == @declared and other.in_blanks[at] == other.declared
+    if byte != other.in_blanks[at] and not are_both_delimiters { return false }
   }
 
   true
