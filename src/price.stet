@@ -77,14 +77,17 @@ fn is_rounding_of(ordered: UnitPrice, quoted: UnitPrice) -> Bool {
   claim result == any places in 2..=9 { is_shortened(10.power(9 - places), ordered, quoted) }
 
   proof near_is_shortened(ordered, quoted)
-  rounding_steps.any(step => is_rounding_to(step, ordered, quoted))
+  rise = quoted.gap_above(ordered)
+  rounding_steps.any(
+    step => quoted.amount.units % step == 0 and can_rounding_make(rise, step, ordered)
+  )
 }
 
-// The same for just one number of places, whose last is worth `step`. Cutting digits off loses less
-// than one step, and rounding up adds at most half of one.
-fn is_rounding_to(step: Int, ordered: UnitPrice, quoted: UnitPrice) -> Bool {
-  (rise, step_cost) = (quoted.gap_above(ordered), i128(step) * ordered.pieces)
-  -step_cost < rise and 2 * rise <= step_cost and quoted.amount.units % step == 0
+// Whether a conversion of `ordered` may be off by `rise` if its last place is worth `step`. Cutting
+// digits off loses less than one step, and rounding up adds at most half of one.
+fn can_rounding_make(rise: i128, step: Int, ordered: UnitPrice) -> Bool {
+  step_cost = step * ordered.pieces
+  -step_cost < rise and rise <= step_cost / 2
 }
 
 // A price for 100 or 1,000 pieces may be one piece's rounded price, with its point moved.
@@ -103,7 +106,8 @@ fn is_rounding_by_the_piece(ordered: UnitPrice, quoted: UnitPrice) -> Bool {
 pub fn needs_more_places(ordered: UnitPrice, quoted: UnitPrice) -> Bool {
   claim result == (is_shortened(1, ordered, quoted) and not is_only_converted(ordered, quoted))
 
-  is_rounding_to(ninth_place, ordered, quoted) and compare(ordered, quoted).is_repricing()
+  can_rounding_make(quoted.gap_above(ordered), ninth_place, ordered)
+    and compare(ordered, quoted).is_repricing()
 }
 
 // Measuring the gap gives the same answer as the rule's long division.

@@ -65,13 +65,14 @@ pub fn split(reply: [u8]) -> List<Record> {
 // replaced byte can't make anything match it.
 fn split_segment(bytes: [u8], position: Int, separator: u8) -> Record {
   var elements = List<Text>(), undecoded = List<List<u8>?>()
+  elements.reserve(bytes.count(byte => byte == separator) + 1)
   for padded in bytes.split(separator) {
     element = padded.trim()
     if element.utf8() is some(text) {
       elements.push(text)
     } else {
-      undecoded.grow_to(elements.size, none)
-      undecoded.push(copy element)
+      undecoded.grow_to(elements.size + 1, none)
+      undecoded[elements.size] = copy element
       elements.push(element.utf8_lossy())
     }
   }
