@@ -12,7 +12,7 @@ import ./rules { is_only_converted, is_rejection_with_no_quantity, is_shortened 
 import ./segments { Fraction }
 
 // A line and a reply, with no older reply's PO4s.
-pub spec fn read_alone(
+pub spec fn lone_reading(
   line: OrderLine,
   order: Order,
   packs: Packs,

@@ -2,7 +2,7 @@
 
 import ./acknowledgment { Acknowledgment, Item }
 import ./line { LineReport, Offer, report }
-import ./meaning { is_readable, offers_for, po1s_for, read_alone, rest_rejected }
+import ./meaning { is_readable, items_for, lone_reading, offers_for, po1s_for, rest_rejected }
 import ./offers { Context }
 import ./order { Order, Packs, Pieces }
 import ./reading { Reading }
@@ -40,7 +40,7 @@ pub fn check_can_reconcile(order: Order, packs: Packs, acknowledgment: Acknowled
   check_is_for(order, acknowledgment)
   items_by_line = acknowledgment.items.group_by(item => item.line_number)
   for line in order.lines {
-    proof silence_can_be_counted(read_alone(line, order, packs, acknowledgment))
+    proof silence_can_be_counted(lone_reading(line, order, packs, acknowledgment))
     po1s = items_by_line.get(line.number) else continue
     _ = reconcile_line(Reading { line, order_date: order.date, packs, acknowledgment, po1s })
   }
@@ -125,6 +125,7 @@ fn gather_offers(reading: Reading) -> List<Offer> {
   }
 
   items = if reading.po1s.is_empty() { [bare_item(reading)] } else { reading.po1s }
+  prove items == items_for(reading)
   items.flat_map(item => Context(item, reading).offers())
 }
 

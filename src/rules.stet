@@ -4,7 +4,7 @@
 import time
 import ./acknowledgment { Acknowledgment, Answer, Item }
 import ./line { Delivery, LineReport, Offer, Outcome, Portion, Quantities, Status, Terms }
-import ./meaning { is_readable, offers_for, read_alone, rest_rejected }
+import ./meaning { is_readable, lone_reading, offers_for, rest_rejected }
 import ./order { Money, Order, OrderLine, PackSize, Packs }
 import ./price { UnitPrice }
 import ./reading { Reading }
@@ -18,7 +18,7 @@ pub spec fn is_reconciled(
   acknowledgment: Acknowledgment,
 ) -> Bool {
   reports.size == order.lines.size and every at, report in reports {
-    is_reported(report, read_alone(order.lines[at], order, packs, acknowledgment))
+    is_reported(report, lone_reading(order.lines[at], order, packs, acknowledgment))
   }
 }
 
@@ -33,7 +33,7 @@ pub spec fn is_reported(report: LineReport, reading: Reading) -> Bool {
 // An acknowledgment has to be reported on if this holds, and refused if it doesn't.
 pub spec fn can_be_reconciled(order: Order, packs: Packs, acknowledgment: Acknowledgment) -> Bool {
   is_about(order, acknowledgment) and every line in order.lines {
-    can_be_counted(read_alone(line, order, packs, acknowledgment))
+    can_be_counted(lone_reading(line, order, packs, acknowledgment))
   }
 }
 
