@@ -1,5 +1,7 @@
 // What must be true of the marks in a line's history. These call none of the code that makes one.
 
+part proofs/move_rules
+
 import ./history { Revision, TracedPortion }
 import ./moves { PriceMove }
 import ./price { UnitPrice }
@@ -134,14 +136,4 @@ spec fn is_known(price: UnitPrice, history: [Revision], ordered: UnitPrice) -> B
   price == ordered or any entry in history {
     any traced in entry.standing.portions { traced.portion.delivery?.price == price }
   }
-}
-
-pub proof fn right_marks_show_known_prices(history: [Revision], ordered: UnitPrice) {
-  require are_marked_rightly(history, ordered)
-  claim show_known_prices(history, ordered)
-}
-
-pub proof fn right_marks_begin_rightly(history: [Revision], ordered: UnitPrice) {
-  require are_marked_rightly(history, ordered)
-  claim has_right_first_mark(history, ordered)
 }

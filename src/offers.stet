@@ -1,6 +1,8 @@
 // Turns a supplier's answers into pieces, and fills in what each one leaves to its PO1 or the
 // order.
 
+part proofs/offers
+
 import time
 import ./acknowledgment { Amount, Answer, Code, Dates, Item }
 import ./line { Offer, Terms }
@@ -316,18 +318,4 @@ fn inherit(nearer: Dates, further: Dates) -> Dates {
 
 fn refusal(reason: Reason, source: Segment, message: Str) -> Refusal {
   Refusal { reason, segment: source.position, message }
-}
-
-// It's an ACK that's put off with no real date, or one with no promise, or else the last shipment.
-proof fn warning_makes_an_answer_late(context: Context, last_promise: time.Date?) {
-  require is_last_promise(last_promise, context.item.answers, context)
-
-  spec item = context.item
-  claim if warns_of_delay(item, context.reading.line, context.reading.order_date)
-      and (item.answers.size == 1 or every answer in item.answers { answer.amount is not none }) {
-    any answer in item.answers {
-      sends_pieces(answer, item)
-        and not (date_meant(answer, context) is some(date) and date <= context.reading.line.due)
-    }
-  }
 }

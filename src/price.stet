@@ -1,5 +1,7 @@
 // Compares prices that may be for different units.
 
+part proofs/price
+
 import ./order { Money, PiecesPerUnit, Price }
 import ./rules { is_only_converted, is_shortened }
 
@@ -108,14 +110,4 @@ pub fn needs_more_places(ordered: UnitPrice, quoted: UnitPrice) -> Bool {
 
   can_rounding_make(quoted.gap_above(ordered), ninth_place, ordered)
     and compare(ordered, quoted).is_repricing()
-}
-
-// Measuring the gap gives the same answer as the rule's long division.
-proof fn near_is_shortened(ordered: UnitPrice, quoted: UnitPrice) {
-  spec rise = quoted.amount.units * ordered.pieces - ordered.amount.units * quoted.pieces
-  claim every step in rounding_steps {
-    is_shortened(step, ordered, quoted)
-      == (quoted.amount.units % step == 0
-        and -2 * step * ordered.pieces < 2 * rise <= step * ordered.pieces)
-  }
 }

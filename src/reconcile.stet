@@ -1,5 +1,7 @@
 // Sets an acknowledgment beside its order, line by line.
 
+part proofs/reconcile
+
 import ./acknowledgment { Acknowledgment, Item }
 import ./line { LineReport, Offer, report }
 import ./meaning { is_readable, items_for, lone_reading, offers_for, po1s_for, rest_rejected }
@@ -183,11 +185,4 @@ pub fn supporting_segments(reading: Reading, offers: [Offer]) -> List<Segment> {
   if acknowledgment.dates.requested is some(dated) { segments.push(dated.source) }
   segments.sort_by(segment => segment.position)
   segments
-}
-
-proof fn silence_can_be_counted(reading: Reading) {
-  claim if reading.packs.size_of(reading.line.part, reading.line.unit) is not none
-      and reading.po1s.is_empty() {
-    can_be_counted(reading)
-  }
 }

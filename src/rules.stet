@@ -87,7 +87,9 @@ pub spec fn pieces_that_are(outcome: Outcome, portions: [Portion]) -> Int {
   portions.sum(portion => if portion.outcome == outcome { portion.pieces } else { 0 })
 }
 
-// It's only repriced if some piece's cost has changed, and always is if one has by over 1%.
+// It's only repriced if some piece's cost has changed, and always is if one has by over 1%. That
+// follows from is_repriced_rightly only as long as is_only_converted is right. This says the harm
+// in plain costs, so it would catch a rule of rounding that the code and that spec both got wrong.
 pub spec fn is_priced_fairly(report: LineReport) -> Bool {
   if report.status == :repriced or report.findings.has(:repriced) {
     report.findings.has(:repriced)
