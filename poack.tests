@@ -1,15 +1,13 @@
 import ./src/line { Quantities, Status }
 import ./src/order { OrderLine }
-import ./src/samples { bolts, date, interchange, nuts, order_of, pack_sizes }
+import ./src/samples { bolts, date, interchange, nuts, order_of, pack_sizes, reply_with }
 
 // Line 1 is ten boxes of 100 bolts at 12.50, and line 2 is 500 nuts at 0.04.
 fn read(reply: Str) -> List<LineReport> {
   read_acknowledgment(order_of([bolts(), nuts()]), pack_sizes, reply)
 }
 
-fn read_set(kind: Str, body: Str) -> List<LineReport> {
-  read(interchange([("855", "BAK*00*{kind}*PO-1001~{body}")]))
-}
+fn read_set(kind: Str, body: Str) -> List<LineReport> { read(reply_with(body, "00*{kind}")) }
 
 fn statuses(kind: Str, body: Str) -> List<Status> { read_set(kind, body).map(line => line.status) }
 
@@ -198,7 +196,7 @@ test "a rejection doesn't excuse a quantity that can't be counted" {
 
 // Gives a line's status and the change in its price, when the supplier accepts it with this PO1.
 fn pricing(line: OrderLine, po1: Str) -> Text {
-  reply = interchange([("855", "BAK*00*AC*PO-1001~{po1}~ACK*IA~")])
+  reply = reply_with("{po1}~ACK*IA~")
   report = read_acknowledgment(order_of([line]), pack_sizes, reply)[0]
   delivery = report.portions[0].delivery else panic("it's accepted")
   "{report.status.name}, {delivery.price_change.name}"
@@ -248,7 +246,7 @@ test "that doesn't hold between packs of one size, or if the order is by the pie
 // Gives a line's status and its price as it's reported, when the supplier accepts it with this PO1.
 fn long_pricing(line: OrderLine, po1: Str) -> Text {
   sizes = pack_sizes + [PackSize { part: "PIN", unit: "BX", pieces: 11 }]
-  reply = interchange([("855", "BAK*00*AC*PO-1001~{po1}~ACK*IA~")])
+  reply = reply_with("{po1}~ACK*IA~")
   report = read_acknowledgment(order_of([line]), sizes, reply)[0]
   delivery = report.portions[0].delivery else panic("it's accepted")
   "{report.status.name}, {delivery.price_change.name} at {delivery.price.amount.text()}"
@@ -301,7 +299,7 @@ test "a reply with a wrong count gives no lines and no order numbers" {
 }
 
 test "the caller's own mistake isn't blamed on the reply" {
-  reply = interchange([("855", "BAK*00*AT*PO-1001~")])
+  reply = reply_with("", "00*AT")
   expect read_acknowledgment(order_of([bolts()]), [], reply) fails InvalidOrder { .. }
   expect read_acknowledgment(order_of([nuts(), nuts()]), [], reply) fails InvalidOrder { .. }
 }
@@ -331,7 +329,7 @@ test "a unit of two digits refuses the reply, even with a PO4" {
 
 test "a unit that's in our pack sizes may be two digits, and any other needs no size if it's unused" {
   listed = pack_sizes + [PackSize { part: "BOLT-M8", unit: "15", pieces: 100 }]
-  reply = interchange([("855", "BAK*00*AC*PO-1001~PO1*1*10*15~ACK*IA~")])
+  reply = reply_with("PO1*1*10*15~ACK*IA~")
   expect read_acknowledgment(order_of([bolts()]), listed, reply)[0].status == :accepted
   expect statuses("AC", "PO1*1*1*PL~ACK*IA*1000*EA~")[0] == :accepted
 }
@@ -351,6 +349,6 @@ test "two different numbers for the part that will be sent refuse the reply" {
 
 test "a long BAK isn't copied into every line's report" {
   order = order_of(List.filled_by(100, at => OrderLine { ..bolts(), number: at + 1 }))
-  reply = interchange([("855", "BAK*00*AT*PO-1001**{"X".repeat(100_000)}~")])
+  reply = reply_with("", "00*AT").replace("PO-1001", "PO-1001**{"X".repeat(100_000)}")
   expect read_acknowledgment(order, pack_sizes, reply) fails Refusal { segment: 4, .. }
 }

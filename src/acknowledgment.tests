@@ -1,11 +1,11 @@
 import ./reply { Reply }
-import ./samples { bolts, date, interchange, order_of }
+import ./samples { bolts, date, order_of, reply_with }
 
-fn read_set(body: Str) -> Acknowledgment {
-  read(Reply(interchange([("855", body)])).acknowledgment_of(order_of([bolts()])))
+fn read_set(body: Str, codes: Str = "00*AC") -> Acknowledgment {
+  read(Reply(reply_with(body, codes)).acknowledgment_of(order_of([bolts()])))
 }
 
-fn read_items(body: Str) -> List<Item> { read_set("BAK*00*AC*PO-1001~{body}").items }
+fn read_items(body: Str) -> List<Item> { read_set(body).items }
 
 test "each PO1 gathers the segments that follow it" {
   items = read_items(
@@ -21,7 +21,7 @@ test "each PO1 gathers the segments that follow it" {
 
 test "a date belongs to the nearest ACK, PO1 or BAK above it, and the latest is kept" {
   acknowledgment = read_set(
-    "BAK*00*AC*PO-1001~DTM*067*20270301~PO1*1~DTM*002*20270302~ACK*IA***068*20270303~DTM*017*20270305~DTM*011*20270304~"
+    "DTM*067*20270301~PO1*1~DTM*002*20270302~ACK*IA***068*20270303~DTM*017*20270305~DTM*011*20270304~"
   )
   item = acknowledgment.items[0]
   expect acknowledgment.dates.promised?.date == date("2027-03-01")
@@ -41,11 +41,7 @@ test "what's outside the dialect is refused, and not skipped" {
     "PO1*2*1*BX*5*QT~",
   )
   expect read_items("PO1*1*10*BX~{body}") fails Refusal { reason: :unsupported, segment: 6, .. }
-  expect read_set(each("BAK*01*AC*PO-1001~", "BAK*00*ZZ*PO-1001~")) fails Refusal {
-    reason: :unsupported,
-    segment: 4,
-    ..,
-  }
+  expect read_set("", each("01*AC", "00*ZZ")) fails Refusal { reason: :unsupported, segment: 4, .. }
 }
 
 test "a number or a date is refused without what gives it meaning" {
@@ -87,5 +83,5 @@ test "an ACK needs a PO1" {
 }
 
 test "a rejected order can't have accepted lines" {
-  expect read_set("BAK*00*RD*PO-1001~PO1*1~ACK*IA~") fails Refusal { reason: :invalid_value, .. }
+  expect read_set("PO1*1~ACK*IA~", "00*RD") fails Refusal { reason: :invalid_value, .. }
 }

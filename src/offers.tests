@@ -1,13 +1,13 @@
 import ./acknowledgment
 import ./order { Packs }
 import ./reply { Reply }
-import ./samples { bolts, interchange, order_of, pack_sizes }
+import ./samples { bolts, order_of, pack_sizes, reply_with }
 
 // Reads one PO1 against ten boxes of 100 bolts at 12.50, due on February 1.
 fn offered(body: Str) -> Text {
   line = bolts()
   packs = Packs(pack_sizes)
-  reply = Reply(interchange([("855", "BAK*00*AC*PO-1001~{body}")]))
+  reply = Reply(reply_with(body))
   order = order_of([line])
   read = acknowledgment.read(reply.acknowledgment_of(order))
   reading = Reading { line, order_date: order.date, packs, acknowledgment: read, po1s: read.items }

@@ -38,6 +38,11 @@ pub fn order_of(take lines: List<OrderLine>) -> Order {
   }
 }
 
+// Lines 1 and 2 are alike.
+pub fn order_of_two(line: OrderLine) -> Order {
+  order_of([OrderLine { ..line, number: 1 }, OrderLine { ..line, number: 2 }])
+}
+
 pub const pack_sizes: List<PackSize> = [
   PackSize { part: "BOLT-M8", unit: "BX", pieces: 100 },
   PackSize { part: "BOLT-M8", unit: "CA", pieces: 1000 },
@@ -55,16 +60,27 @@ pub fn interchange(sets: [(Str, Str)]) -> Text {
   text + "GE*{sets.size}*7~IEA*1*000000007~"
 }
 
-// A reply to the order. `codes` are BAK01 and BAK02, and `sent` is the date and time in its GS.
+// The position of the BAK in each of the replies below.
+pub const bak = 4
+
+// `codes` are BAK01 and BAK02.
+pub fn bak_with(codes: Str) -> Text { "BAK*{codes}*PO-1001" }
+
+// A reply to the order, in which `body` follows the BAK.
+pub fn reply_with(body: Str, codes: Str = "00*AC") -> Text {
+  interchange([("855", "{bak_with(codes)}~{body}")])
+}
+
+// `sent` is the date and time in its GS.
 pub fn reply_at(sent: Str, control_number: Str, codes: Str, body: Str) -> List<u8> {
-  interchange([("855", "BAK*{codes}*PO-1001~")])
-    .replace("20270108*1015", sent)
-    .replace("000000007", control_number)
-    .replace("SE*3", "{body}SE*{body.count("~") + 3}")
+  reply_with(body, codes)
+    .replace("*20270108*1015*", "*{sent}*")
+    .replace("*000000007*0*", "*{control_number}*0*")
+    .replace("IEA*1*000000007", "IEA*1*{control_number}")
     .into_bytes()
 }
 
-// Reply 1 is sent on January 8, reply 2 on January 9, and so on. The BAK is segment 4.
+// Reply 1 is sent on January 8, reply 2 on January 9, and so on.
 pub fn nth_reply(number: Int, body: Str, codes: Str = "00*AC") -> List<u8> {
   reply_at("202701{(number + 7).zero_pad(2)}*1015", number.zero_pad(9), codes, body)
 }

@@ -3,11 +3,11 @@
 
 import ../poack { read_acknowledgment }
 import ../src/line { Portion }
-import ../src/samples { bolts, interchange, order_of, pack_sizes }
+import ../src/samples { bolts, order_of, pack_sizes, reply_with }
 
 // Gives the line's status, whether it's split, and its portions.
 fn schedule(body: Str) -> Text {
-  reply = interchange([("855", "BAK*00*AC*PO-1001~{body}")])
+  reply = reply_with(body)
   line = read_acknowledgment(order_of([bolts()]), pack_sizes, reply)[0]
   split = if line.is_split { ", split" } else { "" }
   "{line.status.name}{split}: {line.portions.map(describe).join(", ")}"

@@ -4,8 +4,7 @@
 
 import ../poack { read_acknowledgment }
 import ../src/line { Delivery, LineReport }
-import ../src/order { OrderLine }
-import ../src/samples { bolts, date, interchange, order_of, pack_sizes }
+import ../src/samples { bak, bak_with, bolts, date, interchange, order_of_two, pack_sizes }
 
 table Day | text: Str {
   dummy   | "1900-01-01"
@@ -66,7 +65,7 @@ fn Plan.verdict_of(self, ack: Ack) -> Verdict {
 
 // Returns the segments from BAK on.
 fn Plan.segments(self) -> List<Text> {
-  var segments: List<Text> = ["BAK*00*{@heading.code}*PO-1001"]
+  var segments: List<Text> = [bak_with("00*{@heading.code}")]
   segments.append(@dtms.map(dtm => "DTM*{dtm.text()}"))
   if @has_remark { segments.append(["CUR*SE*USD", "N1*SU*Acme"]) }
   segments.append(@po1s.flat_map(po1 => @segments_of(po1)))
@@ -92,8 +91,9 @@ fn Plan.segments_of(self, po1: Po1) -> List<Text> {
 }
 
 fn read(segments: [Text]) -> List<LineReport> {
-  order = order_of([bolts(), OrderLine { ..bolts(), number: 2 }])
-  read_acknowledgment(order, pack_sizes, interchange([("855", segments.join("~") + "~")]))
+  read_acknowledgment(order_of_two(bolts()), pack_sizes, interchange([
+    ("855", segments.join("~") + "~"),
+  ]))
 }
 
 fn latest(dtms: [Dtm], is_promise: Bool) -> Day? {
@@ -211,8 +211,6 @@ fn expect_dates(plan: Plan) {
   }
 }
 
-const bak = 4
-
 // Whether the BAK answers for a PO1, for the whole line, or for what the line's ACKs leave.
 fn Plan.rests_on_bak(self, line: Line) -> Bool {
   own = @po1s.filter(po1 => po1.line == line)
@@ -265,7 +263,7 @@ fn account(report: LineReport) -> List<(Int, Delivery?, Text)> {
 test "a line's supporting segments are enough to give the same report" (plan: Plan) {
   for at, report in read(plan.segments()) {
     var segments = report.segments.map(segment => segment.text)
-    if report.segments[0].position != bak { segments.insert(0, "BAK*00*AC*PO-1001") }
+    if report.segments[0].position != bak { segments.insert(0, bak_with("00*AC")) }
 
     again = read(segments)[at]
     expect account(again) == account(report)

@@ -3,8 +3,7 @@
 
 import ../poack { read_acknowledgment }
 import ../src/line { Quantities, Status }
-import ../src/order { OrderLine }
-import ../src/samples { bolts, interchange, order_of, pack_sizes }
+import ../src/samples { bolts, order_of_two, pack_sizes, reply_with }
 
 type Hundreds = Int where 0 <= it <= 12
 type Fate = early | on_the_day | late | undated | refused
@@ -108,11 +107,10 @@ test "a report gives what the supplier decided, whatever units it used" (
   decisions: Decisions,
   has_other_delimiters: Bool,
 ) {
-  var reply = interchange([("855", "BAK*00*AC*PO-1001~" + decisions.map(spoken).join(""))])
+  var reply = reply_with(decisions.map(spoken).join(""))
   if has_other_delimiters { reply = reply.replace("*", "+").replace("~", "\r\n") }
 
-  reports =
-    read_acknowledgment(order_of([bolts(), OrderLine { ..bolts(), number: 2 }]), pack_sizes, reply)
+  reports = read_acknowledgment(order_of_two(bolts()), pack_sizes, reply)
   expect reports.size == 2
   for report in reports {
     own = decisions.filter(decision => decision.is_second_line == (report.number == 2))

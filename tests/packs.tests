@@ -4,9 +4,9 @@
 import ../poack { follow_order }
 import ../src/history { Standing }
 import ../src/line { Quantities }
-import ../src/order { Order, OrderLine, PackSize }
+import ../src/order { Order, PackSize }
 import ../src/refusal { RefusedReply }
-import ../src/samples { bolts, nth_reply, order_of }
+import ../src/samples { bolts, nth_reply, order_of_two }
 
 table Part | number: Str  | ours_in_a_box: Int {
   plain    | "BOLT-M8"    | 100
@@ -115,7 +115,7 @@ fn spoken(messages: [Message], spells_out: Bool) -> List<List<u8>> {
   })
 }
 
-fn order() -> Order { order_of([bolts(), OrderLine { ..bolts(), number: 2 }]) }
+fn order() -> Order { order_of_two(bolts()) }
 
 type Ending = followed(List<Standing>) | refused(RefusedReply)
 

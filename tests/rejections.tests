@@ -3,8 +3,7 @@
 
 import ../poack { read_acknowledgment }
 import ../src/line { Outcome }
-import ../src/order { OrderLine }
-import ../src/samples { bolts, interchange, order_of, pack_sizes }
+import ../src/samples { bak, bolts, order_of, order_of_two, pack_sizes, reply_with }
 
 table Heading         | code: Str {
   detailed            | "AC"
@@ -39,18 +38,16 @@ type Po1s = List<Po1> where it.size <= 4
 // An answer, and the position of the segment that gives it.
 data Said { line: Int, pieces: Int, outcome: Outcome, segment: Int }
 
-const bak = 4
-
 fn Heading.rejects(self) -> Bool { self is :rejecting | :rejecting_in_detail }
 
-// Returns the segments from BAK on, and the answers in them.
-fn speak(heading: Heading, po1s: [Po1]) -> (List<Text>, List<Said>) {
-  var segments: List<Text> = ["BAK*00*{heading.code}*PO-1001~"], answers = List<Said>()
+// Returns the reply, and the answers in it.
+fn speak(heading: Heading, po1s: [Po1]) -> (Text, List<Said>) {
+  var segments = List<Text>(), answers = List<Said>()
   for po1 in po1s {
     line = if po1.is_second_line { 2 } else { 1 }
     if heading == :accepting and po1.acks.is_empty() {
       pieces = po1.boxes.count * 100
-      answers.push(Said { line, pieces, outcome: :confirmed, segment: bak + segments.size })
+      answers.push(Said { line, pieces, outcome: :confirmed, segment: bak + 1 + segments.size })
     }
 
     segments.push("PO1*{line}*{po1.boxes.count}*BX~")
@@ -64,7 +61,13 @@ fn speak(heading: Heading, po1s: [Po1]) -> (List<Text>, List<Said>) {
 
       is_bare = po1.leaves_quantity_out and po1.acks.size == 1
       pieces = (if is_bare { po1.boxes } else { ack.boxes }).count * 100
-      answers.push(Said { line, pieces, outcome: verdict.outcome, segment: bak + segments.size })
+      answers.push(Said {
+        line,
+        pieces,
+        outcome: verdict.outcome,
+        segment: bak + 1 + segments.size,
+      })
+
       segments.push("ACK*{verdict.code}{if is_bare { "" } else { "*{pieces}*EA" }}~")
     }
   }
@@ -75,16 +78,15 @@ fn speak(heading: Heading, po1s: [Po1]) -> (List<Text>, List<Said>) {
     }
   }
 
-  (segments, answers)
+  (reply_with(segments.join(""), "00*{heading.code}"), answers)
 }
 
 test "a rejection for 0, or of the order, takes just the pieces that are left" (
   heading: Heading,
   po1s: Po1s,
 ) {
-  (segments, answers) = speak(heading, po1s)
-  order = order_of([bolts(), OrderLine { ..bolts(), number: 2 }])
-  for report in read_acknowledgment(order, pack_sizes, interchange([("855", segments.join(""))])) {
+  (reply, answers) = speak(heading, po1s)
+  for report in read_acknowledgment(order_of_two(bolts()), pack_sizes, reply) {
     line = report.number
     own = answers.filter(said => said.line == line)
     answered = own.sum(said => said.pieces)
@@ -115,7 +117,7 @@ test "a rejection with no quantity is for the ordered pieces, whatever else its 
   unit = each("BX", "CA", "EA", "PL")
   part = each("", "VP*BOLT-M8", "VP*BOLT-M8-ZN", "VP*BOLT-M8*SR*BOLT-M8-ZN", "SR*NEW")
   pack = each("", "PO4*80~", "PO4*120~")
-  reply = interchange([("855", "BAK*00*{heading}*PO-1001~PO1*1**{unit}***{part}~{pack}{ack}")])
+  reply = reply_with("PO1*1**{unit}***{part}~{pack}{ack}", "00*{heading}")
 
   report = read_acknowledgment(order_of([bolts()]), pack_sizes, reply)[0]
   expect report.findings == [:rejected]
@@ -135,8 +137,8 @@ test "the part that a PO1 names changes nothing if all of its answers reject" (
   rest = (if has_own_box { "PO4*80~" } else { "" }) + rejections.join("")
 
   reports = ["", "VP*BOLT-M8-ZN", "VP*BOLT-M8*SR*BOLT-M8-ZN", "SR*NEW"].map(part => {
-    body = "BAK*00*{heading.code}*PO-1001~PO1*1*{boxes.count}*BX***{part}~{rest}"
-    read_acknowledgment(order_of([bolts()]), pack_sizes, interchange([("855", body)]))[0]
+    reply = reply_with("PO1*1*{boxes.count}*BX***{part}~{rest}", "00*{heading.code}")
+    read_acknowledgment(order_of([bolts()]), pack_sizes, reply)[0]
   })
 
   for report in reports {

@@ -9,7 +9,7 @@ import ../src/line { Outcome }
 import ../src/moves { PriceMove }
 import ../src/order { Order, OrderLine }
 import ../src/price { UnitPrice }
-import ../src/samples { bolts, date, nth_reply, order_of, pack_sizes }
+import ../src/samples { bak, bolts, date, nth_reply, order_of_two, pack_sizes }
 
 // With so few boxes, shares are often the same size.
 const ordered = 4
@@ -35,10 +35,7 @@ type Sayings = List<Said> where it.size <= 3
 data Message { purpose: Purpose, heading: Heading, promised: Day?, requested: Day?, said: Sayings }
 type Messages = List<Message> where it.size <= 6
 
-fn order() -> Order {
-  line = OrderLine { ..bolts(), quantity: ordered }
-  order_of([line, OrderLine { ..line, number: 2 }])
-}
+fn order() -> Order { order_of_two(OrderLine { ..bolts(), quantity: ordered }) }
 
 fn Day.date(self) -> time.Date { date(["2027-01-25", "2027-02-10", "2027-03-01"][Int(self)]) }
 fn Day.digits(self) -> Text { @date().text().replace("-", "") }
@@ -108,8 +105,6 @@ fn Carton.outcome(self) -> Outcome {
   if @part is none { return :rejected }
   if @date is some(day) and day <= bolts().due { :confirmed } else { :delayed }
 }
-
-const bak = 4
 
 // The heading's latest date that counts, or else the due date.
 fn Message.date(self, counts_request: Bool = true) -> time.Date {

@@ -6,7 +6,7 @@ import ../src/line { Delivery }
 import ../src/order { Money, OrderLine, PackSize }
 import ../src/price { PriceChange }
 import ../src/refusal { Refusal }
-import ../src/samples { bolts, interchange, order_of }
+import ../src/samples { bolts, order_of, reply_with }
 
 // Few of these divide a price evenly.
 table OurPack | unit: Text | pieces: Int {
@@ -85,7 +85,7 @@ fn Conversion.expected_change(self, billionths: Int) -> PriceChange {
 fn reported_delivery(conversion: Conversion, price: Str) -> Delivery {
   Conversion { cents, ordered, quoted } = conversion
   po1 = "PO1*1**{quoted.unit}*{price}*{quoted.basis}~{quoted.pack}"
-  reply = interchange([("855", "BAK*00*AC*PO-1001~{po1}ACK*IA*{10 * ordered.pieces}*EA~")])
+  reply = reply_with("{po1}ACK*IA*{10 * ordered.pieces}*EA~")
   line = OrderLine { ..bolts(), unit: ordered.unit, price: Money.units(cents * 10_000_000) }
 
   report = read_acknowledgment(order_of([line]), pack_sizes, reply)[0]
@@ -187,7 +187,7 @@ test "however small it is, an exact conversion is never called a price change" (
 ) {
   line = OrderLine { ..bolts(), price: Money.units(ordered) }
   sizes = [PackSize { part: "BOLT-M8", unit: "BX", pieces: 100 }]
-  reply = interchange([("855", "BAK*00*AT*PO-1001~PO1*1*1000*EA*0.{ordered.zero_pad(11)}~")])
+  reply = reply_with("PO1*1*1000*EA*0.{ordered.zero_pad(11)}~", "00*AT")
 
   // This is how far nine places are from the price of a piece, in hundredths of a billionth.
   moved = min(ordered % 100, 100 - ordered % 100)

@@ -4,7 +4,7 @@
 import ../poack { read_acknowledgment }
 import ../src/order { OrderLine }
 import ../src/refusal { Refusal }
-import ../src/samples { bolts, interchange, order_of, pack_sizes }
+import ../src/samples { bak, bak_with, bolts, interchange, order_of, pack_sizes }
 
 const lines = 50
 
@@ -12,7 +12,7 @@ const lines = 50
 const remarks = "AMT*TT*1~MSG*1~N1*1~N2*1~N3*1~N4*1~N9*1~PER*1~PID*1~REF*1~TD5*1~CUR*SE*USD~"
 const dates = "DTM*067*20270201~DTM*002*20270201~"
 const item = "PO1*1*10*BX~PO4*100~{dates}ACK*IA*10*BX~"
-const body = "BAK*00*AE*PO-1001~{remarks}{dates}{item}{remarks}{dates}CTT*1~{remarks}"
+const body = "{bak_with("00*AE")}~{remarks}{dates}{item}{remarks}{dates}CTT*1~{remarks}"
 
 test "a long segment isn't repeated for each line" {
   var segments = body.split('~').map(segment => Text(segment))
@@ -24,7 +24,7 @@ test "a long segment isn't repeated for each line" {
   reports = read_acknowledgment(order, pack_sizes, reply) catch Refusal(refusal) {
     // Only a segment that lines may share is refused, and only if it's far longer than X12 allows.
     expect segments[at][..3] is "BAK" | "DTM"
-    expect segments[at].size > 1000 and refusal.segment == 4 + at
+    expect segments[at].size > 1000 and refusal.segment == bak + at
     return
   }
 

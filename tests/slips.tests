@@ -4,11 +4,11 @@
 import ../poack { read_acknowledgment }
 import ../src/order { PackSize }
 import ../src/refusal { Refusal }
-import ../src/samples { bolts, interchange, order_of, pack_sizes }
+import ../src/samples { bolts, order_of, pack_sizes, reply_with }
 
 // Reads `segment` between the others, under a BAK that accepts what has no ACK.
 fn is_accepted(before: Str, segment: [Str], after: Str) -> Bool {
-  reply = interchange([("855", "BAK*00*AE*PO-1001~{before}{segment.join("*")}~{after}")])
+  reply = reply_with("{before}{segment.join("*")}~{after}", "00*AE")
   reports = read_acknowledgment(order_of([bolts()]), pack_sizes, reply) catch Refusal(_) {
     return false
   }
@@ -88,7 +88,7 @@ test "a unit is refused just if it's a number that none of our pack sizes is for
   listed = pack_sizes + [PackSize { part: "WASHER", unit: "15", pieces: 500 }]
   symbols = "0123456789AZ".char_list()
   for unit in symbols.flat_map(first => symbols.map(second => "{first}{second}")) {
-    reply = interchange([("855", "BAK*00*AE*PO-1001~{body.replace("??", unit)}")])
+    reply = reply_with(body.replace("??", unit), "00*AE")
     if unit.to_int() is none or unit == "15" {
       expect read_acknowledgment(order_of([bolts()]), listed, reply) succeeds
     } else {
