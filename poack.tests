@@ -1,6 +1,8 @@
 import ./src/line { Quantities, Status }
 import ./src/order { OrderLine }
-import ./src/samples { bolts, date, interchange, nuts, order_of, pack_sizes, reply_with }
+import ./src/samples {
+  bolts, date, interchange, nuts, order_of, pack_sizes, per, reply_with, studs,
+}
 
 // Line 1 is ten boxes of 100 bolts at 12.50, and line 2 is 500 nuts at 0.04.
 fn read(reply: Str) -> List<LineReport> {
@@ -194,90 +196,80 @@ test "a rejection doesn't excuse a quantity that can't be counted" {
   expect read_set("RJ", huge) fails Refusal { reason: :invalid_value, segment: 10, .. }
 }
 
-// Gives a line's status and the change in its price, when the supplier accepts it with this PO1.
+// Gives a line's status, and its price as it's reported, when the supplier accepts it with this
+// PO1.
 fn pricing(line: OrderLine, po1: Str) -> Text {
-  reply = reply_with("{po1}~ACK*IA~")
-  report = read_acknowledgment(order_of([line]), pack_sizes, reply)[0]
-  delivery = report.portions[0].delivery else panic("it's accepted")
-  "{report.status.name}, {delivery.price_change.name}"
-}
-
-fn studs() -> OrderLine {
-  OrderLine { ..bolts(), part: "STUD", unit: "DZ", price: 8.00 }
-}
-
-test pricing {
-  studs(), "PO1*1*120*EA*0.6666"                                   => "accepted, rounded"
-  studs(), "PO1*1*120*EA*0.666"                                    => "accepted, rounded"
-  studs(), "PO1*1*120*EA*0.6667"                                   => "accepted, rounded"
-  studs(), "PO1*1*120*EA*0.666666666"                              => "accepted, rounded"
-  studs(), "PO1*1*10*DZ*66.66*HP"                                  => "accepted, rounded"
-  studs(), "PO1*1*10*DZ*667*TP"                                    => "accepted, rounded"
-  studs(), "PO1*1*120*EA*0.6665"                                   => "repriced, lower"
-  studs(), "PO1*1*120*EA*0.6668"                                   => "repriced, higher"
-
-  // The first is just 1% less, and the others are beyond that.
-  studs(), "PO1*1*120*EA*0.66"                                     => "accepted, rounded"
-  OrderLine { ..studs(), price: 8.000000001 }, "PO1*1*120*EA*0.66" => "repriced, lower"
-  bolts(), "PO1*1*1000*EA*0.12"                                    => "repriced, lower"
-
-  // A whole cent is more than cutting off could lose, and so is anything if the box is the same.
-  OrderLine { ..studs(), price: 24.00 }, "PO1*1*120*EA*1.99"       => "repriced, lower"
-  OrderLine { ..bolts(), price: 12.509 }, "PO1*1*10*BX*12.50"      => "repriced, lower"
-}
-
-test "a rounded price for a piece is still rounded when it's given for 100 or 1,000" {
-  line = OrderLine { ..studs(), price: 10.00 }
-  expect pricing(line, "PO1*1*120*EA*{each("833.30*TP", "833*TP", "830*TP", "83.3*HP")}")
-    == "accepted, rounded"
-  expect pricing(line, "PO1*1*120*EA*834*TP") == "repriced, higher"
-  expect pricing(line, "PO1*1*120*EA*820*TP") == "repriced, lower"
-}
-
-test "that doesn't hold between packs of one size, or if the order is by the piece" {
-  expect pricing(OrderLine { ..bolts(), price: 12.55 }, "PO1*1*1000*EA*12.50*HP")
-    == "repriced, lower"
-
-  by_the_piece = OrderLine { ..bolts(), unit: "EA", price: 0.1255 }
-  expect pricing(by_the_piece, "PO1*1*10*EA*{each("0.125", "12.50*HP", "125*TP")}")
-    == "repriced, lower"
-}
-
-// Gives a line's status and its price as it's reported, when the supplier accepts it with this PO1.
-fn long_pricing(line: OrderLine, po1: Str) -> Text {
   sizes = pack_sizes + [PackSize { part: "PIN", unit: "BX", pieces: 11 }]
-  reply = reply_with("{po1}~ACK*IA~")
-  report = read_acknowledgment(order_of([line]), sizes, reply)[0]
+  report = read_acknowledgment(order_of([line]), sizes, reply_with("{po1}~ACK*IA~"))[0]
   delivery = report.portions[0].delivery else panic("it's accepted")
-  "{report.status.name}, {delivery.price_change.name} at {delivery.price.amount.text()}"
+  "{report.status.name}, {delivery.price_change.name} at {per(delivery.price)}"
 }
 
 fn pins() -> OrderLine { OrderLine { ..bolts(), part: "PIN", price: 6.00 } }
 
-test long_pricing {
-  studs(), "PO1*1*120*EA*0.6666666667"       => "accepted, rounded at 0.666666667"
-  studs(), "PO1*1*120*EA*0.6666666666666666" => "accepted, rounded at 0.666666667"
-  studs(), "PO1*1*120*EA*0.6766666667"       => "repriced, higher at 0.676666667"
-  pins(), "PO1*1*110*EA*0.5454545455"        => "accepted, rounded at 0.545454545"
-  bolts(), "PO1*1*10*BX*12.499999999999998"  => "accepted, same at 12.500000000"
-  bolts(), "PO1*1*10*BX*12.5000000005"       => "accepted, same at 12.500000000"
-  bolts(), "PO1*1*10*BX*12.50000000051"      => "repriced, higher at 12.500000001"
-  bolts(), "PO1*1*1000*EA*0.0000000001"      => "repriced, lower at 0.000000000"
+test pricing {
+  studs(), "PO1*1*120*EA*0.6666"                                   => "accepted, rounded at 0.6666/1"
+  studs(), "PO1*1*120*EA*0.666"                                    => "accepted, rounded at 0.666/1"
+  studs(), "PO1*1*120*EA*0.6667"                                   => "accepted, rounded at 0.6667/1"
+  studs(), "PO1*1*120*EA*0.666666666"                              => "accepted, rounded at 0.666666666/1"
+  studs(), "PO1*1*10*DZ*66.66*HP"                                  => "accepted, rounded at 66.66/100"
+  studs(), "PO1*1*10*DZ*667*TP"                                    => "accepted, rounded at 667/1000"
+  studs(), "PO1*1*120*EA*0.6665"                                   => "repriced, lower at 0.6665/1"
+  studs(), "PO1*1*120*EA*0.6668"                                   => "repriced, higher at 0.6668/1"
+
+  // The first is just 1% less, and the others are beyond that.
+  studs(), "PO1*1*120*EA*0.66"                                     => "accepted, rounded at 0.66/1"
+  OrderLine { ..studs(), price: 8.000000001 }, "PO1*1*120*EA*0.66" => "repriced, lower at 0.66/1"
+  bolts(), "PO1*1*1000*EA*0.12"                                    => "repriced, lower at 0.12/1"
+
+  // A whole cent is more than cutting off could lose, and so is anything if the box is the same.
+  OrderLine { ..studs(), price: 24.00 }, "PO1*1*120*EA*1.99"       => "repriced, lower at 1.99/1"
+  OrderLine { ..bolts(), price: 12.509 }, "PO1*1*10*BX*12.50"      => "repriced, lower at 12.5/100"
+
+  // A longer price is first rounded to nine places.
+  studs(), "PO1*1*120*EA*0.6666666667"                             => "accepted, rounded at 0.666666667/1"
+  studs(), "PO1*1*120*EA*0.6666666666666666"                       => "accepted, rounded at 0.666666667/1"
+  studs(), "PO1*1*120*EA*0.6766666667"                             => "repriced, higher at 0.676666667/1"
+  pins(), "PO1*1*110*EA*0.5454545455"                              => "accepted, rounded at 0.545454545/1"
+  bolts(), "PO1*1*10*BX*12.499999999999998"                        => "accepted, same at 12.5/100"
+  bolts(), "PO1*1*10*BX*12.5000000005"                             => "accepted, same at 12.5/100"
+  bolts(), "PO1*1*10*BX*12.50000000051"                            => "repriced, higher at 12.500000001/100"
+  bolts(), "PO1*1*1000*EA*0.0000000001"                            => "repriced, lower at 0/1"
+}
+
+test "a rounded price for a piece is still rounded when it's given for 100 or 1,000" {
+  line = OrderLine { ..studs(), price: 10.00 }
+  expect pricing(line, "PO1*1*120*EA*833.30*TP") == "accepted, rounded at 833.3/1000"
+  expect pricing(line, "PO1*1*120*EA*833*TP") == "accepted, rounded at 833/1000"
+  expect pricing(line, "PO1*1*120*EA*830*TP") == "accepted, rounded at 830/1000"
+  expect pricing(line, "PO1*1*120*EA*83.3*HP") == "accepted, rounded at 83.3/100"
+  expect pricing(line, "PO1*1*120*EA*834*TP") == "repriced, higher at 834/1000"
+  expect pricing(line, "PO1*1*120*EA*820*TP") == "repriced, lower at 820/1000"
+}
+
+test "that doesn't hold between packs of one size, or if the order is by the piece" {
+  expect pricing(OrderLine { ..bolts(), price: 12.55 }, "PO1*1*1000*EA*12.50*HP")
+    == "repriced, lower at 12.5/100"
+
+  by_the_piece = OrderLine { ..bolts(), unit: "EA", price: 0.1255 }
+  expect pricing(by_the_piece, "PO1*1*10*EA*0.125") == "repriced, lower at 0.125/1"
+  expect pricing(by_the_piece, "PO1*1*10*EA*12.50*HP") == "repriced, lower at 12.5/100"
+  expect pricing(by_the_piece, "PO1*1*10*EA*125*TP") == "repriced, lower at 125/1000"
 }
 
 test "a conversion that nine places would move by over 1% is refused, and not called repriced" {
   tiny = OrderLine { ..bolts(), price: 0.00000014 }
-  expect long_pricing(tiny, "PO1*1*1000*EA*0.0000000014") fails Refusal {
+  expect pricing(tiny, "PO1*1*1000*EA*0.0000000014") fails Refusal {
     reason: :invalid_value,
     segment: 5,
     ..,
   }
 
   // Here the supplier has done the shortening, or changed the price, or it's within 1%.
-  expect long_pricing(tiny, "PO1*1*1000*EA*0.000000001") == "repriced, lower at 0.000000001"
-  expect long_pricing(tiny, "PO1*1*1000*EA*0.0000000018") == "repriced, higher at 0.000000002"
-  expect long_pricing(OrderLine { ..tiny, price: 0.000000101 }, "PO1*1*1000*EA*0.00000000101")
-    == "accepted, rounded at 0.000000001"
+  expect pricing(tiny, "PO1*1*1000*EA*0.000000001") == "repriced, lower at 0.000000001/1"
+  expect pricing(tiny, "PO1*1*1000*EA*0.0000000018") == "repriced, higher at 0.000000002/1"
+  expect pricing(OrderLine { ..tiny, price: 0.000000101 }, "PO1*1*1000*EA*0.00000000101")
+    == "accepted, rounded at 0.000000001/1"
 }
 
 test "another currency, or a line that wasn't ordered, is refused" {

@@ -1,7 +1,7 @@
 import ./acknowledgment
 import ./order { Packs }
 import ./reply { Reply }
-import ./samples { bolts, order_of, pack_sizes, reply_with }
+import ./samples { bolts, order_of, pack_sizes, per, reply_with }
 
 // Reads one PO1 against ten boxes of 100 bolts at 12.50, due on February 1.
 fn offered(body: Str) -> Text {
@@ -16,7 +16,7 @@ fn offered(body: Str) -> Text {
 
 fn describe(offer: Offer) -> Text {
   terms = offer.terms else return "{offer.pieces} rejected"
-  price = "{terms.price.amount.text().without_trailing_zeros()}/{terms.price.pieces}"
+  price = per(terms.price)
   "{offer.pieces} {terms.part} {price} {terms.date.map(date => date.text()) else "undated"}"
 }
 

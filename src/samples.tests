@@ -2,8 +2,14 @@
 
 import time
 import ./order { Order, OrderLine, PackSize }
+import ./price { UnitPrice }
 
 pub fn date(text: Str) -> time.Date { time.Date.parse(text) else panic("that's a date") }
+
+// Such as "12.5/100", for 12.50 a hundred.
+pub fn per(price: UnitPrice) -> Text {
+  "{price.amount.text().without_trailing_zeros()}/{price.pieces}"
+}
 
 pub fn bolts() -> OrderLine {
   OrderLine {
@@ -25,6 +31,11 @@ pub fn nuts() -> OrderLine {
     price: 0.04,
     due: date("2027-02-15"),
   }
+}
+
+// A piece costs two thirds of 1.00, so its price has to be rounded.
+pub fn studs() -> OrderLine {
+  OrderLine { ..bolts(), part: "STUD", unit: "DZ", price: 8.00 }
 }
 
 pub fn order_of(take lines: List<OrderLine>) -> Order {

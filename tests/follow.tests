@@ -3,10 +3,9 @@
 import ../poack { follow_order, read_acknowledgment }
 import ../src/history { FollowedLine, Standing, TracedPortion }
 import ../src/order { InvalidOrder, Order, OrderLine, PackSize }
-import ../src/price { UnitPrice }
 import ../src/refusal { Reason, Refusal, RefusedReply }
 import ../src/reply { Stamp }
-import ../src/samples { bolts, nth_reply, nuts, order_of, reply_at }
+import ../src/samples { bolts, nth_reply, nuts, order_of, per, reply_at }
 
 // Ten boxes of 100 bolts at 12.50, and 500 nuts at 0.04, are due on February 1.
 fn order() -> Order {
@@ -116,11 +115,9 @@ test revised {
 // Gives line 1's status, and the price of each portion that will be sent.
 fn pricing(replies: [List<u8>]) -> Text {
   standing = follow(replies)[0].standing
-  prices = standing.portions.filter_map(traced => traced.portion.delivery).map(sent => {
-    amount = sent.price.amount.text().without_trailing_zeros()
-    "{amount}/{sent.price.pieces} {sent.price_change.name}"
-  })
-
+  prices = standing.portions
+    .filter_map(traced => traced.portion.delivery)
+    .map(sent => "{per(sent.price)} {sent.price_change.name}")
   "{standing.status.name}: {prices.join(", ")}"
 }
 
@@ -271,10 +268,6 @@ test "a date or a time that can't be read only matters when an order is followed
 
 test "the caller's own mistake isn't blamed on a reply, and is noticed with none" {
   expect follow_order(order(), [], each([], [a(usual)])) fails InvalidOrder { .. }
-}
-
-fn per(price: UnitPrice) -> Text {
-  "{price.amount.text().without_trailing_zeros()}/{price.pieces}"
 }
 
 // Such as "A rise 12.5/100 to 14/100, B", where B's entry has no mark.

@@ -5,22 +5,45 @@ import ../poack { follow_order }
 import ../src/history { Revision }
 import ../src/order { OrderLine }
 import ../src/price { UnitPrice }
-import ../src/samples { bolts, nth_reply, order_of, pack_sizes }
+import ../src/samples { bolts, nth_reply, order_of, pack_sizes, per, studs }
 
-// Bolts are ordered at 10.00 a dozen. Each quote is a reply, as in "0.83/1" for 0.83 a piece.
-fn history(quotes: Str) -> List<Revision> {
+// Each quote is a reply, as in "0.83/1" for 0.83 a piece. The marks have to be the same whether the
+// supplier describes each pack in a PO4, or uses our units where it can.
+fn history(line: OrderLine, quotes: Str) -> List<Revision> {
+  described = history_by(line, quotes, in_a_bag)
+  expect history_by(line, quotes, in_our_unit).map(entry => entry.price_move)
+    == described.map(entry => entry.price_move)
+  described
+}
+
+fn history_by(line: OrderLine, quotes: Str, po1_for: fn(Str, Str) -> Text) -> List<Revision> {
   words = quotes.words().list()
   replies = List.filled_by(words.size, at => {
     (amount, pieces) = words[at].cut('/')
-    nth_reply(at + 1, "PO1*1*1*BG*{amount}~PO4*{pieces else panic("it has a pack")}~ACK*IQ~")
+    nth_reply(at + 1, po1_for(amount, pieces else panic("it has a pack")))
   })
 
-  order = order_of([OrderLine { ..bolts(), quantity: 1, unit: "DZ", price: 10 }])
-  follow_order(order, pack_sizes, replies)[0].history
+  follow_order(order_of([line]), pack_sizes, replies)[0].history
 }
 
+fn in_a_bag(amount: Str, pieces: Str) -> Text { "PO1*1*1*BG*{amount}~PO4*{pieces}~ACK*IQ~" }
+
+fn in_our_unit(amount: Str, pieces: Str) -> Text {
+  unit = match pieces {
+    "1" => "EA"
+    "12" => "DZ"
+    "100" => "BX"
+    "1000" => "CA"
+    else => return in_a_bag(amount, pieces)
+  }
+
+  "PO1*1**{unit}*{amount}~ACK*IA~"
+}
+
+fn dozen_at_10() -> OrderLine { OrderLine { ..bolts(), quantity: 1, unit: "DZ", price: 10 } }
+
 fn moves(quotes: Str) -> Text {
-  history(quotes).map(entry => entry.price_move?.direction.name else "-").join(" ")
+  history(dozen_at_10(), quotes).map(entry => entry.price_move?.direction.name else "-").join(" ")
 }
 
 test moves {
@@ -66,19 +89,8 @@ test moves {
   "10.000000001/12"                         => "rise"
 }
 
-fn per(price: UnitPrice) -> Text {
-  "{price.amount.text().without_trailing_zeros()}/{price.pieces}"
-}
-
-// Each quote is a reply that accepts the whole line, as in "0.67 EA".
-fn marks(line: OrderLine, quotes: Str) -> Text {
-  prices = quotes.split_text(", ").list()
-  replies = List.filled_by(prices.size, at => {
-    (amount, unit) = prices[at].cut(' ')
-    nth_reply(at + 1, "PO1*1**{unit else panic("it has a unit")}*{amount}~ACK*IA~")
-  })
-
-  entries = follow_order(order_of([line]), pack_sizes, replies)[0].history.map(entry => {
+fn moves_in_full(line: OrderLine, quotes: Str) -> Text {
+  entries = history(line, quotes).map(entry => {
     mark = entry.price_move else return Text("-")
     "{mark.direction.name} {per(mark.old_price)} to {per(mark.new_price)}"
   })
@@ -86,22 +98,20 @@ fn marks(line: OrderLine, quotes: Str) -> Text {
   entries.join(", ")
 }
 
-fn studs() -> OrderLine { OrderLine { ..bolts(), unit: "DZ", price: 8 } }
-
-test marks {
-  studs(), "0.67 EA, 8.04 DZ"                       => "-, rise 8/12 to 8.04/12"
-  studs(), "0.6667 EA, 0.6666 EA, 0.66 EA, 8 DZ"    => "-, -, -, -"
-  studs(), "10 DZ, 0.8333 EA, 0.83 EA, 9.96 DZ"     => "rise 8/12 to 10/12, -, -, fall 10/12 to 9.96/12"
-  bolts(), "0.1412 EA, 14.12 BX, 0.14 EA, 14.12 BX" => "rise 12.5/100 to 0.1412/1, -, -, -"
-  bolts(), "0.1412 EA, 0.14 EA"                     => "rise 12.5/100 to 0.1412/1, fall 0.1412/1 to 0.14/1"
-  bolts(), "14 BX, 0.14 EA, 15 BX"                  => "rise 12.5/100 to 14/100, -, rise 14/100 to 15/100"
+test moves_in_full {
+  studs(), "0.67/1 8.04/12"                       => "-, rise 8/12 to 8.04/12"
+  studs(), "0.6667/1 0.6666/1 0.66/1 8/12"        => "-, -, -, -"
+  studs(), "10/12 0.8333/1 0.83/1 9.96/12"        => "rise 8/12 to 10/12, -, -, fall 10/12 to 9.96/12"
+  bolts(), "0.1412/1 14.12/100 0.14/1 14.12/100"  => "rise 12.5/100 to 0.1412/1, -, -, -"
+  bolts(), "0.1412/1 0.14/1"                      => "rise 12.5/100 to 0.1412/1, fall 0.1412/1 to 0.14/1"
+  bolts(), "14/100 0.14/1 15/100"                 => "rise 12.5/100 to 14/100, -, rise 14/100 to 15/100"
 
   // An entry from before the last mark isn't a source.
-  bolts(), "14.12 BX, 15 BX, 0.1412 EA, 0.14 EA"    => "rise 12.5/100 to 14.12/100, rise 14.12/100 to 15/100, fall 15/100 to 0.1412/1, fall 0.1412/1 to 0.14/1"
+  bolts(), "14.12/100 15/100 0.1412/1 0.14/1"     => "rise 12.5/100 to 14.12/100, rise 14.12/100 to 15/100, fall 15/100 to 0.1412/1, fall 0.1412/1 to 0.14/1"
 
   // Before the first mark, neither an entry nor our own rounding explains a gap.
-  studs(), "0.6667 EA, 8.0004 DZ"                   => "-, rise 8/12 to 8.0004/12"
-  bolts(), "12.4999999999 BX, 125.000000004 CA"     => "-, rise 12.5/100 to 125.000000004/1000"
+  studs(), "0.6667/1 8.0004/12"                   => "-, rise 8/12 to 8.0004/12"
+  bolts(), "12.4999999999/100 125.000000004/1000" => "-, rise 12.5/100 to 125.000000004/1000"
 }
 
 table Pack | pieces: Int {
@@ -169,7 +179,7 @@ fn drifting(conversions: [Conversion]) -> Text {
 test "a drifting price is marked when it's first repriced, and each mark goes on from the last" (
   conversions: Conversions,
 ) {
-  entries = history(drifting(conversions))
+  entries = history(dozen_at_10(), drifting(conversions))
   expect entries.find_where(entry => entry.price_move is not none)
     == entries.find_where(entry => entry.standing.findings.has(:repriced))
 
