@@ -1,58 +1,17 @@
-// An order's replies, in the cases that its owner gave. A is reply 1, B is 2, and so on.
+// How an order's replies revise its lines, in the cases that its owner gave. Those about marks,
+// packs, duplicates and repeats are in files of their own.
 
 import ../poack { follow_order, read_acknowledgment }
-import ../src/history { FollowedLine, Standing, TracedPortion }
-import ../src/order { InvalidOrder, Order, OrderLine, PackSize }
+import ../src/history { FollowedLine }
+import ../src/order { InvalidOrder, OrderLine, PackSize }
 import ../src/refusal { Reason, Refusal, RefusedReply }
-import ../src/reply { Stamp }
-import ../src/samples { bolts, nth_reply, nuts, order_of, per, reply_at }
-
-// Ten boxes of 100 bolts at 12.50, and 500 nuts at 0.04, are due on February 1.
-fn order() -> Order {
-  order_of([
-    OrderLine { ..bolts(), part: "BOLT" },
-    OrderLine { ..nuts(), part: "NUT", due: bolts().due },
-  ])
+import ../src/samples { order_of, reply_at }
+import ./lettered {
+  a, account, b, bolts_and_nuts, boxes, c, d, follow, histories, line_1, line_2, marks, pricing,
+  revised,
 }
-
-const boxes: List<PackSize> = [PackSize { part: "BOLT", unit: "BX", pieces: 100 }]
-
-fn follow(replies: [List<u8>]) -> List<FollowedLine> { follow_order(order(), boxes, replies) }
-
-fn a(body: Str, codes: Str = "00*AC") -> List<u8> { nth_reply(1, body, codes) }
-fn b(body: Str, codes: Str = "00*AC") -> List<u8> { nth_reply(2, body, codes) }
-fn c(body: Str, codes: Str = "00*AC") -> List<u8> { nth_reply(3, body, codes) }
-fn d(body: Str, codes: Str = "00*AC") -> List<u8> { nth_reply(4, body, codes) }
 
 const usual = "PO1*1~ACK*IA*6*BX*067*20270125~ACK*IB*4*BX~PO1*2~ACK*IR~"
-
-fn letter(reply: Stamp) -> Str {
-  ["A", "B", "C", "D"][(reply.control_number else panic("it has one")) - 1]
-}
-
-// Such as "600 confirmed 01-25 A6", which is segment 6 of A.
-fn describe(traced: TracedPortion) -> Text {
-  portion = traced.portion
-  day = if portion.delivery?.date is some(date) { " {date.text()[5..]}" } else { "" }
-  "{portion.pieces} {portion.outcome.name}{day} {letter(traced.reply)}{portion.segment}"
-}
-
-fn account(standing: Standing) -> Text {
-  var parts = standing.portions.map(describe)
-  if standing.quantities.unanswered > 0 {
-    parts.push("{standing.quantities.unanswered} unanswered")
-  }
-
-  "{standing.status.name}{if standing.is_split { " and split" } else { "" }}: {parts.join(", ")}"
-}
-
-fn line_1(replies: [List<u8>]) -> Text { account(follow(replies)[0].standing) }
-
-fn line_2(replies: [List<u8>]) -> Text { account(follow(replies)[1].standing) }
-
-fn histories(replies: [List<u8>]) -> List<Text> {
-  follow(replies).map(line => line.history.map(entry => letter(entry.reply)).join(""))
-}
 
 fn supporting(line: FollowedLine) -> Text {
   "{line.history.map(entry => entry.segments.map(segment => segment.position))}"
@@ -95,8 +54,6 @@ test "an order that was accepted whole is revised in part, or rejected" {
   expect line_2([accepted, b("", "00*RJ")]) == "rejected: 500 rejected B4"
 }
 
-fn revised(older: Str, newer: Str) -> Text { line_1([a(older), b(newer)]) }
-
 const halves = "PO1*1~ACK*IA*5*BX~ACK*IB*5*BX~"
 
 test revised {
@@ -110,15 +67,6 @@ test revised {
   usual, "PO1*1~ACK*IA*4*BX~ACK*IQ*0*BX~"                => "unanswered: 400 confirmed 02-01 B6, 600 unanswered"
   usual, "PO1*1~ACK*IA*4*BX~PO1*2~ACK*IQ*1*EA~"          => "accepted and split: 600 confirmed 01-25 A6, 400 confirmed 02-01 B6"
   usual, "PO1*1~"                                        => "unanswered: 1000 unanswered"
-}
-
-// Gives line 1's status, and the price of each portion that will be sent.
-fn pricing(replies: [List<u8>]) -> Text {
-  standing = follow(replies)[0].standing
-  prices = standing.portions
-    .filter_map(traced => traced.portion.delivery)
-    .map(sent => "{per(sent.price)} {sent.price_change.name}")
-  "{standing.status.name}: {prices.join(", ")}"
 }
 
 const dearer = "PO1*1*10*BX*14~ACK*IB***067*20270301~"
@@ -248,7 +196,7 @@ test "a reply with two faults gets the same refusal whether it's read or followe
     ("CUR*SE*EUR~PO1*1*10*15~", Reason.invalid_value, 6),
     ("PO1*1~ACK*IA*1*PL~PO1*3~", Reason.wrong_order, 7),
   )
-  expect read_acknowledgment(order(), boxes, a(body)) fails Refusal(refusal)
+  expect read_acknowledgment(bolts_and_nuts(), boxes, a(body)) fails Refusal(refusal)
     and refusal.reason == reason
     and refusal.segment == at
   expect follow([a(body)]) fails RefusedReply { place: 1, refusal }
@@ -263,102 +211,12 @@ test "a date or a time that can't be read only matters when an order is followed
     refusal: Refusal { reason: :invalid_value, segment: 2, .. },
   }
 
-  expect read_acknowledgment(order(), boxes, lone) == read_acknowledgment(order(), boxes, a(usual))
+  expect read_acknowledgment(bolts_and_nuts(), boxes, lone)
+    == read_acknowledgment(bolts_and_nuts(), boxes, a(usual))
 }
 
 test "the caller's own mistake isn't blamed on a reply, and is noticed with none" {
-  expect follow_order(order(), [], each([], [a(usual)])) fails InvalidOrder { .. }
-}
-
-// Such as "A rise 12.5/100 to 14/100, B", where B's entry has no mark.
-fn marks(replies: [List<u8>], line: Int = 1) -> Text {
-  entries = follow(replies)[line - 1].history.map(entry => {
-    mark = entry.price_move else return Text(letter(entry.reply))
-    "{letter(entry.reply)} {mark.direction.name} {per(mark.old_price)} to {per(mark.new_price)}"
-  })
-
-  entries.join(", ")
-}
-
-const at_14 = "PO1*1*10*BX*14~ACK*IP~"
-const a_rose = "A rise 12.5/100 to 14/100"
-
-test "a price is marked by how it compares with the last mark's, and not with the order's" {
-  (cheaper, as_ordered) = (b("PO1*1*10*BX*13~ACK*IP~"), c("PO1*1*10*BX*12.5~ACK*IA~"))
-  replies = [a(at_14), cheaper, as_ordered]
-  expect marks(replies) == "{a_rose}, B fall 14/100 to 13/100, C fall 13/100 to 12.5/100"
-  expect pricing(replies[..2]) == "repriced: 13/100 higher"
-  expect pricing(replies) == "accepted: 12.5/100 same"
-  expect follow([as_ordered, a(at_14), cheaper, a(at_14)]) == follow(replies)
-}
-
-test "a price that stays has no mark" {
-  news = each(
-    b("PO1*1~ACK*IB***067*20270301~"),
-    b("PO1*1*10*BX*14.000~ACK*IA~"),
-    b("DTM*067*20270210~", "00*AT"),
-  )
-  expect marks([a(at_14), news]) == "{a_rose}, B"
-}
-
-test "a price is compared across a replacement" {
-  expect marks([a(at_14), b("PO1*1~ACK*IA~", "05*AC")]) == "{a_rose}, B fall 14/100 to 12.5/100"
-  expect marks([a(at_14), b("", "05*AC"), c(at_14)]) == "{a_rose}, B, C"
-}
-
-test "our own rounding still explains a gap after a replacement" {
-  replacement = b("PO1*1*10*BX*14.00000004~ACK*IP~", "05*AC")
-  first = "A rise 12.5/100 to 0.14/1"
-  expect marks([a("PO1*1*1000*EA*0.1400000004~ACK*IP~"), replacement]) == "{first}, B"
-  expect marks([a("PO1*1*1000*EA*0.14~ACK*IP~"), replacement])
-    == "{first}, B rise 0.14/1 to 14.00000004/100"
-}
-
-test "a price since the last mark is still a source after a replacement" {
-  replies = [
-    a("PO1*1*1000*EA*0.1412~ACK*IP~"),
-    b("PO1*1*10*BX*14.12~ACK*IP~"),
-    c("", "05*AC"),
-    d("PO1*1*1000*EA*0.14~ACK*IP~"),
-  ]
-  expect marks(replies) == "A rise 12.5/100 to 0.1412/1, B, C, D"
-}
-
-test "an entry that sends nothing has no mark, and isn't compared with" {
-  replies = [a(at_14), b("PO1*1~ACK*IR~"), c("PO1*1*10*BX*15~ACK*IP~")]
-  expect marks(replies) == "{a_rose}, B, C rise 14/100 to 15/100"
-  expect marks(replies[1..]) == "B, C rise 12.5/100 to 15/100"
-}
-
-test "only the dearest pieces count, so losing them is a fall" {
-  older = [a("", "00*AT"), b("PO1*1*3*BX*14~ACK*IB***067*20270301~")]
-  b_rose = "A, B rise 12.5/100 to 14/100"
-  expect marks(older) == b_rose
-  expect marks(older, 2) == "A"
-  expect marks(older[..] + [c("PO1*1*7*BX*13~ACK*IP~")]) == "{b_rose}, C"
-  expect marks(older[..] + [c("PO1*1~ACK*IR*3*BX~")]) == "{b_rose}, C fall 14/100 to 12.5/100"
-}
-
-test "a substitute's price counts as any other" {
-  replies = [a("PO1*2*500*EA*0.05~ACK*IS*500*EA****SR*NUT-ZN~"), b("PO1*2~ACK*IA~")]
-  expect marks(replies, 2) == "A rise 0.04/1 to 0.05/1, B fall 0.05/1 to 0.04/1"
-  expect marks(replies) == ""
-}
-
-test "prices are compared by the piece, and shown as they stand" {
-  by_the_piece = b("PO1*1*1000*EA*0.25~ACK*IP~")
-  expect marks([a(at_14), by_the_piece]) == "{a_rose}, B rise 14/100 to 0.25/1"
-  expect marks([a(at_14), b("PO1*1*1000*EA*0.14~ACK*IP~"), c("PO1*1*10*BX*13~ACK*IP~")])
-    == "{a_rose}, B, C fall 14/100 to 13/100"
-}
-
-test "of several dearest portions, the first counts" {
-  (by_the_box, by_the_piece) = ("PO1*1*5*BX*14~ACK*IP~", "PO1*1*500*EA*0.14~ACK*IP~")
-  expect marks([a(by_the_box + by_the_piece)]) == a_rose
-  expect marks([a(by_the_piece + by_the_box)]) == "A rise 12.5/100 to 0.14/1"
-
-  // A price that was rounded up doesn't tie.
-  expect marks([a("PO1*1*1*DZ*8~ACK*IP~PO1*1*1*EA*0.67~ACK*IP~")]) == "A rise 12.5/100 to 0.67/1"
+  expect follow_order(bolts_and_nuts(), [], each([], [a(usual)])) fails InvalidOrder { .. }
 }
 
 const in_fifties = "PO1*1*20*BX*6.25~PO4*50~ACK*IA~"
@@ -423,7 +281,7 @@ test "a PO4 is for a part, whether a newer reply names that on its PO1 or its AC
   older = a("PO1*1*20*BX***SR*BOLT~PO4*50~ACK*IA~PO1*1**BX***SR*ZN~PO4*25~")
   sizes = boxes + [PackSize { part: "ZN", unit: "BX", pieces: 100 }]
   news = b("PO1*1**BX*5~ACK*IA*10*BX~ACK*IS*20*BX****SR*ZN~")
-  portions = follow_order(order(), sizes, [older, news])[0].standing.portions
+  portions = follow_order(bolts_and_nuts(), sizes, [older, news])[0].standing.portions
   expect portions.map(traced => (traced.portion.pieces, traced.portion.delivery?.price.pieces))
     == [(500, 50), (500, 25)]
 }
@@ -452,7 +310,7 @@ test "a line that the older pack takes past 10^18 pieces refuses the call" {
 }
 
 test "a price that the older pack makes too small to compare refuses the call" {
-  tiny = order_of([OrderLine { ..order().lines[0], price: 0.00000014 }])
+  tiny = order_of([OrderLine { ..bolts_and_nuts().lines[0], price: 0.00000014 }])
   (older, news) = (a("PO1*1*1000*BX~PO4*1~ACK*IA~"), b("PO1*1*1000*BX*0.0000000014~ACK*IA~"))
   expect follow_order(tiny, boxes, [older, news]) fails RefusedReply {
     place: 2,

@@ -1,11 +1,94 @@
-// A made-up supplier keeps changing the pack that it quotes for. Only the replies in which it also
-// changes its price may be marked.
+// Which entries of a history are marked, and with what prices. After the owner's cases, a made-up
+// supplier keeps changing the pack that it quotes for. Only the replies in which it also changes
+// its price may be marked.
 
 import ../poack { follow_order }
 import ../src/history { Revision }
 import ../src/order { OrderLine }
 import ../src/price { UnitPrice }
 import ../src/samples { bolts, nth_reply, order_of, pack_sizes, per, studs }
+import ./lettered { a, b, c, d, follow, marks, pricing }
+
+const at_14 = "PO1*1*10*BX*14~ACK*IP~"
+const a_rose = "A rise 12.5/100 to 14/100"
+
+test "a price is marked by how it compares with the last mark's, and not with the order's" {
+  (cheaper, as_ordered) = (b("PO1*1*10*BX*13~ACK*IP~"), c("PO1*1*10*BX*12.5~ACK*IA~"))
+  replies = [a(at_14), cheaper, as_ordered]
+  expect marks(replies) == "{a_rose}, B fall 14/100 to 13/100, C fall 13/100 to 12.5/100"
+  expect pricing(replies[..2]) == "repriced: 13/100 higher"
+  expect pricing(replies) == "accepted: 12.5/100 same"
+  expect follow([as_ordered, a(at_14), cheaper, a(at_14)]) == follow(replies)
+}
+
+test "a price that stays has no mark" {
+  news = each(
+    b("PO1*1~ACK*IB***067*20270301~"),
+    b("PO1*1*10*BX*14.000~ACK*IA~"),
+    b("DTM*067*20270210~", "00*AT"),
+  )
+  expect marks([a(at_14), news]) == "{a_rose}, B"
+}
+
+test "a price is compared across a replacement" {
+  expect marks([a(at_14), b("PO1*1~ACK*IA~", "05*AC")]) == "{a_rose}, B fall 14/100 to 12.5/100"
+  expect marks([a(at_14), b("", "05*AC"), c(at_14)]) == "{a_rose}, B, C"
+}
+
+test "our own rounding still explains a gap after a replacement" {
+  replacement = b("PO1*1*10*BX*14.00000004~ACK*IP~", "05*AC")
+  first = "A rise 12.5/100 to 0.14/1"
+  expect marks([a("PO1*1*1000*EA*0.1400000004~ACK*IP~"), replacement]) == "{first}, B"
+  expect marks([a("PO1*1*1000*EA*0.14~ACK*IP~"), replacement])
+    == "{first}, B rise 0.14/1 to 14.00000004/100"
+}
+
+test "a price since the last mark is still a source after a replacement" {
+  replies = [
+    a("PO1*1*1000*EA*0.1412~ACK*IP~"),
+    b("PO1*1*10*BX*14.12~ACK*IP~"),
+    c("", "05*AC"),
+    d("PO1*1*1000*EA*0.14~ACK*IP~"),
+  ]
+  expect marks(replies) == "A rise 12.5/100 to 0.1412/1, B, C, D"
+}
+
+test "an entry that sends nothing has no mark, and isn't compared with" {
+  replies = [a(at_14), b("PO1*1~ACK*IR~"), c("PO1*1*10*BX*15~ACK*IP~")]
+  expect marks(replies) == "{a_rose}, B, C rise 14/100 to 15/100"
+  expect marks(replies[1..]) == "B, C rise 12.5/100 to 15/100"
+}
+
+test "only the dearest pieces count, so losing them is a fall" {
+  older = [a("", "00*AT"), b("PO1*1*3*BX*14~ACK*IB***067*20270301~")]
+  b_rose = "A, B rise 12.5/100 to 14/100"
+  expect marks(older) == b_rose
+  expect marks(older, 2) == "A"
+  expect marks(older[..] + [c("PO1*1*7*BX*13~ACK*IP~")]) == "{b_rose}, C"
+  expect marks(older[..] + [c("PO1*1~ACK*IR*3*BX~")]) == "{b_rose}, C fall 14/100 to 12.5/100"
+}
+
+test "a substitute's price counts as any other" {
+  replies = [a("PO1*2*500*EA*0.05~ACK*IS*500*EA****SR*NUT-ZN~"), b("PO1*2~ACK*IA~")]
+  expect marks(replies, 2) == "A rise 0.04/1 to 0.05/1, B fall 0.05/1 to 0.04/1"
+  expect marks(replies) == ""
+}
+
+test "prices are compared by the piece, and shown as they stand" {
+  by_the_piece = b("PO1*1*1000*EA*0.25~ACK*IP~")
+  expect marks([a(at_14), by_the_piece]) == "{a_rose}, B rise 14/100 to 0.25/1"
+  expect marks([a(at_14), b("PO1*1*1000*EA*0.14~ACK*IP~"), c("PO1*1*10*BX*13~ACK*IP~")])
+    == "{a_rose}, B, C fall 14/100 to 13/100"
+}
+
+test "of several dearest portions, the first counts" {
+  (by_the_box, by_the_piece) = ("PO1*1*5*BX*14~ACK*IP~", "PO1*1*500*EA*0.14~ACK*IP~")
+  expect marks([a(by_the_box + by_the_piece)]) == a_rose
+  expect marks([a(by_the_piece + by_the_box)]) == "A rise 12.5/100 to 0.14/1"
+
+  // A price that was rounded up doesn't tie.
+  expect marks([a("PO1*1*1*DZ*8~ACK*IP~PO1*1*1*EA*0.67~ACK*IP~")]) == "A rise 12.5/100 to 0.67/1"
+}
 
 // Each quote is a reply, as in "0.83/1" for 0.83 a piece. The marks have to be the same whether the
 // supplier describes each pack in a PO4, or uses our units where it can.
