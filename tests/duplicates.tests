@@ -1,8 +1,33 @@
-// A made-up supplier sends a reply again as a duplicate, with other delimiters. Its text may have
-// any of the component separators in it, in any encoding.
+// Which duplicates are passed over. After the owner's cases, a made-up supplier sends a reply again
+// with other delimiters. Its text may have any of the component separators in it, in any encoding.
 
 import ../poack { follow_order }
 import ../src/samples { bolts, nth_reply, order_of, pack_sizes }
+import ./lettered { a, b, c, follow, histories, line_1, usual }
+
+test "a duplicate doesn't undo newer news, and counts if its original is missing" {
+  news = b("PO1*1~ACK*IB*4*BX*067*20270315~")
+  duplicate = c(usual, "07*AC").replace("*", "|").replace("~", "!").replace(">", "^")
+  expect follow([a(usual), news, duplicate]) == follow([a(usual), news])
+  expect line_1([a(usual), news, duplicate])
+    == "delayed and split: 600 confirmed 01-25 A6, 400 delayed 03-15 B6"
+  expect line_1([news, duplicate]) == "delayed and split: 600 confirmed 01-25 C6, 400 delayed C7"
+}
+
+test "a duplicate in other delimiters doesn't clear a newer delay, whatever its remarks hold" {
+  (remark, separator) = each(
+    (concat(["MSG*Note: thanks"]), concat([":"])),
+    (concat(["N1*SU*M", [0xFC], "ller"]), concat([[0xAC]])),
+  )
+  body = "REF*ZZ*1**A>B~REMARK~PO1*1~ACK*IA~"
+  replies = [
+    a(body).replace("REMARK", remark),
+    b("PO1*1~ACK*IB***067*20270301~"),
+    c(body, "07*AC").replace(">", separator).replace("REMARK", remark),
+  ]
+  expect line_1(replies) == "delayed: 1000 delayed 03-01 B6"
+  expect histories(replies) == ["AB", ""]
+}
 
 table Separator | byte: u8 {
   angle         | '>'

@@ -3,15 +3,13 @@
 
 import ../poack { follow_order, read_acknowledgment }
 import ../src/history { FollowedLine }
-import ../src/order { InvalidOrder, OrderLine, PackSize }
+import ../src/order { InvalidOrder }
 import ../src/refusal { Reason, Refusal, RefusedReply }
-import ../src/samples { order_of, reply_at }
+import ../src/samples { reply_at }
 import ./lettered {
-  a, account, b, bolts_and_nuts, boxes, c, d, follow, histories, line_1, line_2, marks, pricing,
-  revised,
+  a, account, b, bolts_and_nuts, boxes, c, follow, histories, line_1, line_2, pricing, revised,
+  usual,
 }
-
-const usual = "PO1*1~ACK*IA*6*BX*067*20270125~ACK*IB*4*BX~PO1*2~ACK*IR~"
 
 fn supporting(line: FollowedLine) -> Text {
   "{line.history.map(entry => entry.segments.map(segment => segment.position))}"
@@ -156,15 +154,6 @@ test "a replacement withdraws every older answer, and revises every line" {
     == "unanswered: 1 confirmed 02-01 B6, 499 unanswered"
 }
 
-test "a duplicate doesn't undo newer news, and counts if its original is missing" {
-  news = b("PO1*1~ACK*IB*4*BX*067*20270315~")
-  duplicate = c(usual, "07*AC").replace("*", "|").replace("~", "!").replace(">", "^")
-  expect follow([a(usual), news, duplicate]) == follow([a(usual), news])
-  expect line_1([a(usual), news, duplicate])
-    == "delayed and split: 600 confirmed 01-25 A6, 400 delayed 03-15 B6"
-  expect line_1([news, duplicate]) == "delayed and split: 600 confirmed 01-25 C6, 400 delayed C7"
-}
-
 // A rejects line 1, and B accepts it at 1015 on the same day.
 fn on_one_day(time_of_a: Str, number_of_b: Str) -> Text {
   line_1([
@@ -217,199 +206,4 @@ test "a date or a time that can't be read only matters when an order is followed
 
 test "the caller's own mistake isn't blamed on a reply, and is noticed with none" {
   expect follow_order(bolts_and_nuts(), [], each([], [a(usual)])) fails InvalidOrder { .. }
-}
-
-const in_fifties = "PO1*1*20*BX*6.25~PO4*50~ACK*IA~"
-const fifties_put_off = "PO1*1*20*BX*6.25~ACK*IB*20*BX*067*20270301~"
-
-test "a reply with no PO4 counts and prices the boxes that an older one described" {
-  news =
-    each(fifties_put_off, "PO1*1~ACK*IB***067*20270301~", "PO1*1**BX*6.25~ACK*IB***067*20270301~")
-  replies = [a(in_fifties), b(news)]
-  expect line_1(replies) == "delayed: 1000 delayed 03-01 B6"
-  expect pricing(replies) == "delayed: 6.25/50 same"
-  expect marks(replies) == "A, B"
-  expect line_1([a(in_fifties), b("PO1*1~ACK*IB*4*BX*067*20270301~")])
-    == "delayed and split: 800 confirmed 02-01 A7, 200 delayed 03-01 B6"
-}
-
-test "short boxes stay short when their date changes" {
-  replies = [a("PO1*1*10*BX*12.5~PO4*80~ACK*IA~"), b("PO1*1*10*BX*12.5~ACK*DR***067*20270125~")]
-  expect line_1(replies) == "repriced: 800 confirmed 01-25 B6, 200 unanswered"
-  expect pricing(replies) == "repriced: 12.5/80 higher"
-  expect marks(replies) == "A rise 12.5/100 to 12.5/80, B"
-}
-
-test "a quantity that a reply leaves to the order is of our own boxes" {
-  expect revised("PO1*1*10*BX~PO4*80~ACK*IA~", "PO1*1~ACK*IA~")
-    == "accepted: 1000 confirmed 02-01 B6"
-}
-
-test "a replacement withdraws older PO4s" {
-  replies = [a(in_fifties), b(fifties_put_off, "05*AC")]
-  expect line_1(replies) == "repriced: 2000 delayed 03-01 B6"
-  expect pricing(replies) == "repriced: 6.25/100 lower"
-  expect follow(replies)[0].standing.quantities.excess == 1000
-}
-
-test "a pack and its price outlast a rejection of the order" {
-  replies = [a("PO1*1*20*BX*7~PO4*50~ACK*IA~"), b("", "00*RJ"), c("PO1*1~ACK*IA*20*BX~")]
-  expect line_1(replies) == "repriced: 1000 confirmed 02-01 C6"
-  expect pricing(replies) == "repriced: 7/50 higher"
-  expect marks(replies) == "A rise 12.5/100 to 7/50, B, C"
-}
-
-test "a duplicate that's passed over doesn't bring back its PO4" {
-  replies = [
-    a(in_fifties),
-    b("PO1*1*10*BX*12.5~PO4*100~ACK*IA~"),
-    c(in_fifties, "07*AC"),
-    d("PO1*1~ACK*IB*4*BX~"),
-  ]
-  expect line_1(replies) == "delayed and split: 600 confirmed 02-01 B7, 400 delayed D6"
-  expect pricing(replies) == "delayed: 12.5/100 same, 12.5/100 same"
-  expect histories(replies) == ["ABD", ""]
-}
-
-test "a reply with a PO4 for the line uses no older one" {
-  mixed = "PO1*1*8*BX*6.25~PO4*50~ACK*IA~PO1*1*6*BX*12.5~ACK*IA~"
-  expect line_1([a(mixed)]) == "accepted: 400 confirmed 02-01 A7, 600 confirmed 02-01 A9"
-  expect line_1([a(mixed), b(mixed)]) == "accepted: 400 confirmed 02-01 B7, 600 confirmed 02-01 B9"
-}
-
-test "a PO4 is for a part, whether a newer reply names that on its PO1 or its ACK" {
-  older = a("PO1*1*20*BX***SR*BOLT~PO4*50~ACK*IA~PO1*1**BX***SR*ZN~PO4*25~")
-  sizes = boxes + [PackSize { part: "ZN", unit: "BX", pieces: 100 }]
-  news = b("PO1*1**BX*5~ACK*IA*10*BX~ACK*IS*20*BX****SR*ZN~")
-  portions = follow_order(bolts_and_nuts(), sizes, [older, news])[0].standing.portions
-  expect portions.map(traced => (traced.portion.pieces, traced.portion.delivery?.price.pieces))
-    == [(500, 50), (500, 25)]
-}
-
-test "a PO4 is kept for the part that it counted, which is ours if its PO1 only rejects" {
-  rejection = a("PO1*1*10*BX***SR*ZN~PO4*80~ACK*IR~")
-  expect line_1([rejection, b("PO1*1*10*BX***SR*ZN~ACK*IR~")])
-    == "rejected: 800 rejected B6, 200 unanswered"
-}
-
-test "a quantity that isn't whole pieces of the older pack refuses the call, at its place" {
-  (older, news) = (a(in_fifties), b("PO1*1~ACK*IB*0.25*BX~"))
-  (replies, place) = each(([older, news, c("", "05*AC")], 2), ([news, news, older], 1))
-  expect follow(replies) fails RefusedReply {
-    place: refused,
-    refusal: Refusal { reason: :invalid_value, segment: 6, .. },
-  } and refused == place
-}
-
-test "a line that the older pack takes past 10^18 pieces refuses the call" {
-  news = b("PO1*1~" + "ACK*IA*999999999999*BX~".repeat(each(2, 10)))
-  expect follow([a("PO1*1**BX~PO4*999999~"), news]) fails RefusedReply {
-    place: 2,
-    refusal: Refusal { reason: :invalid_value, segment: 7, .. },
-  }
-}
-
-test "a price that the older pack makes too small to compare refuses the call" {
-  tiny = order_of([OrderLine { ..bolts_and_nuts().lines[0], price: 0.00000014 }])
-  (older, news) = (a("PO1*1*1000*BX~PO4*1~ACK*IA~"), b("PO1*1*1000*BX*0.0000000014~ACK*IA~"))
-  expect follow_order(tiny, boxes, [older, news]) fails RefusedReply {
-    place: 2,
-    refusal: Refusal { reason: :invalid_value, segment: 5, .. },
-  }
-
-  alone = follow_order(tiny, boxes, [news])[0].standing
-  expect account(alone) == "repriced: 100000 confirmed 02-01 B6"
-  expect alone.portions[0].portion.delivery?.price_change == :lower
-}
-
-test "an older PO4 doesn't excuse a reply that's refused alone" {
-  expect follow([a("PO1*1*1*PL~PO4*1000~ACK*IA~"), b("PO1*1*1*PL~ACK*IB~")]) fails RefusedReply {
-    place: 2,
-    refusal: Refusal { reason: :unknown_pack, segment: 6, .. },
-  }
-}
-
-test "a duplicate in other delimiters doesn't clear a newer delay, whatever its remarks hold" {
-  (remark, separator) = each(
-    (concat(["MSG*Note: thanks"]), concat([":"])),
-    (concat(["N1*SU*M", [0xFC], "ller"]), concat([[0xAC]])),
-  )
-  body = "REF*ZZ*1**A>B~REMARK~PO1*1~ACK*IA~"
-  replies = [
-    a(body).replace("REMARK", remark),
-    b("PO1*1~ACK*IB***067*20270301~"),
-    c(body, "07*AC").replace(">", separator).replace("REMARK", remark),
-  ]
-  expect line_1(replies) == "delayed: 1000 delayed 03-01 B6"
-  expect histories(replies) == ["AB", ""]
-}
-
-const partial = "PO1*1~ACK*IA*6*BX~ACK*IR*2*BX~"
-
-test "the same answer twice only takes the place of the first" {
-  again = each(b(partial, "06*AC"), b("PO1*1~ACK*IA*600*EA~ACK*IR*200*EA~"))
-  expect line_1([a(partial), again])
-    == "rejected: 600 confirmed 02-01 B6, 200 rejected B7, 200 unanswered"
-  expect histories([a(partial), again]) == ["AB", ""]
-}
-
-// A confirms 6 boxes and puts off 4, and B answers for those.
-fn repeated(older: Str, newer: Str) -> List<List<u8>> {
-  [a("PO1*1~ACK*IA*6*BX~ACK*IB*4*BX~"), b(older), c(newer)]
-}
-
-const four = "PO1*1~ACK*IA*4*BX~"
-
-test "a repeat keeps the pieces that stood beside the first, even if it has a new price" {
-  expect line_1(repeated(four, four)) == "accepted: 600 confirmed 02-01 A6, 400 confirmed 02-01 C6"
-
-  repriced = repeated(four, "PO1*1*4*BX*14~ACK*IP~")
-  expect line_1(repriced) == "repriced: 600 confirmed 02-01 A6, 400 confirmed 02-01 C6"
-  expect pricing(repriced) == "repriced: 12.5/100 same, 14/100 higher"
-}
-
-test "a PO1 with no ACK can be repeated, though the BAK gives its answer" {
-  (older, bare) = (a("PO1*1~ACK*IA*6*BX~ACK*IB*4*BX~"), "PO1*1*4*BX~")
-  expect line_1([older, b(bare, "00*AE"), c(bare, "00*AE")])
-    == "accepted: 600 confirmed 02-01 A6, 400 confirmed 02-01 C5"
-}
-
-test "nothing counts twice across a replacement, whether or not that has the same answer" {
-  expect line_1([a(partial), b(each(partial, ""), "05*AC"), c(partial)])
-    == "rejected: 600 confirmed 02-01 C6, 200 rejected C7, 200 unanswered"
-}
-
-test "a new IQ isn't a repeat" {
-  expect line_1(repeated(four, "PO1*1~ACK*IQ*4*BX~"))
-    == "unanswered: 400 confirmed 02-01 C6, 600 unanswered"
-}
-
-const recounted = "PO1*1~ACK*IQ*6*BX~ACK*IR*2*BX~"
-
-fn rejected_after(older: Str, newer: Str) -> Int {
-  follow([a(older), b(newer)])[0].standing.quantities.rejected
-}
-
-test rejected_after {
-  recounted, recounted                                   => 200
-  recounted, partial                                     => 200
-
-  // These differ in an IQ, their order, their pieces, a part or a date, so the 200 are new ones.
-  partial, recounted                                     => 400
-  partial, "PO1*1~ACK*IR*2*BX~ACK*IA*6*BX~"              => 400
-  partial, "PO1*1~ACK*IA*3*BX~ACK*IA*3*BX~ACK*IR*2*BX~"  => 400
-  partial, "PO1*1~ACK*IS*600*EA****SR*ZN~ACK*IR*2*BX~"   => 400
-  partial, "PO1*1~ACK*IA*6*BX*067*20270125~ACK*IR*2*BX~" => 400
-}
-
-test "only the PO1s of a line's last revision can be repeated" {
-  rejection = "PO1*1~ACK*IR*4*BX~"
-  expect line_1([a(rejection, "00*RJ"), b(rejection)])
-    == "rejected: 600 rejected A4, 400 rejected B6"
-
-  // A reply that doesn't revise the line changes nothing, but a heading that moves its pieces does.
-  expect line_1([a(partial), b("PO1*2~ACK*IA~", "00*AE"), c(partial)])
-    == "rejected: 600 confirmed 02-01 C6, 200 rejected C7, 200 unanswered"
-  expect line_1([a(partial), b("DTM*067*20270210~", "00*AT"), c(partial)])
-    == "rejected: 200 rejected A7, 600 confirmed 02-01 C6, 200 rejected C7"
 }

@@ -26,6 +26,8 @@ pub fn b(body: Str, codes: Str = "00*AC") -> List<u8> { nth_reply(2, body, codes
 pub fn c(body: Str, codes: Str = "00*AC") -> List<u8> { nth_reply(3, body, codes) }
 pub fn d(body: Str, codes: Str = "00*AC") -> List<u8> { nth_reply(4, body, codes) }
 
+pub const usual = "PO1*1~ACK*IA*6*BX*067*20270125~ACK*IB*4*BX~PO1*2~ACK*IR~"
+
 fn letter(reply: Stamp) -> Str {
   ["A", "B", "C", "D"][(reply.control_number else panic("it has one")) - 1]
 }
