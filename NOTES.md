@@ -41,6 +41,8 @@
 ### Replies
 - A reply has to be from the order's supplier to its buyer, and marked as production and not test.
 - Sets other than 855 have their envelopes checked, and are otherwise skipped.
+- A BAK or a DTM of more than 1,000 bytes refuses the reply, since each line that rests on one has
+  its own copy.
 - It's refused if it acknowledges the order twice, or has a line that wasn't ordered.
 - It's refused if BAK rejects the order and an ACK doesn't, if IP comes with no price, if IQ has no
   quantity on it or its PO1, or if IS names no other part.

@@ -162,7 +162,7 @@ test moves {
   "0.00000014/100 0.000000001/1"            => "fall fall"
   "0.1400000004/1 0.1400000006/1"           => "fall rise"
 
-  // These are the limits that README.md gives.
+  // A reply doesn't say whether its price is rounded, which is one of README.md's limits.
   "1.1667/1 1.17/1"                         => "rise rise"
   "1.1667/1 14/12 1.17/1"                   => "rise - -"
   "14/12 1.1667/1 14.0004/12"               => "rise - -"
