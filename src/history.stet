@@ -114,7 +114,7 @@ fn Ledger.new(take line: OrderLine, pack_size: PiecesPerUnit) -> Ledger {
 
 // A reply is refused if an older PO4 leaves its PO1s with no meaning.
 fn Ledger.apply(edit self, alone: Reading, reply: Stamp) {
-  proved require alone.po1s == po1s_for(alone.line, alone.acknowledgment)
+  proved require alone.line == @line and alone.po1s == po1s_for(@line, alone.acknowledgment)
 
   claim if alone.po1s.is_empty()
       and alone.acknowledgment.purpose != :replacement
@@ -146,7 +146,7 @@ fn Ledger.is_answered_by(self, reading: Reading) -> Bool {
 }
 
 fn Ledger.revise(edit self, alone: Reading, reply: Stamp) {
-  proved require alone.po1s == po1s_for(alone.line, alone.acknowledgment)
+  proved require alone.line == @line and alone.po1s == po1s_for(@line, alone.acknowledgment)
 
   Statement { offers, segments } = @carryover.read(alone)
   @carryover.revise(alone, offers, reply)
