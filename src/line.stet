@@ -152,9 +152,7 @@ pub fn check_total(offers: [Offer]) {
   claim succeeds == (offers.sum(offer => offer.pieces) <= 1_000_000_000_000_000_000)
 
   var total: Pieces = 0
-  for at, offer in offers {
-    invariant total == offers[..at].sum(done => done.pieces)
-
+  for offer in offers {
     total = Pieces.of(total + offer.pieces) else fail Refusal {
       reason: :invalid_value,
       segment: offer.segment,
@@ -183,9 +181,7 @@ fn tally(ordered: Pieces, portions: [Portion]) -> Quantities {
     == portions.sum(portion => portion.pieces)
 
   var confirmed = 0, delayed = 0, rejected = 0
-  for at, portion in portions {
-    invariant confirmed + delayed + rejected == portions[..at].sum(done => done.pieces)
-
+  for portion in portions {
     match portion.outcome {
       :confirmed => confirmed += portion.pieces
       :delayed => delayed += portion.pieces

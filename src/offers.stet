@@ -240,6 +240,7 @@ fn Context.last_promise(self) -> time.Date? {
 
   var last: time.Date? = none
   for at, answer in @item.answers {
+    // It's the answer for the ACKs so far, which is none only until one of them sends pieces.
     invariant is_last_promise(last, @item.answers[..at], self)
     invariant if last is none {
       every done in @item.answers[..at] { not is_shipment(done) }

@@ -26,7 +26,11 @@ pub fn reconcile(order: Order, packs: Packs, acknowledgment: Acknowledgment) -> 
   items_by_line = acknowledgment.items.group_by(item => item.line_number)
   order.lines.map(line => {
     po1s = items_by_line.get(line.number) else []
-    reconcile_line(Reading { line, order_date: order.date, packs, acknowledgment, po1s })
+    reading = Reading { line, order_date: order.date, packs, acknowledgment, po1s }
+
+    // The rules about the whole order are stated of this same reading.
+    prove identical(reading, lone_reading(line, order, packs, acknowledgment))
+    reconcile_line(reading)
   })
 }
 
