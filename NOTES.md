@@ -84,8 +84,8 @@ piece costs the same, or if it's rounded as rule 2 allows.
 - Those pieces, if there are any, are one portion after the line's others. It points at the line's
   first rejecting ACK for 0, or else at the BAK.
 - If all of a PO1's answers reject, whether its ACKs or else the BAK, they're counted in the ordered
-  part's packs, whatever part the PO1 names, and so its PO4 is for that part. Beside any other ACK,
-  even one for 0, a rejection is counted in the packs of the PO1's part.
+  part's packs, whatever part the PO1 names. Beside any other ACK, even one for 0, a rejection is
+  counted in the packs of the PO1's part.
 - Rejected pieces have no price or part.
 
 ### Prices
